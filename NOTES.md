@@ -1,0 +1,23 @@
+# Notes
+
+## Open questions about the spec
+- **Which picture files?** SPEC.md names none. The program reads and writes binary PGM and PPM, which
+  hold exact numbers and which most picture tools can convert. In a PPM, a pixel's whole color is its
+  label.
+- **Does "lossless" cover more than the pixels?** It's taken to cover the labels, the size and the
+  range of the samples. Comments and spacing in a picture's header aren't kept.
+
+## Rules that must always hold
+1. Every pixel gets its exact label back, including holes, single pixels and regions that touch only
+   at a corner.
+2. Each border is stored once.
+3. Each region is named once, and no space is spent on a number that a neighbor already has.
+4. A picture is stored as row runs whenever that is smaller.
+5. A large, smooth drawing becomes a tiny file, and comes back quickly.
+6. A damaged file is refused with a message. It never becomes a wrong picture or a crash.
+7. A run that fails leaves my files as they were.
+
+## Other rules
+- Pixels that touch only at a corner aren't neighbors, so they may be separate regions with one label.
+- A picture file with anything after its last row, such as a second picture, is refused, since that
+  part would be lost. So is one with a sample above its header's maximum.
