@@ -1,0 +1,108 @@
+// Reads and writes binary PGM and PPM files, a row at a time.
+import io
+import ./matte { Channels, Matte, MaxSample, Shape, Side }
+
+pub type BadPicture =
+  | not_netpbm
+  | bad_header
+  | bad_size
+  | bad_max_sample
+  | sample_too_large(matte.SampleTooLarge)
+  | cut_short
+  | trailing_bytes
+
+pub BadPicture is Shown {
+  fn text(self) -> Text {
+    match self {
+      :not_netpbm => "it isn't a binary PGM or PPM picture"
+      :bad_header => "its header has something other than a number where one should be"
+      :bad_size => "its width and height have to be from 1 to 2,147,483,647"
+      :bad_max_sample => "its maximum sample has to be from 1 to 65,535"
+      :sample_too_large(at) => "the pixel at ({at.x}, {at.y}) is above the header's maximum"
+      :cut_short => "it's cut short"
+      :trailing_bytes => "there's more data after its last row"
+    }
+  }
+}
+
+pub fn read(take input: io.Reader) -> Matte {
+  shape = read_header(() => {
+    if input.fill(1) == 0 { fail BadPicture.cut_short }
+    byte = input.buffered()[0]
+    input.skip(1)
+    byte
+  })
+
+  var picture = Matte.new(shape)
+  row_size = shape.row_size()
+  for _ in 0..shape.height {
+    fill(edit input, row_size)
+    picture.add_row(input.buffered()[..row_size]) catch at { fail BadPicture.sample_too_large(at) }
+    input.skip(row_size)
+  }
+
+  if input.fill(1) > 0 { fail BadPicture.trailing_bytes }
+  picture
+}
+
+// The buffer grows only as data arrives, so a header that lies about the width can't fill memory.
+fn fill(edit input: io.Reader, size: Size) {
+  while input.buffered().size < size {
+    wanted = min(size, 2 * input.buffered().size + 4096)
+    if input.fill(wanted) < wanted { fail BadPicture.cut_short }
+  }
+}
+
+pub fn write<E>(picture: Matte, emit: fn([u8]) fails E) {
+  emit(header(picture.shape))
+  picture.each_row(emit)
+}
+
+table magic_digit(channels: Channels) -> u8 {
+  :gray  => '5'
+  :color => '6'
+}
+
+fn header(shape: Shape) -> Text {
+  "P{Char(magic_digit(shape.channels))}\n{shape.width} {shape.height}\n{shape.max_sample}\n"
+}
+
+// Takes bytes from `next` up to the one before the first pixel.
+fn read_header<E>(next: fn() -> u8 fails E) -> Shape {
+  if next() != 'P' { fail BadPicture.not_netpbm }
+  digit = next()
+  channels =
+    Channels.all.first_where(kind => magic_digit(kind) == digit) else fail BadPicture.not_netpbm
+
+  width = Side.of(read_number(next, too_large: :bad_size)) else fail BadPicture.bad_size
+  height = Side.of(read_number(next, too_large: :bad_size)) else fail BadPicture.bad_size
+  max_sample =
+    MaxSample.of(read_number(next, too_large: :bad_max_sample)) else fail BadPicture.bad_max_sample
+  Shape { width, height, channels, max_sample }
+}
+
+// Reads a number, the spaces before it and one space after it.
+fn read_number<E>(next: fn() -> u8 fails E, too_large: BadPicture) -> Int {
+  var byte = skip_comment(next)
+  while byte.is_space() { byte = skip_comment(next) }
+
+  var number = 0
+  while not byte.is_space() {
+    digit = byte.to_digit(10) else fail BadPicture.bad_header
+    number = 10 * number + digit
+    if number > u32.max_value() { fail too_large }
+    byte = skip_comment(next)
+  }
+
+  number
+}
+
+// Returns the next byte. A comment counts as the line break that ends it.
+fn skip_comment<E>(next: fn() -> u8 fails E) -> u8 {
+  var byte = next()
+  if byte == '#' {
+    while byte != '\n' and byte != '\r' { byte = next() }
+  }
+
+  byte
+}
