@@ -2,7 +2,8 @@
 // length of its borders and not its area.
 
 // A pixel's bytes, read as one big-endian number. The widest pixel has three samples of 16 bits.
-pub type Label = Int where 0 <= it < 1 << 48
+pub type Label = Int where 0 <= it < label_limit
+pub const label_limit = 1 << 48
 
 // Netpbm's own tools keep a width or a height in a signed 32-bit number.
 pub type Side = Int where 1 <= it < 1 << 31
@@ -20,6 +21,7 @@ fn Shape.sample_size(self) -> Int {
 }
 
 fn Shape.pixel_size(self) -> Int { @channels.count * @sample_size() }
+pub fn Shape.area(self) -> Int { @width * @height }
 pub fn Shape.row_size(self) -> Size { @width * @pixel_size() }
 
 // Whether a pixel of this picture can hold the label.

@@ -1,0 +1,23 @@
+const deep_color = Shape { width: 999, height: 999, channels: :color, max_sample: 65535 }
+
+fn reread(palette: Palette, shape: Shape) -> Palette {
+  var encoder = Encoder.new()
+  palette.write(edit encoder)
+  bytes = encoder.finish()
+  var decoder = Decoder.new(bytes)
+  Palette.read(edit decoder, shape)
+}
+
+test "a palette has each label once, and comes back" (first: Label, others: List<Label>) {
+  used = [first] + others + [first]
+  palette = Palette.of(used)
+  for label in used { expect palette.labels[palette.index_of(label)] == label }
+  expect palette.labels.size == Set.of(used).size
+  expect reread(palette, deep_color) == palette
+}
+
+test "a palette that doesn't suit its picture is refused" {
+  palette = Palette.of([3, 10])
+  expect reread(palette, Shape { ..deep_color, max_sample: 9 }) fails Malformed {}
+  expect reread(palette, Shape { ..deep_color, width: 1, height: 1 }) fails Malformed {}
+}
