@@ -1,0 +1,48 @@
+// Pictures for tests, held in the plainest way.
+import random
+import ./matte { Matte, Shape }
+
+pub data Grid { width: Int, height: Int, pixels: List<u8> }
+
+pub fn Grid.at(self, x: Int, y: Int) -> u8 { @pixels[y * @width + x] }
+
+pub fn Grid.matte(self) -> Matte {
+  var picture = Matte.new(Shape { width: @width, height: @height, channels: :gray, max_sample: 255 })
+  for row in @pixels.chunks(@width) { picture.add_row(row) catch _ { panic("any byte fits") } }
+  picture
+}
+
+pub fn draw(width: Int, height: Int, pixel: fn(Int, Int) -> Int) -> Grid {
+  Grid { width, height, pixels: List.filled_by(width * height, i => u8(pixel(i % width, i / width))) }
+}
+
+// Each word is a row, and each character is a pixel.
+pub fn art(rows: Str) -> Grid {
+  words = rows.words().list()
+  draw(words[0].size, words.size, (x, y) => words[y][x])
+}
+
+pub fn noise(width: Int, height: Int, labels: Int, seed: Int = 1) -> Grid {
+  var rng = random.new(seed)
+  draw(width, height, (_, _) => rng.below(labels))
+}
+
+type Length = Int where 1 <= it <= 40
+type Ink = Int where 0 <= it <= 4
+
+// A picture to generate: discs, some of them hollow, with specks on top.
+pub data Sketch { width: Length, height: Length, discs: List<Disc>, specks: Ink, seed: u8 }
+pub data Disc { x: Length, y: Length, radius: Length, is_hollow: Bool, ink: Ink }
+
+fn Disc.covers(self, x: Int, y: Int) -> Bool {
+  distance = ((x - @x).pow(2) + (y - @y).pow(2)).isqrt()
+  if @is_hollow { distance == @radius / 2 } else { distance <= @radius / 2 }
+}
+
+pub fn Sketch.grid(self) -> Grid {
+  var rng = random.new(@seed)
+  draw(@width, @height, (x, y) => {
+    if rng.below(64) < @specks.pow(3) { return rng.below(3) }
+    @discs.last_where(disc => disc.covers(x, y))?.ink else 0
+  })
+}
