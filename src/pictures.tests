@@ -7,13 +7,21 @@ pub data Grid { width: Int, height: Int, pixels: List<u8> }
 pub fn Grid.at(self, x: Int, y: Int) -> u8 { @pixels[y * @width + x] }
 
 pub fn Grid.matte(self) -> Matte {
-  var picture = Matte.new(Shape { width: @width, height: @height, channels: :gray, max_sample: 255 })
-  for row in @pixels.chunks(@width) { picture.add_row(row) catch _ { panic("any byte fits") } }
+  var picture =
+    Matte.new(Shape { width: @width, height: @height, channels: :gray, max_sample: 255 })
+  for row in @pixels.chunks(@width) {
+    picture.add_row(row) catch _ { panic("any byte fits") }
+  }
+
   picture
 }
 
 pub fn draw(width: Int, height: Int, pixel: fn(Int, Int) -> Int) -> Grid {
-  Grid { width, height, pixels: List.filled_by(width * height, i => u8(pixel(i % width, i / width))) }
+  Grid {
+    width,
+    height,
+    pixels: List.filled_by(width * height, i => u8(pixel(i % width, i / width))),
+  }
 }
 
 // Each word is a row, and each character is a pixel.
