@@ -60,6 +60,20 @@ pub inline fn Layout.each_run<E>(self, y: Int, visit: fn(Int, Int, Int) fails E)
   }
 }
 
+// Calls visit with each run of row y - 1 and run of row y that share some columns, and those
+// columns.
+pub inline fn Layout.each_overlap<E>(self, y: Int, visit: fn(Int, Int, Int, Int) fails E) {
+  var above: Int = @first_run(y - 1), below: Int = @first_run(y), start = 0
+  next_row = @first_run(y + 1)
+  while below < next_row {
+    end = Int(min(@ends[above], @ends[below]))
+    visit(above, below, start, end)
+    above += Int(@ends[above] == end)
+    below += Int(@ends[below] == end)
+    start = end
+  }
+}
+
 // There's a label for each run, and runs that are side by side have different labels.
 pub data Matte { shape: Shape, layout: Layout, labels: List<Label> }
 

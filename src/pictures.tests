@@ -54,3 +54,8 @@ pub fn Sketch.grid(self) -> Grid {
     @discs.last_where(disc => disc.covers(x, y))?.ink else 0
   })
 }
+
+// Whether both pixels are in the picture, and differ.
+pub fn Grid.differs(self, a: (Int, Int), b: (Int, Int)) -> Bool {
+  [a, b].all(((x, y)) => 0 <= x < @width and 0 <= y < @height) and @at(a.0, a.1) != @at(b.0, b.1)
+}
