@@ -59,3 +59,28 @@ pub fn Sketch.grid(self) -> Grid {
 pub fn Grid.differs(self, a: (Int, Int), b: (Int, Int)) -> Bool {
   [a, b].all(((x, y)) => 0 <= x < @width and 0 <= y < @height) and @at(a.0, a.1) != @at(b.0, b.1)
 }
+
+// The pixels that share a side with pixel i.
+pub fn Grid.beside(self, i: Int) -> List<Int> {
+  (x, y) = (i % @width, i / @width)
+  [(x - 1, y), (x + 1, y), (x, y - 1), (x, y + 1)]
+    .filter(((a, b)) => 0 <= a < @width and 0 <= b < @height)
+    .map(((a, b)) => b * @width + a)
+}
+
+// Returns each pixel's region, by flooding from each pixel that has none yet.
+pub fn Grid.flood(self) -> List<Int> {
+  var regions = List.filled(@pixels.size, -1), count = 0
+  for first in 0..@pixels.size {
+    if regions[first] >= 0 { continue }
+    var waiting: List<Int> = [first]
+    while waiting.pop() is some(i) {
+      regions[i] = count
+      waiting.extend(@beside(i).filter(j => regions[j] < 0 and @pixels[j] == @pixels[i]))
+    }
+
+    count += 1
+  }
+
+  regions
+}
