@@ -30,6 +30,7 @@ pub const no_exits = Exits { bits: 0 }
 
 pub fn Exits.only(direction: Direction) -> Exits { Exits { bits: 1 << Int(direction) } }
 pub fn Exits.has(self, direction: Direction) -> Bool { (@bits >> Int(direction)) & 1 == 1 }
+pub fn Exits.count(self) -> Int { u8(@bits).count_ones() }
 
 pub fn Exits.plus(self, direction: Direction) -> Exits {
   Exits { bits: @bits | Exits.only(direction).bits }

@@ -1,0 +1,50 @@
+// What's remembered of a border while it's followed. Turns are told relative to the last one, so a
+// curve, its rotations and its mirror images all look alike, and each teaches the others.
+import ./cracks { Direction }
+
+// A zigzag turns the other way from the last turn, as on a staircase. A curl turns the same way
+// again.
+pub type Move = straight | zigzag | curl
+
+pub type Trail {
+  pub readonly heading: Direction,
+  last_turn: Int,  // 1 for right, or -1 for left
+  moves: u64,      // two bits for each, with the newest lowest
+}
+
+// Stands for the moves from before the trail began.
+const unknown_moves = u64.max_value()
+
+pub fn Trail.new(heading: Direction) -> Trail {
+  Trail { heading, last_turn: 1, moves: unknown_moves }
+}
+
+pub fn Trail.direction(self, move: Move) -> Direction {
+  match move {
+    :straight => @heading
+    :zigzag => @heading.turned(-@last_turn)
+    :curl => @heading.turned(@last_turn)
+  }
+}
+
+pub fn Trail.advance(edit self, move: Move) {
+  @heading = @direction(move)
+  if move is :zigzag { @last_turn = -@last_turn }
+  @moves = (@moves <<% 2) | u64(Int(move))
+}
+
+// Returns a number below 4 to the power of `count`.
+pub fn Trail.last_moves(self, count: Int) -> Int { Int(@moves & ((u64(1) << (2 * count)) - 1)) }
+
+test "a staircase is all zigzags, and a pixel's outline is all curls" {
+  var trail = Trail.new(:east)
+  for heading in [Direction.north, Direction.east, Direction.north] {
+    trail.advance(:zigzag)
+    expect trail.heading == heading
+  }
+
+  for heading in [Direction.west, Direction.south, Direction.east] {
+    trail.advance(:curl)
+    expect trail.heading == heading
+  }
+}
