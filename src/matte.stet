@@ -50,6 +50,14 @@ pub fn Layout.height(self) -> Int { @first_runs.size - 1 }
 // Row y has the runs from `first_run(y)` up to `first_run(y + 1)`.
 pub fn Layout.first_run(self, y: Int) -> Size { @first_runs[y] }
 
+// Returns none outside the picture.
+pub fn Layout.run_at(self, x: Int, y: Int) -> Int? {
+  if x < 0 or not 0 <= y < @height() { return none }
+  ends = @ends[@first_run(y)..@first_run(y + 1)]
+  passed = ends.partition_point(end => end <= x)
+  if passed < ends.size { @first_run(y) + passed } else { none }
+}
+
 // Calls visit with each run of row y, its first column and the column after its last.
 pub inline fn Layout.each_run<E>(self, y: Int, visit: fn(Int, Int, Int) fails E) {
   var start = 0

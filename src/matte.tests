@@ -10,6 +10,8 @@ test "rows become runs" {
   matte.add_row([7, 7, 7, 7])
   expect matte.layout.ends == [2, 3, 4, 4] and matte.labels == [7, 0, 7, 7]
   expect matte.layout.first_run(1) == 3
+  expect [-1, 0, 1, 2, 3, 4].map(x => matte.layout.run_at(x, 0)) == [none, 0, 0, 1, 2, none]
+  expect matte.layout.run_at(0, 1) == 3 and matte.layout.run_at(0, each(-1, 2)) is none
 }
 
 test "a run ends at a pixel that differs in any one byte" {

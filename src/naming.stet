@@ -43,7 +43,7 @@ pub fn Namer.rule_out(edit self, index: Int) {
 }
 
 pub fn Namer.write(edit self, edit encoder: Encoder, index: Int, guesses: [Int?]) {
-  require @weight(index) > 0
+  require @allows(index)
 
   _ = @code(edit encoder, index, guesses)
 }
@@ -54,6 +54,8 @@ pub fn Namer.read(edit self, edit decoder: Decoder, guesses: [Int?]) -> Int fail
   decoder.check()
   index
 }
+
+pub fn Namer.allows(self, index: Int) -> Bool { @weight(index) > 0 }
 
 fn Namer.weight(self, index: Int) -> Int { @weights[@first_leaf + index] }
 fn Namer.choices(self) -> Int { @palette_size - @ruled_out.size }
@@ -76,7 +78,7 @@ fn Namer.code(edit self, edit coder: any Coder, index: Int, guesses: [Int?]) -> 
 fn Namer.code_guesses(edit self, edit coder: any Coder, index: Int, guesses: [Int?]) -> Int? {
   for i, slot in guesses {
     guess = slot else continue
-    if @weight(guess) == 0 { continue }
+    if not @allows(guess) { continue }
     if @choices() == 1 { return guess }
     if @hits[i][min(@choices(), many_choices)].code(edit coder, guess == index) { return guess }
     @rule_out(guess)
