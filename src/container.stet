@@ -2,7 +2,7 @@
 //
 //   3 bytes    "FCB"
 //   1 byte     the format's version, which is 1
-//   1 byte     the method: 0 for row runs
+//   1 byte     the method: 0 for row runs, or 1 for borders
 //   1 byte     the samples in a pixel, 1 or 3
 //   3 varints  the width, the height and the maximum sample, in LEB128
 //   the body   one stream from the arithmetic coder: the palette, and then what the method stores
@@ -13,6 +13,7 @@
 import crc
 import leb128
 import ./arithmetic { Malformed }
+import ./borders
 import ./matte { Channels, Matte, MaxSample, Shape, Side }
 import ./palette { Palette }
 import ./row_runs
@@ -23,6 +24,7 @@ const checksum_size = 4
 
 table Method | code: u8 {
   row_runs   | 0
+  borders    | 1
 }
 
 pub table BadFile | message: Str {
@@ -34,8 +36,11 @@ pub table BadFile | message: Str {
 
 pub fn compress(picture: Matte) -> List<u8> {
   palette = Palette.of(picture.labels)
-  body = row_runs.encode(picture, palette, Int.max_value()) else panic("there's no limit")
-  wrap(:row_runs, picture.shape, body)
+  traced = borders.encode(picture, palette)
+  match row_runs.encode(picture, palette, max_size: traced.size - 1) {
+    some(runs) => wrap(:row_runs, picture.shape, runs)
+    none => wrap(:borders, picture.shape, traced)
+  }
 }
 
 pub fn decompress(file: [u8]) -> Matte fails BadFile {
@@ -66,6 +71,7 @@ fn decode(contents: [u8]) -> Matte fails Malformed {
   (method, shape, body) = read_header(contents) else fail Malformed {}
   match method {
     :row_runs => row_runs.decode(body, shape)
+    :borders => borders.decode(body, shape)
   }
 }
 

@@ -1,10 +1,54 @@
-import ./pictures { Sketch, art }
+import ./pictures { Grid, Sketch, art, draw, noise }
 
 fn with_checksum(start: [u8]) -> List<u8> { concat([start, crc.crc32(0, start).le_bytes()]) }
 
 test "every pixel comes back" (sketch: Sketch) {
   picture = sketch.grid().matte()
   expect decompress(compress(picture)) == picture
+}
+
+fn method_of(grid: Grid) -> Method? {
+  read_header(checked_contents(compress(grid.matte()))).map(((method, _, _)) => method)
+}
+
+test "a drawing is stored as borders, and speckle as row runs" {
+  expect method_of(draw(64, 64, (x, y) => Int(x * x + y * y < 3000))) == :borders
+  expect method_of(noise(64, 64, labels: each(2, 3))) == :row_runs
+}
+
+test "row runs are chosen exactly when they're smaller" (sketch: Sketch) {
+  picture = sketch.grid().matte()
+  palette = Palette.of(picture.labels)
+  runs = row_runs.encode(picture, palette, Int.max_value()) else panic("there's no limit")
+  as_runs = wrap(:row_runs, picture.shape, runs)
+  as_borders = wrap(:borders, picture.shape, borders.encode(picture, palette))
+  expect compress(picture) == if as_runs.size < as_borders.size { as_runs } else { as_borders }
+}
+
+// Whatever gets past the checksum has to be refused, or else be a whole picture.
+fn expect_refused_or_whole(method: Method, shape: Shape, body: [u8]) {
+  picture = decompress(wrap(method, shape, body)) catch e {
+    expect e == :malformed
+    return
+  }
+
+  var repainted = Matte.new(shape)
+  picture.each_row(row => repainted.add_row(row))
+  expect repainted == picture
+}
+
+test "a forged body can't crash the decoder" (sketch: Sketch, method: Method, at: u16, byte: u8) {
+  picture = sketch.grid().matte()
+  palette = Palette.of(picture.labels)
+  var body = match method {
+    :row_runs => row_runs.encode(picture, palette, Int.max_value()) else panic("there's no limit")
+    :borders => borders.encode(picture, palette)
+  }
+
+  place = Int(at) % body.size
+  expect_refused_or_whole(method, picture.shape, body[..place])
+  body[place] = byte
+  expect_refused_or_whole(method, picture.shape, body)
 }
 
 test "the header, worked by hand" {
