@@ -10,13 +10,14 @@ pub type Trail {
   pub readonly heading: Direction,
   last_turn: Int,  // 1 for right, or -1 for left
   moves: u64,      // two bits for each, with the newest lowest
+  stretches: u32,  // the straight moves since each of the last four turns, a byte for each
 }
 
 // Stands for the moves from before the trail began.
 const unknown_moves = u64.max_value()
 
 pub fn Trail.new(heading: Direction) -> Trail {
-  Trail { heading, last_turn: 1, moves: unknown_moves }
+  Trail { heading, last_turn: 1, moves: unknown_moves, stretches: 0 }
 }
 
 pub fn Trail.direction(self, move: Move) -> Direction {
@@ -31,10 +32,17 @@ pub fn Trail.advance(edit self, move: Move) {
   @heading = @direction(move)
   if move is :zigzag { @last_turn = -@last_turn }
   @moves = (@moves <<% 2) | u64(Int(move))
+  if move is not :straight {
+    @stretches = @stretches <<% 8
+  } else if @stretches & 255 < 255 {
+    @stretches += 1
+  }
 }
 
 // Returns a number below 4 to the power of `count`.
 pub fn Trail.last_moves(self, count: Int) -> Int { Int(@moves & ((u64(1) << (2 * count)) - 1)) }
+
+pub fn Trail.last_stretches(self, count: Int) -> Int { Int(@stretches) & ((1 << (8 * count)) - 1) }
 
 test "a staircase is all zigzags, and a pixel's outline is all curls" {
   var trail = Trail.new(:east)

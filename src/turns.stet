@@ -2,25 +2,22 @@
 import ./adaptive { Estimate }
 import ./arithmetic { Coder }
 import ./cracks { Exits }
+import ./mixing { Mixer }
 import ./trail { Move, Trail }
 
-const order = 5
-
 pub type TurnModel {
-  is_junction: List<Estimate>,
+  is_junction: [Estimate; 16],
   junction_has: [Estimate; 3],
-  is_straight: List<Estimate>,
-  is_zigzag: List<Estimate>,
+  is_straight: Mixer<5>,
+  is_zigzag: Mixer<3>,
 }
-
-fn estimates(moves: Int) -> List<Estimate> { List.filled(1 << (2 * moves), Estimate.new()) }
 
 pub fn TurnModel.new() -> TurnModel {
   TurnModel {
-    is_junction: estimates(2),
+    is_junction: [Estimate.new(); 16],
     junction_has: [Estimate.new(); 3],
-    is_straight: estimates(order),
-    is_zigzag: estimates(order),
+    is_straight: Mixer.new(1),
+    is_zigzag: Mixer.new(1),
   }
 }
 
@@ -32,16 +29,33 @@ pub fn TurnModel.code(edit self, edit coder: any Coder, trail: Trail, exits: Exi
     return @code_junction(edit coder, trail, exits, back)
   }
 
-  context = trail.last_moves(order)
-  move: Move = if @is_straight[context].code(edit coder, exits.has(trail.heading)) {
+  move: Move = if @code_straight(edit coder, trail, exits.has(trail.heading)) {
     :straight
-  } else if @is_zigzag[context].code(edit coder, exits.has(trail.direction(:zigzag))) {
+  } else if @code_zigzag(edit coder, trail, exits.has(trail.direction(:zigzag))) {
     :zigzag
   } else {
     :curl
   }
 
   back.plus(trail.direction(move))
+}
+
+// The last moves tell most on a steep slope, and the last stretches on a shallow one.
+fn TurnModel.code_straight(edit self, edit coder: any Coder, trail: Trail, bit: Bool) -> Bool {
+  contexts = [
+    trail.last_moves(4),
+    trail.last_moves(10),
+    trail.last_moves(20),
+    trail.last_stretches(2),
+    trail.last_stretches(3),
+  ]
+
+  @is_straight.code(edit coder, contexts, 0, bit)
+}
+
+fn TurnModel.code_zigzag(edit self, edit coder: any Coder, trail: Trail, bit: Bool) -> Bool {
+  contexts = [trail.last_moves(3), trail.last_moves(8), trail.last_stretches(1)]
+  @is_zigzag.code(edit coder, contexts, 0, bit)
 }
 
 // A junction lacks one of the three ways on at most, so once one is missing the rest are known.
