@@ -16,6 +16,10 @@ pub fn Direction.turned(self, quarters: Int) -> Direction {
 
 pub fn Direction.opposite(self) -> Direction { @turned(2) }
 
+// A zigzag turns the other way from the last turn, as on a staircase. A curl turns the same way
+// again.
+pub type Move = straight | zigzag | curl
+
 pub data Vertex { x: Int, y: Int }
 
 pub fn Vertex.step(self, direction: Direction) -> Vertex {

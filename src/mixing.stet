@@ -4,7 +4,7 @@ import ./adaptive { Estimate }
 import ./arithmetic { Chance, Coder, certain }
 
 // Log-odds are in 256ths. Beyond this limit, a Chance can't tell them apart.
-const odds_unit = 256
+pub const odds_unit = 256
 const max_odds = 11 * odds_unit
 
 // The log-odds of each chance, after dropping its lowest bits.
@@ -31,21 +31,25 @@ const learning_shift = 16
 // Each of the n contexts is hashed into its own table of this many bits.
 const slot_bits = 14
 
-pub type Mixer<n> { estimates: List<Estimate>, weight_sets: List<[Int; n]> }
+data Weights<n, m> { contexts: [Int; n], hints: [Int; m] }
 
-pub fn Mixer.new(situations: Size) -> Mixer<n> {
+pub type Mixer<n, m> { estimates: List<Estimate>, weight_sets: List<Weights<n, m>> }
+
+pub fn Mixer.new(situations: Size) -> Mixer<n, m> {
+  half = 1 << (weight_bits - 1)
   Mixer {
     estimates: List.filled(n << slot_bits, Estimate.new()),
-    weight_sets: List.filled(situations, [(3 << weight_bits) / (2 * n); n]),
+    weight_sets: List.filled(situations, Weights { contexts: [half / n; n], hints: [half / m; m] }),
   }
 }
 
-// Codes a bit by what has followed each of its contexts before, with the weights that have done
-// best in this situation. Then they all learn from it.
+// Codes a bit by what has followed each of its contexts before, and by the caller's own log-odds in
+// `hints`, with the weights that have done best in this situation. Then they all learn from it.
 pub fn Mixer.code(
   edit self,
   edit coder: any Coder,
   contexts: [Int; n],
+  hints: [Int; m],
   situation: Int,
   bit: Bool,
 ) -> Bool {
@@ -54,20 +58,28 @@ pub fn Mixer.code(
   for i in 0..n {
     slots[i] = (i << slot_bits) + hash(contexts[i])
     odds[i] = odds_of[@estimates[slots[i]].chance() >> dropped_bits]
-    sum += odds[i] * weights[i]
+    sum += odds[i] * weights.contexts[i]
   }
+
+  for i in 0..m { sum += hints[i] * weights.hints[i] }
 
   chance = Chance(chance_of[(sum >> weight_bits).clamp(-max_odds, max_odds) + max_odds])
   coded = coder.code(bit, chance)
 
   error = Int(coded) * certain - chance
   for i in 0..n {
-    change = (odds[i] * error + (1 << (learning_shift - 1))) >> learning_shift
-    weights[i] = (weights[i] + change).clamp(-max_weight, max_weight)
+    correct(edit weights.contexts[i], odds[i], error)
     @estimates[slots[i]].learn(coded)
   }
 
+  for i in 0..m { correct(edit weights.hints[i], hints[i], error) }
+
   coded
+}
+
+fn correct(edit weight: Int, odds: Int, error: Int) {
+  change = (odds * error + (1 << (learning_shift - 1))) >> learning_shift
+  weight = (weight + change).clamp(-max_weight, max_weight)
 }
 
 fn hash(context: Int) -> Int {

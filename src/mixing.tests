@@ -2,15 +2,18 @@ import random
 import ./arithmetic { Decoder, Encoder }
 
 fn encoded(bits: [([Int; 2], Bool)]) -> List<u8> {
-  var encoder = Encoder.new(), mixer = Mixer<2>.new(1)
-  for (contexts, bit) in bits { _ = mixer.code(edit encoder, contexts, 0, bit) }
+  var encoder = Encoder.new(), mixer = Mixer<2, 1>.new(1)
+  for (contexts, bit) in bits { _ = mixer.code(edit encoder, contexts, [0], 0, bit) }
   encoder.finish()
 }
 
 test "bits come back" (bits: List<([Int; 2], Bool)>) {
   bytes = encoded(bits)
-  var decoder = Decoder.new(bytes), mixer = Mixer<2>.new(1)
-  for (contexts, bit) in bits { expect mixer.code(edit decoder, contexts, 0, false) == bit }
+  var decoder = Decoder.new(bytes), mixer = Mixer<2, 1>.new(1)
+  for (contexts, bit) in bits {
+    expect mixer.code(edit decoder, contexts, [0], 0, false) == bit
+  }
+
   decoder.finish()
 }
 
@@ -22,6 +25,18 @@ test "one context that tells the answer is enough" {
   })
 
   expect encoded(bits).size <= 10
+}
+
+test "a hint that tells the answer is enough, even if it's backward" {
+  var rng = random.new(1), encoder = Encoder.new(), mixer = Mixer<2, 1>.new(1)
+  hint = each(-1000, 1000)
+  for _ in 0..4000 {
+    bit = rng.below(2) == 1
+    _ = mixer.code(edit encoder, [0, 0], [if bit { hint } else { -hint }], 0, bit)
+  }
+
+  // Without the hint, it would take 500 bytes. A backward one has to be unlearned first.
+  expect encoder.size() <= if hint > 0 { 20 } else { 40 }
 }
 
 test "the two tables undo each other" {

@@ -6,9 +6,9 @@
 // both, so an end costs nothing, and no border is stored twice.
 import ./adaptive { Estimate, Numbers }
 import ./arithmetic { Decoder, Encoder, Malformed }
-import ./cracks { CrackMap, Direction, Exits, Vertex, no_exits }
+import ./cracks { CrackMap, Direction, Exits, Move, Vertex, no_exits }
 import ./matte { Layout, Shape }
-import ./trail { Move, Trail }
+import ./trail { Trail }
 import ./turns { TurnModel }
 
 type Model { has_more: Estimate, gaps: Numbers, turns: TurnModel }
@@ -127,9 +127,9 @@ fn walk<E>(start: Vertex, arrive: fn(Vertex, Trail) -> Exits? fails E) {
   while waiting.pop() is some((from, heading)) {
     var vertex = from.step(heading), trail = Trail.new(heading)
     while arrive(vertex, trail) is some(exits) {
-      // At a junction, the trail goes on by the gentlest way, and the others wait.
+      // At a junction, the trail goes on by the smoothest way, and the others wait.
       var chosen: Move? = none
-      for move in Move.all {
+      for move in trail.moves_by_smoothness() {
         direction = trail.direction(move)
         if not exits.has(direction) { continue }
         if chosen is none { chosen = move } else { waiting.push((vertex, direction)) }

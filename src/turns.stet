@@ -1,22 +1,23 @@
 // Predicts and codes where a border goes from each vertex.
 import ./adaptive { Estimate }
 import ./arithmetic { Coder }
-import ./cracks { Exits }
-import ./mixing { Mixer }
-import ./trail { Move, Trail }
+import ./cracks { Exits, Move }
+import ./curve
+import ./mixing { Mixer, odds_unit }
+import ./trail { Trail }
 
 pub type TurnModel {
-  is_junction: [Estimate; 16],
+  is_junction: Estimate,
   junction_has: [Estimate; 3],
-  is_straight: Mixer<5>,
-  is_zigzag: Mixer<3>,
+  is_straight: Mixer<3, 2>,
+  is_zigzag: Mixer<3, 2>,
 }
 
 pub fn TurnModel.new() -> TurnModel {
   TurnModel {
-    is_junction: [Estimate.new(); 16],
+    is_junction: Estimate.new(),
     junction_has: [Estimate.new(); 3],
-    is_straight: Mixer.new(1),
+    is_straight: Mixer.new(curve.steadiness_levels),
     is_zigzag: Mixer.new(1),
   }
 }
@@ -25,7 +26,7 @@ pub fn TurnModel.new() -> TurnModel {
 // and at least one other, since a border has no loose ends.
 pub fn TurnModel.code(edit self, edit coder: any Coder, trail: Trail, exits: Exits) -> Exits {
   back = Exits.only(trail.heading.opposite())
-  if @is_junction[trail.last_moves(2)].code(edit coder, exits.count() > 2) {
+  if @is_junction.code(edit coder, exits.count() > 2) {
     return @code_junction(edit coder, trail, exits, back)
   }
 
@@ -42,20 +43,21 @@ pub fn TurnModel.code(edit self, edit coder: any Coder, trail: Trail, exits: Exi
 
 // The last moves tell most on a steep slope, and the last stretches on a shallow one.
 fn TurnModel.code_straight(edit self, edit coder: any Coder, trail: Trail, bit: Bool) -> Bool {
-  contexts = [
-    trail.last_moves(4),
-    trail.last_moves(10),
-    trail.last_moves(20),
-    trail.last_stretches(2),
-    trail.last_stretches(3),
-  ]
-
-  @is_straight.code(edit coder, contexts, 0, bit)
+  contexts = [trail.last_moves(4), trail.last_moves(16), trail.last_stretches(3)]
+  hints = [hint(trail.quick.straight_margin()), hint(trail.steady.straight_margin())]
+  @is_straight.code(edit coder, contexts, hints, trail.steady.steadiness(), bit)
 }
 
 fn TurnModel.code_zigzag(edit self, edit coder: any Coder, trail: Trail, bit: Bool) -> Bool {
   contexts = [trail.last_moves(3), trail.last_moves(8), trail.last_stretches(1)]
-  @is_zigzag.code(edit coder, contexts, 0, bit)
+  hints = [hint(trail.quick.zigzag_margin()), hint(trail.steady.zigzag_margin())]
+  @is_zigzag.code(edit coder, contexts, hints, 0, bit)
+}
+
+// Turns standard deviations into rough log-odds. They're capped, since a corner can come at any
+// time.
+fn hint(margin: F64) -> Int {
+  (margin * F64(3 * odds_unit)).to_int_clamped(-8 * odds_unit, 8 * odds_unit)
 }
 
 // A junction lacks one of the three ways on at most, so once one is missing the rest are known.
