@@ -51,6 +51,12 @@ test "a forged body can't crash the decoder" (sketch: Sketch, method: Method, at
   expect_refused_or_whole(method, picture.shape, body)
 }
 
+test "a border that runs into a dead end is refused" {
+  shape = Shape { width: 5, height: 18, channels: :gray, max_sample: 255 }
+  body: List<u8> = [0xf9, 0xfd, 0x92, 0, 0x36, 0x80, 0xf4, 8, 0xad, 0, 0xa8, 0xe8, 0x40, 0x96]
+  expect decompress(wrap(:borders, shape, body)) fails :malformed
+}
+
 test "the header, worked by hand" {
   shape = Shape { width: 300, height: 2, channels: :color, max_sample: 127 }
   expect wrap(:row_runs, shape, [9]) == with_checksum(['F', 'C', 'B', 1, 0, 3, 0xac, 2, 2, 127, 9])

@@ -61,14 +61,10 @@ pub fn CrackMap.new() -> CrackMap {
 fn tile_key(vertex: Vertex) -> Int { ((vertex.y >> 4) << 32) | (vertex.x >> 4) }
 fn shift_in_row(vertex: Vertex) -> Int { 4 * (vertex.x & 15) }
 
-fn exits_in_row(row: u64, vertex: Vertex) -> Exits {
-  Exits { bits: Int((row >> shift_in_row(vertex)) & 15) }
-}
-
-inline fn CrackMap.edit_row<T>(edit self, vertex: Vertex, change: fn(edit u64) -> T) -> T {
+// Makes the vertex's tile the one that's quick to reach, and creates it if need be.
+pub inline fn CrackMap.go_to(edit self, vertex: Vertex) {
   key = tile_key(vertex)
   if key != @last_key { @go_to_tile(key) }
-  change(edit @tiles[@last_number][vertex.y & 15])
 }
 
 fn CrackMap.go_to_tile(edit self, key: Int) {
@@ -77,23 +73,30 @@ fn CrackMap.go_to_tile(edit self, key: Int) {
   if @last_number == @tiles.size { @tiles.push([0; 16]) }
 }
 
-pub fn CrackMap.exits(self, vertex: Vertex) -> Exits {
+pub inline fn CrackMap.exits(self, vertex: Vertex) -> Exits {
   key = tile_key(vertex)
   number = if key == @last_key { @last_number } else { @tile_numbers.get(key) else return no_exits }
-  exits_in_row(@tiles[number][vertex.y & 15], vertex)
+  Exits { bits: Int((@tiles[number][vertex.y & 15] >> shift_in_row(vertex)) & 15) }
+}
+
+// What a vertex's neighbors say of it. A neighbor with no exits says nothing.
+pub data Known { settled: Exits, present: Exits }
+
+pub inline fn CrackMap.known_at(self, vertex: Vertex) -> Known {
+  var settled = 0, present = 0
+  for i in 0..4 {
+    direction = Direction.all[i]
+    neighbor = @exits(vertex.step(direction))
+    settled |= Int(neighbor != no_exits) << i
+    present |= Int(neighbor.has(direction.opposite())) << i
+  }
+
+  Known { settled: Exits { bits: settled }, present: Exits { bits: present } }
 }
 
 pub fn CrackMap.add(edit self, vertex: Vertex, exits: Exits) {
-  @edit_row(vertex, (edit row) => { row |= u64(exits.bits) << shift_in_row(vertex) })
-}
-
-// Returns the vertex's exits, and leaves it with none. Its neighbors keep theirs.
-pub fn CrackMap.remove(edit self, vertex: Vertex) -> Exits {
-  @edit_row(vertex, (edit row) => {
-    exits = exits_in_row(row, vertex)
-    row &= ~(u64(15) << shift_in_row(vertex))
-    exits
-  })
+  @go_to(vertex)
+  @tiles[@last_number][vertex.y & 15] |= u64(exits.bits) << shift_in_row(vertex)
 }
 
 fn CrackMap.add_crack(edit self, from: Vertex, direction: Direction) {

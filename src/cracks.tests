@@ -19,13 +19,13 @@ test "the cracks give back the runs" (sketch: Sketch) {
   expect CrackMap.of(picture).layout(picture.shape) == picture.layout
 }
 
-test "removing a vertex leaves the others, even at the largest size" {
+test "tiles are told apart, even at the largest size" {
   near = Vertex { x: 15, y: 15 }
   far = Vertex { x: (1 << 31) - 1, y: (1 << 31) - 1 }
   var cracks = CrackMap.new()
   cracks.add_crack(near, :west)
   cracks.add_crack(far, :north)
-  expect cracks.remove(near) == Exits.only(:west) and cracks.remove(near) == no_exits
+  expect cracks.exits(near) == Exits.only(:west) and cracks.exits(near.step(:east)) == no_exits
   expect cracks.exits(near.step(:west)) == Exits.only(:east)
   expect cracks.exits(far) == Exits.only(:north)
 }

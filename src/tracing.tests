@@ -1,38 +1,55 @@
 import ./pictures { Grid, Sketch, art }
 
-// Returns the vertices that are stored by their positions, and those stored by their exits.
-fn stored_vertices(grid: Grid) -> (List<Vertex>, List<Vertex>) {
+// Returns where each network starts, and each crack or gap that the walk had to ask about, as the
+// two vertices at its ends.
+fn questions(grid: Grid) -> (List<Vertex>, List<(Vertex, Vertex)>) {
   picture = grid.matte()
-  var starts = List<Vertex>(), others = List<Vertex>()
-  each_network(CrackMap.of(picture), picture.layout, (start, edit rest) => {
+  var starts = List<Vertex>(), asked = List<(Vertex, Vertex)>()
+  each_start(CrackMap.of(picture), picture.layout, (start, edit cracks, edit reached) => {
     starts.push(start)
-    remove_network(edit rest, picture.shape, start, (vertex, _, _) => others.push(vertex))
+    walk(edit reached, picture.shape, start, (vertex, _, known) => {
+      for direction in Direction.all {
+        if not known.settled.has(direction) { asked.push(ends(vertex, direction)) }
+      }
+
+      cracks.exits(vertex)
+    })
   })
 
-  (starts, others)
+  (starts, asked)
 }
 
-test "each vertex of each border is stored once, and nothing else is" (sketch: Sketch) {
-  grid = sketch.grid()
-  (starts, others) = stored_vertices(grid)
-  stored = Set.of(starts + others)
-  expect stored.size == starts.size + others.size
+fn ends(from: Vertex, direction: Direction) -> (Vertex, Vertex) {
+  if direction is :east | :south {
+    (from, from.step(direction))
+  } else {
+    (from.step(direction), from)
+  }
+}
 
-  for y in 1..grid.height {
-    for x in 1..grid.width {
-      is_on_border =
-        [(x - 1, y - 1), (x, y - 1), (x - 1, y)].any(other => grid.differs(other, (x, y)))
-      expect stored.has(Vertex { x, y }) == is_on_border
+test "each crack is stored once, by a start or by a question" (sketch: Sketch) {
+  grid = sketch.grid()
+  var (starts, stored) = questions(grid)
+  for start in starts {
+    for direction in Direction.all {
+      if start_exits(start).has(direction) { stored.push(ends(start, direction)) }
     }
   }
 
-  expect others.all(vertex => 0 < vertex.x < grid.width and 0 < vertex.y < grid.height)
+  distinct = Set.of(stored)
+  expect distinct.size == stored.size
+  for y in 0..grid.height {
+    for x in 0..grid.width {
+      if grid.differs((x, y - 1), (x, y)) { expect distinct.has(ends(Vertex { x, y }, :east)) }
+      if grid.differs((x - 1, y), (x, y)) { expect distinct.has(ends(Vertex { x, y }, :south)) }
+    }
+  }
 }
 
 test "only a network that's apart from the rest needs a position" {
-  expect stored_vertices(art("aa aa")).0 == []
-  expect stored_vertices(art("aaaa abaa aaca aaaa")).0 == [Vertex { x: 1, y: 1 }]
-  expect stored_vertices(art("aaaaa bbbbb bbcbb bbbbb")).0
+  expect questions(art("aa aa")).0 == []
+  expect questions(art("aaaa abaa aaca aaaa")).0 == [Vertex { x: 1, y: 1 }]
+  expect questions(art("aaaaa bbbbb bbcbb bbbbb")).0
     == [Vertex { x: 0, y: 1 }, Vertex { x: 2, y: 2 }]
 }
 

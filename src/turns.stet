@@ -1,33 +1,44 @@
 // Predicts and codes where a border goes from each vertex.
+import arrays
 import ./adaptive { Estimate }
 import ./arithmetic { Coder }
-import ./cracks { Exits, Move }
+import ./cracks { Exits, Known, Move }
 import ./curve
 import ./mixing { Mixer, odds_unit }
 import ./trail { Trail }
 
 pub type TurnModel {
   is_junction: Estimate,
-  junction_has: [Estimate; 3],
   is_straight: Mixer<3, 2>,
   is_zigzag: Mixer<3, 2>,
+  has_way: Mixer<3, 2>,
 }
 
 pub fn TurnModel.new() -> TurnModel {
   TurnModel {
     is_junction: Estimate.new(),
-    junction_has: [Estimate.new(); 3],
     is_straight: Mixer.new(curve.steadiness_levels),
     is_zigzag: Mixer.new(1),
+    has_way: Mixer.new(Move.all.size),
   }
 }
 
 // Codes the exits of the vertex that the trail has reached. They include the one that leads back,
 // and at least one other, since a border has no loose ends.
-pub fn TurnModel.code(edit self, edit coder: any Coder, trail: Trail, exits: Exits) -> Exits {
+pub fn TurnModel.code(
+  edit self,
+  edit coder: any Coder,
+  trail: Trail,
+  known: Known,
+  exits: Exits,
+) -> Exits {
   back = Exits.only(trail.heading.opposite())
+  if known.settled != back {
+    return @code_ways(edit coder, trail, known, exits, at_least: 1)
+  }
+
   if @is_junction.code(edit coder, exits.count() > 2) {
-    return @code_junction(edit coder, trail, exits, back)
+    return @code_ways(edit coder, trail, known, exits, at_least: 2)
   }
 
   move: Move = if @code_straight(edit coder, trail, exits.has(trail.heading)) {
@@ -44,8 +55,7 @@ pub fn TurnModel.code(edit self, edit coder: any Coder, trail: Trail, exits: Exi
 // The last moves tell most on a steep slope, and the last stretches on a shallow one.
 fn TurnModel.code_straight(edit self, edit coder: any Coder, trail: Trail, bit: Bool) -> Bool {
   contexts = [trail.last_moves(4), trail.last_moves(16), trail.last_stretches(3)]
-  hints = [hint(trail.quick.straight_margin()), hint(trail.steady.straight_margin())]
-  @is_straight.code(edit coder, contexts, hints, trail.steady.steadiness(), bit)
+  @is_straight.code(edit coder, contexts, straight_hints(trail), trail.steady.steadiness(), bit)
 }
 
 fn TurnModel.code_zigzag(edit self, edit coder: any Coder, trail: Trail, bit: Bool) -> Bool {
@@ -54,29 +64,57 @@ fn TurnModel.code_zigzag(edit self, edit coder: any Coder, trail: Trail, bit: Bo
   @is_zigzag.code(edit coder, contexts, hints, 0, bit)
 }
 
+// Codes a bit for each way on, unless it's known, or is needed to make up `at_least` of them.
+fn TurnModel.code_ways(
+  edit self,
+  edit coder: any Coder,
+  trail: Trail,
+  known: Known,
+  exits: Exits,
+  at_least: Int,
+) -> Exits {
+  // The context is all that's known, and each bit is added to it as it's found.
+  var context = 1
+  for move in Move.all {
+    direction = trail.direction(move)
+    context = 3 * context + Int(known.settled.has(direction)) + Int(known.present.has(direction))
+  }
+
+  var coded = known.present, possible = 3 - (known.settled.count() - known.present.count())
+  for move in Move.all {
+    direction = trail.direction(move)
+    if known.settled.has(direction) { continue }
+    is_there =
+      possible <= at_least or @code_way(edit coder, trail, move, context, exits.has(direction))
+    if is_there { coded = coded.plus(direction) } else { possible -= 1 }
+    context = 2 * context + Int(is_there)
+  }
+
+  coded
+}
+
+fn TurnModel.code_way(
+  edit self,
+  edit coder: any Coder,
+  trail: Trail,
+  move: Move,
+  context: Int,
+  bit: Bool,
+) -> Bool {
+  question = 4 * context + Int(move)
+  contexts = arrays.map(
+    [trail.last_moves(1), trail.last_moves(4), trail.last_stretches(2)],
+    history => (question << 16) | history,
+  )
+  @has_way.code(edit coder, contexts, straight_hints(trail), Int(move), bit)
+}
+
+fn straight_hints(trail: Trail) -> [Int; 2] {
+  [hint(trail.quick.straight_margin()), hint(trail.steady.straight_margin())]
+}
+
 // Turns standard deviations into rough log-odds. They're capped, since a corner can come at any
 // time.
 fn hint(margin: F64) -> Int {
   (margin * F64(3 * odds_unit)).to_int_clamped(-8 * odds_unit, 8 * odds_unit)
-}
-
-// A junction lacks one of the three ways on at most, so once one is missing the rest are known.
-fn TurnModel.code_junction(
-  edit self,
-  edit coder: any Coder,
-  trail: Trail,
-  exits: Exits,
-  back: Exits,
-) -> Exits {
-  var coded = back, is_one_missing = false
-  for move in Move.all {
-    direction = trail.direction(move)
-    if is_one_missing or @junction_has[Int(move)].code(edit coder, exits.has(direction)) {
-      coded = coded.plus(direction)
-    } else {
-      is_one_missing = true
-    }
-  }
-
-  coded
 }
