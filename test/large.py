@@ -1,0 +1,76 @@
+#!/usr/bin/env python3
+"""Runs large and awkward pictures through the built program, $PROGRAM, and prints sizes and times."""
+import math
+import os
+import random
+import subprocess
+import sys
+import time
+
+sys.dont_write_bytecode = True
+from scene import scene
+
+ROW_RUNS, BORDERS, EITHER = 0, 1, None
+
+
+def run(command, data):
+    start = time.monotonic()
+    done = subprocess.run([os.environ["PROGRAM"], command, "-", "-"], input=data,
+                          stdout=subprocess.PIPE, check=True, timeout=120)
+    return done.stdout, time.monotonic() - start
+
+
+def check(name, picture, method, max_size):
+    compressed, encode_time = run("encode", picture)
+    back, decode_time = run("decode", compressed)
+    print(f"{name}: {len(picture):,} to {len(compressed):,} bytes,",
+          f"encoded in {encode_time:.3f} s and decoded in {decode_time:.3f} s")
+    assert back == picture, "the picture changed"
+    assert method in (EITHER, compressed[4]), "it was stored by the other method"
+    assert len(compressed) <= max_size, f"it should take at most {max_size:,} bytes"
+
+
+def gray(width, height, pixels, max_sample=255):
+    return b"P5\n%d %d\n%d\n" % (width, height, max_sample) + pixels
+
+
+def color(width, height, pixels):
+    return b"P6\n%d %d\n255\n" % (width, height) + pixels
+
+
+def in_color(picture, width, height):
+    pixels = bytearray(3 * width * height)
+    for channel, factor in enumerate([37, 101, 211]):
+        shades = bytes(label * factor % 256 for label in range(256))
+        pixels[channel::3] = picture[-width * height:].translate(shades)
+    return color(width, height, pixels)
+
+
+def snake(side):
+    """One border that winds over the whole picture."""
+    wall, lane = b"\1" * (side - 1), b"\0" * side
+    return gray(side, side, (lane + wall + b"\0" + lane + b"\0" + wall) * (side // 4))
+
+
+def thin_rings(side):
+    """Circles one pixel thick, whose pieces touch only at corners."""
+    distances = (math.isqrt(x * x + y * y) for y in range(side) for x in range(side))
+    return gray(side, side, bytes(0 if d % 40 else 1 + d // 40 for d in distances))
+
+
+noise = random.Random(1).randbytes
+frame = scene(3840, 2160, seed=1)
+check("4K frame", frame, BORDERS, 2900)
+check("4K frame in color", in_color(frame, 3840, 2160), BORDERS, 3100)
+check("8K frame", scene(7680, 4320, seed=3), BORDERS, 5000)
+check("8K of one label", gray(7680, 4320, bytes(7680 * 4320)), BORDERS, 20)
+check("thin rings", thin_rings(1000), BORDERS, 4400)
+check("snake", snake(2000), BORDERS, 3000)
+check("one row", gray(4_000_000, 1, b"a" * 3_000_000 + b"b" * 1_000_000), BORDERS, 30)
+check("one column", gray(1, 4_000_000, b"a" * 3_000_000 + b"b" * 1_000_000), BORDERS, 30)
+check("8-bit noise", gray(1920, 1080, noise(1920 * 1080)), ROW_RUNS, 2_080_000)
+
+# Here neighbors are almost never equal, so the borders and the run lengths both cost next to nothing.
+# The names are the whole file, and the two methods come within a few bytes of each other.
+check("16-bit noise", gray(1000, 500, noise(1_000_000), 65535), EITHER, 1_020_000)
+check("color noise", color(1000, 500, noise(1_500_000)), EITHER, 1_700_000)
