@@ -97,3 +97,16 @@ test "an impossible header is refused" {
     expect decompress(with_checksum(concat([magic, [version], header]))) fails :malformed
   }
 }
+
+const saved_drawing: [u8] = embed "../test/golden/drawing.fcb"
+const saved_speckle: [u8] = embed "../test/golden/speckle.fcb"
+
+// A round trip can't notice that a prediction has changed, which would strand every saved file.
+test "files that were saved in version 1 still give their pixels" {
+  (file, pixels_crc) = each((saved_drawing, 0x324fbbc6), (saved_speckle, 0x8c6be1ad))
+  picture = decompress(file)
+  var found = u32(0)
+  picture.each_row(row => { found = crc.crc32(found, row) })
+  expect found == pixels_crc
+  expect compress(picture) == file
+}

@@ -35,3 +35,10 @@ expect_text err 'no such file or folder'
 
 expect_exit 0 "$PROGRAM" --help
 expect_text out usage
+
+# The built program's arithmetic has to be exactly that of the program that saved these.
+golden=$(dirname "$0")/golden
+"$PROGRAM" decode "$golden/drawing.fcb" - | cksum > sum
+expect_text sum '2755964492 230415'
+"$PROGRAM" decode "$golden/speckle.fcb" - | cksum > sum
+expect_text sum '3986014239 3613'
