@@ -44,6 +44,11 @@ pub fn compress(picture: Matte) -> List<u8> {
 }
 
 pub fn decompress(file: [u8]) -> Matte fails BadFile {
+  // No picture comes from a file whose checksum is wrong.
+  claim if succeeds {
+    file.size >= 8 and file.le32(file.size - 4) == crc.crc32(0, file[..file.size - 4])
+  }
+
   decode(checked_contents(file)) catch Malformed(_) { fail BadFile.malformed }
 }
 
@@ -58,6 +63,8 @@ fn wrap(method: Method, shape: Shape, body: [u8]) -> List<u8> {
 
 // Returns what lies between the version and the checksum.
 fn checked_contents(file: [u8]) -> [u8] fails BadFile {
+  claim never panics
+
   if not file.starts_with(magic) { fail :not_compressed }
   if file.get(magic.size) is some(found) and found != version { fail :other_version }
 
@@ -76,6 +83,8 @@ fn decode(contents: [u8]) -> Matte fails Malformed {
 }
 
 fn read_header(contents: [u8]) -> (Method, Shape, [u8])? {
+  claim never panics
+
   [method_code, channel_count, ..] = contents else return none
   method = try Method.all.first_where(known => known.code == method_code)
   channels = try Channels.all.first_where(known => known.count == channel_count)

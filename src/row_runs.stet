@@ -34,6 +34,8 @@ fn Model.end_run(edit self, index: Int) {
 
 // Returns none as soon as it's clear that the result would be over `max_size` bytes.
 pub fn encode(picture: Matte, palette: Palette, max_size: Int) -> List<u8>? {
+  claim if result is some(bytes) { bytes.size <= max_size }
+
   var encoder = Encoder.new(), model = Model.new(palette)
   palette.write(edit encoder)
   for y in 0..picture.shape.height {
