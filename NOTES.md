@@ -21,3 +21,6 @@
 - Pixels that touch only at a corner aren't neighbors, so they may be separate regions with one label.
 - A picture file with anything after its last row, such as a second picture, is refused, since that
   part would be lost. So is one with a sample above its header's maximum.
+- When both methods give the same size, the picture is stored as borders.
+- A picture has from 1 to 2,147,483,647 pixels on each side, as in Netpbm's own tools.
+- The output may not be the same file as the input.
