@@ -1,5 +1,4 @@
 // Predicts and codes where a border goes from each vertex.
-import arrays
 import ./adaptive { Estimate }
 import ./arithmetic { Coder }
 import ./cracks { Exits, Known, Move }
@@ -101,11 +100,14 @@ fn TurnModel.code_way(
   context: Int,
   bit: Bool,
 ) -> Bool {
-  question = 4 * context + Int(move)
-  contexts = arrays.map(
-    [trail.last_moves(1), trail.last_moves(4), trail.last_stretches(2)],
-    history => (question << 16) | history,
-  )
+  // Each history fits in the 16 bits below the question.
+  question = (4 * context + Int(move)) << 16
+  contexts = [
+    question | trail.last_moves(1),
+    question | trail.last_moves(4),
+    question | trail.last_stretches(2),
+  ]
+
   @has_way.code(edit coder, contexts, straight_hints(trail), Int(move), bit)
 }
 
