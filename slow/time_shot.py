@@ -1,0 +1,56 @@
+"""Encodes and then decodes each frame of a shot, and prints the times for each kind of frame.
+
+    python3 slow/time_shot.py SHOT_FOLDER OUTPUT_FOLDER PROGRAM...
+
+The programs take turns, and have to write the same files. A frame's time is its best of three.
+"""
+import collections
+import filecmp
+import os
+import sys
+import time
+
+ROUNDS = int(os.environ.get("ROUNDS", 3))
+
+
+def run(*command):
+    """Returns the seconds that it took, and its peak memory in MB."""
+    start = time.monotonic()
+    _, status, usage = os.wait4(os.posix_spawn(command[0], command, os.environ), 0)
+    assert status == 0, f"{command} failed"
+    return time.monotonic() - start, usage.ru_maxrss / 1024
+
+
+def round_trip(program, picture, compressed, back):
+    costs = run(program, "encode", picture, compressed) + run(program, "decode", compressed, back)
+    assert filecmp.cmp(picture, back, shallow=False), f"{program} changed {picture}"
+    with open(compressed, "rb") as file:
+        contents = file.read()
+    os.remove(compressed)
+    os.remove(back)
+    return contents, costs
+
+
+def report(program, kinds):
+    print(f"{program}\n{'':14}frames  encode ms      MB  decode ms      MB")
+    for kind, frames in sorted(kinds.items()):
+        encode, encode_peak, decode, decode_peak = zip(*frames)
+        print(f"{kind:14}{len(frames):6}{1000 * sum(encode) / len(frames):11.1f}{max(encode_peak):8.1f}"
+              f"{1000 * sum(decode) / len(frames):11.1f}{max(decode_peak):8.1f}")
+    encode, _, decode, _ = map(sum, zip(*sum(kinds.values(), [])))
+    print(f"The shot takes {encode:.2f} s to encode and {decode:.2f} s to decode.\n")
+
+
+shot, output, *programs = sys.argv[1:]
+os.makedirs(output, exist_ok=True)
+results = {program: collections.defaultdict(list) for program in programs}
+for name in sorted(os.listdir(shot)):
+    paths = os.path.join(shot, name), os.path.join(output, "frame.fcb"), os.path.join(output, "frame.pnm")
+    rounds = [[round_trip(program, *paths) for program in programs] for _ in range(ROUNDS)]
+    assert len({contents for trips in rounds for contents, _ in trips}) == 1, f"they differ on {name}"
+    for program, trips in zip(programs, zip(*rounds)):
+        best = tuple(map(min, zip(*(costs for _, costs in trips))))
+        results[program][name[3:-4]].append(best)
+
+for program, kinds in results.items():
+    report(program, kinds)
