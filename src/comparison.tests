@@ -1,0 +1,97 @@
+// Compares the program with the plain version in plain/, which has to write and accept the very
+// same files.
+import crc
+import ./container
+import ./matte { Channels, Matte, Shape }
+import ./pictures { Grid, Sketch, draw, noise }
+import ./plain/container as plain
+import ./plain/matte as plain_matte
+
+// Spreads each of the grid's labels over the bytes of a pixel.
+data Depth { channels: Channels, is_deep: Bool }
+
+fn Depth.pixels(self, grid: Grid) -> List<u8> {
+  size = @channels.count * (if @is_deep { 2 } else { 1 })
+  List.filled_by(size * grid.pixels.size, i => {
+    label = grid.pixels[i / size]
+    if size == 1 or Int(label) % size == i % size { label } else { 7 }
+  })
+}
+
+fn Depth.shape(self, grid: Grid) -> Shape {
+  max_sample = if @is_deep { 65535 } else { 255 }
+  Shape { width: grid.width, height: grid.height, channels: @channels, max_sample }
+}
+
+fn compressed(shape: Shape, pixels: [u8]) -> List<u8> {
+  var picture = Matte.new(shape)
+  for row in pixels.chunks(shape.row_size()) { picture.add_row(row) }
+  container.compress(picture)
+}
+
+fn plainly_compressed(shape: Shape, pixels: [u8]) -> List<u8> {
+  Shape { width, height, max_sample, .. } = shape
+  channels = plain_matte.Channels.all[Int(shape.channels)]
+  var picture = plain_matte.Matte.new(plain_matte.Shape { width, height, channels, max_sample })
+  for row in pixels.chunks(shape.row_size()) { picture.add_row(row) }
+  plain.compress(picture)
+}
+
+fn decompressed(file: [u8]) -> List<u8>? {
+  picture = container.decompress(file) catch _ { return none }
+  var pixels = List<u8>()
+  picture.each_row(row => pixels.extend(row))
+  pixels
+}
+
+fn plainly_decompressed(file: [u8]) -> List<u8>? {
+  picture = plain.decompress(file) catch _ { return none }
+  var pixels = List<u8>()
+  picture.each_row(row => pixels.extend(row))
+  pixels
+}
+
+fn expect_same_file(grid: Grid, depth: Depth) {
+  pixels = depth.pixels(grid)
+  file = compressed(depth.shape(grid), pixels)
+  expect file == plainly_compressed(depth.shape(grid), pixels)
+  expect decompressed(file) == pixels
+}
+
+// Repeats the grid at a larger size, sheared so that its borders aren't only upright and level.
+fn enlarged(grid: Grid, width: Int, height: Int) -> Grid {
+  draw(width, height, (x, y) => grid.at((3 * x + y) / 7 % grid.width, y / 2 % grid.height))
+}
+
+type Extent = Int where 1 <= it <= 140
+
+test "a sketch is saved as the plain version saves it" (sketch: Sketch, depth: Depth) {
+  expect_same_file(sketch.grid(), depth)
+}
+
+test "so is a larger picture" (sketch: Sketch, depth: Depth, width: Extent, height: Extent) {
+  set_time_limit(120s)
+  expect_same_file(enlarged(sketch.grid(), width, height), depth)
+}
+
+test "so is noise" {
+  expect_same_file(noise(192, 128, labels: each(2, 3, 256)), Depth {
+    channels: :gray,
+    is_deep: false,
+  })
+}
+
+test "a forged file is read or refused as the plain version does" (
+  sketch: Sketch,
+  from_end: u16,
+  byte: u8,
+) {
+  grid = sketch.grid()
+  var file = compressed(grid.matte().shape, grid.pixels)
+  file.truncate(file.size - 4)
+
+  // The version, the method and the samples in a pixel come before the width.
+  file[file.size - 1 - Int(from_end) % (file.size - 6)] = byte
+  file.put_le32(crc.crc32(0, file))
+  expect decompressed(file) == plainly_decompressed(file)
+}
