@@ -11,20 +11,31 @@ const memory = 255
 // How far an estimate moves toward a bit, in 65,536ths, after seeing each number of them.
 const rates: List<u16> = List.filled_by(memory + 1, seen => u16(2 * 65536 / (2 * seen + 3)))
 
+// How far a chance is above a half. A new estimate is then all zeros, so the part of a large table
+// that's never used takes no memory.
+type Lean = i32 where -one / 2 <= it < one / 2
+
 // The chance of one kind of bit.
-pub type Estimate { fine_chance: u32, pub readonly seen: u8 }
+pub type Estimate { lean: Lean, seen: u8 }
 
-pub fn Estimate.new() -> Estimate { Estimate { fine_chance: one / 2, seen: 0 } }
+pub fn Estimate.new() -> Estimate { Estimate { lean: 0, seen: 0 } }
 
-pub fn Estimate.chance(self) -> Chance { max(Int(@fine_chance >> extra_bits), 1) }
+pub inline fn Estimate.chance(self) -> Chance { max((Int(@lean) >> extra_bits) + certain / 2, 1) }
 
-pub fn Estimate.learn(edit self, bit: Bool) {
-  target = if bit { one - 1 } else { 0 }
-  @fine_chance = u32(Int(@fine_chance) + (((target - Int(@fine_chance)) * rates[@seen]) >> 16))
+// The chance's top bits.
+pub const rough_bits = 12
+
+pub inline fn Estimate.rough_chance(self) -> Int {
+  (Int(@lean) >> (extra_bits + 16 - rough_bits)) + (1 << (rough_bits - 1))
+}
+
+pub inline fn Estimate.learn(edit self, bit: Bool) {
+  target = Int(bit) * (one - 1) - one / 2
+  @lean = i32(Int(@lean) + (((target - Int(@lean)) * rates[@seen]) >> 16))
   @seen += u8(Int(@seen < memory))
 }
 
-pub fn Estimate.code(edit self, edit coder: any Coder, bit: Bool) -> Bool {
+pub inline fn Estimate.code(edit self, edit coder: any Coder, bit: Bool) -> Bool {
   coded = coder.code(bit, @chance())
   @learn(coded)
   coded
@@ -54,7 +65,7 @@ pub fn Numbers.read(edit self, edit decoder: Decoder, below: Int) -> Int fails M
   number
 }
 
-fn Numbers.code(edit self, edit coder: any Coder, number: u64) -> u64 {
+inline fn Numbers.code(edit self, edit coder: any Coder, number: u64) -> u64 {
   wanted_position = number.bit_width() - 1
   var node = 1
   for i in reverse 0..6 {

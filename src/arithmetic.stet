@@ -17,13 +17,13 @@ pub trait Coder { code(edit self, bit: Bool, chance: Chance) -> Bool }
 data Interval { low: u32 = 0, high: u32 = 0xffff_ffff }
 
 // Returns the last number of the part that stands for true.
-fn Interval.split(self, chance: Chance) -> u32 {
+inline fn Interval.split(self, chance: Chance) -> u32 {
   require @low < @high
 
   // Neither value of the bit is left without a number to stand for it.
   claim @low <= result < @high
 
-  @low + u32(Int(@high - @low) * chance / certain)
+  @low + u32((Int(@high - @low) * chance) >> 16)
 }
 
 fn Interval.narrow(edit self, bit: Bool, split: u32) {
@@ -31,7 +31,7 @@ fn Interval.narrow(edit self, bit: Bool, split: u32) {
 }
 
 // Once both ends begin with the same byte, no later bit can change it.
-fn Interval.has_settled_byte(self) -> Bool { @low >> 24 == @high >> 24 }
+fn Interval.has_settled_byte(self) -> Bool { @low ^ @high < 1 << 24 }
 
 fn Interval.drop_byte(edit self) {
   @low = @low <<% 8
@@ -43,7 +43,7 @@ pub type Encoder { interval: Interval, output: List<u8> }
 pub fn Encoder.new() -> Encoder { Encoder { interval: Interval {}, output: [] } }
 
 pub Encoder is Coder {
-  fn code(edit self, bit: Bool, chance: Chance) -> Bool {
+  inline fn code(edit self, bit: Bool, chance: Chance) -> Bool {
     @interval.narrow(bit, @interval.split(chance))
     while @interval.has_settled_byte() {
       @output.push(u8(@interval.low >> 24))
@@ -74,13 +74,13 @@ pub fn Decoder.new(input: [u8]) -> Decoder {
 }
 
 // Past the end, this reads zeros, and `check` reports it if there were too many.
-fn Decoder.read_byte(edit self) {
+inline fn Decoder.read_byte(edit self) {
   @window = (@window <<% 8) | u32(@input.get(@position) else 0)
   @position += 1
 }
 
 pub Decoder is Coder {
-  fn code(edit self, _bit: Bool, chance: Chance) -> Bool {
+  inline fn code(edit self, _bit: Bool, chance: Chance) -> Bool {
     split = @interval.split(chance)
     bit = @window <= split
     @interval.narrow(bit, split)

@@ -1,22 +1,23 @@
 // Blends several estimates of one bit, and learns which of them to trust. It adds them up as
 // log-odds, so a confident estimate outweighs one that knows nothing. Coding uses only integers.
-import ./adaptive { Estimate }
+import ./adaptive { Estimate, rough_bits }
 import ./arithmetic { Chance, Coder, certain }
 
 // Log-odds are in 256ths. Beyond this limit, a Chance can't tell them apart.
 pub const odds_unit = 256
 const max_odds = 11 * odds_unit
+pub type Odds = i16 where -max_odds <= it <= max_odds
 
-// The log-odds of each chance, after dropping its lowest bits.
-const dropped_bits = 4
-
-const odds_of: List<i16> = List.filled_by(certain >> dropped_bits, i => {
-  chance = (F64(i) + 0.5) / F64(certain >> dropped_bits)
+// The log-odds of each rough chance.
+const odds_of: List<Odds> = List.filled_by(1 << rough_bits, i => {
+  chance = (F64(i) + 0.5) / F64(1 << rough_bits)
   i16(rounded((chance / (1.0 - chance)).ln() * F64(odds_unit)))
 })
 
 // The chance for each log-odds, starting from `-max_odds`.
-const chance_of: List<u16> = List.filled_by(2 * max_odds + 1, i => {
+type ShortChance = u16 where it > 0
+
+const chance_of: List<ShortChance> = List.filled_by(2 * max_odds + 1, i => {
   u16(rounded(F64(certain) / (1.0 + (F64(max_odds - i) / F64(odds_unit)).exp())))
 })
 
@@ -28,60 +29,74 @@ const weight_bits = 16
 const max_weight = 16 << weight_bits
 const learning_shift = 16
 
-// Each of the n contexts is hashed into its own table of this many bits.
+type Weight = i32 where -max_weight <= it <= max_weight
+
+// A bit is predicted from three contexts and two hints.
+const context_count = 3
+const hint_count = 2
+const input_count = context_count + hint_count
+pub type Hints = [Odds; hint_count]
+
+// Each context has its own table, with this many bits to a slot's number.
 const slot_bits = 14
+pub type Slot = Int where 0 <= it < 1 << slot_bits
 
-data Weights<n, m> { contexts: [Int; n], hints: [Int; m] }
+// No two contexts below 256 share a slot, so a table that has only those needs no hash.
+pub inline fn slot_of(context: u32) -> Slot {
+  Int((u64(context) *% 0x9e37_79b9_7f4a_7c15) >> (64 - slot_bits))
+}
 
-pub type Mixer<n, m> { estimates: List<Estimate>, weight_sets: List<Weights<n, m>> }
+pub const situation_count = 16
+pub type Situation = Int where 0 <= it < situation_count
 
-pub fn Mixer.new(situations: Size) -> Mixer<n, m> {
+pub type Mixer {
+  estimates: Box<[[Estimate; 1 << slot_bits]; context_count]>,
+  weight_sets: [[Weight; 8]; situation_count],
+}
+
+pub fn Mixer.new() -> Mixer {
   half = 1 << (weight_bits - 1)
+  var weights: [Weight; 8] = [0; 8]
+  weights[..context_count].fill(i32(half / context_count))
+  weights[context_count..input_count].fill(i32(half / hint_count))
   Mixer {
-    estimates: List.filled(n << slot_bits, Estimate.new()),
-    weight_sets: List.filled(situations, Weights { contexts: [half / n; n], hints: [half / m; m] }),
+    estimates: Box.of([[Estimate.new(); 1 << slot_bits]; context_count]),
+    weight_sets: [weights; situation_count],
   }
 }
 
 // Codes a bit by what has followed each of its contexts before, and by the caller's own log-odds in
 // `hints`, with the weights that have done best in this situation. Then they all learn from it.
-pub fn Mixer.code(
+pub inline fn Mixer.code(
   edit self,
   edit coder: any Coder,
-  contexts: [Int; n],
-  hints: [Int; m],
-  situation: Int,
+  slots: [Slot; context_count],
+  hints: Hints,
+  situation: Situation,
   bit: Bool,
 ) -> Bool {
   edit weights = @weight_sets[situation]
-  var slots = [0; n], odds = [0; n], sum = 0
-  for i in 0..n {
-    slots[i] = (i << slot_bits) + hash(contexts[i])
-    odds[i] = odds_of[@estimates[slots[i]].chance() >> dropped_bits]
-    sum += odds[i] * weights.contexts[i]
-  }
+  a = odds_of[@estimates[0][slots[0]].rough_chance()]
+  b = odds_of[@estimates[1][slots[1]].rough_chance()]
+  c = odds_of[@estimates[2][slots[2]].rough_chance()]
+  sum = Int(a) * weights[0]
+    + Int(b) * weights[1]
+    + Int(c) * weights[2]
+    + Int(hints[0]) * weights[3]
+    + Int(hints[1]) * weights[4]
 
-  for i in 0..m { sum += hints[i] * weights.hints[i] }
-
-  chance = Chance(chance_of[(sum >> weight_bits).clamp(-max_odds, max_odds) + max_odds])
+  chance: Chance = Int(chance_of[(sum >> weight_bits).clamp(-max_odds, max_odds) + max_odds])
   coded = coder.code(bit, chance)
 
-  error = Int(coded) * certain - chance
-  for i in 0..n {
-    correct(edit weights.contexts[i], odds[i], error)
-    @estimates[slots[i]].learn(coded)
+  error = i32(Int(coded) * certain - chance)
+  inputs: [i32; 8] = [a, b, c, hints[0], hints[1], 0, 0, 0]
+  for k in 0..8 {
+    change = (inputs[k] * error + (1 << (learning_shift - 1))) >> learning_shift
+    weights[k] = (weights[k] + change).clamp(-max_weight, max_weight)
   }
 
-  for i in 0..m { correct(edit weights.hints[i], hints[i], error) }
-
+  @estimates[0][slots[0]].learn(coded)
+  @estimates[1][slots[1]].learn(coded)
+  @estimates[2][slots[2]].learn(coded)
   coded
-}
-
-fn correct(edit weight: Int, odds: Int, error: Int) {
-  change = (odds * error + (1 << (learning_shift - 1))) >> learning_shift
-  weight = (weight + change).clamp(-max_weight, max_weight)
-}
-
-fn hash(context: Int) -> Int {
-  Int((u64.wrap(context) *% 0x9e37_79b9_7f4a_7c15) >> (64 - slot_bits))
 }

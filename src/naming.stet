@@ -13,12 +13,13 @@ pub const max_guesses = 3
 const many_choices = 8
 
 pub type Namer {
-  // A binary tree with its root at 1. Leaf `first_leaf + i` has the weight of index i, or 0 while
-  // it's ruled out, and every other node has the sum of its two children.
+  // A binary tree with its root at 1. Leaf `first_leaf + i` has the weight of index i, and every
+  // other node has the sum of its two children. Ruling an index out leaves the tree alone, since a
+  // guess is usually right.
   weights: List<Int>,
-  first_leaf: Int,
-  palette_size: Int,
-  ruled_out: List<(Int, Int)>,  // each index, with the weight to give back to it
+  first_leaf: Size,
+  is_out: List<Bool>,
+  ruled_out: List<Int>,
   hits: [[Estimate; many_choices + 1]; max_guesses],
 }
 
@@ -31,51 +32,47 @@ pub fn Namer.new(palette_size: Size) -> Namer {
   for node in reverse 1..first_leaf { weights[node] = weights[2 * node] + weights[2 * node + 1] }
 
   hits = [[Estimate.new(); many_choices + 1]; max_guesses]
-  Namer { weights, first_leaf, palette_size, ruled_out: [], hits }
+  Namer { weights, first_leaf, is_out: List.filled(palette_size, false), ruled_out: [], hits }
 }
 
 // This lasts until the next index has been coded.
-pub fn Namer.rule_out(edit self, index: Int) {
-  weight = @weight(index)
-  if weight == 0 { return }
-  @ruled_out.push((index, weight))
-  @add_weight(index, -weight)
+pub inline fn Namer.rule_out(edit self, index: Int) {
+  if @is_out[index] { return }
+  @is_out[index] = true
+  @ruled_out.push(index)
 }
 
-pub fn Namer.write(edit self, edit encoder: Encoder, index: Int, guesses: [Int?]) {
+pub inline fn Namer.write(edit self, edit encoder: Encoder, index: Int, guesses: [Int?]) {
   require @allows(index)
 
   _ = @code(edit encoder, index, guesses)
 }
 
-pub fn Namer.read(edit self, edit decoder: Decoder, guesses: [Int?]) -> Int fails Malformed {
+pub inline fn Namer.read(edit self, edit decoder: Decoder, guesses: [Int?]) -> Int fails Malformed {
   if @choices() == 0 { fail Malformed {} }
   index = @code(edit decoder, 0, guesses)
   decoder.check()
   index
 }
 
-pub fn Namer.allows(self, index: Int) -> Bool { @weight(index) > 0 }
+pub fn Namer.allows(self, index: Int) -> Bool { not @is_out[index] }
 
-fn Namer.weight(self, index: Int) -> Int { @weights[@first_leaf + index] }
-fn Namer.choices(self) -> Int { @palette_size - @ruled_out.size }
+fn Namer.choices(self) -> Int { @is_out.size - @ruled_out.size }
 
-fn Namer.add_weight(edit self, index: Int, amount: Int) {
-  var node = @first_leaf + index
-  while node > 0 {
-    @weights[node] += amount
-    node >>= 1
-  }
-}
-
-fn Namer.code(edit self, edit coder: any Coder, index: Int, guesses: [Int?]) -> Int {
+inline fn Namer.code(edit self, edit coder: any Coder, index: Int, guesses: [Int?]) -> Int {
   coded = @code_guesses(edit coder, index, guesses) else @code_by_weight(edit coder, index)
-  for (other, weight) in @ruled_out.take() { @add_weight(other, weight) }
+  for other in @ruled_out { @is_out[other] = false }
+  @ruled_out.clear()
   coded
 }
 
 // Returns the guess that was right, if any was. Those that were wrong are ruled out.
-fn Namer.code_guesses(edit self, edit coder: any Coder, index: Int, guesses: [Int?]) -> Int? {
+inline fn Namer.code_guesses(
+  edit self,
+  edit coder: any Coder,
+  index: Int,
+  guesses: [Int?],
+) -> Int? {
   for i, slot in guesses {
     guess = slot else continue
     if not @allows(guess) { continue }
@@ -87,21 +84,29 @@ fn Namer.code_guesses(edit self, edit coder: any Coder, index: Int, guesses: [In
   none
 }
 
-// Walks down the tree, and codes a bit wherever there's weight on both sides.
-fn Namer.code_by_weight(edit self, edit coder: any Coder, index: Int) -> Int {
-  var node = 1
+// Walks down the tree, and codes a bit wherever both sides have weight that isn't ruled out.
+inline fn Namer.code_by_weight(edit self, edit coder: any Coder, index: Int) -> Int {
+  var node = 1, total = @weights[1]
+  for other in @ruled_out { total -= @weights[@first_leaf + other] }
+
   for level in reverse 0..@first_leaf.trailing_zeros() {
-    (left, right) = (@weights[2 * node], @weights[2 * node + 1])
-    goes_right = if left == 0 or right == 0 {
-      left == 0
-    } else {
-      coder.code((index >> level) & 1 == 1, max(right * certain / (left + right), 1))
+    var right = @weights[2 * node + 1]
+    for other in @ruled_out {
+      leaf = @first_leaf + other
+      right -= Int(leaf >> level == 2 * node + 1) * @weights[leaf]
     }
 
+    goes_right = if right == 0 or right == total {
+      right == total
+    } else {
+      coder.code((index >> level) & 1 == 1, max(right * certain / total, 1))
+    }
+
+    @weights[node] += 2
+    total = if goes_right { right } else { total - right }
     node = 2 * node + Int(goes_right)
   }
 
-  coded = node - @first_leaf
-  @add_weight(coded, 2)
-  coded
+  @weights[node] += 2
+  node - @first_leaf
 }

@@ -2,23 +2,17 @@
 import ./adaptive { Estimate }
 import ./arithmetic { Coder }
 import ./cracks { Exits, Known, Move }
-import ./curve
-import ./mixing { Mixer, odds_unit }
+import ./mixing { Hints, Mixer, Odds, Slot, odds_unit, slot_of }
 import ./trail { Trail }
 
-pub type TurnModel {
-  is_junction: Estimate,
-  is_straight: Mixer<3, 2>,
-  is_zigzag: Mixer<3, 2>,
-  has_way: Mixer<3, 2>,
-}
+pub type TurnModel { is_junction: Estimate, is_straight: Mixer, is_zigzag: Mixer, has_way: Mixer }
 
 pub fn TurnModel.new() -> TurnModel {
   TurnModel {
     is_junction: Estimate.new(),
-    is_straight: Mixer.new(curve.steadiness_levels),
-    is_zigzag: Mixer.new(1),
-    has_way: Mixer.new(Move.all.size),
+    is_straight: Mixer.new(),
+    is_zigzag: Mixer.new(),
+    has_way: Mixer.new(),
   }
 }
 
@@ -53,13 +47,21 @@ pub fn TurnModel.code(
 
 // The last moves tell most on a steep slope, and the last stretches on a shallow one.
 fn TurnModel.code_straight(edit self, edit coder: any Coder, trail: Trail, bit: Bool) -> Bool {
-  contexts = [trail.last_moves(4), trail.last_moves(16), trail.last_stretches(3)]
+  contexts: [Slot; 3] = [
+    trail.last_moves(4),
+    slot_of(u32(trail.last_moves(16))),
+    slot_of(u32(trail.last_stretches(3))),
+  ]
   @is_straight.code(edit coder, contexts, straight_hints(trail), trail.steady.steadiness(), bit)
 }
 
 fn TurnModel.code_zigzag(edit self, edit coder: any Coder, trail: Trail, bit: Bool) -> Bool {
-  contexts = [trail.last_moves(3), trail.last_moves(8), trail.last_stretches(1)]
-  hints = [hint(trail.quick.zigzag_margin()), hint(trail.steady.zigzag_margin())]
+  contexts: [Slot; 3] = [
+    trail.last_moves(3),
+    slot_of(u32(trail.last_moves(8))),
+    trail.last_stretches(1),
+  ]
+  hints: Hints = [hint(trail.quick.zigzag_margin()), hint(trail.steady.zigzag_margin())]
   @is_zigzag.code(edit coder, contexts, hints, 0, bit)
 }
 
@@ -102,21 +104,21 @@ fn TurnModel.code_way(
 ) -> Bool {
   // Each history fits in the 16 bits below the question.
   question = (4 * context + Int(move)) << 16
-  contexts = [
-    question | trail.last_moves(1),
-    question | trail.last_moves(4),
-    question | trail.last_stretches(2),
+  contexts: [Slot; 3] = [
+    slot_of(u32(question | trail.last_moves(1))),
+    slot_of(u32(question | trail.last_moves(4))),
+    slot_of(u32(question | trail.last_stretches(2))),
   ]
 
   @has_way.code(edit coder, contexts, straight_hints(trail), Int(move), bit)
 }
 
-fn straight_hints(trail: Trail) -> [Int; 2] {
+fn straight_hints(trail: Trail) -> Hints {
   [hint(trail.quick.straight_margin()), hint(trail.steady.straight_margin())]
 }
 
 // Turns standard deviations into rough log-odds. They're capped, since a corner can come at any
 // time.
-fn hint(margin: F64) -> Int {
-  (margin * F64(3 * odds_unit)).to_int_clamped(-8 * odds_unit, 8 * odds_unit)
+fn hint(margin: F64) -> Odds {
+  i16((margin * F64(3 * odds_unit)).to_int_clamped(-8 * odds_unit, 8 * odds_unit))
 }
