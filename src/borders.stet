@@ -5,7 +5,9 @@ import ./matte { Layout, Matte, Shape }
 import ./naming { Namer }
 import ./palette { Palette }
 import ./regions { Regions }
+import ./recording { Recorder }
 import ./tracing
+import ./walker { Walker }
 
 pub fn encode(picture: Matte, palette: Palette) -> List<u8> {
   cracks = CrackMap.of(picture)
@@ -15,7 +17,9 @@ pub fn encode(picture: Matte, palette: Palette) -> List<u8> {
 
   var encoder = Encoder.new()
   palette.write(edit encoder)
-  tracing.write(edit encoder, cracks, picture.layout, picture.shape)
+  var walker = Walker.new(cracks, picture.shape), recorder = Recorder.new(encoder)
+  while not walker.is_done() { recorder.add(walker.next_batch(cracks, 8192)) }
+  encoder = recorder.finish()
   _ = name_regions(picture.layout, regions, palette, (run, edit namer, guesses) => {
     index = palette.index_of(picture.labels[run])
     namer.write(edit encoder, index, guesses)

@@ -2,110 +2,156 @@
 // y) is the top left corner of pixel (x, y). The picture's frame has no cracks along it.
 import ./matte { Layout, Matte, Shape }
 
-// These go clockwise, since y grows downward.
-pub table Direction | dx: Int | dy: Int {
-  east              | 1       | 0
-  south             | 0       | 1
-  west              | -1      | 0
-  north             | 0       | -1
+// The directions in which cracks leave a vertex, as a bit for each.
+pub type Exits = Int where 0 <= it < 16
+
+pub table Direction | dx: Int | dy: Int | bit: Exits {
+  west              | -1      | 0       | 1
+  east              | 1       | 0       | 2
+  north             | 0       | -1      | 4
+  south             | 0       | 1       | 8
 }
 
-pub fn Direction.turned(self, quarters: Int) -> Direction {
-  Direction.all[(Int(self) + quarters) & 3]
-}
-
-pub fn Direction.opposite(self) -> Direction { @turned(2) }
-
-// A zigzag turns the other way from the last turn, as on a staircase. A curl turns the same way
-// again.
-pub type Move = straight | zigzag | curl
+pub fn Direction.is_in(self, exits: Exits) -> Bool { exits & @bit != 0 }
+pub fn Direction.opposite(self) -> Direction { Direction.all[Int(self) ^ 1] }
 
 pub data Vertex { x: Int, y: Int }
 
-pub fn Vertex.step(self, direction: Direction) -> Vertex {
+pub inline fn Vertex.step(self, direction: Direction) -> Vertex {
   Vertex { x: @x + direction.dx, y: @y + direction.dy }
 }
 
-// The directions in which cracks leave a vertex, as a bit for each.
-pub data Exits { bits: Nibble }
-type Nibble = Int where 0 <= it < 16
+// Vertices are kept in tiles, with a word for each row. A row of tiles is a band.
+pub const tile_width = 64
+pub const band_height = 16
 
-pub const no_exits = Exits { bits: 0 }
+pub inline fn Vertex.column(self) -> Int { @x & (tile_width - 1) }
+pub inline fn Vertex.row(self) -> Int { @y & (band_height - 1) }
 
-pub fn Exits.only(direction: Direction) -> Exits { Exits { bits: 1 << Int(direction) } }
-pub fn Exits.has(self, direction: Direction) -> Bool { (@bits >> Int(direction)) & 1 == 1 }
-pub fn Exits.count(self) -> Int { u8(@bits).count_ones() }
-
-pub fn Exits.plus(self, direction: Direction) -> Exits {
-  Exits { bits: @bits | Exits.only(direction).bits }
+// Whether all four of its neighbors are in its own tile.
+pub inline fn Vertex.is_inner(self) -> Bool {
+  0 < @column() < tile_width - 1 and 0 < @row() < band_height - 1
 }
 
-// A tile has the exits of 16 by 16 vertices, with a word for each row.
-type Tile = [u64; 16]
+// Each crack is kept at its west or north end.
+pub data CrackRow { east: u64, south: u64 }
+pub type Tile = [CrackRow; band_height]
+pub const blank_tile: Tile = [CrackRow { east: 0, south: 0 }; band_height]
 
-// The exits of every vertex. Only the tiles that a border passes through exist.
+// Only the tiles that a border passes through exist. All others have the number 0, a blank tile's.
 pub type CrackMap {
-  tiles: List<Tile>,
-  tile_numbers: Map<Int, Int>,
+  pub readonly tiles: List<Tile>,
+  keys: List<Int>,  // each tile's place in the picture, in reading order
+  pub readonly band_width: Int where 0 < it <= 1 << 25,
 
-  // A border stays in one tile for a dozen steps or so, which saves most lookups.
-  last_key: Int,
-  last_number: Int,
+  // The number of the tile with each key. It's in the map if it's beyond the list.
+  near_numbers: List<u32>,
+  far_numbers: Map<Int, Int>,
 }
 
-pub fn CrackMap.new() -> CrackMap {
-  CrackMap { tiles: [], tile_numbers: Map(), last_key: -1, last_number: 0 }
+// This covers a billion pixels.
+const max_near_keys = 1 << 20
+
+pub fn CrackMap.new(shape: Shape) -> CrackMap {
+  band_width = shape.width / tile_width + 1
+  key_count = band_width * (shape.height / band_height + 1)
+  near_numbers = List.filled(min(key_count, max_near_keys), u32(0))
+  CrackMap { tiles: [blank_tile], keys: [-1], band_width, near_numbers, far_numbers: Map() }
 }
 
-// Keys sort in reading order.
-fn tile_key(vertex: Vertex) -> Int { ((vertex.y >> 4) << 32) | (vertex.x >> 4) }
-fn shift_in_row(vertex: Vertex) -> Int { 4 * (vertex.x & 15) }
-
-// Makes the vertex's tile the one that's quick to reach, and creates it if need be.
-pub inline fn CrackMap.go_to(edit self, vertex: Vertex) {
-  key = tile_key(vertex)
-  if key != @last_key { @go_to_tile(key) }
+inline fn CrackMap.key(self, vertex: Vertex) -> Int {
+  (vertex.y >> band_height.trailing_zeros()) * @band_width
+    + (vertex.x >> tile_width.trailing_zeros())
 }
 
-fn CrackMap.go_to_tile(edit self, key: Int) {
-  @last_key = key
-  @last_number = @tile_numbers.get_or_insert(key, @tiles.size)
-  if @last_number == @tiles.size { @tiles.push([0; 16]) }
+pub inline fn CrackMap.tile_number(self, vertex: Vertex) -> Int {
+  key = @key(vertex)
+  if 0 <= key < @near_numbers.size { Int(@near_numbers[key]) } else { @far_number(key) }
+}
+
+fn CrackMap.far_number(self, key: Int) -> Int { @far_numbers.get(key) else 0 }
+
+// Returns the number of the vertex's tile, which it creates if need be.
+pub inline fn CrackMap.make_tile(edit self, vertex: Vertex) -> Int {
+  number = @tile_number(vertex)
+  if number != 0 { number } else { @add_tile(vertex, blank_tile) }
+}
+
+// The vertex mustn't have a tile yet.
+pub fn CrackMap.add_tile(edit self, vertex: Vertex, tile: Tile) -> Int {
+  key = @key(vertex)
+  number = @tiles.size
+  if key < @near_numbers.size {
+    @near_numbers[key] = u32(number)
+  } else {
+    @far_numbers[key] = number
+  }
+
+  @keys.push(key)
+  @tiles.push(tile)
+  number
+}
+
+pub inline fn bit_at(word: u64, column: Int) -> Int { Int((word >> column) & 1) }
+
+// `number` is that of the vertex's tile.
+pub inline fn CrackMap.inner_exits(self, number: Int, vertex: Vertex) -> Exits {
+  require vertex.is_inner()
+
+  tile = @tiles[number]
+  (row, column) = (vertex.row(), vertex.column())
+  Int((tile[row].east >> (column - 1)) & 3)
+    | (bit_at(tile[row - 1].south, column) << 2)
+    | (bit_at(tile[row].south, column) << 3)
+}
+
+inline fn CrackMap.row_at(self, vertex: Vertex) -> CrackRow {
+  @tiles[@tile_number(vertex)][vertex.row()]
 }
 
 pub inline fn CrackMap.exits(self, vertex: Vertex) -> Exits {
-  key = tile_key(vertex)
-  number = if key == @last_key { @last_number } else { @tile_numbers.get(key) else return no_exits }
-  Exits { bits: Int((@tiles[number][vertex.y & 15] >> shift_in_row(vertex)) & 15) }
+  (own, left) = (@row_at(vertex), vertex.step(:west))
+  bit_at(@row_at(left).east, left.column())
+    | (bit_at(own.east, vertex.column()) << 1)
+    | (bit_at(@row_at(vertex.step(:north)).south, vertex.column()) << 2)
+    | (bit_at(own.south, vertex.column()) << 3)
 }
 
-// What a vertex's neighbors say of it. A neighbor with no exits says nothing.
-pub data Known { settled: Exits, present: Exits }
-
-pub inline fn CrackMap.known_at(self, vertex: Vertex) -> Known {
-  var settled = 0, present = 0
-  for i in 0..4 {
-    direction = Direction.all[i]
-    neighbor = @exits(vertex.step(direction))
-    settled |= Int(neighbor != no_exits) << i
-    present |= Int(neighbor.has(direction.opposite())) << i
-  }
-
-  Known { settled: Exits { bits: settled }, present: Exits { bits: present } }
+// Adds the exits that are kept at this vertex, which are the east and south ones.
+pub inline fn CrackMap.add_own(edit self, number: Int, vertex: Vertex, exits: Exits) {
+  edit row = @tiles[number][vertex.row()]
+  row.east |= u64((exits >> 1) & 1) << vertex.column()
+  row.south |= u64(exits >> 3) << vertex.column()
 }
 
-pub fn CrackMap.add(edit self, vertex: Vertex, exits: Exits) {
-  @go_to(vertex)
-  @tiles[@last_number][vertex.y & 15] |= u64(exits.bits) << shift_in_row(vertex)
+pub fn CrackMap.add_crack(edit self, from: Vertex, direction: Direction) {
+  to = from.step(direction)
+  @add_own(@make_tile(from), from, direction.bit)
+  @add_own(@make_tile(to), to, direction.opposite().bit)
 }
 
-fn CrackMap.add_crack(edit self, from: Vertex, direction: Direction) {
-  @add(from, Exits.only(direction))
-  @add(from.step(direction), Exits.only(direction.opposite()))
+// A tile, and the vertex at its top left corner.
+pub data Place { number: u32, left: u32, top: u32 }
+
+// Lists the tiles in reading order.
+pub fn CrackMap.places(self) -> List<Place> {
+  var numbers = List.filled_by(@keys.size - 1, i => i + 1)
+  numbers.sort_by_int(number => @keys[number])
+  numbers.map(number => Place {
+    number: u32(number),
+    left: u32(@keys[number] % @band_width * tile_width),
+    top: u32(@keys[number] / @band_width * band_height),
+  })
+}
+
+// Returns the places that row y passes through.
+pub fn band_of(places: [Place], y: Int) -> [Place] {
+  rest = places[places.partition_point(place => Int(place.top) + band_height <= y)..]
+  rest[..rest.partition_point(place => place.top <= y)]
 }
 
 pub fn CrackMap.of(picture: Matte) -> CrackMap {
-  var cracks = CrackMap.new()
+  var cracks = CrackMap.new(picture.shape)
   for y in 0..picture.shape.height {
     picture.layout.each_run(y, (_, x, _) => {
       if x > 0 { cracks.add_crack(Vertex { x, y }, :south) }
@@ -124,21 +170,13 @@ pub fn CrackMap.of(picture: Matte) -> CrackMap {
 
 // Returns the runs that the upright cracks cut the rows into.
 pub fn CrackMap.layout(self, shape: Shape) -> Layout {
-  var places = @tile_numbers.entry_list()
-  places.sort_by_int(place => place.key)
-
-  var layout = Layout.new(), band_start = 0, band_end = 0
+  places = @places()
+  var layout = Layout.new()
   for y in 0..shape.height {
-    if y & 15 == 0 {
-      band_start = band_end
-      while band_end < places.size and places[band_end].key >> 32 == y >> 4 { band_end += 1 }
-    }
-
-    for place in places[band_start..band_end] {
-      left = 16 * (place.key & 0xffff_ffff)
-      var upright = (@tiles[place.value][y & 15] >> Int(Direction.south)) & 0x1111_1111_1111_1111
+    for place in band_of(places, y) {
+      var upright = @tiles[place.number][y % band_height].south
       while upright != 0 {
-        layout.add_run(left + upright.trailing_zeros() / 4)
+        layout.add_run(place.left + upright.trailing_zeros())
         upright &= upright - 1
       }
     }

@@ -5,11 +5,16 @@ test "there's a crack exactly where two pixels differ" (sketch: Sketch) {
   cracks = CrackMap.of(grid.matte())
   for y in 0..=grid.height {
     for x in 0..=grid.width {
-      exits = cracks.exits(Vertex { x, y })
-      expect exits.has(:east) == grid.differs((x, y - 1), (x, y))
-      expect exits.has(:south) == grid.differs((x - 1, y), (x, y))
-      expect exits.has(:west) == grid.differs((x - 1, y - 1), (x - 1, y))
-      expect exits.has(:north) == grid.differs((x - 1, y - 1), (x, y - 1))
+      vertex = Vertex { x, y }
+      exits = cracks.exits(vertex)
+      if vertex.is_inner() {
+        expect cracks.inner_exits(cracks.tile_number(vertex), vertex) == exits
+      }
+
+      expect Direction.east.is_in(exits) == grid.differs((x, y - 1), (x, y))
+      expect Direction.south.is_in(exits) == grid.differs((x - 1, y), (x, y))
+      expect Direction.west.is_in(exits) == grid.differs((x - 1, y - 1), (x - 1, y))
+      expect Direction.north.is_in(exits) == grid.differs((x - 1, y - 1), (x, y - 1))
     }
   }
 }
@@ -22,10 +27,10 @@ test "the cracks give back the runs" (sketch: Sketch) {
 test "tiles are told apart, even at the largest size" {
   near = Vertex { x: 15, y: 15 }
   far = Vertex { x: (1 << 31) - 1, y: (1 << 31) - 1 }
-  var cracks = CrackMap.new()
+  var cracks = CrackMap.new(Shape { width: far.x, height: far.y, channels: :gray, max_sample: 1 })
   cracks.add_crack(near, :west)
   cracks.add_crack(far, :north)
-  expect cracks.exits(near) == Exits.only(:west) and cracks.exits(near.step(:east)) == no_exits
-  expect cracks.exits(near.step(:west)) == Exits.only(:east)
-  expect cracks.exits(far) == Exits.only(:north)
+  expect cracks.exits(near) == Direction.west.bit and cracks.exits(near.step(:east)) == 0
+  expect cracks.exits(near.step(:west)) == Direction.east.bit
+  expect cracks.exits(far) == Direction.north.bit
 }

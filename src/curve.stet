@@ -11,7 +11,7 @@
 // The encoder and the decoder have to agree to the last bit. So coding uses only the operations
 // that IEEE 754 defines exactly: + - * / and the square root.
 import math { tau }
-import ./cracks { Move }
+import ./courses { Move }
 
 // The constants in this file were tuned on drawings of splines and polygons, from 640 to 7,680
 // wide.
@@ -25,107 +25,168 @@ const corner_deviations = 2.0
 // The variance of the bend where a curve begins, as at a corner.
 const unknown_bend = 1.0 / 65536.0
 
-data Belief { offset: F64, slope: F64, bend: F64 }
+// Several filters side by side, each in a lane of a vector. One step of a filter is a long chain of
+// operations that wait for each other, so a few more lanes take no longer.
+pub type Curves<n> {
+  offset: [F64; n],
+  slope: [F64; n],
+  bend: [F64; n],
 
-// The covariances of a Belief's parts, by their initials.
-data Doubt { oo: F64, os: F64, ob: F64, ss: F64, sb: F64, bb: F64 }
-
-pub type Curve {
-  mean: Belief,
-  doubt: Doubt,
-  sharpness: F64,  // one over the offset's standard deviation
+  // The covariances of those three, by their initials.
+  oo: [F64; n],
+  os: [F64; n],
+  ob: [F64; n],
+  ss: [F64; n],
+  sb: [F64; n],
+  bb: [F64; n],
+  sharpness: [F64; n],  // one over the offset's standard deviation
 }
 
-pub fn Curve.new() -> Curve {
-  doubt = Doubt { oo: 0.5, os: 0.25, ob: 0.0, ss: 0.25, sb: 0.0, bb: unknown_bend }
-  Curve { mean: Belief { offset: 0.5, slope: 0.5, bend: 0.0 }, doubt, sharpness: doubt.sharpness() }
+pub inline fn Curves.new() -> Curves<n> {
+  Curves {
+    offset: [0.5; n],
+    slope: [0.5; n],
+    bend: [0.0; n],
+    oo: [0.5; n],
+    os: [0.25; n],
+    ob: [0.0; n],
+    ss: [0.25; n],
+    sb: [0.0; n],
+    bb: [unknown_bend; n],
+    sharpness: [first_sharpness; n],
+  }
 }
 
-fn Doubt.sharpness(self) -> F64 { 1.0 / (@oo + blur).sqrt() }
+const first_sharpness = sharpness_of(0.5)
+
+inline fn sharpness_of(variance: F64) -> F64 { 1.0 / (variance + blur).sqrt() }
+
+// Begins again in each lane that has a 1.
+pub inline fn Curves.restart(edit self, lanes: [i32; n]) {
+  fresh = Curves<n>.new()
+  for k in 0..n {
+    is_new = lanes[k] == 1
+    @offset[k] = if is_new { fresh.offset[k] } else { @offset[k] }
+    @slope[k] = if is_new { fresh.slope[k] } else { @slope[k] }
+    @bend[k] = if is_new { fresh.bend[k] } else { @bend[k] }
+    @oo[k] = if is_new { fresh.oo[k] } else { @oo[k] }
+    @os[k] = if is_new { fresh.os[k] } else { @os[k] }
+    @ob[k] = if is_new { fresh.ob[k] } else { @ob[k] }
+    @ss[k] = if is_new { fresh.ss[k] } else { @ss[k] }
+    @sb[k] = if is_new { fresh.sb[k] } else { @sb[k] }
+    @bb[k] = if is_new { fresh.bb[k] } else { @bb[k] }
+    @sharpness[k] = if is_new { fresh.sharpness[k] } else { @sharpness[k] }
+  }
+}
 
 // By how many standard deviations the curve clears the nearer center. It's negative if a turn is
 // due.
-pub fn Curve.straight_margin(self) -> F64 { (1.0 - (@mean.offset - 1.0).abs()) * @sharpness }
+pub inline fn Curves.straight_margin(self, k: Int) -> F64 {
+  (1.0 - (@offset[k] - 1.0).abs()) * @sharpness[k]
+}
 
 // In the same units, how much likelier a zigzag is than a curl.
-pub fn Curve.zigzag_margin(self) -> F64 { (1.0 - @mean.offset) * @sharpness }
-
-pub const steadiness_levels = 16
+pub inline fn Curves.zigzag_margin(self, k: Int) -> F64 { (1.0 - @offset[k]) * @sharpness[k] }
 
 // How well the bend is known. It grows along a smooth border.
-pub fn Curve.steadiness(self) -> Int {
-  (0.0001 / @doubt.bb).to_int_clamped(0, 1 << 30).bit_width() / 2
+pub inline fn Curves.steadiness(self, k: Int) -> i32 {
+  i32((0.0001 / @bb[k]).to_int_clamped(0, 1 << 30))
+}
+
+// After a turn, the diagonal is measured from the new heading, along which the move was straight.
+// So the belief is multiplied by `sign`, and then `drop` is taken from its offset and its slope.
+// The move passed the center at 2 if the offset was above `upper`, and otherwise the one at 0.
+pub data Turns<n> { sign: [F64; n], drop: [F64; n], upper: [F64; n] }
+
+pub inline fn Turns.of(moves: [Move; n]) -> Turns<n> {
+  var turns = Turns { sign: [0.0; n], drop: [0.0; n], upper: [0.0; n] }
+  for k in 0..n {
+    turns.sign[k] = [1.0, -1.0, 1.0][moves[k]]
+    turns.drop[k] = [0.0, 0.0, 2.0][moves[k]]
+    turns.upper[k] = [1.0, F64.infinity(), F64.infinity()][moves[k]]
+  }
+
+  turns
 }
 
 // `wobble` is the variance that each step adds to the bend. The less it is, the longer the memory.
-pub inline fn Curve.advance(edit self, move: Move, wobble: F64) {
-  // After a turn, the diagonal is measured from the new heading, along which the move was straight.
-  Belief { offset, slope, bend } = @mean
-  match move {
-    :straight => {}
-    :zigzag => @mean = Belief { offset: -offset, slope: -slope, bend: -bend }
-    :curl => @mean = Belief { offset: offset - 2.0, slope: slope - 2.0, bend }
+pub inline fn Curves.advance(edit self, turns: Turns<n>, wobble: [F64; n]) {
+  var side = [0.0; n], clearance = [0.0; n], margin = [0.0; n]
+  for k in 0..n {
+    is_upper = @offset[k] > turns.upper[k]
+    @offset[k] = @offset[k] * turns.sign[k] - turns.drop[k]
+    @slope[k] = @slope[k] * turns.sign[k] - turns.drop[k]
+    @bend[k] *= turns.sign[k]
+    side[k] = if is_upper { -1.0 } else { 1.0 }
+    clearance[k] = if is_upper { 2.0 - @offset[k] } else { @offset[k] }
+    margin[k] = clearance[k] * @sharpness[k]
   }
 
-  if move is :straight and offset > 1.0 {
-    @observe(center: 2.0, side: -1.0)
-  } else {
-    @observe(center: 0.0, side: 1.0)
+  var corners = u64(0)
+  for k in 0..n {
+    corners |= if margin[k] < -corner_deviations { u64(1) << k } else { 0 }
   }
 
+  if corners != 0 {
+    @begin_corners(clearance, margin)
+    for k in 0..n { margin[k] = clearance[k] * @sharpness[k] }
+  }
+
+  @observe(margin, side)
   @step(wobble)
 }
 
-// Takes in that the offset is above the center if `side` is 1, or below it if `side` is -1.
-inline fn Curve.observe(edit self, center: F64, side: F64) {
-  clearance = (@mean.offset - center) * side
-  if clearance * @sharpness < -corner_deviations { @begin_corner(clearance) }
-
-  cut = nearest_cut(clearance * @sharpness)
-  Doubt { oo, os, ob, ss, sb, bb } = @doubt
-  pull = side * cut.shift * @sharpness
-  @mean = Belief {
-    offset: @mean.offset + oo * pull,
-    slope: @mean.slope + os * pull,
-    bend: @mean.bend + ob * pull,
-  }
-
-  loss = cut.variance_lost * @sharpness * @sharpness
-  @doubt = Doubt {
-    oo: oo - oo * oo * loss,
-    os: os - oo * os * loss,
-    ob: ob - oo * ob * loss,
-    ss: ss - os * os * loss,
-    sb: sb - os * ob * loss,
-    bb: bb - ob * ob * loss,
+inline fn Curves.begin_corners(edit self, clearance: [F64; n], margin: [F64; n]) {
+  for k in 0..n {
+    is_corner = margin[k] < -corner_deviations
+    @slope[k] = if is_corner { @slope[k].clamp(-1.0, 1.0) } else { @slope[k] }
+    @bend[k] = if is_corner { @bend[k] / 2.0 } else { @bend[k] }
+    @oo[k] = if is_corner { @oo[k] + (1.0 + clearance[k] * clearance[k]) / 4.0 } else { @oo[k] }
+    @ss[k] = if is_corner { @ss[k] + 0.25 } else { @ss[k] }
+    @bb[k] = if is_corner { @bb[k] + unknown_bend } else { @bb[k] }
+    @sharpness[k] = sharpness_of(@oo[k])
   }
 }
 
-fn Curve.begin_corner(edit self, clearance: F64) {
-  @mean.slope = @mean.slope.clamp(-1.0, 1.0)
-  @mean.bend /= 2.0
-  @doubt.oo += (1.0 + clearance * clearance) / 4.0
-  @doubt.ss += 0.25
-  @doubt.bb += unknown_bend
-  @sharpness = @doubt.sharpness()
+// Takes in that the offset is above the center if `side` is 1, or below it if `side` is -1.
+inline fn Curves.observe(edit self, margin: [F64; n], side: [F64; n]) {
+  var places = [i32(0); n], shift = [0.0; n], variance_lost = [0.0; n]
+  for k in 0..n { places[k] = i32(nearest_cut(margin[k])) }
+  for k in 0..n {
+    shift[k] = cuts[places[k]].shift
+    variance_lost[k] = cuts[places[k]].variance_lost
+  }
+
+  for k in 0..n {
+    (oo, os, ob) = (@oo[k], @os[k], @ob[k])
+    pull = side[k] * shift[k] * @sharpness[k]
+    @offset[k] += oo * pull
+    @slope[k] += os * pull
+    @bend[k] += ob * pull
+
+    loss = variance_lost[k] * @sharpness[k] * @sharpness[k]
+    @oo[k] -= oo * oo * loss
+    @os[k] -= oo * os * loss
+    @ob[k] -= oo * ob * loss
+    @ss[k] -= os * os * loss
+    @sb[k] -= os * ob * loss
+    @bb[k] -= ob * ob * loss
+  }
 }
 
 // Moves on to the next diagonal.
-inline fn Curve.step(edit self, wobble: F64) {
-  @mean.offset += @mean.slope - 1.0
-  @mean.slope += @mean.bend
-
-  Doubt { oo, os, ob, ss, sb, bb } = @doubt
-  @doubt = Doubt {
-    oo: oo + 2.0 * os + ss,
-    os: os + ob + ss + sb,
-    ob: ob + sb,
-    ss: ss + 2.0 * sb + bb,
-    sb: sb + bb,
-    bb: bb + wobble,
+inline fn Curves.step(edit self, wobble: [F64; n]) {
+  for k in 0..n {
+    @offset[k] += @slope[k] - 1.0
+    @slope[k] += @bend[k]
+    @oo[k] = @oo[k] + (@os[k] + @os[k]) + @ss[k]
+    @os[k] = @os[k] + @ob[k] + @ss[k] + @sb[k]
+    @ob[k] += @sb[k]
+    @ss[k] = @ss[k] + (@sb[k] + @sb[k]) + @bb[k]
+    @sb[k] += @bb[k]
+    @bb[k] += wobble[k]
+    @sharpness[k] = sharpness_of(@oo[k])
   }
-
-  @sharpness = @doubt.sharpness()
 }
 
 // What becomes of a standard normal distribution when the part below `-margin` is ruled out.
@@ -138,8 +199,8 @@ const middle_cut = 128
 const cuts: List<Cut> =
   List.filled_by(2 * middle_cut + 1, i => cut_at(F64(i - middle_cut) / cuts_per_unit))
 
-fn nearest_cut(margin: F64) -> Cut {
-  cuts[(margin * cuts_per_unit + (F64(middle_cut) + 0.5)).to_int_clamped(0, 2 * middle_cut)]
+inline fn nearest_cut(margin: F64) -> Int {
+  (margin * cuts_per_unit + (F64(middle_cut) + 0.5)).to_int_clamped(0, 2 * middle_cut)
 }
 
 fn cut_at(margin: F64) -> Cut {

@@ -1,7 +1,7 @@
 // The regions that the cracks enclose. They're numbered in the order of their first pixels. Runs
 // that touch only at a corner aren't joined, and aren't neighbors.
 import ./arithmetic { Malformed }
-import ./cracks { CrackMap, Vertex }
+import ./cracks { CrackMap, Direction, Vertex }
 import ./matte { Layout }
 
 pub type Regions {
@@ -43,7 +43,9 @@ pub inline fn Regions.each_earlier_neighbor(self, region: Int, visit: fn(Int)) {
 }
 
 // A crack has no loose ends, so where two runs overlap it lies between all of their pixels or none.
-fn is_cracked(cracks: CrackMap, x: Int, y: Int) -> Bool { cracks.exits(Vertex { x, y }).has(:east) }
+fn is_cracked(cracks: CrackMap, x: Int, y: Int) -> Bool {
+  Direction.east.is_in(cracks.exits(Vertex { x, y }))
+}
 
 // Records that there's a crack between two runs.
 fn Regions.separate(edit self, run: Int, other_run: Int) fails Malformed {

@@ -1,4 +1,3 @@
-import ./cracks { Direction, Exits }
 import ./pictures { Grid, Sketch, art }
 
 fn regions_of(grid: Grid) -> Regions {
@@ -45,7 +44,6 @@ test "a crack through the middle of a region is malformed" {
     each((Vertex { x: 1, y: 0 }, Direction.south), (Vertex { x: 0, y: 1 }, Direction.east))
   picture = art("aaa aba aaa").matte()
   var cracks = CrackMap.of(picture)
-  cracks.add(from, Exits.only(direction))
-  cracks.add(from.step(direction), Exits.only(direction.opposite()))
+  cracks.add_crack(from, direction)
   expect Regions.find(cracks.layout(picture.shape), cracks) fails Malformed {}
 }

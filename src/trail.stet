@@ -1,78 +1,60 @@
-// What's remembered of a border while it's followed. Turns are told relative to the last one, so a
-// curve, its rotations and its mirror images all look alike, and each teaches the others.
-import ./cracks { Direction, Move }
-import ./curve { Curve }
+// What's remembered of a border while it's followed, and what that says about its next move.
+import ./courses { Move, straight }
+import ./curve { Curves, Turns }
+import ./mixing { Hints, Odds, odds_unit }
 
 // The quick curve follows tight bends, and the steady one is more exact on gentle ones.
-const quick_wobble = 1.0 / F64(1 << 19)
-const steady_wobble = 1.0 / F64(1 << 28)
+pub const quick_wobble = 1.0 / F64(1 << 19)
+pub const steady_wobble = 1.0 / F64(1 << 28)
 
-pub type Trail {
-  pub readonly heading: Direction,
-  last_turn: Int,  // 1 for right, or -1 for left
-  moves: u64,      // two bits for each, with the newest lowest
+// All that a prediction knows of the border so far.
+pub data Outlook {
+  moves: u32,      // two bits for each, with the newest lowest
   stretches: u32,  // the straight moves since each of the last four turns, a byte for each
-  pub readonly quick: Curve,
-  pub readonly steady: Curve,
+  straight_hints: Hints,
+  zigzag_hints: Hints,
+  steadiness: i32,
 }
 
 // Stands for the moves from before the trail began.
-const unknown_moves = u64.max_value()
+pub const unknown_moves = u32.max_value()
 
-pub fn Trail.new(heading: Direction) -> Trail {
-  Trail {
-    heading,
-    last_turn: 1,
-    moves: unknown_moves,
-    stretches: 0,
-    quick: Curve.new(),
-    steady: Curve.new(),
-  }
+pub inline fn moves_after(moves: u32, move: u32) -> u32 { (moves <<% 2) | move }
+
+pub inline fn stretches_after(stretches: u32, move: u32) -> u32 {
+  longer = if stretches & 255 < 255 { stretches +% 1 } else { stretches }
+  if move == straight { longer } else { stretches <<% 8 }
 }
 
-pub fn Trail.direction(self, move: Move) -> Direction {
-  match move {
-    :straight => @heading
-    :zigzag => @heading.turned(-@last_turn)
-    :curl => @heading.turned(@last_turn)
-  }
+// Turns standard deviations into rough log-odds. They're capped, since a corner can come at any
+// time.
+pub inline fn hint(margin: F64) -> Odds {
+  i16((margin * F64(3 * odds_unit)).to_int_clamped(-8 * odds_unit, 8 * odds_unit))
 }
 
-pub fn Trail.moves_by_smoothness(self) -> [Move; 3] {
-  if @quick.straight_margin() < 0.0 {
-    [:zigzag, :straight, :curl]
-  } else {
-    [:straight, :zigzag, :curl]
-  }
+pub type Trail { moves: u32, stretches: u32, curves: Curves<2> }
+
+const quick = 0
+const steady = 1
+const turns: List<Turns<2>> = List.filled_by(3, move => Turns<2>.of([u8(move); 2]))
+
+pub inline fn Trail.new() -> Trail {
+  Trail { moves: unknown_moves, stretches: 0, curves: Curves.new() }
 }
 
-pub fn Trail.advance(edit self, move: Move) {
-  @quick.advance(move, quick_wobble)
-  @steady.advance(move, steady_wobble)
-  @heading = @direction(move)
-  if move is :zigzag { @last_turn = -@last_turn }
-  @moves = (@moves <<% 2) | u64(Int(move))
-  if move is not :straight {
-    @stretches = @stretches <<% 8
-  } else if @stretches & 255 < 255 {
-    @stretches += 1
-  }
+pub inline fn Trail.outlook(self) -> Outlook {
+  var straight_hints: Hints = [0; 2], zigzag_hints: Hints = [0; 2]
+  for k in 0..2 { straight_hints[k] = hint(@curves.straight_margin(k)) }
+  for k in 0..2 { zigzag_hints[k] = hint(@curves.zigzag_margin(k)) }
+
+  steadiness = @curves.steadiness(steady)
+  Outlook { moves: @moves, stretches: @stretches, straight_hints, zigzag_hints, steadiness }
 }
 
-// Returns a number below 4 to the power of `count`.
-pub fn Trail.last_moves(self, count: Int) -> Int { Int(@moves & ((u64(1) << (2 * count)) - 1)) }
+pub inline fn Trail.is_turn_due(self) -> Bool { @curves.straight_margin(quick) < 0.0 }
 
-pub fn Trail.last_stretches(self, count: Int) -> Int { Int(@stretches) & ((1 << (8 * count)) - 1) }
-
-test "a staircase is all zigzags, and a pixel's outline is all curls" {
-  var trail = Trail.new(:east)
-  for heading in [Direction.north, Direction.east, Direction.north] {
-    trail.advance(:zigzag)
-    expect trail.heading == heading
-  }
-
-  for heading in [Direction.west, Direction.south, Direction.east] {
-    trail.advance(:curl)
-    expect trail.heading == heading
-  }
+pub inline fn Trail.advance(edit self, move: Move) {
+  @curves.advance(turns[move], [quick_wobble, steady_wobble])
+  @moves = moves_after(@moves, move)
+  @stretches = stretches_after(@stretches, move)
 }

@@ -1,9 +1,9 @@
 // Predicts and codes where a border goes from each vertex.
 import ./adaptive { Estimate }
 import ./arithmetic { Coder }
-import ./cracks { Exits, Known, Move }
-import ./mixing { Hints, Mixer, Odds, Slot, odds_unit, slot_of }
-import ./trail { Trail }
+import ./courses { Move, Ways, curl, straight, way, zigzag }
+import ./mixing { Mixer, Slot, slot_of }
+import ./trail { Outlook }
 
 pub type TurnModel { is_junction: Estimate, is_straight: Mixer, is_zigzag: Mixer, has_way: Mixer }
 
@@ -16,109 +16,108 @@ pub fn TurnModel.new() -> TurnModel {
   }
 }
 
-// Codes the exits of the vertex that the trail has reached. They include the one that leads back,
-// and at least one other, since a border has no loose ends.
-pub fn TurnModel.code(
+// Codes the ways on from the vertex that a trail has reached. There's at least one, since a border
+// has no loose ends. A way is settled if the vertex that it leads to has been reached, and then a
+// decoder has to know already whether it's one of `ways`.
+pub inline fn TurnModel.code(
   edit self,
   edit coder: any Coder,
-  trail: Trail,
-  known: Known,
-  exits: Exits,
-) -> Exits {
-  back = Exits.only(trail.heading.opposite())
-  if known.settled != back {
-    return @code_ways(edit coder, trail, known, exits, at_least: 1)
-  }
-
-  if @is_junction.code(edit coder, exits.count() > 2) {
-    return @code_ways(edit coder, trail, known, exits, at_least: 2)
-  }
-
-  move: Move = if @code_straight(edit coder, trail, exits.has(trail.heading)) {
-    :straight
-  } else if @code_zigzag(edit coder, trail, exits.has(trail.direction(:zigzag))) {
-    :zigzag
+  outlook: Outlook,
+  settled: Ways,
+  ways: Ways,
+) -> Ways {
+  if settled != 0 or @is_junction.code(edit coder, ways.count_ones() > 1) {
+    @code_ways(edit coder, outlook, settled, ways)
+  } else if @code_straight(edit coder, outlook, ways == way(straight)) {
+    way(straight)
+  } else if @code_zigzag(edit coder, outlook, ways == way(zigzag)) {
+    way(zigzag)
   } else {
-    :curl
+    way(curl)
   }
-
-  back.plus(trail.direction(move))
 }
 
 // The last moves tell most on a steep slope, and the last stretches on a shallow one.
-fn TurnModel.code_straight(edit self, edit coder: any Coder, trail: Trail, bit: Bool) -> Bool {
-  contexts: [Slot; 3] = [
-    trail.last_moves(4),
-    slot_of(u32(trail.last_moves(16))),
-    slot_of(u32(trail.last_stretches(3))),
-  ]
-  @is_straight.code(edit coder, contexts, straight_hints(trail), trail.steady.steadiness(), bit)
-}
-
-fn TurnModel.code_zigzag(edit self, edit coder: any Coder, trail: Trail, bit: Bool) -> Bool {
-  contexts: [Slot; 3] = [
-    trail.last_moves(3),
-    slot_of(u32(trail.last_moves(8))),
-    trail.last_stretches(1),
-  ]
-  hints: Hints = [hint(trail.quick.zigzag_margin()), hint(trail.steady.zigzag_margin())]
-  @is_zigzag.code(edit coder, contexts, hints, 0, bit)
-}
-
-// Codes a bit for each way on, unless it's known, or is needed to make up `at_least` of them.
-fn TurnModel.code_ways(
+inline fn TurnModel.code_straight(
   edit self,
   edit coder: any Coder,
-  trail: Trail,
-  known: Known,
-  exits: Exits,
-  at_least: Int,
-) -> Exits {
-  // The context is all that's known, and each bit is added to it as it's found.
+  outlook: Outlook,
+  bit: Bool,
+) -> Bool {
+  slots: [Slot; 3] = [
+    Int(outlook.moves & 0xff),
+    slot_of(outlook.moves),
+    slot_of(outlook.stretches & 0xff_ffff),
+  ]
+  situation = u32.wrap(outlook.steadiness).bit_width() / 2
+  @is_straight.code(edit coder, slots, outlook.straight_hints, situation, bit)
+}
+
+inline fn TurnModel.code_zigzag(
+  edit self,
+  edit coder: any Coder,
+  outlook: Outlook,
+  bit: Bool,
+) -> Bool {
+  slots: [Slot; 3] = [
+    Int(outlook.moves & 0x3f),
+    slot_of(outlook.moves & 0xffff),
+    Int(outlook.stretches & 0xff),
+  ]
+  @is_zigzag.code(edit coder, slots, outlook.zigzag_hints, 0, bit)
+}
+
+// A digit in base 3 for each way, which says if it's unsettled, shut or open.
+const known_contexts: List<u8> = List.filled_by(8 * 8, i => {
   var context = 1
-  for move in Move.all {
-    direction = trail.direction(move)
-    context = 3 * context + Int(known.settled.has(direction)) + Int(known.present.has(direction))
+  for move in 0..3 {
+    context = 3 * context + ((i >> (3 + move)) & 1) + ((i >> move) & 1)
   }
 
-  var coded = known.present, possible = 3 - (known.settled.count() - known.present.count())
-  for move in Move.all {
-    direction = trail.direction(move)
-    if known.settled.has(direction) { continue }
-    is_there =
-      possible <= at_least or @code_way(edit coder, trail, move, context, exits.has(direction))
-    if is_there { coded = coded.plus(direction) } else { possible -= 1 }
-    context = 2 * context + Int(is_there)
+  u8(context)
+})
+
+// Codes a bit for each way on, unless it's settled, or is needed to make up their least number.
+inline fn TurnModel.code_ways(
+  edit self,
+  edit coder: any Coder,
+  outlook: Outlook,
+  settled: Ways,
+  ways: Ways,
+) -> Ways {
+  // With nothing settled, this is a junction.
+  at_least = if settled == 0 { 2 } else { 1 }
+
+  // The context is all that's known, and each bit is added to it as it's found.
+  var coded: Ways = ways & settled, unsettled: Ways = settled ^ 7
+  var context = u32(known_contexts[8 * settled + coded])
+  while unsettled != 0 {
+    if (coded | unsettled).count_ones() <= at_least { return coded | unsettled }
+    move: Move = u8(unsettled.trailing_zeros())
+    is_there = @code_way(edit coder, outlook, move, context, ways & way(move) != 0)
+    coded |= u8(Int(is_there)) << move
+    context = 2 * context + u32(Int(is_there))
+    unsettled &= unsettled - 1
   }
 
   coded
 }
 
-fn TurnModel.code_way(
+inline fn TurnModel.code_way(
   edit self,
   edit coder: any Coder,
-  trail: Trail,
+  outlook: Outlook,
   move: Move,
-  context: Int,
+  context: u32,
   bit: Bool,
 ) -> Bool {
   // Each history fits in the 16 bits below the question.
-  question = (4 * context + Int(move)) << 16
-  contexts: [Slot; 3] = [
-    slot_of(u32(question | trail.last_moves(1))),
-    slot_of(u32(question | trail.last_moves(4))),
-    slot_of(u32(question | trail.last_stretches(2))),
+  question = (4 * context + move) << 16
+  slots: [Slot; 3] = [
+    slot_of(question | (outlook.moves & 3)),
+    slot_of(question | (outlook.moves & 0xff)),
+    slot_of(question | (outlook.stretches & 0xffff)),
   ]
 
-  @has_way.code(edit coder, contexts, straight_hints(trail), Int(move), bit)
-}
-
-fn straight_hints(trail: Trail) -> Hints {
-  [hint(trail.quick.straight_margin()), hint(trail.steady.straight_margin())]
-}
-
-// Turns standard deviations into rough log-odds. They're capped, since a corner can come at any
-// time.
-fn hint(margin: F64) -> Odds {
-  i16((margin * F64(3 * odds_unit)).to_int_clamped(-8 * odds_unit, 8 * odds_unit))
+  @has_way.code(edit coder, slots, outlook.straight_hints, move, bit)
 }

@@ -1,20 +1,34 @@
+import ./arithmetic { Decoder, Encoder }
+import ./cracks { Direction }
 import ./pictures { Grid, Sketch, art }
+import ./recording { Recorder }
+import ./tracing
+import ./walk { start_exits }
 
 // Returns where each network starts, and each crack or gap that the walk had to ask about, as the
 // two vertices at its ends.
 fn questions(grid: Grid) -> (List<Vertex>, List<(Vertex, Vertex)>) {
   picture = grid.matte()
+  cracks = CrackMap.of(picture)
+  var walker = Walker.new(cracks, picture.shape)
   var starts = List<Vertex>(), asked = List<(Vertex, Vertex)>()
-  each_start(CrackMap.of(picture), picture.layout, (start, edit cracks, edit reached) => {
+  while walker.find_start(cracks) is some(start) {
     starts.push(start)
-    walk(edit reached, picture.shape, start, (vertex, _, known) => {
-      for direction in Direction.all {
-        if not known.settled.has(direction) { asked.push(ends(vertex, direction)) }
-      }
+    walker.begin_network(cracks, start)
+    while walker.waiting.pop() is some((first, heading)) {
+      var vertex = first, course = setting_out(heading), steps = List<Step>()
+      walker.follow(cracks, vertex, course, edit steps)
+      for step in steps {
+        for move in courses.straight..=courses.curl {
+          direction = courses.heading(stride(course, move).course)
+          if step.settled & way(move) == 0 { asked.push(ends(vertex, direction)) }
+        }
 
-      cracks.exits(vertex)
-    })
-  })
+        course = stride(course, step.move).course
+        vertex = vertex.step(courses.heading(course))
+      }
+    }
+  }
 
   (starts, asked)
 }
@@ -32,7 +46,7 @@ test "each crack is stored once, by a start or by a question" (sketch: Sketch) {
   var (starts, stored) = questions(grid)
   for start in starts {
     for direction in Direction.all {
-      if start_exits(start).has(direction) { stored.push(ends(start, direction)) }
+      if direction.is_in(start_exits(start)) { stored.push(ends(start, direction)) }
     }
   }
 
@@ -53,15 +67,15 @@ test "only a network that's apart from the rest needs a position" {
     == [Vertex { x: 0, y: 1 }, Vertex { x: 2, y: 2 }]
 }
 
-test "the cracks come back" (sketch: Sketch) {
+test "the cracks come back" (sketch: Sketch, batch_size: u8) {
   picture = sketch.grid().matte()
   cracks = CrackMap.of(picture)
-  var encoder = Encoder.new()
-  write(edit encoder, cracks, picture.layout, picture.shape)
-  bytes = encoder.finish()
+  var walker = Walker.new(cracks, picture.shape), recorder = Recorder.new(Encoder.new())
+  while not walker.is_done() { recorder.add(walker.next_batch(cracks, 1 + Int(batch_size))) }
+  bytes = recorder.finish().finish()
 
   var decoder = Decoder.new(bytes)
-  decoded = read(edit decoder, picture.shape)
+  decoded = tracing.read(edit decoder, picture.shape)
   decoder.finish()
   for y in 0..=sketch.height {
     for x in 0..=sketch.width {
