@@ -2,8 +2,8 @@
 // same files.
 import crc
 import ./container
-import ./matte { Channels, Matte, Shape }
-import ./pictures { Grid, Sketch, draw, noise }
+import ./matte { Channels, Shape }
+import ./pictures { Grid, Poster, Sketch, noise, pixels_of, survey_of }
 import ./plain/container as plain
 import ./plain/matte as plain_matte
 
@@ -24,9 +24,7 @@ fn Depth.shape(self, grid: Grid) -> Shape {
 }
 
 fn compressed(shape: Shape, pixels: [u8]) -> List<u8> {
-  var picture = Matte.new(shape)
-  for row in pixels.chunks(shape.row_size()) { picture.add_row(row) }
-  container.compress(picture)
+  container.compress(survey_of(shape, pixels))
 }
 
 fn plainly_compressed(shape: Shape, pixels: [u8]) -> List<u8> {
@@ -38,10 +36,7 @@ fn plainly_compressed(shape: Shape, pixels: [u8]) -> List<u8> {
 }
 
 fn decompressed(file: [u8]) -> List<u8>? {
-  picture = container.decompress(file) catch _ { return none }
-  var pixels = List<u8>()
-  picture.each_row(row => pixels.extend(row))
-  pixels
+  pixels_of(container.decompress(file) catch _ { return none })
 }
 
 fn plainly_decompressed(file: [u8]) -> List<u8>? {
@@ -58,20 +53,13 @@ fn expect_same_file(grid: Grid, depth: Depth) {
   expect decompressed(file) == pixels
 }
 
-// Repeats the grid at a larger size, sheared so that its borders aren't only upright and level.
-fn enlarged(grid: Grid, width: Int, height: Int) -> Grid {
-  draw(width, height, (x, y) => grid.at((3 * x + y) / 7 % grid.width, y / 2 % grid.height))
-}
-
-type Extent = Int where 1 <= it <= 140
-
 test "a sketch is saved as the plain version saves it" (sketch: Sketch, depth: Depth) {
   expect_same_file(sketch.grid(), depth)
 }
 
-test "so is a larger picture" (sketch: Sketch, depth: Depth, width: Extent, height: Extent) {
+test "so is a larger picture" (poster: Poster, depth: Depth) {
   set_time_limit(120s)
-  expect_same_file(enlarged(sketch.grid(), width, height), depth)
+  expect_same_file(poster.grid(), depth)
 }
 
 test "so is noise" {
@@ -87,7 +75,7 @@ test "a forged file is read or refused as the plain version does" (
   byte: u8,
 ) {
   grid = sketch.grid()
-  var file = compressed(grid.matte().shape, grid.pixels)
+  var file = compressed(grid.shape(), grid.pixels)
   file.truncate(file.size - 4)
 
   // The version, the method and the samples in a pixel come before the width.

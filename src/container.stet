@@ -15,8 +15,8 @@ import leb128
 import ./arithmetic { Malformed }
 import ./borders
 import ./matte { Channels, Matte, MaxSample, Shape, Side }
-import ./palette { Palette }
-import ./row_runs
+import ./row_runs { RowCoder }
+import ./scanning { Survey }
 
 const magic = "FCB"
 const version = 1
@@ -34,10 +34,10 @@ pub table BadFile | message: Str {
   malformed       | "its checksum is right, but it doesn't describe a picture"
 }
 
-pub fn compress(picture: Matte) -> List<u8> {
-  palette = Palette.of(picture.labels)
-  traced = borders.encode(picture, palette)
-  match row_runs.encode(picture, palette, max_size: traced.size - 1) {
+pub fn compress(survey: Survey) -> List<u8> {
+  Survey { picture, palette, .. } = survey
+  traced = borders.encode(survey)
+  match RowCoder.new(palette).finish(picture, palette, max_size: traced.size - 1) {
     some(runs) => wrap(:row_runs, picture.shape, runs)
     none => wrap(:borders, picture.shape, traced)
   }

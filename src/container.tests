@@ -1,14 +1,15 @@
-import ./pictures { Grid, Sketch, art, draw, noise }
+import ./pictures { Grid, Sketch, art, draw, noise, pixels_of, survey_of }
 
 fn with_checksum(start: [u8]) -> List<u8> { concat([start, crc.crc32(0, start).le_bytes()]) }
 
 test "every pixel comes back" (sketch: Sketch) {
-  picture = sketch.grid().matte()
-  expect decompress(compress(picture)) == picture
+  survey = sketch.grid().survey()
+  expect decompress(compress(survey)) == survey.picture
+  expect pixels_of(survey.picture) == sketch.grid().pixels
 }
 
 fn method_of(grid: Grid) -> Method? {
-  read_header(checked_contents(compress(grid.matte()))).map(((method, _, _)) => method)
+  read_header(checked_contents(compress(grid.survey()))).map(((method, _, _)) => method)
 }
 
 test "a drawing is stored as borders, and speckle as row runs" {
@@ -17,12 +18,13 @@ test "a drawing is stored as borders, and speckle as row runs" {
 }
 
 test "row runs are chosen exactly when they're smaller" (sketch: Sketch) {
-  picture = sketch.grid().matte()
-  palette = Palette.of(picture.labels)
-  runs = row_runs.encode(picture, palette, Int.max_value()) else panic("there's no limit")
+  survey = sketch.grid().survey()
+  Survey { picture, palette, .. } = survey
+  runs =
+    RowCoder.new(palette).finish(picture, palette, Int.max_value()) else panic("there's no limit")
   as_runs = wrap(:row_runs, picture.shape, runs)
-  as_borders = wrap(:borders, picture.shape, borders.encode(picture, palette))
-  expect compress(picture) == if as_runs.size < as_borders.size { as_runs } else { as_borders }
+  as_borders = wrap(:borders, picture.shape, borders.encode(survey))
+  expect compress(survey) == if as_runs.size < as_borders.size { as_runs } else { as_borders }
 }
 
 // Whatever gets past the checksum has to be refused, or else be a whole picture.
@@ -32,17 +34,17 @@ fn expect_refused_or_whole(method: Method, shape: Shape, body: [u8]) {
     return
   }
 
-  var repainted = Matte.new(shape)
-  picture.each_row(row => repainted.add_row(row))
-  expect repainted == picture
+  expect pixels_of(picture).size == shape.height * shape.row_size()
+  expect survey_of(shape, pixels_of(picture)).picture == picture
 }
 
 test "a forged body can't crash the decoder" (sketch: Sketch, method: Method, at: u16, byte: u8) {
-  picture = sketch.grid().matte()
-  palette = Palette.of(picture.labels)
+  survey = sketch.grid().survey()
+  Survey { picture, palette, .. } = survey
   var body = match method {
-    :row_runs => row_runs.encode(picture, palette, Int.max_value()) else panic("there's no limit")
-    :borders => borders.encode(picture, palette)
+    :row_runs =>
+      RowCoder.new(palette).finish(picture, palette, Int.max_value()) else panic("there's no limit")
+    :borders => borders.encode(survey)
   }
 
   place = Int(at) % body.size
@@ -63,7 +65,7 @@ test "the header, worked by hand" {
 }
 
 test "a file with any one bit changed, or cut short anywhere, is refused" {
-  file = compress(art("aab acb abb").matte())
+  file = compress(art("aab acb abb").survey())
   for at in 0..file.size {
     expect decompress(file[..at]) fails _
     for bit in 0..8 {
@@ -77,7 +79,7 @@ test "a file with any one bit changed, or cut short anywhere, is refused" {
 test "a refusal says why" {
   expect decompress(each("", "P5 1 1 9 a")) fails :not_compressed
   expect decompress(with_checksum(['F', 'C', 'B', 2])) fails :other_version
-  expect decompress(compress(art("a").matte()) + [0]) fails :bad_checksum
+  expect decompress(compress(art("a").survey()) + [0]) fails :bad_checksum
 }
 
 test "an impossible header is refused" {
@@ -105,8 +107,7 @@ const saved_speckle: [u8] = embed "../test/golden/speckle.fcb"
 test "files that were saved in version 1 still give their pixels" {
   (file, pixels_crc) = each((saved_drawing, 0x324fbbc6), (saved_speckle, 0x8c6be1ad))
   picture = decompress(file)
-  var found = u32(0)
-  picture.each_row(row => { found = crc.crc32(found, row) })
-  expect found == pixels_crc
-  expect compress(picture) == file
+  pixels = pixels_of(picture)
+  expect crc.crc32(0, pixels) == pixels_crc
+  expect compress(survey_of(picture.shape, pixels)) == file
 }

@@ -1,6 +1,6 @@
 // The cracks between unlike pixels. A crack is one pixel long, and joins two vertices. Vertex (x,
 // y) is the top left corner of pixel (x, y). The picture's frame has no cracks along it.
-import ./matte { Layout, Matte, Shape }
+import ./matte { Shape }
 
 // The directions in which cracks leave a vertex, as a bit for each.
 pub type Exits = Int where 0 <= it < 16
@@ -148,42 +148,4 @@ pub fn CrackMap.places(self) -> List<Place> {
 pub fn band_of(places: [Place], y: Int) -> [Place] {
   rest = places[places.partition_point(place => Int(place.top) + band_height <= y)..]
   rest[..rest.partition_point(place => place.top <= y)]
-}
-
-pub fn CrackMap.of(picture: Matte) -> CrackMap {
-  var cracks = CrackMap.new(picture.shape)
-  for y in 0..picture.shape.height {
-    picture.layout.each_run(y, (_, x, _) => {
-      if x > 0 { cracks.add_crack(Vertex { x, y }, :south) }
-    })
-
-    if y == 0 { continue }
-    picture.layout.each_overlap(y, (above, below, start, end) => {
-      if picture.labels[above] != picture.labels[below] {
-        for x in start..end { cracks.add_crack(Vertex { x, y }, :east) }
-      }
-    })
-  }
-
-  cracks
-}
-
-// Returns the runs that the upright cracks cut the rows into.
-pub fn CrackMap.layout(self, shape: Shape) -> Layout {
-  places = @places()
-  var layout = Layout.new()
-  for y in 0..shape.height {
-    for place in band_of(places, y) {
-      var upright = @tiles[place.number][y % band_height].south
-      while upright != 0 {
-        layout.add_run(place.left + upright.trailing_zeros())
-        upright &= upright - 1
-      }
-    }
-
-    layout.add_run(shape.width)
-    layout.end_row()
-  }
-
-  layout
 }

@@ -1,8 +1,8 @@
-import ./pictures { Sketch }
+import ./pictures { Poster, Sketch }
 
-test "there's a crack exactly where two pixels differ" (sketch: Sketch) {
-  grid = sketch.grid()
-  cracks = CrackMap.of(grid.matte())
+test "there's a crack exactly where two pixels differ" (poster: Poster) {
+  grid = each(poster.sketch.grid(), poster.grid())
+  cracks = grid.survey().cracks
   for y in 0..=grid.height {
     for x in 0..=grid.width {
       vertex = Vertex { x, y }
@@ -17,11 +17,6 @@ test "there's a crack exactly where two pixels differ" (sketch: Sketch) {
       expect Direction.north.is_in(exits) == grid.differs((x - 1, y - 1), (x, y - 1))
     }
   }
-}
-
-test "the cracks give back the runs" (sketch: Sketch) {
-  picture = sketch.grid().matte()
-  expect CrackMap.of(picture).layout(picture.shape) == picture.layout
 }
 
 test "tiles are told apart, even at the largest size" {

@@ -9,6 +9,8 @@ pub const label_limit = 1 << 48
 pub type Side = Int where 1 <= it < 1 << 31
 pub type MaxSample = Int where 1 <= it <= 65535
 
+pub type PixelSize = Int where 1 <= it <= 6
+
 pub table Channels | count: Int {
   gray             | 1
   color            | 3
@@ -20,7 +22,7 @@ fn Shape.sample_size(self) -> Int {
   if @max_sample > 255 { 2 } else { 1 }
 }
 
-fn Shape.pixel_size(self) -> Int { @channels.count * @sample_size() }
+pub fn Shape.pixel_size(self) -> PixelSize { @channels.count * @sample_size() }
 pub fn Shape.area(self) -> Int { @width * @height }
 pub fn Shape.row_size(self) -> Size { @width * @pixel_size() }
 
@@ -36,111 +38,119 @@ pub fn Shape.allows(self, label: Label) -> Bool {
   rest == 0
 }
 
-// Where the runs lie, without their labels. Runs are numbered in reading order.
-pub type Layout {
-  pub readonly ends: List<u32>,  // the column after each run's last pixel
-  first_runs: List<Size>,        // each row's first run, and then the unfinished row's
+// A picture is cut into strips of this many rows, which can be worked on at the same time.
+pub const strip_height = 64
+
+pub fn Shape.strip_count(self) -> Size { @height.ceil_div(strip_height) }
+
+// Returns the strip's first row, and the row after its last.
+pub fn Shape.rows_of(self, strip: Int) -> (Int, Int) {
+  (strip * strip_height, min((strip + 1) * strip_height, @height))
 }
 
-pub fn Layout.new() -> Layout { Layout { ends: [], first_runs: [0] } }
-pub fn Layout.add_run(edit self, end: Int) { @ends.push(u32(end)) }
-pub fn Layout.end_row(edit self) { @first_runs.push(@ends.size) }
-pub fn Layout.height(self) -> Int { @first_runs.size - 1 }
-
-// Row y has the runs from `first_run(y)` up to `first_run(y + 1)`.
-pub fn Layout.first_run(self, y: Int) -> Size { @first_runs[y] }
-
-// Returns none outside the picture.
-pub fn Layout.run_at(self, x: Int, y: Int) -> Int? {
-  if x < 0 or not 0 <= y < @height() { return none }
-  ends = @ends[@first_run(y)..@first_run(y + 1)]
-  passed = ends.partition_point(end => end <= x)
-  if passed < ends.size { @first_run(y) + passed } else { none }
+// The runs of a strip, in reading order. No run goes past the end of its row.
+pub type Runs {
+  lengths: List<u8>,  // A 0 stands for the next of the long lengths.
+  long_lengths: List<u32>,
+  pixels: List<u8>,  // one for each run, and then `padding` zeros
 }
 
-// Calls visit with each run of row y, its first column and the column after its last.
-pub inline fn Layout.each_run<E>(self, y: Int, visit: fn(Int, Int, Int) fails E) {
-  var start = 0
-  for run in @first_run(y)..@first_run(y + 1) {
-    end = Int(@ends[run])
-    visit(run, start, end)
-    start = end
+// Any pixel can then be read as a whole word.
+const padding = 8
+
+pub inline fn label_at(bytes: [u8], at: Int, size: PixelSize) -> Label {
+  Int(bytes.load_be64(at) >> (64 - 8 * size))
+}
+
+pub fn Runs.count(self) -> Size { @lengths.size }
+
+pub inline fn Runs.label(self, run: Int, size: PixelSize) -> Label {
+  label_at(@pixels, run * size, size)
+}
+
+// Calls visit with each run's number and length.
+pub inline fn Runs.each<E>(self, visit: fn(Int, Int) fails E) {
+  var long = 0
+  for run, short in @lengths {
+    var length = Int(short)
+    if length == 0 {
+      length = Int(@long_lengths[long])
+      long += 1
+    }
+
+    visit(run, length)
   }
 }
 
-// Calls visit with each run of row y - 1 and run of row y that share some columns, and those
-// columns.
-pub inline fn Layout.each_overlap<E>(self, y: Int, visit: fn(Int, Int, Int, Int) fails E) {
-  var above: Int = @first_run(y - 1), below: Int = @first_run(y), start = 0
-  next_row = @first_run(y + 1)
-  while below < next_row {
-    end = Int(min(@ends[above], @ends[below]))
-    visit(above, below, start, end)
-    above += Int(@ends[above] == end)
-    below += Int(@ends[below] == end)
-    start = end
+// Gathers a strip's runs. Their lengths and their labels may come at different times.
+pub type RunWriter { lengths: List<u8> = [], long_lengths: List<u32> = [], pixels: List<u8> = [] }
+
+pub fn RunWriter.new() -> RunWriter { RunWriter {} }
+
+pub inline fn RunWriter.add_length(edit self, length: Int) {
+  if length < 256 {
+    @lengths.push(u8(length))
+  } else {
+    @lengths.push(0)
+    @long_lengths.push(u32(length))
   }
 }
 
-// There's a label for each run, and runs that are side by side have different labels.
-pub data Matte { shape: Shape, layout: Layout, labels: List<Label> }
+pub inline fn RunWriter.add_label(edit self, label: Label, size: PixelSize) {
+  end = @pixels.size + size
+  @pixels.put_be64(u64(label) <<% (64 - 8 * size))
+  @pixels.truncate(end)
+}
 
-pub data SampleTooLarge { x: Int, y: Int }
+// Returns the runs with no room to spare, and is then ready for another strip.
+pub fn RunWriter.finish(edit self) -> Runs {
+  @pixels.grow_by(padding, 0)
+  runs = Runs { lengths: copy @lengths, long_lengths: copy @long_lengths, pixels: copy @pixels }
+  @lengths.clear()
+  @long_lengths.clear()
+  @pixels.clear()
+  runs
+}
 
-// Returns a matte whose rows are still to be added.
-pub fn Matte.new(shape: Shape) -> Matte { Matte { shape, layout: Layout.new(), labels: [] } }
+// Runs that are side by side have different labels.
+pub data Matte { shape: Shape, strips: List<Runs> }
 
-pub fn Matte.add_row(edit self, row: [u8]) fails SampleTooLarge {
-  require row.size == @shape.row_size()
+// A file is written quickest in whole pages, and a piece of this size stays in the cache.
+const piece_size = 256 * 1024
 
+// A run is painted in strokes of this many bytes, which is a whole number of any kind of pixel.
+// Whatever spills past its end is painted over by the next run.
+const stroke_size = 120
+const spill = 128
+
+// Calls emit with the header and then the pixels, a piece at a time.
+pub simd fn Matte.paint<E>(self, header: [u8], emit: fn([u8]) fails E) {
   size = @shape.pixel_size()
-  var x = 0
-  while x < @shape.width {
-    rest = row[x * size..]
-    label = read_label(rest[..size])
-    if not @shape.allows(label) { fail SampleTooLarge { x, y: @layout.height() } }
+  var cycle = [u8(0); 32]
+  for k in 0..32 { cycle[k] = u8(k % size) }
 
-    // A run lasts while each byte equals the one a pixel later, whatever the size of a pixel.
-    x += 1 + rest.common_prefix(rest[size..]).size / size
-    @layout.add_run(x)
-    @labels.push(label)
-  }
+  var piece = List.filled(piece_size + spill, u8(0)), at = header.size
+  piece[..at].copy_from(header)
+  for runs in @strips {
+    runs.each((run, length) => {
+      var pixel = [u8(0); 8], pattern = [u8(0); 32], end = at + length * size
+      pixel.copy_from(runs.pixels[run * size..][..8])
+      for k in 0..32 { pattern[k] = pixel[cycle[k] & 7] }
 
-  @layout.end_row()
-}
+      while at < end {
+        edit stroke = piece[at..at + spill]
+        for i in 0..4 { stroke[30 * i..30 * i + 32].copy_from(pattern) }
+        at += stroke_size
+        if min(at, end) >= piece_size {
+          emit(piece[..piece_size])
+          piece.copy_items(piece_size, 0, spill)
+          (at, end) = (at - piece_size, end - piece_size)
+        }
+      }
 
-// Calls emit with the pixels of each row, from the top.
-pub fn Matte.each_row<E>(self, emit: fn([u8]) fails E) {
-  size = @shape.pixel_size()
-  var row = List.filled(@shape.row_size(), u8(0))
-  for y in 0..@shape.height {
-    @layout.each_run(y, (run, start, end) => {
-      paint(edit row[start * size..end * size], @labels[run], size)
+      at = end
     })
-
-    emit(row)
-  }
-}
-
-fn read_label(pixel: [u8]) -> Label {
-  var label = 0
-  for byte in pixel { label = (label << 8) | Int(byte) }
-  label
-}
-
-fn paint(edit pixels: [u8], label: Label, pixel_size: Int) {
-  if pixel_size == 1 {
-    pixels.fill(u8(label))
-    return
   }
 
-  for i in 0..pixel_size { pixels[i] = u8.wrap(label >> (8 * (pixel_size - 1 - i))) }
-
-  // Each copy doubles the part that's painted.
-  var painted = pixel_size
-  while painted < pixels.size {
-    count = min(painted, pixels.size - painted)
-    pixels.copy_items(0, painted, count)
-    painted += count
-  }
+  emit(piece[..at])
 }

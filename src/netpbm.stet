@@ -1,13 +1,14 @@
 // Reads and writes binary PGM and PPM files, a row at a time.
 import io
 import ./matte { Channels, Matte, MaxSample, Shape, Side }
+import ./scanning { SampleTooLarge, Scanner, Survey, Surveyor, margin }
 
 pub type BadPicture =
   | not_netpbm
   | bad_header
   | bad_size
   | bad_max_sample
-  | sample_too_large(matte.SampleTooLarge)
+  | sample_too_large(SampleTooLarge)
   | cut_short
   | trailing_bytes
 
@@ -25,7 +26,7 @@ pub BadPicture is Shown {
   }
 }
 
-pub fn read(take input: io.Reader) -> Matte {
+pub fn read(take input: io.Reader) -> Survey {
   shape = read_header(() => {
     if input.fill(1) == 0 { fail BadPicture.cut_short }
     byte = input.buffered()[0]
@@ -33,19 +34,31 @@ pub fn read(take input: io.Reader) -> Matte {
     byte
   })
 
-  var picture = Matte.new(shape)
+  // Nothing is set aside until a row has arrived, so a header that lies can't fill memory.
   row_size = shape.row_size()
-  for _ in 0..shape.height {
-    fill(edit input, row_size)
-    picture.add_row(input.buffered()[..row_size]) catch at { fail BadPicture.sample_too_large(at) }
-    input.skip(row_size)
+  fill(edit input, row_size)
+  var scanner = Scanner.new(shape), surveyor = Surveyor.new(shape)
+  var rows = List.filled(min(shape.height, 2) * row_size + 2 * margin, u8(0))
+  for strip in 0..shape.strip_count() {
+    (top, bottom) = shape.rows_of(strip)
+    for y in top..bottom {
+      (at, other) = (margin + y % 2 * row_size, margin + (y + 1) % 2 * row_size)
+      fill(edit input, row_size)
+      rows[at..at + row_size].copy_from(input.buffered()[..row_size])
+      input.skip(row_size)
+      scanner.add_row(rows, y, at, above: if y == 0 { at } else { other }) catch pixel {
+        fail BadPicture.sample_too_large(pixel)
+      }
+    }
+
+    surveyor.add(scanner.end_strip())
   }
 
   if input.fill(1) > 0 { fail BadPicture.trailing_bytes }
-  picture
+  surveyor.finish()
 }
 
-// The buffer grows only as data arrives, so a header that lies about the width can't fill memory.
+// The buffer grows only as data arrives.
 fn fill(edit input: io.Reader, size: Size) {
   while input.buffered().size < size {
     wanted = min(size, 2 * input.buffered().size + 4096)
@@ -54,8 +67,7 @@ fn fill(edit input: io.Reader, size: Size) {
 }
 
 pub fn write<E>(picture: Matte, emit: fn([u8]) fails E) {
-  emit(header(picture.shape))
-  picture.each_row(emit)
+  picture.paint(header(picture.shape), emit)
 }
 
 table magic_digit(channels: Channels) -> u8 {

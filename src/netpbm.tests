@@ -1,10 +1,11 @@
 import system { FakeDisk }
+import ./pictures { runs_of }
 
 with Fs, Disk, FileInfo, FileControl = FakeDisk.new()
 
 fn read_bytes(contents: [u8]) -> Matte {
   io.save("picture", contents)
-  read(io.reader("picture"))
+  read(io.reader("picture")).picture
 }
 
 fn written(picture: Matte) -> List<u8> {
@@ -19,18 +20,18 @@ test "a picture is written as it was read" {
 }
 
 test "16-bit samples are big-endian" {
-  expect read_bytes(concat(["P5 1 1 999 ", [1, 2]])).labels == [258]
+  expect runs_of(read_bytes(concat(["P5 1 1 999 ", [1, 2]]))) == [(1, 258)]
 }
 
 test "a header may have comments and any spacing" {
   picture = read_bytes("P5 # from the paint room\r\n\t2#wide\n 001\n255#last\n\n ")
   expect picture.shape == Shape { width: 2, height: 1, channels: :gray, max_sample: 255 }
-  expect picture.labels == [10, 32]
+  expect runs_of(picture) == [(1, 10), (1, 32)]
 }
 
 test "a row may be longer than the reader's buffer" {
   picture = read_bytes("P5 200000 2 255 {"a".repeat(399_999)}b")
-  expect picture.layout.ends == [200_000, 199_999, 200_000]
+  expect runs_of(picture) == [(200_000, 97), (199_999, 97), (1, 98)]
 }
 
 test "a bad picture is refused" {

@@ -6,15 +6,33 @@ import ./matte { Label, Shape, label_limit }
 // The labels are in rising order.
 pub type Palette { pub readonly labels: List<Label> } where labels.size > 0
 
-pub fn Palette.of(used: [Label]) -> Palette {
+pub fn Palette.of(take used: List<Label>) -> Palette {
   require used.size > 0
 
-  Palette { labels: Set.of(used).keys().sorted() }
+  used.sort_by_int(label => label)
+  used.dedup()
+  Palette { labels: used }
+}
+
+// Finds a label's place in a palette. Labels are put in buckets by their top bits, and most buckets
+// have only one.
+pub type Finder { shift: Int where 0 <= it < 64, bucket_starts: List<u32> }
+
+pub fn Finder.new(palette: Palette) -> Finder {
+  highest = palette.labels[palette.labels.size - 1]
+  shift = max(highest.bit_width() - max(palette.labels.size.bit_width(), 10), 0)
+  var bucket_starts = List<u32>()
+  for index, label in palette.labels { bucket_starts.grow_to((label >> shift) + 1, u32(index)) }
+  bucket_starts.push(u32(palette.labels.size))
+  Finder { shift, bucket_starts }
 }
 
 // The label has to be one of the palette's.
-pub fn Palette.index_of(self, label: Label) -> Int {
-  @labels.partition_point(other => other < label)
+pub inline fn Finder.index_of(self, palette: Palette, label: Label) -> Int {
+  bucket = label >> @shift
+  (start, end) = (Int(@bucket_starts[bucket]), Int(@bucket_starts[bucket + 1]))
+  if end - start == 1 { return start }
+  start + palette.labels[start..end].partition_point(other => other < label)
 }
 
 // Writes the count, and then how many unused labels come before each used one.

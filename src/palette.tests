@@ -11,7 +11,11 @@ fn reread(palette: Palette, shape: Shape) -> Palette {
 test "a palette has each label once, and comes back" (first: Label, others: List<Label>) {
   used = [first] + others + [first]
   palette = Palette.of(used)
-  for label in used { expect palette.labels[palette.index_of(label)] == label }
+  finder = Finder.new(palette)
+  for label in used {
+    expect palette.labels[finder.index_of(palette, label)] == label
+  }
+
   expect palette.labels.size == Set.of(used).size
   expect reread(palette, deep_color) == palette
 }

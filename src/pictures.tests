@@ -1,19 +1,55 @@
 // Pictures for tests, held in the plainest way.
 import random
 import ./matte { Matte, Shape }
+import ./scanning { SampleTooLarge, Scanner, Survey, Surveyor, margin }
 
 pub data Grid { width: Int, height: Int, pixels: List<u8> }
 
 pub fn Grid.at(self, x: Int, y: Int) -> u8 { @pixels[y * @width + x] }
 
-pub fn Grid.matte(self) -> Matte {
-  var picture =
-    Matte.new(Shape { width: @width, height: @height, channels: :gray, max_sample: 255 })
-  for row in @pixels.chunks(@width) {
-    picture.add_row(row) catch _ { panic("any byte fits") }
+pub fn Grid.shape(self) -> Shape {
+  Shape { width: @width, height: @height, channels: :gray, max_sample: 255 }
+}
+
+pub fn Grid.survey(self) -> Survey {
+  survey_of(@shape(), @pixels) catch _ { panic("any byte fits") }
+}
+
+pub fn survey_of(shape: Shape, pixels: [u8]) -> Survey fails SampleTooLarge {
+  filler = List.filled(margin, u8(0x55))
+  bytes = concat([filler, pixels, filler])
+  var scanner = Scanner.new(shape), surveyor = Surveyor.new(shape)
+  for strip in 0..shape.strip_count() {
+    (top, bottom) = shape.rows_of(strip)
+    for y in top..bottom {
+      scanner.add_row(
+        bytes,
+        y,
+        margin + y * shape.row_size(),
+        margin + max(y - 1, 0) * shape.row_size(),
+      )
+    }
+
+    surveyor.add(scanner.end_strip())
   }
 
-  picture
+  surveyor.finish()
+}
+
+pub fn pixels_of(picture: Matte) -> List<u8> {
+  var pixels = List<u8>()
+  picture.paint([], piece => pixels.extend(piece))
+  pixels
+}
+
+// Each run's length and label.
+pub fn runs_of(picture: Matte) -> List<(Int, Int)> {
+  var found = List<(Int, Int)>()
+  for runs in picture.strips {
+    runs.each((run, length) => found.push((length, runs.label(run, picture.shape.pixel_size()))))
+  }
+
+  found
 }
 
 pub fn draw(width: Int, height: Int, pixel: fn(Int, Int) -> Int) -> Grid {
@@ -53,6 +89,15 @@ pub fn Sketch.grid(self) -> Grid {
     if rng.below(64) < @specks.pow(3) { return rng.below(3) }
     @discs.last_where(disc => disc.covers(x, y))?.ink else 0
   })
+}
+
+// A sketch that's repeated and sheared, to a size that may span several tiles and strips.
+pub data Poster { sketch: Sketch, width: Extent, height: Extent }
+type Extent = Int where 1 <= it <= 140
+
+pub fn Poster.grid(self) -> Grid {
+  small = @sketch.grid()
+  draw(@width, @height, (x, y) => small.at((3 * x + y) / 7 % small.width, y / 2 % small.height))
 }
 
 // Whether both pixels are in the picture, and differ.

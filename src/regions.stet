@@ -1,94 +1,109 @@
-// The regions that the cracks enclose. They're numbered in the order of their first pixels. Runs
-// that touch only at a corner aren't joined, and aren't neighbors.
+// Joins the strips' pieces into regions, and names those in the order of their first pixels.
 import ./arithmetic { Malformed }
-import ./cracks { CrackMap, Direction, Vertex }
-import ./matte { Layout }
+import ./naming { Namer }
+import ./pieces { Outline, Pieces, no_piece }
 
+// The shared pieces of all the strips are numbered together here, and are called nodes. A region's
+// first node is its root.
 pub type Regions {
-  pub readonly of_run: List<Int>,
+  shared: List<List<u32>>,  // each strip's shared pieces
+  roots: List<Int>,
+  links: List<Link>,  // between roots, with the next to be needed last
 
-  // Each region has a linked list of its earlier neighbors, some of which may be in it twice.
-  first_links: List<Int>,
-  links: List<Link>,
+  // How far the naming has come.
+  namer: Namer,
+  node_names: List<u32> = [],
+  last_name: Int? = none,
 }
 
-data Link { neighbor: Int, next: Int }
-
-const no_link = -1
+data Link { earlier: Int, later: Int }
 
 // Fails if a crack has the same region on both sides, which is never so of a picture's own cracks.
-pub fn Regions.find(layout: Layout, cracks: CrackMap) -> Regions fails Malformed {
-  (of_run, count) = number_regions(layout, cracks)
-  var regions = Regions { of_run, first_links: List.filled(count, no_link), links: [] }
-  for y in 0..layout.height() {
-    for run in layout.first_run(y) + 1..layout.first_run(y + 1) { regions.separate(run - 1, run) }
+pub fn Regions.join(take outlines: List<Outline>, palette_size: Size) -> Regions fails Malformed {
+  roots = find_roots(outlines)
+  var links = List<Link>(), shared = List<List<u32>>(), first = 0
+  links.reserve(outlines.sum(outline => outline.links.size))
+  for outline in take outlines {
+    for link in outline.links {
+      (a, b) = (roots[first + link.earlier], roots[first + link.later])
+      if a == b { fail Malformed {} }
+      links.push(Link { earlier: min(a, b), later: max(a, b) })
+    }
 
-    if y == 0 { continue }
-    layout.each_overlap(y, (above, below, x, _) => {
-      if is_cracked(cracks, x, y) { regions.separate(above, below) }
-    })
+    first += outline.shared.size
+    shared.push(take outline.shared)
   }
 
-  regions
+  links.sort_by_int(link => -link.later)
+  Regions { shared, roots, links, namer: Namer.new(palette_size) }
 }
 
-pub fn Regions.count(self) -> Int { @first_links.size }
+// It's a union-find in which no node's parent comes after it.
+fn find_roots(outlines: [Outline]) -> List<Int> {
+  var parents = List.filled_by(outlines.sum(outline => outline.shared.size), node => node)
+  var first_above = 0
+  for strip in 1..outlines.size {
+    first = first_above + outlines[strip - 1].shared.size
+    for run, node in outlines[strip].above {
+      a = find_root(edit parents, first_above + outlines[strip - 1].below[run])
+      b = find_root(edit parents, first + node)
+      parents[max(a, b)] = min(a, b)
+    }
 
-pub inline fn Regions.each_earlier_neighbor(self, region: Int, visit: fn(Int)) {
-  var link = @first_links[region]
-  while link != no_link {
-    visit(@links[link].neighbor)
-    link = @links[link].next
-  }
-}
-
-// A crack has no loose ends, so where two runs overlap it lies between all of their pixels or none.
-fn is_cracked(cracks: CrackMap, x: Int, y: Int) -> Bool {
-  Direction.east.is_in(cracks.exits(Vertex { x, y }))
-}
-
-// Records that there's a crack between two runs.
-fn Regions.separate(edit self, run: Int, other_run: Int) fails Malformed {
-  earlier = min(@of_run[run], @of_run[other_run])
-  later = max(@of_run[run], @of_run[other_run])
-  if earlier == later { fail Malformed {} }
-
-  next = @first_links[later]
-  if next != no_link and @links[next].neighbor == earlier { return }
-  @first_links[later] = @links.size
-  @links.push(Link { neighbor: earlier, next })
-}
-
-// Returns each run's region, and the number of regions. It's a union-find in which no run's parent
-// comes after it, so a region's root is its first run.
-fn number_regions(layout: Layout, cracks: CrackMap) -> (List<Int>, Int) {
-  var parents = List.filled_by(layout.ends.size, run => run)
-  for y in 1..layout.height() {
-    layout.each_overlap(y, (above, below, x, _) => {
-      if not is_cracked(cracks, x, y) {
-        (a, b) = (find_root(edit parents, above), find_root(edit parents, below))
-        parents[max(a, b)] = min(a, b)
-      }
-    })
+    first_above = first
   }
 
-  // Each parent is replaced by a region's number, before any later run looks at it.
-  var count = 0
-  for run in 0..parents.size {
-    is_root = parents[run] == run
-    parents[run] = if is_root { count } else { parents[parents[run]] }
-    count += Int(is_root)
-  }
-
-  (parents, count)
+  for node in 0..parents.size { parents[node] = parents[parents[node]] }
+  parents
 }
 
-fn find_root(edit parents: [Int], run: Int) -> Int {
-  var at = run
+fn find_root(edit parents: [Int], node: Int) -> Int {
+  var at = node
   while parents[at] != at {
     parents[at] = parents[parents[at]]
     at = parents[at]
   }
 
   at
+}
+
+// Returns the palette index of each of a strip's pieces. The strips have to come in order. `code`
+// is called for each region's first run, with a namer that has ruled out all of the neighbors that
+// were named before it.
+pub inline fn Regions.name_strip<E>(
+  edit self,
+  strip: Int,
+  pieces: Pieces,
+  code: fn(Int, edit Namer, [Int?]) -> Int fails E,
+) -> List<u32> {
+  var names = List<u32>(), shared_count = 0
+  for piece, seed in pieces.seeds {
+    is_shared = @shared[strip].get(shared_count) == u32(piece)
+    node = @node_names.size
+    name = if is_shared and @roots[node] != node {
+      @node_names[@roots[node]]
+    } else {
+      for neighbor in pieces.earlier_neighbors(piece) { @namer.rule_out(names[neighbor]) }
+      while is_shared and @links.last()?.later == node {
+        link = @links.pop() else panic("it was just seen")
+        @namer.rule_out(@node_names[link.earlier])
+      }
+
+      // A thin slanting line is a chain of regions that touch at their corners.
+      guesses = [name_of(names, seed.up_left), name_of(names, seed.up_right), @last_name]
+      coded = code(seed.run, edit @namer, guesses)
+      @last_name = coded
+      u32(coded)
+    }
+
+    names.push(name)
+    if is_shared { @node_names.push(name) }
+    shared_count += Int(is_shared)
+  }
+
+  names
+}
+
+inline fn name_of(names: [u32], piece: u32) -> Int? {
+  if piece == no_piece { none } else { Int(names[piece]) }
 }

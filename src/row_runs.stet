@@ -2,9 +2,9 @@
 // border turns at random and most regions are a pixel or two.
 import ./adaptive { Numbers }
 import ./arithmetic { Decoder, Encoder, Malformed }
-import ./matte { Matte, Shape }
+import ./matte { Matte, RunWriter, Runs, Shape }
 import ./naming { Namer }
-import ./palette { Palette }
+import ./palette { Finder, Palette }
 
 // Lengths are learned apart for this many labels, so that specks don't spoil the background's.
 // Later labels share the last set.
@@ -32,45 +32,70 @@ fn Model.end_run(edit self, index: Int) {
   @previous = index
 }
 
-// Returns none as soon as it's clear that the result would be over `max_size` bytes.
-pub fn encode(picture: Matte, palette: Palette, max_size: Int) -> List<u8>? {
+// Codes a strip at a time, so that it can be given up once it's larger than the borders.
+pub type RowCoder { encoder: Encoder, model: Model, finder: Finder, next_strip: Size = 0 }
+
+pub fn RowCoder.new(palette: Palette) -> RowCoder {
+  var encoder = Encoder.new()
+  palette.write(edit encoder)
+  RowCoder { encoder, model: Model.new(palette), finder: Finder.new(palette) }
+}
+
+pub fn RowCoder.size(self) -> Int { @encoder.size() }
+pub fn RowCoder.is_done(self, picture: Matte) -> Bool { @next_strip == picture.strips.size }
+
+pub fn RowCoder.add_strip(edit self, picture: Matte, palette: Palette) {
+  runs = picture.strips[@next_strip]
+  (width, size) = (picture.shape.width, picture.shape.pixel_size())
+  var x = 0
+  runs.each((run, length) => {
+    index = @finder.index_of(palette, runs.label(run, size))
+    @model.begin_run(x)
+    @model.namer.write(edit @encoder, index, [@model.before_previous])
+    @model.lengths_of(index).write(edit @encoder, length - 1)
+    @model.end_run(index)
+    x = if x + length == width { 0 } else { x + length }
+  })
+
+  @next_strip += 1
+}
+
+// Codes the rest. Returns none as soon as it's clear that the result would be over `max_size`
+// bytes.
+pub fn RowCoder.finish(take self, picture: Matte, palette: Palette, max_size: Int) -> List<u8>? {
   claim if result is some(bytes) { bytes.size <= max_size }
 
-  var encoder = Encoder.new(), model = Model.new(palette)
-  palette.write(edit encoder)
-  for y in 0..picture.shape.height {
-    picture.layout.each_run(y, (run, start, end) => {
-      index = palette.index_of(picture.labels[run])
-      model.begin_run(start)
-      model.namer.write(edit encoder, index, [model.before_previous])
-      model.lengths_of(index).write(edit encoder, end - start - 1)
-      model.end_run(index)
-    })
-
-    if encoder.size() > max_size { return none }
+  while @size() <= max_size {
+    if @is_done(picture) { return (take @encoder).finish() }
+    @add_strip(picture, palette)
   }
 
-  encoder.finish()
+  none
 }
 
 pub fn decode(input: [u8], shape: Shape) -> Matte fails Malformed {
-  var decoder = Decoder.new(input), picture = Matte.new(shape)
+  var decoder = Decoder.new(input)
   palette = Palette.read(edit decoder, shape)
-  var model = Model.new(palette)
-  for _ in 0..shape.height {
-    var x = 0
-    while x < shape.width {
-      model.begin_run(x)
-      index = model.namer.read(edit decoder, [model.before_previous])
-      x += 1 + model.lengths_of(index).read(edit decoder, below: shape.width - x)
-      model.end_run(index)
-      picture.layout.add_run(x)
-      picture.labels.push(palette.labels[index])
+  size = shape.pixel_size()
+  var model = Model.new(palette), writer = RunWriter.new(), strips = List<Runs>()
+  for strip in 0..shape.strip_count() {
+    (top, bottom) = shape.rows_of(strip)
+    for _ in top..bottom {
+      var x = 0
+      while x < shape.width {
+        model.begin_run(x)
+        index = model.namer.read(edit decoder, [model.before_previous])
+        length = 1 + model.lengths_of(index).read(edit decoder, below: shape.width - x)
+        model.end_run(index)
+        writer.add_length(length)
+        writer.add_label(palette.labels[index], size)
+        x += length
+      }
     }
 
-    picture.layout.end_row()
+    strips.push(writer.finish())
   }
 
   decoder.finish()
-  picture
+  Matte { shape, strips }
 }

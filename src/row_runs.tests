@@ -1,22 +1,27 @@
-import ./pictures { Sketch, noise }
+import ./pictures { Poster, Sketch, noise }
+import ./scanning { Survey }
 
-fn encoded(picture: Matte) -> List<u8> {
-  encode(picture, Palette.of(picture.labels), Int.max_value()) else panic("there's no limit")
+fn encode(survey: Survey, max_size: Int) -> List<u8>? {
+  RowCoder.new(survey.palette).finish(survey.picture, survey.palette, max_size)
 }
 
-test "a picture comes back" (sketch: Sketch) {
-  picture = sketch.grid().matte()
-  expect decode(encoded(picture), picture.shape) == picture
+fn encoded(survey: Survey) -> List<u8> {
+  encode(survey, Int.max_value()) else panic("there's no limit")
+}
+
+test "a picture comes back" (poster: Poster) {
+  survey = each(poster.sketch.grid(), poster.grid()).survey()
+  expect decode(encoded(survey), survey.picture.shape) == survey.picture
 }
 
 test "noise takes little more than the bits that it holds" {
-  expect encoded(noise(100, 80, labels: 2).matte()).size < 1000 + 40
-  expect encoded(noise(100, 80, labels: 256).matte()).size < 8000 + 200
+  expect encoded(noise(100, 80, labels: 2).survey()).size < 1000 + 40
+  expect encoded(noise(100, 80, labels: 256).survey()).size < 8000 + 200
 }
 
 test "it gives up only when the result is over the limit" (sketch: Sketch) {
-  picture = sketch.grid().matte()
-  bytes = encoded(picture)
-  expect encode(picture, Palette.of(picture.labels), bytes.size) == bytes
-  expect encode(picture, Palette.of(picture.labels), bytes.size - 1) is none
+  survey = sketch.grid().survey()
+  bytes = encoded(survey)
+  expect encode(survey, bytes.size) == bytes
+  expect encode(survey, bytes.size - 1) is none
 }

@@ -2,14 +2,14 @@ import ./arithmetic { Decoder, Encoder }
 import ./cracks { Direction }
 import ./pictures { Grid, Sketch, art }
 import ./recording { Recorder }
+import ./scanning { Survey }
 import ./tracing
 import ./walk { start_exits }
 
 // Returns where each network starts, and each crack or gap that the walk had to ask about, as the
 // two vertices at its ends.
 fn questions(grid: Grid) -> (List<Vertex>, List<(Vertex, Vertex)>) {
-  picture = grid.matte()
-  cracks = CrackMap.of(picture)
+  Survey { picture, cracks, .. } = grid.survey()
   var walker = Walker.new(cracks, picture.shape)
   var starts = List<Vertex>(), asked = List<(Vertex, Vertex)>()
   while walker.find_start(cracks) is some(start) {
@@ -68,8 +68,7 @@ test "only a network that's apart from the rest needs a position" {
 }
 
 test "the cracks come back" (sketch: Sketch, batch_size: u8) {
-  picture = sketch.grid().matte()
-  cracks = CrackMap.of(picture)
+  Survey { picture, cracks, .. } = sketch.grid().survey()
   var walker = Walker.new(cracks, picture.shape), recorder = Recorder.new(Encoder.new())
   while not walker.is_done() { recorder.add(walker.next_batch(cracks, 1 + Int(batch_size))) }
   bytes = recorder.finish().finish()
