@@ -1,48 +1,44 @@
 // Stores a matte as its borders, and then a name for each region that they enclose.
+import parallel
 import ./arithmetic { Decoder, Encoder, Malformed }
+import ./cracks { CrackMap, Place }
 import ./matte { Matte, RunWriter, Runs, Shape }
 import ./palette { Finder, Palette }
 import ./pieces { Division, Outline, Pieces, divide }
-import ./recording { Recorder }
+import ./pipeline { divide_own, min_tiles_for_threads, trace_all, usual_batch_size }
 import ./regions { Regions }
+import ./row_runs { RowCoder }
 import ./scanning { Survey }
 import ./tracing
-import ./walker { Walker }
 
-pub fn encode(survey: Survey) -> List<u8> {
+// Returns none as soon as it's clear that the rival's row runs are smaller.
+pub fn encode(
+  survey: Survey,
+  edit rival: RowCoder?,
+  batch_size: Size = usual_batch_size,
+) -> List<u8>? {
   Survey { picture, cracks, palette } = survey
-  var encoder = Encoder.new()
-  palette.write(edit encoder)
-  var walker = Walker.new(cracks, picture.shape), recorder = Recorder.new(encoder)
-  while not walker.is_done() { recorder.add(walker.next_batch(cracks, 8192)) }
-  encoder = recorder.finish()
-
   places = cracks.places()
-  var outlines = List<Outline>(), all_pieces = List<Pieces>()
-  for strip in 0..picture.strips.size {
-    Division { outline, pieces, .. } = divide(cracks, places, picture.shape, strip) catch _ {
-      panic("a crack lies between unlike pixels")
-    }
-
-    outlines.push(outline)
-    all_pieces.push(pieces)
-  }
-
-  var regions = Regions.join(outlines, palette.labels.size) catch _ {
+  var start = Encoder.new()
+  palette.write(edit start)
+  var traced = try trace_all(survey, places, start, edit rival, batch_size)
+  var regions = Regions.join(take traced.outlines, palette.labels.size) catch _ {
     panic("a crack lies between unlike pixels")
   }
 
   finder = Finder.new(palette)
   size = picture.shape.pixel_size()
   for strip, runs in picture.strips {
-    _ = regions.name_strip(strip, all_pieces[strip], (run, edit namer, guesses) => {
+    if rival is some(rows) and rows.beats(traced.encoder.size()) { return none }
+    pieces = traced.pieces[strip].take() else divide_own(survey, places, strip).pieces
+    _ = regions.name_strip(strip, pieces, (run, edit namer, guesses) => {
       index = finder.index_of(palette, runs.label(run, size))
-      namer.write(edit encoder, index, guesses)
+      namer.write(edit traced.encoder, index, guesses)
       index
     })
   }
 
-  encoder.finish()
+  (take traced.encoder).finish()
 }
 
 // A strip that's waiting for its pieces' names.
@@ -73,18 +69,30 @@ fn read_borders(edit decoder: Decoder, shape: Shape) -> (List<Outline>, List<Unn
     fails Malformed {
   cracks = tracing.read(edit decoder, shape)
   places = cracks.places()
-  var outlines = List<Outline>(), all_unnamed = List<Unnamed>()
-  for strip in 0..shape.strip_count() {
-    Division { outline, pieces, runs } = divide(cracks, places, shape, strip)
-    var lengths = RunWriter.new(), start = 0
-    for run in runs {
-      lengths.add_length(run.end - start)
-      start = if run.end == shape.width { 0 } else { run.end }
-    }
+  count = shape.strip_count()
+  divided = if places.size < min_tiles_for_threads {
+    List.filled_by(count, strip => unnamed_strip(cracks, places, shape, strip))
+  } else {
+    parallel.filled_by(count, strip => unnamed_strip(cracks, places, shape, strip))
+  }
 
+  var outlines = List<Outline>(), all_unnamed = List<Unnamed>()
+  for (outline, unnamed) in take divided {
     outlines.push(outline)
-    all_unnamed.push(Unnamed { pieces, piece_of_run: runs.map(run => run.piece), lengths })
+    all_unnamed.push(unnamed)
   }
 
   (outlines, all_unnamed)
+}
+
+fn unnamed_strip(cracks: CrackMap, places: [Place], shape: Shape, strip: Int) -> (Outline, Unnamed)
+    fails Malformed {
+  Division { outline, pieces, runs } = divide(cracks, places, shape, strip)
+  var lengths = RunWriter.new(), start = 0
+  for run in runs {
+    lengths.add_length(run.end - start)
+    start = if run.end == shape.width { 0 } else { run.end }
+  }
+
+  (outline, Unnamed { pieces, piece_of_run: runs.map(run => run.piece), lengths })
 }

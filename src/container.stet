@@ -36,10 +36,14 @@ pub table BadFile | message: Str {
 
 pub fn compress(survey: Survey) -> List<u8> {
   Survey { picture, palette, .. } = survey
-  traced = borders.encode(survey)
-  match RowCoder.new(palette).finish(picture, palette, max_size: traced.size - 1) {
+  var rival: RowCoder? = RowCoder.new(picture, palette)
+  traced = borders.encode(survey, edit rival)
+  rows = take rival else panic("the rival is always given back")
+
+  max_size = if traced is some(bytes) { bytes.size - 1 } else { Int.max_value() }
+  match rows.finish(picture, palette, max_size) {
     some(runs) => wrap(:row_runs, picture.shape, runs)
-    none => wrap(:borders, picture.shape, traced)
+    none => wrap(:borders, picture.shape, traced else panic("row runs had no limit"))
   }
 }
 

@@ -8,6 +8,11 @@ test "every pixel comes back" (sketch: Sketch) {
   expect pixels_of(survey.picture) == sketch.grid().pixels
 }
 
+fn as_borders_alone(survey: Survey) -> List<u8> {
+  var rival: RowCoder? = none
+  borders.encode(survey, edit rival) else panic("there's no rival")
+}
+
 fn method_of(grid: Grid) -> Method? {
   read_header(checked_contents(compress(grid.survey()))).map(((method, _, _)) => method)
 }
@@ -20,10 +25,10 @@ test "a drawing is stored as borders, and speckle as row runs" {
 test "row runs are chosen exactly when they're smaller" (sketch: Sketch) {
   survey = sketch.grid().survey()
   Survey { picture, palette, .. } = survey
-  runs =
-    RowCoder.new(palette).finish(picture, palette, Int.max_value()) else panic("there's no limit")
+  runs = RowCoder.new(picture, palette).finish(picture, palette, Int.max_value())
+    else panic("there's no limit")
   as_runs = wrap(:row_runs, picture.shape, runs)
-  as_borders = wrap(:borders, picture.shape, borders.encode(survey))
+  as_borders = wrap(:borders, picture.shape, as_borders_alone(survey))
   expect compress(survey) == if as_runs.size < as_borders.size { as_runs } else { as_borders }
 }
 
@@ -42,9 +47,9 @@ test "a forged body can't crash the decoder" (sketch: Sketch, method: Method, at
   survey = sketch.grid().survey()
   Survey { picture, palette, .. } = survey
   var body = match method {
-    :row_runs =>
-      RowCoder.new(palette).finish(picture, palette, Int.max_value()) else panic("there's no limit")
-    :borders => borders.encode(survey)
+    :row_runs => RowCoder.new(picture, palette).finish(picture, palette, Int.max_value())
+      else panic("there's no limit")
+    :borders => as_borders_alone(survey)
   }
 
   place = Int(at) % body.size

@@ -11,7 +11,7 @@
 // The encoder and the decoder have to agree to the last bit. So coding uses only the operations
 // that IEEE 754 defines exactly: + - * / and the square root.
 import math { tau }
-import ./courses { Move }
+import ./courses { curl, straight, zigzag }
 
 // The constants in this file were tuned on drawings of splines and polygons, from 640 to 7,680
 // wide.
@@ -98,12 +98,12 @@ pub inline fn Curves.steadiness(self, k: Int) -> i32 {
 // The move passed the center at 2 if the offset was above `upper`, and otherwise the one at 0.
 pub data Turns<n> { sign: [F64; n], drop: [F64; n], upper: [F64; n] }
 
-pub inline fn Turns.of(moves: [Move; n]) -> Turns<n> {
+pub inline fn Turns.of(moves: [u32; n]) -> Turns<n> {
   var turns = Turns { sign: [0.0; n], drop: [0.0; n], upper: [0.0; n] }
   for k in 0..n {
-    turns.sign[k] = [1.0, -1.0, 1.0][moves[k]]
-    turns.drop[k] = [0.0, 0.0, 2.0][moves[k]]
-    turns.upper[k] = [1.0, F64.infinity(), F64.infinity()][moves[k]]
+    turns.sign[k] = if moves[k] == zigzag { -1.0 } else { 1.0 }
+    turns.drop[k] = if moves[k] == curl { 2.0 } else { 0.0 }
+    turns.upper[k] = if moves[k] == straight { 1.0 } else { F64.infinity() }
   }
 
   turns

@@ -1,4 +1,4 @@
-import ./courses { straight, zigzag }
+import ./courses { Move }
 
 // These test curves never change their bend, so the filter is given a long memory.
 const long_memory = 1.0 / F64(1 << 40)

@@ -1,32 +1,64 @@
 // Codes the steps that the walker wrote down.
 import ./arithmetic { Encoder }
-import ./trail { Trail }
+import ./trail { Outlook, Trail }
 import ./walk { Model }
-import ./walker { Batch }
+import ./walker { Batch, Step }
+import ./turns
 
-pub type Recorder { encoder: Encoder, model: Model }
+pub type Recorder { encoder: Encoder, model: Box<Model> }
 
-pub fn Recorder.new(take encoder: Encoder) -> Recorder { Recorder { encoder, model: Model.new() } }
+pub fn Recorder.new(take encoder: Encoder) -> Recorder {
+  Recorder { encoder, model: Box.of(Model.new()) }
+}
 
-pub simd fn Recorder.add(edit self, batch: Batch) {
-  var done = 0, trail = Trail.new()
+pub fn Recorder.size(self) -> Int { @encoder.size() }
+
+// If the batch has no forecast, this works out the outlooks as it goes.
+pub fn Recorder.add(edit self, batch: Batch, forecast: [Outlook]?) {
+  var done = 0
   for i in 0..=batch.starts.size {
-    end = if i < batch.starts.size { batch.starts[i].step } else { batch.steps.size }
-    for step in batch.steps[done..end] {
-      if step.is_first { trail = Trail.new() }
-      _ = @model.turns.code(edit @encoder, trail.outlook(), step.settled, step.ways)
-      trail.advance(step.move)
+    end = batch.starts.get(i)?.step else batch.steps.size
+    match forecast {
+      some(outlooks) => add_steps(
+        edit @encoder,
+        edit @model.value.turns,
+        batch.steps[done..end],
+        outlooks[done..end],
+      )
+      none => @add_without_forecast(batch.steps[done..end])
     }
 
     done = end
-    if i < batch.starts.size {
-      _ = @model.has_more.code(edit @encoder, true)
-      @model.gaps.write(edit @encoder, batch.starts[i].gap)
+    if batch.starts.get(i) is some(start) {
+      _ = @model.value.has_more.code(edit @encoder, true)
+      @model.value.gaps.write(edit @encoder, start.gap)
     }
   }
 }
 
+simd fn add_steps(
+  edit encoder: Encoder,
+  edit model: turns.TurnModel,
+  steps: [Step],
+  outlooks: [Outlook],
+) {
+  require steps.size == outlooks.size
+
+  for i, step in steps {
+    _ = model.code(edit encoder, outlooks[i], step.settled, step.ways)
+  }
+}
+
+simd fn Recorder.add_without_forecast(edit self, steps: [Step]) {
+  var trail = Trail.new()
+  for step in steps {
+    if step.is_first { trail = Trail.new() }
+    _ = @model.value.turns.code(edit @encoder, trail.outlook(), step.settled, step.ways)
+    trail.advance(step.move)
+  }
+}
+
 pub fn Recorder.finish(take self) -> Encoder {
-  _ = @model.has_more.code(edit @encoder, false)
+  _ = @model.value.has_more.code(edit @encoder, false)
   take @encoder
 }

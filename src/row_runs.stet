@@ -33,19 +33,27 @@ fn Model.end_run(edit self, index: Int) {
 }
 
 // Codes a strip at a time, so that it can be given up once it's larger than the borders.
-pub type RowCoder { encoder: Encoder, model: Model, finder: Finder, next_strip: Size = 0 }
+pub type RowCoder { encoder: Encoder, model: Model, finder: Finder, strips_left: Size }
 
-pub fn RowCoder.new(palette: Palette) -> RowCoder {
+pub fn RowCoder.new(picture: Matte, palette: Palette) -> RowCoder {
   var encoder = Encoder.new()
   palette.write(edit encoder)
-  RowCoder { encoder, model: Model.new(palette), finder: Finder.new(palette) }
+  RowCoder {
+    encoder,
+    model: Model.new(palette),
+    finder: Finder.new(palette),
+    strips_left: picture.strips.size,
+  }
 }
 
 pub fn RowCoder.size(self) -> Int { @encoder.size() }
-pub fn RowCoder.is_done(self, picture: Matte) -> Bool { @next_strip == picture.strips.size }
+pub fn RowCoder.is_done(self) -> Bool { @strips_left == 0 }
+
+// Whether the row runs are known to take fewer bytes than this.
+pub fn RowCoder.beats(self, size: Int) -> Bool { @is_done() and @size() < size }
 
 pub fn RowCoder.add_strip(edit self, picture: Matte, palette: Palette) {
-  runs = picture.strips[@next_strip]
+  runs = picture.strips[picture.strips.size - @strips_left]
   (width, size) = (picture.shape.width, picture.shape.pixel_size())
   var x = 0
   runs.each((run, length) => {
@@ -57,7 +65,7 @@ pub fn RowCoder.add_strip(edit self, picture: Matte, palette: Palette) {
     x = if x + length == width { 0 } else { x + length }
   })
 
-  @next_strip += 1
+  @strips_left -= 1
 }
 
 // Codes the rest. Returns none as soon as it's clear that the result would be over `max_size`
@@ -66,7 +74,7 @@ pub fn RowCoder.finish(take self, picture: Matte, palette: Palette, max_size: In
   claim if result is some(bytes) { bytes.size <= max_size }
 
   while @size() <= max_size {
-    if @is_done(picture) { return (take @encoder).finish() }
+    if @is_done() { return (take @encoder).finish() }
     @add_strip(picture, palette)
   }
 

@@ -2,7 +2,7 @@ import ./pictures { Poster, Sketch, noise }
 import ./scanning { Survey }
 
 fn encode(survey: Survey, max_size: Int) -> List<u8>? {
-  RowCoder.new(survey.palette).finish(survey.picture, survey.palette, max_size)
+  RowCoder.new(survey.picture, survey.palette).finish(survey.picture, survey.palette, max_size)
 }
 
 fn encoded(survey: Survey) -> List<u8> {

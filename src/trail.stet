@@ -36,7 +36,7 @@ pub type Trail { moves: u32, stretches: u32, curves: Curves<2> }
 
 const quick = 0
 const steady = 1
-const turns: List<Turns<2>> = List.filled_by(3, move => Turns<2>.of([u8(move); 2]))
+const turns: List<Turns<2>> = List.filled_by(3, move => Turns<2>.of([u32(move); 2]))
 
 pub inline fn Trail.new() -> Trail {
   Trail { moves: unknown_moves, stretches: 0, curves: Curves.new() }

@@ -18,7 +18,6 @@ pub data Batch { steps: List<Step>, starts: List<Start> }
 
 pub type Walker {
   shape: Shape,
-  places: List<Place>,
   reached: Reached,
   waiting: Waiting,
   next_position: Int = first_position,
@@ -29,20 +28,20 @@ pub type Walker {
 }
 
 pub fn Walker.new(cracks: CrackMap, shape: Shape) -> Walker {
-  Walker { shape, places: cracks.places(), reached: Reached.new(cracks), waiting: Waiting.new() }
+  Walker { shape, reached: Reached.new(cracks), waiting: Waiting.new() }
 }
 
 pub fn Walker.is_done(self) -> Bool { @row == @shape.height }
 
 // Walks until the batch has at least `size` steps, or there are no more.
-pub simd fn Walker.next_batch(edit self, cracks: CrackMap, size: Size) -> Batch {
+pub simd fn Walker.next_batch(edit self, cracks: CrackMap, places: [Place], size: Size) -> Batch {
   var steps = List<Step>(), starts = List<Start>()
   steps.reserve(size + size / 4)
   while steps.size < size {
     if @waiting.pop() is some((vertex, heading)) {
       @follow(cracks, vertex, setting_out(heading), edit steps)
     } else {
-      start = @find_start(cracks) else break
+      start = @find_start(cracks, places) else break
       position = start.y * @shape.width + start.x
       starts.push(Start { step: steps.size, gap: position - @next_position })
       @next_position = position + 1
@@ -59,9 +58,9 @@ fn Walker.begin_network(edit self, cracks: CrackMap, start: Vertex) {
 }
 
 // Finds the first vertex that has a crack and hasn't been reached.
-fn Walker.find_start(edit self, cracks: CrackMap) -> Vertex? {
+fn Walker.find_start(edit self, cracks: CrackMap, places: [Place]) -> Vertex? {
   while not @is_done() {
-    band = band_of(@places, @row)
+    band = band_of(places, @row)
     for y in @row..min(@row - @row % band_height + band_height, @shape.height) {
       row = y & (band_height - 1)
       for tile in @tile..band.size {
@@ -81,7 +80,7 @@ fn Walker.find_start(edit self, cracks: CrackMap) -> Vertex? {
   none
 }
 
-const turns: List<Turns<1>> = List.filled_by(3, move => Turns<1>.of([u8(move)]))
+const turns: List<Turns<1>> = List.filled_by(3, move => Turns<1>.of([u32(move)]))
 
 inline fn Walker.follow(
   edit self,

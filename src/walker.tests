@@ -12,7 +12,7 @@ fn questions(grid: Grid) -> (List<Vertex>, List<(Vertex, Vertex)>) {
   Survey { picture, cracks, .. } = grid.survey()
   var walker = Walker.new(cracks, picture.shape)
   var starts = List<Vertex>(), asked = List<(Vertex, Vertex)>()
-  while walker.find_start(cracks) is some(start) {
+  while walker.find_start(cracks, cracks.places()) is some(start) {
     starts.push(start)
     walker.begin_network(cracks, start)
     while walker.waiting.pop() is some((first, heading)) {
@@ -70,7 +70,10 @@ test "only a network that's apart from the rest needs a position" {
 test "the cracks come back" (sketch: Sketch, batch_size: u8) {
   Survey { picture, cracks, .. } = sketch.grid().survey()
   var walker = Walker.new(cracks, picture.shape), recorder = Recorder.new(Encoder.new())
-  while not walker.is_done() { recorder.add(walker.next_batch(cracks, 1 + Int(batch_size))) }
+  while not walker.is_done() {
+    recorder.add(walker.next_batch(cracks, cracks.places(), 1 + Int(batch_size)), none)
+  }
+
   bytes = recorder.finish().finish()
 
   var decoder = Decoder.new(bytes)
