@@ -1,5 +1,5 @@
 // Predictions that learn from what has been coded so far.
-import ./arithmetic { Chance, Coder, Decoder, Encoder, Malformed, certain }
+import ./arithmetic { Chance, Coder, Decoder, Encoder, Malformed, certain, code, code_then }
 
 // An estimate keeps more bits than a Chance has, so that small corrections aren't rounded away.
 const extra_bits = 14
@@ -9,7 +9,11 @@ const one = certain << extra_bits
 const memory = 255
 
 // How far an estimate moves toward a bit, in 65,536ths, after seeing each number of them.
-const rates: List<u16> = List.filled_by(memory + 1, seen => u16(2 * 65536 / (2 * seen + 3)))
+data Pace { rate: u16, next_seen: u8, padding: u8 = 0 }
+
+const paces: List<Pace> = List.filled_by(memory + 1, seen => {
+  Pace { rate: u16(2 * 65536 / (2 * seen + 3)), next_seen: u8(min(seen + 1, memory)) }
+})
 
 // How far a chance is above a half. A new estimate is then all zeros, so the part of a large table
 // that's never used takes no memory.
@@ -30,16 +34,25 @@ pub inline fn Estimate.rough_chance(self) -> Int {
 }
 
 pub inline fn Estimate.learn(edit self, bit: Bool) {
+  pace = paces[@seen]
   target = Int(bit) * (one - 1) - one / 2
-  @lean = i32(Int(@lean) + (((target - Int(@lean)) * rates[@seen]) >> 16))
-  @seen += u8(Int(@seen < memory))
+  @lean = i32(Int(@lean) + (((target - Int(@lean)) * pace.rate) >> 16))
+  @seen = pace.next_seen
 }
 
 pub inline fn Estimate.code(edit self, edit coder: any Coder, bit: Bool) -> Bool {
-  coded = coder.code(bit, @chance())
+  code_then(edit coder, bit, @chance(), coded => @learn(coded))
+}
+
+// The same, but with no branch on the bit.
+inline fn Estimate.code_unsure(edit self, edit coder: any Coder, bit: Bool) -> Bool {
+  coded = code(edit coder, bit, @chance())
   @learn(coded)
   coded
 }
+
+// Whether the chance is 1, and another false bit would change nothing.
+inline fn Estimate.is_sure_of_false(self) -> Bool { @lean == -one / 2 and @seen == memory }
 
 // This many of a number's bits after its leading one are predicted. The rest cost a bit each.
 const predicted_bits = 3
@@ -52,11 +65,11 @@ pub fn Numbers.new() -> Numbers {
   Numbers { positions: [Estimate.new(); 64], top_bits: [[Estimate.new(); 1 << predicted_bits]; 64] }
 }
 
-pub fn Numbers.write(edit self, edit encoder: Encoder, number: Int) {
+pub inline fn Numbers.write(edit self, edit encoder: Encoder, number: Int) {
   _ = @code(edit encoder, u64(number) + 1)
 }
 
-pub fn Numbers.read(edit self, edit decoder: Decoder, below: Int) -> Int fails Malformed {
+pub inline fn Numbers.read(edit self, edit decoder: Decoder, below: Int) -> Int fails Malformed {
   claim if succeeds { 0 <= result < below }
 
   number = Int.of(@code(edit decoder, 1) - 1) else fail Malformed {}
@@ -66,24 +79,54 @@ pub fn Numbers.read(edit self, edit decoder: Decoder, below: Int) -> Int fails M
 }
 
 inline fn Numbers.code(edit self, edit coder: any Coder, number: u64) -> u64 {
-  wanted_position = number.bit_width() - 1
-  var node = 1
-  for i in reverse 0..6 {
-    node = 2 * node + Int(@positions[node].code(edit coder, (wanted_position >> i) & 1 == 1))
-  }
-
-  position = node - 64
-  var coded = u64(1)
-  for i in reverse 0..position {
-    wanted = (number >> i) & 1 == 1
+  position = @code_position(edit coder, (number | 1).bit_width() - 1)
+  edit top_bits = @top_bits[position]
+  var coded = u64(1), mask = u64(1) << position
+  while mask > 1 {
+    mask >>= 1
     bit = if coded < 1 << predicted_bits {
-      @top_bits[position][Int(coded)].code(edit coder, wanted)
+      top_bits[Int(coded)].code_unsure(edit coder, number & mask != 0)
     } else {
-      coder.code(wanted, certain / 2)
+      code(edit coder, number & mask != 0, certain / 2)
     }
 
-    coded = 2 * coded + u64(Int(bit))
+    coded = (coded <<% 1) | u64(Int(bit))
   }
 
   coded
+}
+
+type Position = Int where 0 <= it < 64
+
+inline fn Numbers.code_position(edit self, edit coder: any Coder, position: Position) -> Position {
+  // If the numbers are small, then the first three bits soon have nothing left to learn.
+  var node = 1
+  if @skip_zero(edit coder, 1, position & 32 != 0) {
+    node = 2
+    if @skip_zero(edit coder, 2, position & 16 != 0) {
+      node = if @skip_zero(edit coder, 4, position & 8 != 0) { 8 } else { 4 }
+    }
+  }
+
+  while node < 8 {
+    node = @code_node(edit coder, node, position & (64 >> node.bit_width()) != 0)
+  }
+
+  node = @code_node(edit coder, node, position & 4 != 0)
+  node = @code_node(edit coder, node, position & 2 != 0)
+  @code_node(edit coder, node, position & 1 != 0) - 64
+}
+
+// Returns the child that the bit leads to.
+inline fn Numbers.code_node(edit self, edit coder: any Coder, node: Int, bit: Bool) -> Int {
+  2 * node + Int(@positions[node].code_unsure(edit coder, bit))
+}
+
+// Codes the bit if it's false and the node is sure of that, and otherwise does nothing.
+inline fn Numbers.skip_zero(self, edit coder: any Coder, node: Int, bit: Bool) -> Bool {
+  if not @positions[node].is_sure_of_false() { return false }
+  split = coder.split(1)
+  if coder.choose(bit, split) { return false }
+  coder.narrow(false, split)
+  true
 }

@@ -1,3 +1,6 @@
+import ./plain/adaptive as plain
+import ./plain/arithmetic as plain_arithmetic
+
 type Natural = Int where it >= 0 and it < Int.max_value()
 
 fn encoded(values: [Natural]) -> List<u8> {
@@ -29,4 +32,17 @@ test "an estimate follows its bits, and is never certain" {
   expect estimate.chance() == certain - 1
   for _ in 0..9000 { estimate.learn(false) }
   expect estimate.chance() == 1
+}
+
+test "numbers are coded as the plain version does, once their first bits are certain" {
+  values = List.filled(9000, 2) + each([300], [70_000], [1 << 40]) + List.filled(9, 2)
+  var encoder = plain_arithmetic.Encoder.new(), numbers = plain.Numbers.new()
+  for value in values { numbers.write(edit encoder, value) }
+  bytes = encoder.finish()
+  expect encoded(values.map(value => Natural(value))) == bytes
+
+  var decoder = Decoder.new(bytes), read_back = Numbers.new()
+  for value in values {
+    expect read_back.read(edit decoder, below: value + 1) == value
+  }
 }

@@ -9,33 +9,62 @@ pub type Chance = Int where 0 < it < certain
 pub data Malformed {}
 
 // Code that's generic in its Coder serves for both directions, so the two can't predict
-// differently. An Encoder writes `bit` and returns it. A Decoder ignores `bit`, and returns the one
-// that it reads.
-pub trait Coder { code(edit self, bit: Bool, chance: Chance) -> Bool }
+// differently.
+pub trait Coder {
+  split(self, chance: Chance) -> Word
+  choose(self, bit: Bool, split: Word) -> Bool
+  narrow(edit self, bit: Bool, split: Word)
+}
+
+// An Encoder writes `bit` and returns it. A Decoder ignores `bit`, and returns the one that it
+// reads.
+pub inline fn code(edit coder: any Coder, bit: Bool, chance: Chance) -> Bool {
+  split = coder.split(chance)
+  coded = coder.choose(bit, split)
+  coder.narrow(coded, split)
+  coded
+}
+
+// Like `code`, and passes the result to `learn`, which is compiled once for each of its values.
+// That's quicker if the bit is easy to predict, or if the caller branches on it anyway.
+pub inline fn code_then(edit coder: any Coder, bit: Bool, chance: Chance, learn: fn(Bool)) -> Bool {
+  split = coder.split(chance)
+  if coder.choose(bit, split) {
+    learn(true)
+    coder.narrow(true, split)
+    true
+  } else {
+    learn(false)
+    coder.narrow(false, split)
+    false
+  }
+}
+
+pub type Word = Int where 0 <= it <= 0xffff_ffff
 
 // The next four bytes of the interval's ends, which are both inside it.
-data Interval { low: u32 = 0, high: u32 = 0xffff_ffff }
+data Interval { low: Word = 0, high: Word = 0xffff_ffff }
 
 // Returns the last number of the part that stands for true.
-inline fn Interval.split(self, chance: Chance) -> u32 {
+inline fn Interval.split(self, chance: Chance) -> Word {
   require @low < @high
 
   // Neither value of the bit is left without a number to stand for it.
   claim @low <= result < @high
 
-  @low + u32((Int(@high - @low) * chance) >> 16)
+  @low + (((@high - @low) * chance) >> 16)
 }
 
-fn Interval.narrow(edit self, bit: Bool, split: u32) {
-  if bit { @high = split } else { @low = split + 1 }
+inline fn Interval.narrow(edit self, bit: Bool, split: Word) {
+  (@low, @high) = (if bit { @low } else { split + 1 }, if bit { split } else { @high })
 }
 
 // Once both ends begin with the same byte, no later bit can change it.
 fn Interval.has_settled_byte(self) -> Bool { @low ^ @high < 1 << 24 }
 
 fn Interval.drop_byte(edit self) {
-  @low = @low <<% 8
-  @high = (@high <<% 8) | 0xff
+  @low = (@low & 0xff_ffff) << 8
+  @high = ((@high & 0xff_ffff) << 8) | 0xff
 }
 
 pub type Encoder { interval: Interval, output: List<u8> }
@@ -43,14 +72,17 @@ pub type Encoder { interval: Interval, output: List<u8> }
 pub fn Encoder.new() -> Encoder { Encoder { interval: Interval {}, output: [] } }
 
 pub Encoder is Coder {
-  inline fn code(edit self, bit: Bool, chance: Chance) -> Bool {
-    @interval.narrow(bit, @interval.split(chance))
-    while @interval.has_settled_byte() {
+  inline fn split(self, chance: Chance) -> Word { @interval.split(chance) }
+  inline fn choose(self, bit: Bool, _split: Word) -> Bool { bit }
+
+  inline fn narrow(edit self, bit: Bool, split: Word) {
+    @interval.narrow(bit, split)
+    if not @interval.has_settled_byte() { return }
+    loop {
       @output.push(u8(@interval.low >> 24))
       @interval.drop_byte()
+      if not @interval.has_settled_byte() { return }
     }
-
-    bit
   }
 }
 
@@ -65,7 +97,7 @@ pub fn Encoder.finish(take self) -> List<u8> {
 
 const implied_zeros = 3
 
-pub type Decoder { interval: Interval, input: [u8], position: Int, window: u32 }
+pub type Decoder { interval: Interval, input: [u8], position: Size, window: Word }
 
 pub fn Decoder.new(input: [u8]) -> Decoder {
   var decoder = Decoder { interval: Interval {}, input, position: 0, window: 0 }
@@ -75,21 +107,22 @@ pub fn Decoder.new(input: [u8]) -> Decoder {
 
 // Past the end, this reads zeros, and `check` reports it if there were too many.
 inline fn Decoder.read_byte(edit self) {
-  @window = (@window <<% 8) | u32(@input.get(@position) else 0)
+  @window = ((@window & 0xff_ffff) << 8) | Int(@input.get(@position) else 0)
   @position += 1
 }
 
 pub Decoder is Coder {
-  inline fn code(edit self, _bit: Bool, chance: Chance) -> Bool {
-    split = @interval.split(chance)
-    bit = @window <= split
+  inline fn split(self, chance: Chance) -> Word { @interval.split(chance) }
+  inline fn choose(self, _bit: Bool, split: Word) -> Bool { @window <= split }
+
+  inline fn narrow(edit self, bit: Bool, split: Word) {
     @interval.narrow(bit, split)
-    while @interval.has_settled_byte() {
+    if not @interval.has_settled_byte() { return }
+    loop {
       @interval.drop_byte()
       @read_byte()
+      if not @interval.has_settled_byte() { return }
     }
-
-    bit
   }
 }
 

@@ -1,6 +1,6 @@
 fn encoded(bits: [(Bool, Chance)]) -> List<u8> {
   var encoder = Encoder.new()
-  for (bit, chance) in bits { _ = encoder.code(bit, chance) }
+  for (bit, chance) in bits { _ = code(edit encoder, bit, chance) }
   size = encoder.size()
   bytes = encoder.finish()
   expect bytes.size == size
@@ -10,7 +10,7 @@ fn encoded(bits: [(Bool, Chance)]) -> List<u8> {
 fn expect_decodes(bytes: [u8], bits: [(Bool, Chance)]) {
   var decoder = Decoder.new(bytes)
   for (bit, chance) in bits {
-    expect decoder.code(false, chance) == bit
+    expect code(edit decoder, false, chance) == bit
     decoder.check()
   }
 
@@ -24,7 +24,7 @@ test "bits come back, however badly they were predicted" (bits: List<(Bool, Chan
 test "an interval of two numbers still has one for each bit" {
   var encoder = Encoder { interval: Interval { low: 0x7fff_ffff, high: 0x8000_0000 }, output: [] }
   bit = each(false, true)
-  _ = encoder.code(bit, each(1, certain - 1))
+  _ = code(edit encoder, bit, each(1, certain - 1))
   expect encoder.output == if bit { [0x7f, 0xff, 0xff, 0xff] } else { [0x80, 0, 0, 0] }
 }
 

@@ -23,7 +23,7 @@ pub inline fn Vertex.step(self, direction: Direction) -> Vertex {
 
 // Vertices are kept in tiles, with a word for each row. A row of tiles is a band.
 pub const tile_width = 64
-pub const band_height = 16
+pub const band_height = 32
 
 pub inline fn Vertex.column(self) -> Int { @x & (tile_width - 1) }
 pub inline fn Vertex.row(self) -> Int { @y & (band_height - 1) }
@@ -91,6 +91,8 @@ pub fn CrackMap.add_tile(edit self, vertex: Vertex, tile: Tile) -> Int {
   @tiles.push(tile)
   number
 }
+
+pub inline fn CrackMap.tile(self, number: Int) -> edit Tile { @tiles[number] }
 
 pub inline fn bit_at(word: u64, column: Int) -> Int { Int((word >> column) & 1) }
 

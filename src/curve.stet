@@ -11,7 +11,7 @@
 // The encoder and the decoder have to agree to the last bit. So coding uses only the operations
 // that IEEE 754 defines exactly: + - * / and the square root.
 import math { tau }
-import ./courses { curl, straight, zigzag }
+import ./courses { Move, curl, straight, zigzag }
 
 // The constants in this file were tuned on drawings of splines and polygons, from 640 to 7,680
 // wide.
@@ -89,56 +89,86 @@ pub inline fn Curves.straight_margin(self, k: Int) -> F64 {
 pub inline fn Curves.zigzag_margin(self, k: Int) -> F64 { (1.0 - @offset[k]) * @sharpness[k] }
 
 // How well the bend is known. It grows along a smooth border.
-pub inline fn Curves.steadiness(self, k: Int) -> i32 {
-  i32((0.0001 / @bb[k]).to_int_clamped(0, 1 << 30))
+pub type Precision = Int where 0 <= it <= 1 << 30
+
+pub inline fn Curves.precision(self, k: Int) -> Precision {
+  (0.0001 / @bb[k]).to_int_clamped(0, 1 << 30)
 }
 
-// After a turn, the diagonal is measured from the new heading, along which the move was straight.
-// So the belief is multiplied by `sign`, and then `drop` is taken from its offset and its slope.
-// The move passed the center at 2 if the offset was above `upper`, and otherwise the one at 0.
-pub data Turns<n> { sign: [F64; n], drop: [F64; n], upper: [F64; n] }
+// Makes one move in every lane. `wobble` is the variance that each step adds to the bend. The less
+// it is, the longer the memory.
+pub inline fn Curves.advance(edit self, move: Move, wobble: [F64; n]) {
+  var side = [1.0; n], clearance = [0.0; n]
+  for k in 0..n {
+    if move == straight {
+      (side[k], clearance[k]) = nearer_center(@offset[k], 1.0)
+    } else {
+      // After a turn, the diagonal is measured from the new heading, along which the move was
+      // straight.
+      @offset[k] = if move == zigzag { -@offset[k] } else { @offset[k] - 2.0 }
+      @slope[k] = if move == zigzag { -@slope[k] } else { @slope[k] - 2.0 }
+      @bend[k] = if move == zigzag { -@bend[k] } else { @bend[k] }
+      clearance[k] = @offset[k]
+    }
+  }
+
+  @observe(clearance, side)
+  @step(wobble)
+}
+
+// The same, with a move for each lane, and no branch on it.
+pub inline fn Curves.advance_each(edit self, turns: Turns<n>, wobble: [F64; n]) {
+  var side = [0.0; n], clearance = [0.0; n]
+  for k in 0..n {
+    @offset[k] = @offset[k] * turns.sign[k] - turns.drop[k]
+    @slope[k] = @slope[k] * turns.sign[k] - turns.drop[k]
+    @bend[k] *= turns.sign[k]
+    (side[k], clearance[k]) = nearer_center(@offset[k], turns.middle[k])
+  }
+
+  @observe(clearance, side)
+  @step(wobble)
+}
+
+// Moves, in the form that `advance_each` needs.
+pub data Turns<n> { sign: [F64; n], drop: [F64; n], middle: [F64; n] }
 
 pub inline fn Turns.of(moves: [u32; n]) -> Turns<n> {
-  var turns = Turns { sign: [0.0; n], drop: [0.0; n], upper: [0.0; n] }
+  var turns = Turns { sign: [0.0; n], drop: [0.0; n], middle: [0.0; n] }
   for k in 0..n {
     turns.sign[k] = if moves[k] == zigzag { -1.0 } else { 1.0 }
     turns.drop[k] = if moves[k] == curl { 2.0 } else { 0.0 }
-    turns.upper[k] = if moves[k] == straight { 1.0 } else { F64.infinity() }
+    turns.middle[k] = if moves[k] == straight { 1.0 } else { F64.infinity() }
   }
 
   turns
 }
 
-// `wobble` is the variance that each step adds to the bend. The less it is, the longer the memory.
-pub inline fn Curves.advance(edit self, turns: Turns<n>, wobble: [F64; n]) {
-  var side = [0.0; n], clearance = [0.0; n], margin = [0.0; n]
-  for k in 0..n {
-    is_upper = @offset[k] > turns.upper[k]
-    @offset[k] = @offset[k] * turns.sign[k] - turns.drop[k]
-    @slope[k] = @slope[k] * turns.sign[k] - turns.drop[k]
-    @bend[k] *= turns.sign[k]
-    side[k] = if is_upper { -1.0 } else { 1.0 }
-    clearance[k] = if is_upper { 2.0 - @offset[k] } else { @offset[k] }
-    margin[k] = clearance[k] * @sharpness[k]
+// A move shows that the offset is below the center at 2 if it's past the middle, and otherwise
+// above the one at 0. This returns -1 for below or 1 for above, and the distance that was expected.
+inline fn nearer_center(offset: F64, middle: F64) -> (F64, F64) {
+  (if offset > middle { -1.0 } else { 1.0 }, if offset > middle { 2.0 - offset } else { offset })
+}
+
+// Margins are counted in cuts here. That's exact, since there's a power of two of them to a unit.
+const corner_margin = -corner_deviations * cuts_per_unit
+
+inline fn has_corner<n>(margin: [F64; n]) -> Bool {
+  if n <= 2 {
+    return margin[0] < corner_margin or margin[n - 1] < corner_margin
   }
 
   var corners = u64(0)
   for k in 0..n {
-    corners |= if margin[k] < -corner_deviations { u64(1) << k } else { 0 }
+    corners |= if margin[k] < corner_margin { u64(1) << k } else { 0 }
   }
 
-  if corners != 0 {
-    @begin_corners(clearance, margin)
-    for k in 0..n { margin[k] = clearance[k] * @sharpness[k] }
-  }
-
-  @observe(margin, side)
-  @step(wobble)
+  corners != 0
 }
 
 inline fn Curves.begin_corners(edit self, clearance: [F64; n], margin: [F64; n]) {
   for k in 0..n {
-    is_corner = margin[k] < -corner_deviations
+    is_corner = margin[k] < corner_margin
     @slope[k] = if is_corner { @slope[k].clamp(-1.0, 1.0) } else { @slope[k] }
     @bend[k] = if is_corner { @bend[k] / 2.0 } else { @bend[k] }
     @oo[k] = if is_corner { @oo[k] + (1.0 + clearance[k] * clearance[k]) / 4.0 } else { @oo[k] }
@@ -148,13 +178,19 @@ inline fn Curves.begin_corners(edit self, clearance: [F64; n], margin: [F64; n])
   }
 }
 
-// Takes in that the offset is above the center if `side` is 1, or below it if `side` is -1.
-inline fn Curves.observe(edit self, margin: [F64; n], side: [F64; n]) {
-  var places = [i32(0); n], shift = [0.0; n], variance_lost = [0.0; n]
-  for k in 0..n { places[k] = i32(nearest_cut(margin[k])) }
+// Takes in that the offset is on that side of the center.
+inline fn Curves.observe(edit self, clearance: [F64; n], side: [F64; n]) {
+  var margin = [0.0; n]
+  for k in 0..n { margin[k] = clearance[k] * cuts_per_unit * @sharpness[k] }
+  if has_corner(margin) {
+    @begin_corners(clearance, margin)
+    for k in 0..n { margin[k] = clearance[k] * cuts_per_unit * @sharpness[k] }
+  }
+
+  var shift = [0.0; n], variance_lost = [0.0; n]
   for k in 0..n {
-    shift[k] = cuts[places[k]].shift
-    variance_lost[k] = cuts[places[k]].variance_lost
+    cut = cuts[nearest_cut(margin[k])]
+    (shift[k], variance_lost[k]) = (cut.shift, cut.variance_lost)
   }
 
   for k in 0..n {
@@ -200,7 +236,7 @@ const cuts: List<Cut> =
   List.filled_by(2 * middle_cut + 1, i => cut_at(F64(i - middle_cut) / cuts_per_unit))
 
 inline fn nearest_cut(margin: F64) -> Int {
-  (margin * cuts_per_unit + (F64(middle_cut) + 0.5)).to_int_clamped(0, 2 * middle_cut)
+  (margin + (F64(middle_cut) + 0.5)).to_int_clamped(0, 2 * middle_cut)
 }
 
 fn cut_at(margin: F64) -> Cut {

@@ -1,5 +1,3 @@
-import ./courses { Move }
-
 // These test curves never change their bend, so the filter is given a long memory.
 const long_memory = 1.0 / F64(1 << 40)
 
@@ -11,7 +9,7 @@ fn surprises(steps: Int, height_at: fn(F64) -> F64) -> Int {
     is_across = height_at(x + 0.5) < y + 0.5
     is_straight = is_across == was_across
     if step >= 100 and is_straight != (curve.straight_margin(0) > 0.0) { count += 1 }
-    curve.advance(Turns<1>.of([if is_straight { straight } else { zigzag }]), [long_memory])
+    curve.advance(if is_straight { straight } else { zigzag }, [long_memory])
     if is_across { x += 1.0 } else { y += 1.0 }
     was_across = is_across
   }
@@ -29,9 +27,9 @@ test "no series of moves spoils the filter" (pattern: List<Move>) {
   var curve = Curves<1>.new()
   wobble = 1.0 / F64(1 << each(19, 28))
   for move in pattern.repeat(20) {
-    curve.advance(Turns<1>.of([move]), [wobble])
+    curve.advance(move, [wobble])
     expect curve.oo[0] > 0.0 and curve.bb[0] > 0.0 and curve.offset[0].abs() < 100.0
-    expect 0 <= curve.steadiness(0) <= 1 << 30
+    expect 0 <= curve.precision(0) <= 1 << 30
   }
 }
 

@@ -97,9 +97,15 @@ pub inline fn RunWriter.add_length(edit self, length: Int) {
 }
 
 pub inline fn RunWriter.add_label(edit self, label: Label, size: PixelSize) {
-  end = @pixels.size + size
-  @pixels.put_be64(u64(label) <<% (64 - 8 * size))
-  @pixels.truncate(end)
+  if size == 1 {
+    @pixels.push(u8(label))
+  } else if size == 2 {
+    @pixels.put_be16(u16(label))
+  } else {
+    end = @pixels.size + size
+    @pixels.put_be64(u64(label) <<% (64 - 8 * size))
+    @pixels.truncate(end)
+  }
 }
 
 // Returns the runs with no room to spare, and is then ready for another strip.

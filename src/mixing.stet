@@ -1,7 +1,7 @@
 // Blends several estimates of one bit, and learns which of them to trust. It adds them up as
 // log-odds, so a confident estimate outweighs one that knows nothing. Coding uses only integers.
 import ./adaptive { Estimate, rough_bits }
-import ./arithmetic { Chance, Coder, certain }
+import ./arithmetic { Chance, Coder, certain, code }
 
 // Log-odds are in 256ths. Beyond this limit, a Chance can't tell them apart.
 pub const odds_unit = 256
@@ -34,8 +34,8 @@ type Weight = i32 where -max_weight <= it <= max_weight
 // A bit is predicted from three contexts and two hints.
 const context_count = 3
 const hint_count = 2
-const input_count = context_count + hint_count
-pub type Hints = [Odds; hint_count]
+pub type Hint = Int where -max_odds <= it <= max_odds
+pub type Hints = (Hint, Hint)
 
 // Each context has its own table, with this many bits to a slot's number.
 const slot_bits = 14
@@ -51,22 +51,62 @@ pub type Situation = Int where 0 <= it < situation_count
 
 pub type Mixer {
   estimates: Box<[[Estimate; 1 << slot_bits]; context_count]>,
-  weight_sets: [[Weight; 8]; situation_count],
+  weights: [Weight; situation_count * row_size],
 }
+
+// A situation's weights are padded to fill a vector.
+const row_size = 8
 
 pub fn Mixer.new() -> Mixer {
   half = 1 << (weight_bits - 1)
-  var weights: [Weight; 8] = [0; 8]
-  weights[..context_count].fill(i32(half / context_count))
-  weights[context_count..input_count].fill(i32(half / hint_count))
-  Mixer {
-    estimates: Box.of([[Estimate.new(); 1 << slot_bits]; context_count]),
-    weight_sets: [weights; situation_count],
+  var weights: [Weight; situation_count * row_size] = [0; situation_count * row_size]
+  for i, edit weight in weights {
+    weight = i32(half / (if i % row_size < context_count { context_count } else { hint_count }))
   }
+
+  Mixer { estimates: Box.of([[Estimate.new(); 1 << slot_bits]; context_count]), weights }
 }
 
-// Codes a bit by what has followed each of its contexts before, and by the caller's own log-odds in
-// `hints`, with the weights that have done best in this situation. Then they all learn from it.
+// A bit's chance, and all that went into it.
+pub data Prediction {
+  chance: Chance,
+  slots: [Slot; context_count],
+  inputs: [Odds; row_size],
+  situation: Situation,
+}
+
+// Predicts a bit by what has followed each of its contexts before, and by the caller's own log-odds
+// in `hints`, with the weights that have done best in this situation.
+pub inline fn Mixer.predict(
+  self,
+  slots: [Slot; context_count],
+  hints: Hints,
+  situation: Situation,
+) -> Prediction {
+  table = odds_of[..1 << rough_bits]
+  a = table[@estimates.value[0][slots[0]].rough_chance()]
+  b = table[@estimates.value[1][slots[1]].rough_chance()]
+  c = table[@estimates.value[2][slots[2]].rough_chance()]
+  (d, e) = hints
+  row = situation * row_size
+  learned = Int(a) * @weights[row] + Int(b) * @weights[row + 1] + Int(c) * @weights[row + 2]
+  sum = learned + d * @weights[row + 4] + e * @weights[row + 5]
+  chance = Int(chance_of[(sum >> weight_bits).clamp(-max_odds, max_odds) + max_odds])
+  Prediction { chance, slots, inputs: [a, b, c, 0, i16(d), i16(e), 0, 0], situation }
+}
+
+pub inline fn Mixer.learn(edit self, prediction: Prediction, bit: Bool) {
+  row = prediction.situation * row_size
+  edit weights = @weights[row..row + row_size]
+  error = i32(Int(bit) * certain - prediction.chance)
+  for k in 0..row_size {
+    change = (i32(prediction.inputs[k]) * error + (1 << (learning_shift - 1))) >> learning_shift
+    weights[k] = (weights[k] + change).clamp(-max_weight, max_weight)
+  }
+
+  for i in 0..context_count { @estimates.value[i][prediction.slots[i]].learn(bit) }
+}
+
 pub inline fn Mixer.code(
   edit self,
   edit coder: any Coder,
@@ -75,28 +115,8 @@ pub inline fn Mixer.code(
   situation: Situation,
   bit: Bool,
 ) -> Bool {
-  edit weights = @weight_sets[situation]
-  a = odds_of[@estimates[0][slots[0]].rough_chance()]
-  b = odds_of[@estimates[1][slots[1]].rough_chance()]
-  c = odds_of[@estimates[2][slots[2]].rough_chance()]
-  sum = Int(a) * weights[0]
-    + Int(b) * weights[1]
-    + Int(c) * weights[2]
-    + Int(hints[0]) * weights[3]
-    + Int(hints[1]) * weights[4]
-
-  chance: Chance = Int(chance_of[(sum >> weight_bits).clamp(-max_odds, max_odds) + max_odds])
-  coded = coder.code(bit, chance)
-
-  error = i32(Int(coded) * certain - chance)
-  inputs: [i32; 8] = [a, b, c, hints[0], hints[1], 0, 0, 0]
-  for k in 0..8 {
-    change = (inputs[k] * error + (1 << (learning_shift - 1))) >> learning_shift
-    weights[k] = (weights[k] + change).clamp(-max_weight, max_weight)
-  }
-
-  @estimates[0][slots[0]].learn(coded)
-  @estimates[1][slots[1]].learn(coded)
-  @estimates[2][slots[2]].learn(coded)
+  prediction = @predict(slots, hints, situation)
+  coded = code(edit coder, bit, prediction.chance)
+  @learn(prediction, coded)
   coded
 }

@@ -3,7 +3,7 @@ import ./arithmetic { Decoder, Encoder }
 
 fn encoded(bits: [([Slot; 3], Bool)]) -> List<u8> {
   var encoder = Encoder.new(), mixer = Mixer.new()
-  for (contexts, bit) in bits { _ = mixer.code(edit encoder, contexts, [0, 0], 0, bit) }
+  for (contexts, bit) in bits { _ = mixer.code(edit encoder, contexts, (0, 0), 0, bit) }
   encoder.finish()
 }
 
@@ -11,7 +11,7 @@ test "bits come back" (bits: List<([Slot; 3], Bool)>) {
   bytes = encoded(bits)
   var decoder = Decoder.new(bytes), mixer = Mixer.new()
   for (contexts, bit) in bits {
-    expect mixer.code(edit decoder, contexts, [0, 0], 0, false) == bit
+    expect mixer.code(edit decoder, contexts, (0, 0), 0, false) == bit
   }
 
   decoder.finish()
@@ -33,7 +33,7 @@ test "a hint that tells the answer is enough, even if it's backward" {
   hint = each(-1000, 1000)
   for _ in 0..4000 {
     bit = rng.below(2) == 1
-    _ = mixer.code(edit encoder, [0, 0, 0], [i16(if bit { hint } else { -hint }); 2], 0, bit)
+    _ = mixer.code(edit encoder, [0, 0, 0], if bit { (hint, hint) } else { (-hint, -hint) }, 0, bit)
   }
 
   // Without the hint, it would take 500 bytes. A backward one has to be unlearned first.

@@ -59,3 +59,16 @@ test "it's malformed for every index to be ruled out" {
   namer.rule_out(0)
   expect namer.read(edit decoder, []) fails Malformed {}
 }
+
+test "the quick way for a run codes what the general way does" (
+  runs: List<(Index, Index?, Index?)>,
+) {
+  var encoder = Encoder.new(), namer = Namer.new(palette_size), steps = List<Step>()
+  for (index, beside, guess) in runs {
+    left = if beside == index { none } else { beside }
+    expect namer.code_beside(edit encoder, index, left else no_index, guess else no_index) == index
+    steps.push(Step { index, others: [left else index], guesses: (guess, none, none) })
+  }
+
+  expect encoder.finish() == encoded(steps)
+}

@@ -4,12 +4,11 @@
 import parallel
 import ./arithmetic { Encoder }
 import ./cracks { Place }
-import ./forecast { forecast }
+import ./forecast { Forecast, forecast }
 import ./pieces { Division, Outline, Pieces, divide }
 import ./recording { Recorder }
 import ./row_runs { RowCoder }
 import ./scanning { Survey }
-import ./trail { Outlook }
 import ./walker { Batch, Walker }
 
 pub const usual_batch_size = 4096
@@ -70,7 +69,7 @@ pub fn divide_own(survey: Survey, places: [Place], strip: Int) -> Division {
   }
 }
 
-data Ready { batch: Batch, outlooks: List<Outlook>? }
+data Ready { batch: Batch, outlooks: List<Forecast>? }
 
 type Job =
   | walk(Walker)
@@ -94,7 +93,7 @@ fn run(take job: Job, survey: Survey, places: [Place], batch_size: Size) -> Done
       :walked(walker, batch)
     }
     :forecast(number, batch) => {
-      outlooks: List<Outlook>? = if batch.steps.size <= max_forecast_size {
+      outlooks: List<Forecast>? = if batch.steps.size <= max_forecast_size {
         forecast(batch.steps)
       } else {
         none

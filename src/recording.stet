@@ -1,9 +1,10 @@
 // Codes the steps that the walker wrote down.
 import ./arithmetic { Encoder }
+import ./forecast { Forecast }
 import ./trail { Outlook, Trail }
 import ./walk { Model }
 import ./walker { Batch, Step }
-import ./turns
+import ./turns { TurnModel }
 
 pub type Recorder { encoder: Encoder, model: Box<Model> }
 
@@ -14,7 +15,7 @@ pub fn Recorder.new(take encoder: Encoder) -> Recorder {
 pub fn Recorder.size(self) -> Int { @encoder.size() }
 
 // If the batch has no forecast, this works out the outlooks as it goes.
-pub fn Recorder.add(edit self, batch: Batch, forecast: [Outlook]?) {
+pub fn Recorder.add(edit self, batch: Batch, forecast: [Forecast]?) {
   var done = 0
   for i in 0..=batch.starts.size {
     end = batch.starts.get(i)?.step else batch.steps.size
@@ -38,14 +39,15 @@ pub fn Recorder.add(edit self, batch: Batch, forecast: [Outlook]?) {
 
 simd fn add_steps(
   edit encoder: Encoder,
-  edit model: turns.TurnModel,
+  edit model: TurnModel,
   steps: [Step],
-  outlooks: [Outlook],
+  outlooks: [Forecast],
 ) {
   require steps.size == outlooks.size
 
   for i, step in steps {
-    _ = model.code(edit encoder, outlooks[i], step.settled, step.ways)
+    var outlook = outlooks[i]
+    add_step(edit encoder, edit model, edit outlook, step)
   }
 }
 
@@ -53,8 +55,21 @@ simd fn Recorder.add_without_forecast(edit self, steps: [Step]) {
   var trail = Trail.new()
   for step in steps {
     if step.is_first { trail = Trail.new() }
-    _ = @model.value.turns.code(edit @encoder, trail.outlook(), step.settled, step.ways)
-    trail.advance(step.move)
+    add_step(edit @encoder, edit @model.value.turns, edit trail, step)
+  }
+}
+
+pub inline fn add_step(
+  edit encoder: Encoder,
+  edit model: TurnModel,
+  edit outlook: any Outlook,
+  step: Step,
+) {
+  if model.code_is_plain(edit encoder, step.settled, step.ways) {
+    _ = model.code_move(edit encoder, edit outlook, step.move)
+  } else {
+    _ = model.code_ways(edit encoder, outlook, step.settled, step.ways)
+    outlook.advance(step.move)
   }
 }
 

@@ -1,9 +1,9 @@
 // Stores a matte as each run's label and length, in reading order. This suits speckle, where a
 // border turns at random and most regions are a pixel or two.
 import ./adaptive { Numbers }
-import ./arithmetic { Decoder, Encoder, Malformed }
+import ./arithmetic { Coder, Decoder, Encoder, Malformed }
 import ./matte { Matte, RunWriter, Runs, Shape }
-import ./naming { Namer }
+import ./naming { Namer, no_index }
 import ./palette { Finder, Palette }
 
 // Lengths are learned apart for this many labels, so that specks don't spoil the background's.
@@ -13,23 +13,24 @@ const length_sets = 16
 type Model {
   namer: Namer,
   lengths: List<Numbers>,
-  previous: Int? = none,
-  before_previous: Int? = none,  // The guess, since a row usually goes back to it after a speck.
+  previous: Int = no_index,
+  before_previous: Int = no_index,  // The guess, since a row usually goes back to it after a speck.
 }
 
 fn Model.new(palette: Palette) -> Model {
   Model { namer: Namer.new(palette.labels.size), lengths: List.filled(length_sets, Numbers.new()) }
 }
 
-fn Model.begin_run(edit self, start: Int) {
-  if start > 0 and @previous is some(left) { @namer.rule_out(left) }
+// Codes the index of the run that starts at column x.
+inline fn Model.code_index(edit self, edit coder: any Coder, x: Int, index: Int) -> Int {
+  left = if x > 0 { @previous } else { no_index }
+  coded = @namer.code_beside(edit coder, index, left, guess: @before_previous)
+  (@before_previous, @previous) = (@previous, coded)
+  coded
 }
 
-fn Model.lengths_of(self, index: Int) -> edit Numbers { @lengths[min(index, length_sets - 1)] }
-
-fn Model.end_run(edit self, index: Int) {
-  @before_previous = @previous
-  @previous = index
+inline fn Model.lengths_of(self, index: Int) -> edit Numbers {
+  @lengths[min(index, length_sets - 1)]
 }
 
 // Codes a strip at a time, so that it can be given up once it's larger than the borders.
@@ -52,19 +53,20 @@ pub fn RowCoder.is_done(self) -> Bool { @strips_left == 0 }
 // Whether the row runs are known to take fewer bytes than this.
 pub fn RowCoder.beats(self, size: Int) -> Bool { @is_done() and @size() < size }
 
-pub fn RowCoder.add_strip(edit self, picture: Matte, palette: Palette) {
+pub simd fn RowCoder.add_strip(edit self, picture: Matte, palette: Palette) {
   runs = picture.strips[picture.strips.size - @strips_left]
   (width, size) = (picture.shape.width, picture.shape.pixel_size())
-  var x = 0
+
+  // A local stays in registers.
+  var encoder = replace(edit @encoder, Encoder.new()), x = 0
   runs.each((run, length) => {
     index = @finder.index_of(palette, runs.label(run, size))
-    @model.begin_run(x)
-    @model.namer.write(edit @encoder, index, [@model.before_previous])
-    @model.lengths_of(index).write(edit @encoder, length - 1)
-    @model.end_run(index)
+    _ = @model.code_index(edit encoder, x, index)
+    @model.lengths_of(index).write(edit encoder, length - 1)
     x = if x + length == width { 0 } else { x + length }
   })
 
+  @encoder = encoder
   @strips_left -= 1
 }
 
@@ -84,21 +86,11 @@ pub fn RowCoder.finish(take self, picture: Matte, palette: Palette, max_size: In
 pub fn decode(input: [u8], shape: Shape) -> Matte fails Malformed {
   var decoder = Decoder.new(input)
   palette = Palette.read(edit decoder, shape)
-  size = shape.pixel_size()
   var model = Model.new(palette), writer = RunWriter.new(), strips = List<Runs>()
   for strip in 0..shape.strip_count() {
     (top, bottom) = shape.rows_of(strip)
     for _ in top..bottom {
-      var x = 0
-      while x < shape.width {
-        model.begin_run(x)
-        index = model.namer.read(edit decoder, [model.before_previous])
-        length = 1 + model.lengths_of(index).read(edit decoder, below: shape.width - x)
-        model.end_run(index)
-        writer.add_length(length)
-        writer.add_label(palette.labels[index], size)
-        x += length
-      }
+      decode_row(edit decoder, edit model, palette, shape, edit writer)
     }
 
     strips.push(writer.finish())
@@ -106,4 +98,23 @@ pub fn decode(input: [u8], shape: Shape) -> Matte fails Malformed {
 
   decoder.finish()
   Matte { shape, strips }
+}
+
+simd fn decode_row(
+  edit decoder: Decoder,
+  edit model: Model,
+  palette: Palette,
+  shape: Shape,
+  edit writer: RunWriter,
+) fails Malformed {
+  (width, size) = (shape.width, shape.pixel_size())
+  var x = 0
+  while x < width {
+    index = model.code_index(edit decoder, x, 0)
+    if index == no_index { fail Malformed {} }
+    writer.add_label(palette.labels[index], size)
+    length = 1 + model.lengths_of(index).read(edit decoder, below: width - x)
+    writer.add_length(length)
+    x += length
+  }
 }

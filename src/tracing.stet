@@ -1,88 +1,152 @@
 // Reads the cracks back, by following each border as its turns are decoded.
 import ./arithmetic { Decoder, Malformed }
-import ./courses { Move, Ways, exits_for, setting_out, stride, way, ways_on }
-import ./cracks { CrackMap, Direction, Vertex }
+import ./courses { Course, exits_for, setting_out, straight, stride, way, ways_on }
+import ./cracks { CrackMap, Tile, Vertex, band_height, tile_width }
 import ./matte { Shape }
-import ./trail { Trail }
-import ./walk { Model, Reached, Waiting, first_position, start_exits }
+import ./trail { Outlook, Trail }
+import ./turns { TurnModel }
+import ./walk { Model, Reached, ReachedTile, Waiting, first_position, has_one_around, start_exits }
 
-pub simd fn read(edit input: Decoder, shape: Shape) -> CrackMap fails Malformed {
-  var cracks = CrackMap.new(shape)
-  var reached = Reached.new(cracks), waiting = Waiting.new()
-  var decoder = input, model = Model.new(), next = first_position
+type Tracer { shape: Shape, cracks: CrackMap, reached: Reached, waiting: Waiting }
+
+pub fn read(edit decoder: Decoder, shape: Shape) -> CrackMap fails Malformed {
+  cracks = CrackMap.new(shape)
+  var tracer = Tracer { shape, reached: Reached.new(cracks), cracks, waiting: Waiting.new() }
+  var model = Model.new(), next = first_position
   while model.has_more.code(edit decoder, false) {
     position = next + model.gaps.read(edit decoder, below: shape.area() - next)
     next = position + 1
-    start = Vertex { x: position % shape.width, y: position / shape.width }
-    add_start(edit cracks, edit reached, start)
-    waiting.begin_network(start)
-    while waiting.pop() is some((first, heading)) {
-      if reached.has(cracks.tile_number(first), first) { continue }
-
-      var vertex = first, course = setting_out(heading), trail = Trail.new()
-      var number = make_tile(edit cracks, edit reached, vertex)
-      while vertex.x < shape.width and vertex.y < shape.height {
-        around = if vertex.is_inner() {
-          reached.inner_around(number, vertex)
-        } else {
-          number = make_tile(edit cracks, edit reached, vertex)
-          if vertex.x == 0 or vertex.y == 0 {
-            reached.add(number, vertex)
-            cracks.add_own(number, vertex, exits_for(course, 0))
-            break
-          }
-
-          reached.around(cracks, vertex)
-        }
-
-        settled = ways_on(course, around)
-        known: Ways = if settled == 0 { 0 } else { ways_on(course, cracks.exits(vertex)) }
-        ways = model.turns.code(edit decoder, trail.outlook(), settled, known)
-        decoder.check()
-        if ways == 0 { fail Malformed {} }  // The border has run into a dead end.
-        reached.add(number, vertex)
-        cracks.add_own(number, vertex, exits_for(course, ways))
-
-        move: Move = if ways & (ways - 1) == 0 {
-          ways >> 1
-        } else {
-          waiting.choose_way(
-            vertex,
-            course,
-            ways,
-            settled,
-            () => trail.is_turn_due(),
-            direction => {
-              cracks.add_crack(vertex, direction)
-              reached.keep_up_with(cracks)
-            },
-          )
-        }
-
-        if settled & way(move) != 0 { break }
-        trail.advance(move)
-        taken = stride(course, move)
-        course = taken.course
-        vertex = Vertex { x: vertex.x + taken.dx, y: vertex.y + taken.dy }
-      }
+    tracer.begin_network(Vertex { x: position % shape.width, y: position / shape.width })
+    while tracer.waiting.pop() is some((vertex, heading)) {
+      if tracer.reached.has(tracer.cracks.tile_number(vertex), vertex) { continue }
+      tracer.follow(edit decoder, edit model.turns, Pen { vertex, course: setting_out(heading) })
     }
   }
 
-  input = decoder
-  cracks
+  take tracer.cracks
 }
 
-inline fn make_tile(edit cracks: CrackMap, edit reached: Reached, vertex: Vertex) -> Int {
-  number = cracks.make_tile(vertex)
-  reached.keep_up_with(cracks)
+inline fn Tracer.make_tile(edit self, vertex: Vertex) -> Int {
+  number = @cracks.make_tile(vertex)
+  @reached.keep_up_with(@cracks)
   number
 }
 
 // Fails if the new network would touch an earlier one.
-fn add_start(edit cracks: CrackMap, edit reached: Reached, start: Vertex) fails Malformed {
-  number = make_tile(edit cracks, edit reached, start)
+fn Tracer.begin_network(edit self, start: Vertex) fails Malformed {
+  number = @make_tile(start)
   exits = start_exits(start)
-  if reached.has(number, start) or reached.around(cracks, start) & exits != 0 { fail Malformed {} }
-  reached.add(number, start)
-  cracks.add_own(number, start, exits)
+  if @reached.has(number, start) or @reached.around(@cracks, start) & exits != 0 {
+    fail Malformed {}
+  }
+
+  @reached.add(number, start)
+  @cracks.add_own(number, start, exits)
+  @waiting.begin_network(start)
+}
+
+data Pen { vertex: Vertex, course: Course }
+
+// Follows one trail to its end.
+simd fn Tracer.follow(edit self, edit decoder: Decoder, edit model: TurnModel, start: Pen)
+    fails Malformed {
+  var pen = start, trail = Trail.new(), number = @make_tile(start.vertex)
+  while pen.vertex.x < @shape.width and pen.vertex.y < @shape.height {
+    decoder.check()
+    around = if pen.vertex.is_inner() {
+      @reached.inner_around(number, pen.vertex)
+    } else {
+      number = @make_tile(pen.vertex)
+      if pen.vertex.x == 0 or pen.vertex.y == 0 {
+        @reached.add(number, pen.vertex)
+        @cracks.add_own(number, pen.vertex, exits_for(pen.course, 0))
+        return
+      }
+
+      @reached.around(@cracks, pen.vertex)
+    }
+
+    settled = ways_on(pen.course, around)
+    if settled == 0 {
+      is_junction = follow_plainly(
+        edit decoder,
+        edit model,
+        edit trail,
+        edit pen,
+        edit @cracks.tile(number),
+        edit @reached.tile(number),
+        @shape,
+      )
+      if not is_junction { continue }
+    }
+
+    Pen { vertex, course } = pen
+    known = if vertex.is_inner() {
+      @cracks.inner_exits(number, vertex)
+    } else {
+      @cracks.exits(vertex)
+    }
+
+    ways = model.code_ways(edit decoder, trail, settled, ways_on(course, known))
+    if ways == 0 { fail Malformed {} }  // The border has run into a dead end.
+    @reached.add(number, vertex)
+    @cracks.add_own(number, vertex, exits_for(course, ways))
+    move = @waiting.choose_way(
+      vertex,
+      course,
+      ways,
+      settled,
+      () => trail.is_turn_due(),
+      direction => {
+        @cracks.add_crack(vertex, direction)
+        @reached.keep_up_with(@cracks)
+      },
+    )
+
+    if settled & way(move) != 0 { return }
+    trail.advance(move)
+    taken = stride(course, move)
+    pen = Pen {
+      vertex: Vertex { x: vertex.x + taken.dx, y: vertex.y + taken.dy },
+      course: taken.course,
+    }
+  }
+}
+
+// Most steps are taken here, in a loop that's small enough to keep its state in registers. It goes
+// on while nothing is settled and the pen is well inside its tile, and returns true at a junction.
+simd fn follow_plainly(
+  edit decoder: Decoder,
+  edit model: TurnModel,
+  edit trail: Trail,
+  edit pen: Pen,
+  edit tile: Tile,
+  edit reached: ReachedTile,
+  shape: Shape,
+) -> Bool {
+  var column = pen.vertex.column(), row = pen.vertex.row(), course = pen.course
+  (left, top) = (pen.vertex.x - column, pen.vertex.y - row)
+  (right, bottom) =
+    (min(tile_width - 1, shape.width - left), min(band_height - 1, shape.height - top))
+  var is_junction = false
+  loop {
+    invariant 0 <= column < tile_width, 0 <= row < band_height
+
+    if not model.code_is_plain(edit decoder, 0, 0) {
+      is_junction = true
+      break
+    }
+
+    taken = stride(course, model.code_move(edit decoder, edit trail, straight))
+    reached[row] |= u64(1) << column
+    tile[row].east |= u64(taken.has_east) << column
+    tile[row].south |= u64(taken.has_south) << column
+    (column, row, course) = (column + taken.dx, row + taken.dy, taken.course)
+    if not (0 < column < right and 0 < row < bottom and has_one_around(reached, column, row)) {
+      break
+    }
+  }
+
+  pen = Pen { vertex: Vertex { x: left + column, y: top + row }, course }
+  is_junction
 }

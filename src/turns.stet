@@ -16,55 +16,47 @@ pub fn TurnModel.new() -> TurnModel {
   }
 }
 
-// Codes the ways on from the vertex that a trail has reached. There's at least one, since a border
-// has no loose ends. A way is settled if the vertex that it leads to has been reached, and then a
-// decoder has to know already whether it's one of `ways`.
-pub inline fn TurnModel.code(
+// Codes whether the vertex that a trail has reached has one way on, and nothing reached around it.
+// If so, `code_move` comes next, and otherwise `code_ways`. A way is settled if the vertex that it
+// leads to has been reached.
+pub inline fn TurnModel.code_is_plain(
   edit self,
   edit coder: any Coder,
-  outlook: Outlook,
   settled: Ways,
   ways: Ways,
-) -> Ways {
-  if settled != 0 or @is_junction.code(edit coder, ways.count_ones() > 1) {
-    @code_ways(edit coder, outlook, settled, ways)
-  } else if @code_straight(edit coder, outlook, ways == way(straight)) {
-    way(straight)
-  } else if @code_zigzag(edit coder, outlook, ways == way(zigzag)) {
-    way(zigzag)
-  } else {
-    way(curl)
+) -> Bool {
+  settled == 0 and not @is_junction.code(edit coder, ways & (ways -% 1) != 0)
+}
+
+// Also makes the move. That comes before the learning, since the next move has to wait for it.
+pub inline fn TurnModel.code_move(
+  edit self,
+  edit coder: any Coder,
+  edit outlook: any Outlook,
+  move: Move,
+) -> Move {
+  // The last moves tell most on a steep slope, and the last stretches on a shallow one.
+  (moves, stretches) = (outlook.moves(), outlook.stretches())
+  slots: [Slot; 3] = [Int(moves & 0xff), slot_of(moves), slot_of(stretches & 0xff_ffff)]
+  first = @is_straight.predict(slots, outlook.straight_hints(), outlook.steadiness())
+  first_split = coder.split(first.chance)
+  if coder.choose(move == straight, first_split) {
+    outlook.advance(straight)
+    coder.narrow(true, first_split)
+    @is_straight.learn(first, true)
+    return straight
   }
-}
 
-// The last moves tell most on a steep slope, and the last stretches on a shallow one.
-inline fn TurnModel.code_straight(
-  edit self,
-  edit coder: any Coder,
-  outlook: Outlook,
-  bit: Bool,
-) -> Bool {
-  slots: [Slot; 3] = [
-    Int(outlook.moves & 0xff),
-    slot_of(outlook.moves),
-    slot_of(outlook.stretches & 0xff_ffff),
-  ]
-  situation = u32.wrap(outlook.steadiness).bit_width() / 2
-  @is_straight.code(edit coder, slots, outlook.straight_hints, situation, bit)
-}
-
-inline fn TurnModel.code_zigzag(
-  edit self,
-  edit coder: any Coder,
-  outlook: Outlook,
-  bit: Bool,
-) -> Bool {
-  slots: [Slot; 3] = [
-    Int(outlook.moves & 0x3f),
-    slot_of(outlook.moves & 0xffff),
-    Int(outlook.stretches & 0xff),
-  ]
-  @is_zigzag.code(edit coder, slots, outlook.zigzag_hints, 0, bit)
+  coder.narrow(false, first_split)
+  turn_slots: [Slot; 3] = [Int(moves & 0x3f), slot_of(moves & 0xffff), Int(stretches & 0xff)]
+  second = @is_zigzag.predict(turn_slots, outlook.zigzag_hints(), 0)
+  second_split = coder.split(second.chance)
+  is_zigzag = coder.choose(move == zigzag, second_split)
+  if is_zigzag { outlook.advance(zigzag) } else { outlook.advance(curl) }
+  coder.narrow(is_zigzag, second_split)
+  @is_straight.learn(first, false)
+  @is_zigzag.learn(second, is_zigzag)
+  if is_zigzag { zigzag } else { curl }
 }
 
 // A digit in base 3 for each way, which says if it's unsettled, shut or open.
@@ -78,10 +70,11 @@ const known_contexts: List<u8> = List.filled_by(8 * 8, i => {
 })
 
 // Codes a bit for each way on, unless it's settled, or is needed to make up their least number.
-inline fn TurnModel.code_ways(
+// There's at least one, since a border has no loose ends. A decoder has to know the settled ones.
+pub inline fn TurnModel.code_ways(
   edit self,
   edit coder: any Coder,
-  outlook: Outlook,
+  outlook: any Outlook,
   settled: Ways,
   ways: Ways,
 ) -> Ways {
@@ -106,7 +99,7 @@ inline fn TurnModel.code_ways(
 inline fn TurnModel.code_way(
   edit self,
   edit coder: any Coder,
-  outlook: Outlook,
+  outlook: any Outlook,
   move: Move,
   context: u32,
   bit: Bool,
@@ -114,10 +107,10 @@ inline fn TurnModel.code_way(
   // Each history fits in the 16 bits below the question.
   question = (4 * context + move) << 16
   slots: [Slot; 3] = [
-    slot_of(question | (outlook.moves & 3)),
-    slot_of(question | (outlook.moves & 0xff)),
-    slot_of(question | (outlook.stretches & 0xffff)),
+    slot_of(question | (outlook.moves() & 3)),
+    slot_of(question | (outlook.moves() & 0xff)),
+    slot_of(question | (outlook.stretches() & 0xffff)),
   ]
 
-  @has_way.code(edit coder, slots, outlook.straight_hints, move, bit)
+  @has_way.code(edit coder, slots, outlook.straight_hints(), move, bit)
 }

@@ -5,11 +5,27 @@ data Step { move: Move, others: Ways = 0, settled: Ways = 0 }
 
 fn Step.ways(self) -> Ways { way(@move) | @others }
 
+// Codes the step as `told`, which is all that the coder may know of it.
+fn Step.code(
+  self,
+  edit coder: any Coder,
+  edit model: TurnModel,
+  edit trail: Trail,
+  told: Ways,
+) -> Ways {
+  if model.code_is_plain(edit coder, @settled, told) {
+    return way(model.code_move(edit coder, edit trail, told >> 1))
+  }
+
+  ways = model.code_ways(edit coder, trail, @settled, told)
+  trail.advance(@move)
+  ways
+}
+
 fn encoded(steps: [Step]) -> List<u8> {
   var encoder = Encoder.new(), model = TurnModel.new(), trail = Trail.new()
   for step in steps {
-    _ = model.code(edit encoder, trail.outlook(), step.settled, step.ways())
-    trail.advance(step.move)
+    _ = step.code(edit encoder, edit model, edit trail, step.ways())
   }
 
   encoder.finish()
@@ -19,9 +35,8 @@ test "every kind of vertex comes back" (steps: List<Step>) {
   bytes = encoded(steps)
   var decoder = Decoder.new(bytes), model = TurnModel.new(), trail = Trail.new()
   for step in steps {
-    known = step.ways() & step.settled
-    expect model.code(edit decoder, trail.outlook(), step.settled, known) == step.ways()
-    trail.advance(step.move)
+    expect step.code(edit decoder, edit model, edit trail, step.ways() & step.settled)
+      == step.ways()
   }
 
   decoder.finish()

@@ -28,7 +28,8 @@ pub fn start_exits(start: Vertex) -> Exits {
 
 // The vertices that have been reached, in tiles that are numbered as a CrackMap's are. Those on the
 // right and bottom sides of the frame are left out, since only one crack can lead to each.
-pub type Reached { tiles: List<[u64; band_height]> }
+pub type Reached { tiles: List<ReachedTile> }
+pub type ReachedTile = [u64; band_height]
 
 pub fn Reached.new(cracks: CrackMap) -> Reached {
   Reached { tiles: List.filled(cracks.tiles.size, [u64(0); band_height]) }
@@ -38,6 +39,7 @@ pub inline fn Reached.keep_up_with(edit self, cracks: CrackMap) {
   while @tiles.size < cracks.tiles.size { @tiles.push([0; band_height]) }
 }
 
+pub inline fn Reached.tile(self, number: Int) -> edit ReachedTile { @tiles[number] }
 pub inline fn Reached.row(self, number: Int, row: Int) -> u64 { @tiles[number][row] }
 
 pub inline fn Reached.add(edit self, number: Int, vertex: Vertex) {
@@ -58,7 +60,7 @@ pub inline fn Reached.around(self, cracks: CrackMap, vertex: Vertex) -> Exits {
 
 inline fn Reached.toward(self, cracks: CrackMap, vertex: Vertex, direction: Direction) -> Int {
   neighbor = vertex.step(direction)
-  Int(@has(cracks.tile_number(neighbor), neighbor))
+  bit_at(@tiles[cracks.tile_number(neighbor)][neighbor.row()], neighbor.column())
 }
 
 pub inline fn Reached.inner_around(self, number: Int, vertex: Vertex) -> Exits {
@@ -70,6 +72,14 @@ pub inline fn Reached.inner_around(self, number: Int, vertex: Vertex) -> Exits {
   Int((level & 1) | ((level >> 1) & 2))
     | (bit_at(tile[row - 1], column) << 2)
     | (bit_at(tile[row + 1], column) << 3)
+}
+
+// Whether the vertex that the trail came from is the only neighbor that has been reached.
+pub inline fn has_one_around(tile: ReachedTile, column: Int, row: Int) -> Bool {
+  own = u64(1) << column
+  beside = tile[row] & ((own <<% 1) | (own >> 1))
+  neighbors = beside | (tile[row - 1] & own) | (tile[row + 1] & own).rotate_left(2)
+  neighbors & (neighbors -% 1) == 0
 }
 
 // The cracks that are waiting to be followed. Each has the vertex that it leads to, in 31 bits for

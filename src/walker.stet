@@ -121,7 +121,7 @@ inline fn Walker.follow(
           ways,
           settled,
           () => {
-            for step in steps[fitted..] { quick.advance(turns[step.move], [quick_wobble]) }
+            for step in steps[fitted..] { quick.advance_each(turns[step.move], [quick_wobble]) }
             fitted = steps.size
             quick.straight_margin(0) < 0.0
           },
