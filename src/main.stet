@@ -33,7 +33,7 @@ fn refuse_same_file(input: cli.FileOrDash, output: cli.FileOrDash) fails Failure
 
 fn encode(input: cli.FileOrDash, output: cli.FileOrDash) fails Failure {
   refuse_same_file(input, output)
-  picture = netpbm.read(io.reader_or_stdin(input.path())) catch e {
+  picture = netpbm.read(input.path()) catch e {
     match e {
       BadPicture(reason) => fail bad_input(input, "{reason}")
       io.Error(error) => fail unreadable(error)

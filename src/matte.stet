@@ -55,8 +55,8 @@ pub type Runs {
   pixels: List<u8>,  // one for each run, and then `padding` zeros
 }
 
-// Any pixel can then be read as a whole word.
-const padding = 8
+// Any pixel can then be read as a whole word or vector.
+const padding = 16
 
 pub inline fn label_at(bytes: [u8], at: Int, size: PixelSize) -> Label {
   Int(bytes.load_be64(at) >> (64 - 8 * size))
@@ -122,7 +122,7 @@ pub fn RunWriter.finish(edit self) -> Runs {
 pub data Matte { shape: Shape, strips: List<Runs> }
 
 // A file is written quickest in whole pages, and a piece of this size stays in the cache.
-const piece_size = 256 * 1024
+const piece_size = 32 * 1024
 
 // A run is painted in strokes of this many bytes, which is a whole number of any kind of pixel.
 // Whatever spills past its end is painted over by the next run.
@@ -139,9 +139,9 @@ pub simd fn Matte.paint<E>(self, header: [u8], emit: fn([u8]) fails E) {
   piece[..at].copy_from(header)
   for runs in @strips {
     runs.each((run, length) => {
-      var pixel = [u8(0); 8], pattern = [u8(0); 32], end = at + length * size
-      pixel.copy_from(runs.pixels[run * size..][..8])
-      for k in 0..32 { pattern[k] = pixel[cycle[k] & 7] }
+      pixel = runs.pixels[run * size..run * size + padding]
+      var pattern = [u8(0); 32], end = at + length * size
+      for k in 0..32 { pattern[k] = pixel[cycle[k] & 15] }
 
       while at < end {
         edit stroke = piece[at..at + spill]

@@ -1,7 +1,8 @@
 // Reads and writes binary PGM and PPM files, a row at a time.
+import cores
 import io
 import ./matte { Channels, Matte, MaxSample, Shape, Side }
-import ./scanning { SampleTooLarge, Scanner, Survey, Surveyor, margin }
+import ./scanning { SampleTooLarge, Scanner, Strip, Survey, Surveyor, margin }
 
 pub type BadPicture =
   | not_netpbm
@@ -26,14 +27,93 @@ pub BadPicture is Shown {
   }
 }
 
-pub fn read(take input: io.Reader) -> Survey {
-  shape = read_header(() => {
+// Reads standard input if there's no path.
+pub fn read(path: Path?) -> Survey {
+  from = path else {
+    var input = io.stdin()
+    shape = read_shape(edit input)
+    return read_in_order(edit input, shape)
+  }
+
+  file = io.open(from)
+  var input = file.reader()
+  shape = read_shape(edit input)
+
+  // A file of the wrong size is read in order, which finds the first thing that's wrong with it.
+  start = input.position()
+  size = shape.row_size().checked_mul(shape.height)
+  if is_worth_threads(shape) and size is not none and size == input.size().map(all => all - start) {
+    read_strips_at_once(file, start, shape)
+  } else {
+    read_in_order(edit input, shape)
+  }
+}
+
+fn is_worth_threads(shape: Shape) -> Bool {
+  shape.row_size() >= 512 and shape.strip_count() > 1 and shape.area() >= 1 << 19
+}
+
+fn read_shape(edit input: io.Reader) -> Shape {
+  read_header(() => {
     if input.fill(1) == 0 { fail BadPicture.cut_short }
     byte = input.buffered()[0]
     input.skip(1)
     byte
   })
+}
 
+fn read_strips_at_once(file: io.File, start: Int, shape: Shape) -> Survey {
+  cores
+    .fold(
+      List.filled_by(shape.strip_count(), strip => strip),
+      :in_order,
+      Surveyor.new(shape),
+      strip => read_strip(file, start, shape, strip),
+      (edit surveyor, take strip) => surveyor.add(strip),
+    )
+    .finish()
+}
+
+// About this many bytes are read at a time, so that they're scanned while they're in the cache.
+const read_size = 96 * 1024
+
+// The pixels begin at `start` in the file.
+fn read_strip(file: io.File, start: Int, shape: Shape, strip: Int) -> Strip {
+  (top, bottom) = shape.rows_of(strip)
+  row_size = shape.row_size()
+  rows_at_once = read_size.ceil_div(row_size)
+
+  // The row above is kept in front of those that were just read.
+  var scanner = Scanner.new(shape)
+  var rows = List.filled((1 + rows_at_once) * row_size + 2 * margin, u8(0))
+  fresh = margin + row_size
+  read_exactly(file, start + max(top - 1, 0) * row_size, edit rows[margin..fresh])
+
+  var y = top
+  while y < bottom {
+    count = min(rows_at_once, bottom - y)
+    read_exactly(file, start + y * row_size, edit rows[fresh..fresh + count * row_size])
+    for i in 0..count {
+      add_row(edit scanner, rows, y + i, fresh + i * row_size, above: margin + i * row_size)
+    }
+
+    rows.copy_items(margin + count * row_size, margin, row_size)
+    y += count
+  }
+
+  scanner.end_strip()
+}
+
+// A file that has shrunk fails as it does in a Reader.
+fn read_exactly(file: io.File, at: Int, edit into: [u8]) {
+  if file.read_at(at, edit into) < into.size { fail file.error(:busy) }
+}
+
+fn add_row(edit scanner: Scanner, rows: [u8], y: Int, at: Size, above: Size) fails BadPicture {
+  scanner.add_row(rows, y, at, above) catch pixel { fail BadPicture.sample_too_large(pixel) }
+}
+
+fn read_in_order(edit input: io.Reader, shape: Shape) -> Survey {
   // Nothing is set aside until a row has arrived, so a header that lies can't fill memory.
   row_size = shape.row_size()
   fill(edit input, row_size)
@@ -46,9 +126,7 @@ pub fn read(take input: io.Reader) -> Survey {
       fill(edit input, row_size)
       rows[at..at + row_size].copy_from(input.buffered()[..row_size])
       input.skip(row_size)
-      scanner.add_row(rows, y, at, above: if y == 0 { at } else { other }) catch pixel {
-        fail BadPicture.sample_too_large(pixel)
-      }
+      add_row(edit scanner, rows, y, at, above: if y == 0 { at } else { other })
     }
 
     surveyor.add(scanner.end_strip())

@@ -1,11 +1,11 @@
 import system { FakeDisk }
-import ./pictures { runs_of }
+import ./pictures { draw, runs_of }
 
 with Fs, Disk, FileInfo, FileControl = FakeDisk.new()
 
 fn read_bytes(contents: [u8]) -> Matte {
   io.save("picture", contents)
-  read(io.reader("picture")).picture
+  read("picture").picture
 }
 
 fn written(picture: Matte) -> List<u8> {
@@ -32,6 +32,23 @@ test "a header may have comments and any spacing" {
 test "a row may be longer than the reader's buffer" {
   picture = read_bytes("P5 200000 2 255 {"a".repeat(399_999)}b")
   expect runs_of(picture) == [(200_000, 97), (199_999, 97), (1, 98)]
+}
+
+test "a large file's strips are read apart, with the same result" {
+  set_time_limit(120s)
+  grid = draw(1000, 530, (x, y) => (x * x + y * y) / 20_000 % 3)
+  contents = concat(["P5 1000 530 2\n", grid.pixels])
+  picture = read_bytes(contents)
+  expect is_worth_threads(picture.shape) and picture.strips == grid.survey().picture.strips
+  expect read("picture").cracks == grid.survey().cracks
+
+  expect read_bytes(contents + [0]) fails BadPicture.trailing_bytes
+  expect read_bytes(contents[..contents.size - 1]) fails BadPicture.cut_short
+
+  // The first of two bad pixels is the one that's reported.
+  var spoiled = copy contents
+  for y in [70, 500] { spoiled[spoiled.size - 1000 * (530 - y) + 5] = 3 }
+  expect read_bytes(spoiled) fails BadPicture.sample_too_large(SampleTooLarge { x: 5, y: 70 })
 }
 
 test "a bad picture is refused" {
