@@ -1,5 +1,5 @@
 // Predictions that learn from what has been coded so far.
-import ./arithmetic { Chance, Coder, Decoder, Encoder, Malformed, certain, code, code_then }
+import ./arithmetic { Chance, Coder, Decoder, Malformed, certain, code, code_then }
 
 // An estimate keeps more bits than a Chance has, so that small corrections aren't rounded away.
 const extra_bits = 14
@@ -65,7 +65,7 @@ pub fn Numbers.new() -> Numbers {
   Numbers { positions: [Estimate.new(); 64], top_bits: [[Estimate.new(); 1 << predicted_bits]; 64] }
 }
 
-pub inline fn Numbers.write(edit self, edit encoder: Encoder, number: Int) {
+pub inline fn Numbers.write(edit self, edit encoder: any Coder, number: Int) {
   _ = @code(edit encoder, u64(number) + 1)
 }
 

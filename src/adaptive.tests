@@ -1,3 +1,4 @@
+import ./arithmetic { Encoder }
 import ./plain/adaptive as plain
 import ./plain/arithmetic as plain_arithmetic
 

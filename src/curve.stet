@@ -62,7 +62,7 @@ const first_sharpness = sharpness_of(0.5)
 inline fn sharpness_of(variance: F64) -> F64 { 1.0 / (variance + blur).sqrt() }
 
 // Begins again in each lane that has a 1.
-pub inline fn Curves.restart(edit self, lanes: [i32; n]) {
+pub inline fn Curves.restart(edit self, lanes: [u32; n]) {
   fresh = Curves<n>.new()
   for k in 0..n {
     is_new = lanes[k] == 1

@@ -2,7 +2,7 @@
 // follows several at once, one in each lane of a vector.
 import ./courses { Move }
 import ./curve { Curves, Turns }
-import ./mixing { Hints, Odds, Situation }
+import ./mixing { Hints, Odds, Situation, situation_count }
 import ./trail {
   Outlook, hint, moves_after, quick_wobble, steadiness_of, steady_wobble, stretches_after,
   unknown_moves,
@@ -14,7 +14,7 @@ pub data Forecast {
   last_moves: u32,
   last_stretches: u32,
   hints: [Odds; 4],
-  precision: u32 where it <= 1 << 30,
+  situation: u32 where it < situation_count,
 }
 
 pub Forecast is Outlook {
@@ -22,60 +22,68 @@ pub Forecast is Outlook {
   inline fn stretches(self) -> u32 { @last_stretches }
   inline fn straight_hints(self) -> Hints { (@hints[0], @hints[1]) }
   inline fn zigzag_hints(self) -> Hints { (@hints[2], @hints[3]) }
-  inline fn steadiness(self) -> Situation { steadiness_of(@precision) }
+  inline fn steadiness(self) -> Situation { @situation }
 
   // The next step has a forecast of its own.
   inline fn advance(edit self, _move: Move) {}
 }
 
+pub inline fn Forecast.of(outlook: any Outlook) -> Forecast {
+  ((a, b), (c, d)) = (outlook.straight_hints(), outlook.zigzag_hints())
+  Forecast {
+    last_moves: outlook.moves(),
+    last_stretches: outlook.stretches(),
+    hints: [i16(a), i16(b), i16(c), i16(d)],
+    situation: u32(outlook.steadiness()),
+  }
+}
+
 const lanes = 4
 
 pub simd fn forecast(steps: [Step]) -> List<Forecast> {
-  blank = Forecast { last_moves: 0, last_stretches: 0, hints: [0; 4], precision: 0 }
+  blank = Forecast { last_moves: 0, last_stretches: 0, hints: [0; 4], situation: 0 }
   var outlooks = List.filled(steps.size, blank), (at, longest) = share_out(steps)
-  var quick = Curves<lanes>.new(), steady = Curves<lanes>.new()
+
+  // The quick curves come first, and then the steady ones.
+  var curves = Curves<2 * lanes>.new(), wobble = [quick_wobble; 2 * lanes]
+  wobble[lanes..].fill(steady_wobble)
   var moves = [unknown_moves; lanes], stretches = [u32(0); lanes]
   for _ in 0..longest {
-    var is_first = [i32(0); lanes], move = [u32(0); lanes], any_first = i32(0)
+    var is_first = [u32(0); lanes], move = [u32(0); lanes], any_first = u32(0)
     for k in 0..lanes {
-      is_first[k] = i32(Int(steps[at[k]].is_first))
+      is_first[k] = u32(Int(steps[at[k]].is_first))
       move[k] = steps[at[k]].move
       any_first |= is_first[k]
     }
 
     if any_first != 0 {
-      quick.restart(is_first)
-      steady.restart(is_first)
+      curves.restart(twice(is_first))
       for k in 0..lanes {
         moves[k] = if is_first[k] == 1 { unknown_moves } else { moves[k] }
         stretches[k] = if is_first[k] == 1 { 0 } else { stretches[k] }
       }
     }
 
-    var hints = [[i32(0); lanes]; 4], precision = [i32(0); lanes]
-    for k in 0..lanes {
-      hints[0][k] = i32(hint(quick.straight_margin(k)))
-      hints[1][k] = i32(hint(steady.straight_margin(k)))
-      hints[2][k] = i32(hint(quick.zigzag_margin(k)))
-      hints[3][k] = i32(hint(steady.zigzag_margin(k)))
-      precision[k] = i32(steady.precision(k))
+    var straight = [i32(0); 2 * lanes], zigzag = [i32(0); 2 * lanes], precision = [i32(0); lanes]
+    for k in 0..2 * lanes {
+      straight[k] = i32(hint(curves.straight_margin(k)))
+      zigzag[k] = i32(hint(curves.zigzag_margin(k)))
     }
 
+    for k in 0..lanes { precision[k] = i32(curves.precision(lanes + k)) }
     for k in 0..lanes {
       outlooks[at[k]] = Forecast {
         last_moves: moves[k],
         last_stretches: stretches[k],
-        hints: [i16(hints[0][k]), i16(hints[1][k]), i16(hints[2][k]), i16(hints[3][k])],
-        precision: u32(precision[k]),
+        hints: [i16(straight[k]), i16(straight[lanes + k]), i16(zigzag[k]), i16(zigzag[lanes + k])],
+        situation: u32(steadiness_of(precision[k])),
       }
 
       // A lane that has done its share repeats another's, with the same results.
       at[k] = if at[k] + 1 == steps.size { 0 } else { at[k] + 1 }
     }
 
-    turns = Turns<lanes>.of(move)
-    quick.advance_each(turns, [quick_wobble; lanes])
-    steady.advance_each(turns, [steady_wobble; lanes])
+    curves.advance_each(Turns<2 * lanes>.of(twice(move)), wobble)
     for k in 0..lanes {
       moves[k] = moves_after(moves[k], move[k])
       stretches[k] = stretches_after(stretches[k], move[k])
@@ -83,6 +91,12 @@ pub simd fn forecast(steps: [Step]) -> List<Forecast> {
   }
 
   outlooks
+}
+
+inline fn twice(row: [u32; lanes]) -> [u32; 2 * lanes] {
+  var both = [u32(0); 2 * lanes]
+  for k in 0..2 * lanes { both[k] = row[k % lanes] }
+  both
 }
 
 // Gives each lane some whole trails. Returns where each begins, and the most steps that any has.

@@ -1,21 +1,22 @@
-// Codes a picture's cracks on several cores. The walk and the recording each have to go in order,
-// so they pass batches along, with the forecasts made in between. Cores that are free meanwhile
-// divide the strips into pieces, and code the row runs that the borders have to beat.
+// Codes a picture's cracks on several cores. Batches of steps are walked, forecast, drafted,
+// completed and played into the encoder. Each of those but the forecast has to take them in order,
+// so they're passed along a line. Cores that are free meanwhile divide the strips into pieces, and
+// code the row runs that the borders have to beat.
 import parallel
 import ./arithmetic { Encoder }
 import ./cracks { Place }
 import ./forecast { Forecast, forecast }
 import ./pieces { Division, Outline, Pieces, divide }
-import ./recording { Recorder }
+import ./recording { Completer, Draft, Drafter, Tape }
 import ./row_runs { RowCoder }
 import ./scanning { Survey }
 import ./walker { Batch, Walker }
 
-pub const usual_batch_size = 4096
+pub const usual_batch_size = 8192
 const max_batches = 8
 
 // A forecast is several times the size of its batch, so one very long trail goes without.
-const max_forecast_size = 16 * usual_batch_size
+const max_forecast_size = 8 * usual_batch_size
 
 // A speckled strip's pieces are found again if they're needed, since row runs usually win there.
 const max_kept_pieces = 4096
@@ -37,8 +38,10 @@ pub fn trace_all(
   var agenda = parallel.work_through(
     Agenda {
       walker: Walker.new(survey.cracks, survey.picture.shape),
-      recorded_size: encoder.size(),
-      recorder: Recorder.new(encoder),
+      drafting: Stage { worker: Box.of(Drafter.new()) },
+      completing: Stage { worker: Box.of(Completer.new()) },
+      coded_size: encoder.size(),
+      playing: Stage { worker: encoder },
       rival: rival.take(),
       strips: List.filled(strip_count, none),
     },
@@ -59,8 +62,11 @@ pub fn trace_all(
     all_pieces.push(pieces)
   }
 
-  recorder = agenda.recorder.take() else panic("every job has ended")
-  Traced { encoder: recorder.finish(), outlines, pieces: all_pieces }
+  (some(drafter), some(played)) =
+    (agenda.drafting.worker.take(), agenda.playing.worker.take()) else panic("every job has ended")
+  var finished = played
+  drafter.value.end_networks(edit finished)
+  Traced { encoder: finished, outlines, pieces: all_pieces }
 }
 
 pub fn divide_own(survey: Survey, places: [Place], strip: Int) -> Division {
@@ -74,14 +80,18 @@ data Ready { batch: Batch, outlooks: List<Forecast>? }
 type Job =
   | walk(Walker)
   | forecast(number: Int, Batch)
-  | record(Recorder, Ready)
+  | draft(Box<Drafter>, Ready)
+  | complete(Box<Completer>, Draft)
+  | play(Encoder, Tape)
   | code_rows(RowCoder)
   | divide(strip: Int)
 
 type Done =
   | walked(Walker, Batch)
   | forecast(number: Int, Ready)
-  | recorded(Recorder)
+  | drafted(Box<Drafter>, Draft)
+  | completed(Box<Completer>, Tape)
+  | played(Encoder)
   | coded_rows(RowCoder)
   | divided(strip: Int, Outline, Pieces?)
 
@@ -101,10 +111,20 @@ fn run(take job: Job, survey: Survey, places: [Place], batch_size: Size) -> Done
 
       :forecast(number, Ready { batch, outlooks })
     }
-    :record(given, ready) => {
-      var recorder = given
-      recorder.add(ready.batch, ready.outlooks)
-      :recorded(recorder)
+    :draft(given, ready) => {
+      var drafter = given
+      draft = drafter.value.draft(ready.batch, ready.outlooks)
+      :drafted(drafter, draft)
+    }
+    :complete(given, draft) => {
+      var completer = given
+      tape = completer.value.complete(draft)
+      :completed(completer, tape)
+    }
+    :play(given, tape) => {
+      var encoder = given
+      tape.play(edit encoder)
+      :played(encoder)
     }
     :code_rows(given) => {
       var rival = given
@@ -118,51 +138,59 @@ fn run(take job: Job, survey: Survey, places: [Place], batch_size: Size) -> Done
   }
 }
 
-// The walker, the recorder and the rival are none while a job has them.
+// A worker and what's waiting for it. The worker is none while a job has it.
+type Stage<W, T> { worker: W?, waiting: Deque<T> = Deque() }
+
+fn Stage.next(edit self) -> (W, T)? {
+  if @worker is none or @waiting.is_empty() { return none }
+  (try @worker.take(), try @waiting.pop_front())
+}
+
 type Agenda {
   walker: Walker?,
-  recorder: Recorder?,
-  rival: RowCoder?,
-  recorded_size: Int,
-
-  // Batches are numbered in the order of the walk.
   walked: Deque<Batch> = Deque(),
-  next_to_forecast: Int = 0,
-  ready: Deque<Ready?> = Deque(),  // those just before that one, with none for a forecast under way
 
+  // The forecasts that have begun and haven't been passed on. The last has this number, less one.
+  forecasts: Deque<Ready?> = Deque(),
+  forecast_count: Int = 0,
+
+  drafting: Stage<Box<Drafter>, Ready>,
+  completing: Stage<Box<Completer>, Draft>,
+  playing: Stage<Encoder, Tape>,
+  batch_count: Int = 0,  // those that have been walked, and not played
+  coded_size: Int,
+
+  rival: RowCoder?,
   strips: List<(Outline, Pieces?)?>,
   next_strip: Size = 0,
 }
 
-fn Agenda.has_lost(self) -> Bool { @rival is some(rival) and rival.beats(@recorded_size) }
+fn Agenda.has_lost(self) -> Bool { @rival is some(rival) and rival.beats(@coded_size) }
 
-// The jobs that others wait for come first.
+// The slowest stages come first.
 fn Agenda.next(edit self) -> Job? {
   if @has_lost() { return none }
-  @next_recording() else @next_walk() else @next_forecast() else @next_rows() else @next_division()
-}
+  if @batch_count < max_batches and @walker is some(walker) and not walker.is_done() {
+    return :walk(try @walker.take())
+  }
 
-fn Agenda.next_recording(edit self) -> Job? {
-  if @recorder is none or @ready.is_empty() or @ready[0] is none { return none }
-  :record(try @recorder.take(), try try @ready.pop_front())
-}
-
-fn Agenda.next_walk(edit self) -> Job? {
-  if @walked.size + @ready.size >= max_batches or (try @walker).is_done() { return none }
-  :walk(try @walker.take())
+  if @drafting.next() is some((drafter, ready)) { return :draft(drafter, ready) }
+  if @completing.next() is some((completer, draft)) { return :complete(completer, draft) }
+  if @playing.next() is some((encoder, tape)) { return :play(encoder, tape) }
+  @next_forecast() else @next_rows() else @next_division()
 }
 
 fn Agenda.next_forecast(edit self) -> Job? {
   batch = try @walked.pop_front()
-  @ready.push_back(none)
-  @next_to_forecast += 1
-  :forecast(@next_to_forecast - 1, batch)
+  @forecasts.push_back(none)
+  @forecast_count += 1
+  :forecast(@forecast_count - 1, batch)
 }
 
 // The rival stays a little ahead, since the names are still to be added to the borders.
 fn Agenda.next_rows(edit self) -> Job? {
   rival = try @rival
-  if rival.is_done() or rival.size() > @recorded_size + @recorded_size / 4 { return none }
+  if rival.is_done() or rival.size() > @coded_size + @coded_size / 8 { return none }
   :code_rows(try @rival.take())
 }
 
@@ -177,11 +205,27 @@ fn Agenda.finish(edit self, take done: Done) {
     :walked(walker, batch) => {
       @walker = walker
       @walked.push_back(batch)
+      @batch_count += 1
     }
-    :forecast(number, ready) => @ready[@ready.size - (@next_to_forecast - number)] = ready
-    :recorded(recorder) => {
-      @recorded_size = recorder.size()
-      @recorder = recorder
+    :forecast(number, ready) => {
+      @forecasts[@forecasts.size - (@forecast_count - number)] = ready
+      while not @forecasts.is_empty() and @forecasts[0].take() is some(next) {
+        @drafting.waiting.push_back(next)
+        _ = @forecasts.pop_front()
+      }
+    }
+    :drafted(drafter, draft) => {
+      @drafting.worker = drafter
+      @completing.waiting.push_back(draft)
+    }
+    :completed(completer, tape) => {
+      @completing.worker = completer
+      @playing.waiting.push_back(tape)
+    }
+    :played(encoder) => {
+      @coded_size = encoder.size()
+      @playing.worker = encoder
+      @batch_count -= 1
     }
     :coded_rows(rival) => @rival = rival
     :divided(strip, outline, pieces) => @strips[strip] = (outline, pieces)

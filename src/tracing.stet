@@ -4,14 +4,21 @@ import ./courses { Course, exits_for, setting_out, straight, stride, way, ways_o
 import ./cracks { CrackMap, Tile, Vertex, band_height, tile_width }
 import ./matte { Shape }
 import ./trail { Outlook, Trail }
-import ./turns { TurnModel }
+import ./turns { MoveModel, WayModel }
 import ./walk { Model, Reached, ReachedTile, Waiting, first_position, has_one_around, start_exits }
 
-type Tracer { shape: Shape, cracks: CrackMap, reached: Reached, waiting: Waiting }
+type Tracer { shape: Shape, cracks: CrackMap, reached: Reached, waiting: Waiting, ways: WayModel }
 
 pub fn read(edit decoder: Decoder, shape: Shape) -> CrackMap fails Malformed {
   cracks = CrackMap.new(shape)
-  var tracer = Tracer { shape, reached: Reached.new(cracks), cracks, waiting: Waiting.new() }
+  var tracer = Tracer {
+    shape,
+    reached: Reached.new(cracks),
+    cracks,
+    waiting: Waiting.new(),
+    ways: WayModel.new(),
+  }
+
   var model = Model.new(), next = first_position
   while model.has_more.code(edit decoder, false) {
     position = next + model.gaps.read(edit decoder, below: shape.area() - next)
@@ -19,7 +26,7 @@ pub fn read(edit decoder: Decoder, shape: Shape) -> CrackMap fails Malformed {
     tracer.begin_network(Vertex { x: position % shape.width, y: position / shape.width })
     while tracer.waiting.pop() is some((vertex, heading)) {
       if tracer.reached.has(tracer.cracks.tile_number(vertex), vertex) { continue }
-      tracer.follow(edit decoder, edit model.turns, Pen { vertex, course: setting_out(heading) })
+      tracer.follow(edit decoder, edit model.moves, Pen { vertex, course: setting_out(heading) })
     }
   }
 
@@ -48,7 +55,7 @@ fn Tracer.begin_network(edit self, start: Vertex) fails Malformed {
 data Pen { vertex: Vertex, course: Course }
 
 // Follows one trail to its end.
-simd fn Tracer.follow(edit self, edit decoder: Decoder, edit model: TurnModel, start: Pen)
+simd fn Tracer.follow(edit self, edit decoder: Decoder, edit model: MoveModel, start: Pen)
     fails Malformed {
   var pen = start, trail = Trail.new(), number = @make_tile(start.vertex)
   while pen.vertex.x < @shape.width and pen.vertex.y < @shape.height {
@@ -87,7 +94,7 @@ simd fn Tracer.follow(edit self, edit decoder: Decoder, edit model: TurnModel, s
       @cracks.exits(vertex)
     }
 
-    ways = model.code_ways(edit decoder, trail, settled, ways_on(course, known))
+    ways = @ways.code(edit decoder, trail, settled, ways_on(course, known))
     if ways == 0 { fail Malformed {} }  // The border has run into a dead end.
     @reached.add(number, vertex)
     @cracks.add_own(number, vertex, exits_for(course, ways))
@@ -117,7 +124,7 @@ simd fn Tracer.follow(edit self, edit decoder: Decoder, edit model: TurnModel, s
 // on while nothing is settled and the pen is well inside its tile, and returns true at a junction.
 simd fn follow_plainly(
   edit decoder: Decoder,
-  edit model: TurnModel,
+  edit model: MoveModel,
   edit trail: Trail,
   edit pen: Pen,
   edit tile: Tile,

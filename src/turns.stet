@@ -5,21 +5,17 @@ import ./courses { Move, Ways, curl, straight, way, zigzag }
 import ./mixing { Mixer, Slot, slot_of }
 import ./trail { Outlook }
 
-pub type TurnModel { is_junction: Estimate, is_straight: Mixer, is_zigzag: Mixer, has_way: Mixer }
+// Codes the way on from a vertex where there's only one.
+pub type MoveModel { is_junction: Estimate, is_straight: Mixer, is_zigzag: Mixer }
 
-pub fn TurnModel.new() -> TurnModel {
-  TurnModel {
-    is_junction: Estimate.new(),
-    is_straight: Mixer.new(),
-    is_zigzag: Mixer.new(),
-    has_way: Mixer.new(),
-  }
+pub fn MoveModel.new() -> MoveModel {
+  MoveModel { is_junction: Estimate.new(), is_straight: Mixer.new(), is_zigzag: Mixer.new() }
 }
 
 // Codes whether the vertex that a trail has reached has one way on, and nothing reached around it.
-// If so, `code_move` comes next, and otherwise `code_ways`. A way is settled if the vertex that it
-// leads to has been reached.
-pub inline fn TurnModel.code_is_plain(
+// If so, `code_move` comes next, and otherwise `WayModel.code`. A way is settled if the vertex that
+// it leads to has been reached.
+pub inline fn MoveModel.code_is_plain(
   edit self,
   edit coder: any Coder,
   settled: Ways,
@@ -29,7 +25,7 @@ pub inline fn TurnModel.code_is_plain(
 }
 
 // Also makes the move. That comes before the learning, since the next move has to wait for it.
-pub inline fn TurnModel.code_move(
+pub inline fn MoveModel.code_move(
   edit self,
   edit coder: any Coder,
   edit outlook: any Outlook,
@@ -59,6 +55,46 @@ pub inline fn TurnModel.code_move(
   if is_zigzag { zigzag } else { curl }
 }
 
+// Codes the ways on from any other vertex.
+pub type WayModel { has_way: Mixer }
+
+pub fn WayModel.new() -> WayModel { WayModel { has_way: Mixer.new() } }
+
+// A decoder has to know the settled ways already.
+pub inline fn WayModel.code(
+  edit self,
+  edit coder: any Coder,
+  outlook: any Outlook,
+  settled: Ways,
+  ways: Ways,
+) -> Ways {
+  (moves, stretches, hints) = (outlook.moves(), outlook.stretches(), outlook.straight_hints())
+  ask_for_ways(settled, ways, (move, context) => {
+    // Each history fits in the 16 bits below the question.
+    question = (4 * u32(context) + move) << 16
+    slots: [Slot; 3] = [
+      slot_of(question | (moves & 3)),
+      slot_of(question | (moves & 0xff)),
+      slot_of(question | (stretches & 0xffff)),
+    ]
+
+    @has_way.code(edit coder, slots, hints, move, ways & way(move) != 0)
+  })
+}
+
+const bit_counts: List<u8> = List.filled_by(8 * 8, i => {
+  var count = u8(0)
+  _ = ask_for_ways(u8(i / 8), u8(i % 8), (move, _) => {
+    count += 1
+    u8(i) & way(move) != 0
+  })
+
+  count
+})
+
+// How many bits `WayModel.code` codes.
+pub inline fn way_bit_count(settled: Ways, ways: Ways) -> u8 { bit_counts[8 * Int(settled) + ways] }
+
 // A digit in base 3 for each way, which says if it's unsettled, shut or open.
 const known_contexts: List<u8> = List.filled_by(8 * 8, i => {
   var context = 1
@@ -69,48 +105,21 @@ const known_contexts: List<u8> = List.filled_by(8 * 8, i => {
   u8(context)
 })
 
-// Codes a bit for each way on, unless it's settled, or is needed to make up their least number.
-// There's at least one, since a border has no loose ends. A decoder has to know the settled ones.
-pub inline fn TurnModel.code_ways(
-  edit self,
-  edit coder: any Coder,
-  outlook: any Outlook,
-  settled: Ways,
-  ways: Ways,
-) -> Ways {
-  // With nothing settled, this is a junction.
+// Asks about each way on, unless it's settled, or is needed to make up their least number.
+inline fn ask_for_ways(settled: Ways, ways: Ways, is_open: fn(Move, u16) -> Bool) -> Ways {
+  // A border has no loose ends, and with nothing settled, this is a junction.
   at_least = if settled == 0 { 2 } else { 1 }
 
   // The context is all that's known, and each bit is added to it as it's found.
-  var coded: Ways = ways & settled, unsettled: Ways = settled ^ 7
-  var context = u32(known_contexts[8 * settled + coded])
-  while unsettled != 0 {
-    if (coded | unsettled).count_ones() <= at_least { return coded | unsettled }
+  var found: Ways = ways & settled, unsettled: Ways = settled ^ 7
+  var context = u16(known_contexts[8 * Int(settled) + found])
+  while unsettled != 0 and (found | unsettled).count_ones() > at_least {
     move: Move = u8(unsettled.trailing_zeros())
-    is_there = @code_way(edit coder, outlook, move, context, ways & way(move) != 0)
-    coded |= u8(Int(is_there)) << move
-    context = 2 * context + u32(Int(is_there))
+    bit = u8(Int(is_open(move, context)))
+    found |= bit << move
+    context = 2 * context + bit
     unsettled &= unsettled - 1
   }
 
-  coded
-}
-
-inline fn TurnModel.code_way(
-  edit self,
-  edit coder: any Coder,
-  outlook: any Outlook,
-  move: Move,
-  context: u32,
-  bit: Bool,
-) -> Bool {
-  // Each history fits in the 16 bits below the question.
-  question = (4 * context + move) << 16
-  slots: [Slot; 3] = [
-    slot_of(question | (outlook.moves() & 3)),
-    slot_of(question | (outlook.moves() & 0xff)),
-    slot_of(question | (outlook.stretches() & 0xffff)),
-  ]
-
-  @has_way.code(edit coder, slots, outlook.straight_hints(), move, bit)
+  found | unsettled
 }

@@ -1,6 +1,10 @@
 import ./arithmetic { Decoder, Encoder }
 import ./trail { Trail }
 
+data TurnModel { moves: MoveModel, ways: WayModel }
+
+fn TurnModel.new() -> TurnModel { TurnModel { moves: MoveModel.new(), ways: WayModel.new() } }
+
 data Step { move: Move, others: Ways = 0, settled: Ways = 0 }
 
 fn Step.ways(self) -> Ways { way(@move) | @others }
@@ -13,11 +17,11 @@ fn Step.code(
   edit trail: Trail,
   told: Ways,
 ) -> Ways {
-  if model.code_is_plain(edit coder, @settled, told) {
-    return way(model.code_move(edit coder, edit trail, told >> 1))
+  if model.moves.code_is_plain(edit coder, @settled, told) {
+    return way(model.moves.code_move(edit coder, edit trail, told >> 1))
   }
 
-  ways = model.code_ways(edit coder, trail, @settled, told)
+  ways = model.ways.code(edit coder, trail, @settled, told)
   trail.advance(@move)
   ways
 }

@@ -9,12 +9,12 @@ import ./adaptive { Estimate, Numbers }
 import ./courses
 import ./courses { Course, Move, Ways, curl, straight, way, zigzag }
 import ./cracks { CrackMap, Direction, Exits, Vertex, band_height, bit_at }
-import ./turns { TurnModel }
+import ./turns { MoveModel }
 
-pub data Model { has_more: Estimate, gaps: Numbers, turns: TurnModel }
+pub data Model { has_more: Estimate, gaps: Numbers, moves: MoveModel }
 
 pub fn Model.new() -> Model {
-  Model { has_more: Estimate.new(), gaps: Numbers.new(), turns: TurnModel.new() }
+  Model { has_more: Estimate.new(), gaps: Numbers.new(), moves: MoveModel.new() }
 }
 
 // No crack touches the picture's top left corner, whose position is 0.

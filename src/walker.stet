@@ -100,6 +100,7 @@ inline fn Walker.follow(
       (cracks.inner_exits(number, vertex), @reached.inner_around(number, vertex))
     } else {
       number = cracks.tile_number(vertex)
+      cracks.tiles.prefetch(number)
       if vertex.x == 0 or vertex.y == 0 {
         @reached.add(number, vertex)
         return

@@ -1,7 +1,7 @@
 import ./arithmetic { Decoder, Encoder }
 import ./cracks { Direction }
 import ./pictures { Grid, Sketch, art }
-import ./recording { Recorder }
+import ./recording { Completer, Drafter }
 import ./scanning { Survey }
 import ./tracing
 import ./walk { start_exits }
@@ -69,12 +69,15 @@ test "only a network that's apart from the rest needs a position" {
 
 test "the cracks come back" (sketch: Sketch, batch_size: u8) {
   Survey { picture, cracks, .. } = sketch.grid().survey()
-  var walker = Walker.new(cracks, picture.shape), recorder = Recorder.new(Encoder.new())
+  var walker = Walker.new(cracks, picture.shape), encoder = Encoder.new()
+  var drafter = Drafter.new(), completer = Completer.new()
   while not walker.is_done() {
-    recorder.add(walker.next_batch(cracks, cracks.places(), 1 + Int(batch_size)), none)
+    batch = walker.next_batch(cracks, cracks.places(), 1 + Int(batch_size))
+    completer.complete(drafter.draft(batch, none)).play(edit encoder)
   }
 
-  bytes = recorder.finish().finish()
+  drafter.end_networks(edit encoder)
+  bytes = encoder.finish()
 
   var decoder = Decoder.new(bytes)
   decoded = tracing.read(edit decoder, picture.shape)
