@@ -112,7 +112,7 @@ inline fn Numbers.code_position(edit self, edit coder: any Coder, position: Posi
     node = @code_node(edit coder, node, position & (64 >> node.bit_width()) != 0)
   }
 
-  node = @code_node(edit coder, node, position & 4 != 0)
+  node = 2 * node + Int(@positions[node].code(edit coder, position & 4 != 0))
   node = @code_node(edit coder, node, position & 2 != 0)
   @code_node(edit coder, node, position & 1 != 0) - 64
 }

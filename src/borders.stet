@@ -56,9 +56,8 @@ pub fn decode(input: [u8], shape: Shape) -> Matte fails Malformed {
       namer.read(edit decoder, guesses)
     })
 
-    var writer = take unnamed.lengths
-    for piece in unnamed.piece_of_run { writer.add_label(palette.labels[names[piece]], size) }
-    strips.push(writer.finish())
+    labels = names.map(name => palette.labels[name])
+    strips.push((take unnamed.lengths).finish_with(size, run => labels[unnamed.piece_of_run[run]]))
   }
 
   decoder.finish()

@@ -108,6 +108,20 @@ pub inline fn RunWriter.add_label(edit self, label: Label, size: PixelSize) {
   }
 }
 
+// Returns the runs whose lengths have been added, with the label that `label_of` gives each.
+pub inline fn RunWriter.finish_with(
+  take self,
+  size: PixelSize,
+  label_of: fn(Int) -> Label,
+) -> Runs {
+  var pixels = List.filled(@lengths.size * size + padding, u8(0))
+  for run in 0..@lengths.size {
+    pixels.store_be64(run * size, u64(label_of(run)) <<% (64 - 8 * size))
+  }
+
+  Runs { lengths: take @lengths, long_lengths: take @long_lengths, pixels }
+}
+
 // Returns the runs with no room to spare, and is then ready for another strip.
 pub fn RunWriter.finish(edit self) -> Runs {
   @pixels.grow_by(padding, 0)

@@ -29,13 +29,15 @@ pub BadPicture is Shown {
 
 // Reads standard input if there's no path.
 pub fn read(path: Path?) -> Survey {
-  from = path else {
-    var input = io.stdin()
-    shape = read_shape(edit input)
-    return read_in_order(edit input, shape)
+  file = match path {
+    some(from) => io.open(from)
+    none => io.open_stdin() else {
+      var input = io.stdin()
+      shape = read_shape(edit input)
+      return read_in_order(edit input, shape)
+    }
   }
 
-  file = io.open(from)
   var input = file.reader()
   shape = read_shape(edit input)
 
