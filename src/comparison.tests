@@ -3,7 +3,7 @@
 import crc
 import ./container
 import ./matte { Channels, Shape }
-import ./pictures { Grid, Poster, Sketch, noise, pixels_of, survey_of }
+import ./pictures { Grid, Poster, Sketch, draw, noise, pixels_of, survey_of }
 import ./plain/container as plain
 import ./plain/matte as plain_matte
 
@@ -67,6 +67,12 @@ test "so is noise" {
     channels: :gray,
     is_deep: false,
   })
+}
+
+test "so is a trail that's too long to forecast" {
+  set_time_limit(120s)
+  snake = draw(400, 400, (x, y) => Int(y % 4 == 1 and x < 399 or y % 4 == 3 and x > 0))
+  expect_same_file(snake, Depth { channels: :gray, is_deep: false })
 }
 
 test "a forged file is read or refused as the plain version does" (

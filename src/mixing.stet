@@ -54,7 +54,7 @@ pub type Mixer {
   weights: [Weight; situation_count * row_size],
 }
 
-// A situation's weights are padded to fill a vector.
+// A situation's weights are padded to fill a vector. The contexts' start at 0, and the hints' at 4.
 const row_size = 8
 
 pub fn Mixer.new() -> Mixer {

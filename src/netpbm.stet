@@ -1,4 +1,4 @@
-// Reads and writes binary PGM and PPM files, a row at a time.
+// Reads and writes binary PGM and PPM files, without ever holding all of their pixels.
 import cores
 import io
 import ./matte { Channels, Matte, MaxSample, Shape, Side }

@@ -8,16 +8,27 @@ import sys
 import time
 
 sys.dont_write_bytecode = True
+from drawings import colored, dissolve, inked, objects
 from scene import scene
 
 ROW_RUNS, BORDERS, EITHER = 0, 1, None
 
 
+def program(*arguments, data=None, **settings):
+    return subprocess.run([os.environ["PROGRAM"], *arguments], input=data, env=os.environ | settings,
+                          stdout=subprocess.PIPE, check=True, timeout=120).stdout
+
+
 def run(command, data):
+    """A file is read by several cores at once and a pipe in order, so this tries both."""
+    with open("input", "wb") as file:
+        file.write(data)
     start = time.monotonic()
-    done = subprocess.run([os.environ["PROGRAM"], command, "-", "-"], input=data,
-                          stdout=subprocess.PIPE, check=True, timeout=120)
-    return done.stdout, time.monotonic() - start
+    output = program(command, "input", "-")
+    seconds = time.monotonic() - start
+    assert program(command, "-", "-", data=data) == output, "a pipe gives other bytes"
+    assert program(command, "input", "-", STET_CORES="1") == output, "one core gives other bytes"
+    return output, seconds
 
 
 def check(name, picture, method, max_size):
@@ -58,11 +69,26 @@ def thin_rings(side):
     return gray(side, side, bytes(0 if d % 40 else 1 + d // 40 for d in distances))
 
 
+def check_first_fault():
+    """Strips are read in no fixed order, but the message has to name the first bad pixel."""
+    pixels = bytearray(1000 * 1000)
+    pixels[191 * 1000 + 7::1000] = b"\xff" * 809
+    with open("input", "wb") as file:
+        file.write(gray(1000, 1000, pixels, max_sample=9))
+    done = subprocess.run([os.environ["PROGRAM"], "encode", "input", "-"], capture_output=True, timeout=120)
+    assert (done.returncode, done.stdout) == (1, b"") and b"the pixel at (7, 191)" in done.stderr, done
+
+
+check_first_fault()
 noise = random.Random(1).randbytes
 frame = scene(3840, 2160, seed=1)
 check("4K frame", frame, BORDERS, 2900)
 check("4K frame in color", in_color(frame, 3840, 2160), BORDERS, 3100)
 check("8K frame", scene(7680, 4320, seed=3), BORDERS, 5000)
+check("inked drawing", inked(1920, 1080, seed=1), BORDERS, 5466)
+check("inked drawing in color", colored(1920, 1080, seed=2), BORDERS, 5964)
+check("object numbers", objects(1920, 1080, seed=3), BORDERS, 72_865)
+check("dissolve", dissolve(1920, 1080, seed=4), ROW_RUNS, 354_523)
 check("8K of one label", gray(7680, 4320, bytes(7680 * 4320)), BORDERS, 20)
 check("thin rings", thin_rings(1000), BORDERS, 4400)
 check("snake", snake(2000), BORDERS, 3000)
