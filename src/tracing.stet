@@ -137,6 +137,7 @@ simd fn follow_plainly(
     (min(tile_width - 1, shape.width - left), min(band_height - 1, shape.height - top))
   var is_junction = false
   loop {
+    // The pen stays inside the tile, which is why the indexes and shifts below are in range.
     invariant 0 <= column < tile_width, 0 <= row < band_height
 
     if not model.code_is_plain(edit decoder, 0, 0) {
