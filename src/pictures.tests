@@ -16,6 +16,8 @@ pub fn Grid.survey(self) -> Survey {
 }
 
 pub fn survey_of(shape: Shape, pixels: [u8]) -> Survey fails SampleTooLarge {
+  require pixels.size == shape.row_size() * shape.height
+
   filler = List.filled(margin, u8(0x55))
   bytes = concat([filler, pixels, filler])
   var scanner = Scanner.new(shape), surveyor = Surveyor.new(shape)

@@ -68,6 +68,8 @@ pub fn Scanner.end_strip(edit self) -> Strip {
 // Row y starts at `at` in `bytes`, and the row before it at `above`. The top row is above itself.
 pub simd fn Scanner.add_row(edit self, bytes: [u8], y: Int, at: Size, above: Size)
     fails SampleTooLarge {
+  require margin <= min(at, above), max(at, above) + @shape.row_size() + margin <= bytes.size
+
   if y % band_height == 0 { @band.fill(0) }
   match @shape.pixel_size() {
     1 => @scan(bytes, y, at, above, 1)
