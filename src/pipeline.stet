@@ -14,6 +14,7 @@ import ./walker { Batch, Walker }
 
 pub const usual_batch_size = 8192
 const max_batches = 8
+const max_jobs = 8
 
 // A forecast is several times the size of its batch, so one very long trail goes without.
 const max_forecast_size = 8 * usual_batch_size
@@ -34,39 +35,15 @@ pub fn trace_all(
   edit rival: RowCoder?,
   batch_size: Size,
 ) -> Traced? {
-  strip_count = survey.picture.strips.size
-  var agenda = parallel.work_through(
-    Agenda {
-      walker: Walker.new(survey.cracks, survey.picture.shape),
-      drafting: Stage { worker: Box.of(Drafter.new()) },
-      completing: Stage { worker: Box.of(Completer.new()) },
-      coded_size: encoder.size(),
-      playing: Stage { worker: encoder },
-      rival: rival.take(),
-      strips: List.filled(strip_count, none),
-    },
-    at_once: if places.size < min_tiles_for_threads { 1 } else { 8 },
+  agenda = parallel.work_through(
+    Agenda.new(survey, encoder, rival.take()),
+    at_once: if places.size < min_tiles_for_threads { 1 } else { max_jobs },
     next: (edit waiting) => waiting.next(),
     run: (take job) => run(job, survey, places, batch_size),
     finish: (edit waiting, take done) => waiting.finish(done),
   )
 
-  has_lost = agenda.has_lost()
-  rival = agenda.rival.take()
-  if has_lost { return none }
-
-  var outlines = List<Outline>(), all_pieces = List<Pieces?>()
-  for strip in take agenda.strips {
-    (outline, pieces) = take strip else panic("every strip has been divided")
-    outlines.push(outline)
-    all_pieces.push(pieces)
-  }
-
-  (some(drafter), some(played)) =
-    (agenda.drafting.worker.take(), agenda.playing.worker.take()) else panic("every job has ended")
-  var finished = played
-  drafter.value.end_networks(edit finished)
-  Traced { encoder: finished, outlines, pieces: all_pieces }
+  agenda.close(edit rival)
 }
 
 pub fn divide_own(survey: Survey, places: [Place], strip: Int) -> Division {
@@ -165,6 +142,18 @@ type Agenda {
   next_strip: Size = 0,
 }
 
+fn Agenda.new(survey: Survey, take encoder: Encoder, take rival: RowCoder?) -> Agenda {
+  Agenda {
+    walker: Walker.new(survey.cracks, survey.picture.shape),
+    drafting: Stage { worker: Box.of(Drafter.new()) },
+    completing: Stage { worker: Box.of(Completer.new()) },
+    coded_size: encoder.size(),
+    playing: Stage { worker: encoder },
+    rival,
+    strips: List.filled(survey.picture.strips.size, none),
+  }
+}
+
 fn Agenda.has_lost(self) -> Bool { @rival is some(rival) and rival.beats(@coded_size) }
 
 // The slowest stages come first.
@@ -230,4 +219,24 @@ fn Agenda.finish(edit self, take done: Done) {
     :coded_rows(rival) => @rival = rival
     :divided(strip, outline, pieces) => @strips[strip] = (outline, pieces)
   }
+}
+
+// This comes after the last job, and gives the rival back.
+fn Agenda.close(take self, edit rival: RowCoder?) -> Traced? {
+  has_lost = @has_lost()
+  rival = @rival.take()
+  if has_lost { return none }
+
+  var outlines = List<Outline>(), all_pieces = List<Pieces?>()
+  for strip in take @strips {
+    (outline, pieces) = take strip else panic("every strip has been divided")
+    outlines.push(outline)
+    all_pieces.push(pieces)
+  }
+
+  (some(drafter), some(played)) =
+    (@drafting.worker.take(), @playing.worker.take()) else panic("every job has ended")
+  var finished = played
+  drafter.value.end_networks(edit finished)
+  Traced { encoder: finished, outlines, pieces: all_pieces }
 }
