@@ -3,7 +3,8 @@
 import crc
 import ./container
 import ./matte { Channels, Shape }
-import ./pictures { Grid, Poster, Sketch, draw, noise, pixels_of, survey_of }
+import ./pictures { Banner, Grid, Poster, Sketch, draw, noise, pixels_of, survey_of }
+import ./pipeline { min_tiles_for_threads }
 import ./plain/container as plain
 import ./plain/matte as plain_matte
 
@@ -60,6 +61,13 @@ test "a sketch is saved as the plain version saves it" (sketch: Sketch, depth: D
 test "so is a larger picture" (poster: Poster, depth: Depth) {
   set_time_limit(120s)
   expect_same_file(poster.grid(), depth)
+}
+
+test "so is one that's large enough for several cores" (banner: Banner, depth: Depth) {
+  set_time_limit(120s)
+  grid = banner.grid()
+  expect grid.survey().cracks.places().size >= min_tiles_for_threads
+  expect_same_file(grid, depth)
 }
 
 test "so is noise" {

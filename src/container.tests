@@ -22,14 +22,56 @@ test "a drawing is stored as borders, and speckle as row runs" {
   expect method_of(noise(64, 64, labels: each(2, 3))) == :row_runs
 }
 
-test "row runs are chosen exactly when they're smaller" (sketch: Sketch) {
-  survey = sketch.grid().survey()
+fn as_row_runs_alone(survey: Survey) -> List<u8> {
   Survey { picture, palette, .. } = survey
-  runs = RowCoder.new(picture, palette).finish(picture, palette, Int.max_value())
+  RowCoder.new(picture, palette).finish(picture, palette, Int.max_value())
     else panic("there's no limit")
-  as_runs = wrap(:row_runs, picture.shape, runs)
-  as_borders = wrap(:borders, picture.shape, as_borders_alone(survey))
+}
+
+// Returns how many bytes the row runs save, which may be negative.
+fn expect_smaller_is_chosen(grid: Grid) -> Int {
+  survey = grid.survey()
+  as_runs = wrap(:row_runs, grid.shape(), as_row_runs_alone(survey))
+  as_borders = wrap(:borders, grid.shape(), as_borders_alone(survey))
   expect compress(survey) == if as_runs.size < as_borders.size { as_runs } else { as_borders }
+  as_borders.size - as_runs.size
+}
+
+test "row runs are chosen exactly when they're smaller" (sketch: Sketch) {
+  _ = expect_smaller_is_chosen(sketch.grid())
+}
+
+// A drawing of four strips, with speckle over this many of the pixels at one end.
+fn partly_speckled(count: Int, is_from_top: Bool, labels: Int) -> Grid {
+  speckle = noise(60, 200, labels)
+  draw(60, 200, (x, y) => {
+    place = 60 * (if is_from_top { y } else { 199 - y }) + x
+    if place < count { speckle.at(x, y) } else { (x * x + y * y) / 1500 % labels }
+  })
+}
+
+// One method is far ahead for a while, and the other catches up.
+test "the choice is right at a tie and at one byte's difference, over several strips" {
+  set_time_limit(120s)
+  (is_from_top, labels) = (each(true, false), each(2, 3))
+  var too_few = 0, enough = 60 * 200
+  while enough - too_few > 1 {
+    count = (too_few + enough) / 2
+    saved = expect_smaller_is_chosen(partly_speckled(count, is_from_top, labels))
+    if saved > 0 { enough = count } else { too_few = count }
+  }
+
+  // One pixel can be worth several bytes, so the closest races may be a little way off.
+  var savings = Set<Int>()
+  for distance in 0..200 {
+    for count in [too_few - distance, enough + distance] {
+      savings.add(expect_smaller_is_chosen(partly_speckled(count, is_from_top, labels)))
+    }
+
+    if savings.has(0) and savings.has(1) { break }
+  }
+
+  expect savings.has(0) and savings.has(1)
 }
 
 // Whatever gets past the checksum has to be refused, or else be a whole picture.
@@ -45,10 +87,9 @@ fn expect_refused_or_whole(method: Method, shape: Shape, body: [u8]) {
 
 test "a forged body can't crash the decoder" (sketch: Sketch, method: Method, at: u16, byte: u8) {
   survey = sketch.grid().survey()
-  Survey { picture, palette, .. } = survey
+  picture = survey.picture
   var body = match method {
-    :row_runs => RowCoder.new(picture, palette).finish(picture, palette, Int.max_value())
-      else panic("there's no limit")
+    :row_runs => as_row_runs_alone(survey)
     :borders => as_borders_alone(survey)
   }
 

@@ -1,6 +1,8 @@
 // Pictures for tests, held in the plainest way.
 import random
+import ./cracks { band_height, tile_width }
 import ./matte { Matte, Shape }
+import ./pipeline { min_tiles_for_threads }
 import ./scanning { SampleTooLarge, Scanner, Survey, Surveyor, margin }
 
 pub data Grid { width: Int, height: Int, pixels: List<u8> }
@@ -100,6 +102,26 @@ type Extent = Int where 1 <= it <= 140
 pub fn Poster.grid(self) -> Grid {
   small = @sketch.grid()
   draw(@width, @height, (x, y) => small.at((3 * x + y) / 7 % small.width, y / 2 % small.height))
+}
+
+// A sketch that's repeated and sheared, to a size that has enough tiles for several cores. It's
+// narrow or low, to keep it cheap, and a border runs along its whole length.
+pub data Banner { sketch: Sketch, breadth: Breadth, extra_length: u8, is_tall: Bool }
+type Breadth = Int where 2 <= it <= 6
+
+pub fn Banner.grid(self) -> Grid {
+  small = @sketch.grid()
+  tile_length = if @is_tall { band_height } else { tile_width }
+  length = min_tiles_for_threads * tile_length + @extra_length
+  (width, height) = if @is_tall { (@breadth, length) } else { (length, @breadth) }
+  draw(width, height, (x, y) => {
+    (across, along) = if @is_tall { (x, y) } else { (y, x) }
+    if across == 0 {
+      9
+    } else {
+      small.at((across + along / 90) % small.width, along % small.height)
+    }
+  })
 }
 
 // Whether both pixels are in the picture, and differ.

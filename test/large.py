@@ -1,34 +1,15 @@
 #!/usr/bin/env python3
 """Runs large and awkward pictures through the built program, $PROGRAM, and prints sizes and times."""
 import math
-import os
 import random
-import subprocess
 import sys
-import time
 
 sys.dont_write_bytecode = True
 from drawings import colored, dissolve, inked, objects
+from mattes import attempt, color, gray, run
 from scene import scene
 
 ROW_RUNS, BORDERS, EITHER = 0, 1, None
-
-
-def program(*arguments, data=None, **settings):
-    return subprocess.run([os.environ["PROGRAM"], *arguments], input=data, env=os.environ | settings,
-                          stdout=subprocess.PIPE, check=True, timeout=120).stdout
-
-
-def run(command, data):
-    """A file is read by several cores at once and a pipe in order, so this tries both."""
-    with open("input", "wb") as file:
-        file.write(data)
-    start = time.monotonic()
-    output = program(command, "input", "-")
-    seconds = time.monotonic() - start
-    assert program(command, "-", "-", data=data) == output, "a pipe gives other bytes"
-    assert program(command, "input", "-", STET_CORES="1") == output, "one core gives other bytes"
-    return output, seconds
 
 
 def check(name, picture, method, max_size):
@@ -39,14 +20,6 @@ def check(name, picture, method, max_size):
     assert back == picture, "the picture changed"
     assert method in (EITHER, compressed[4]), "it was stored by the other method"
     assert len(compressed) <= max_size, f"it should take at most {max_size:,} bytes"
-
-
-def gray(width, height, pixels, max_sample=255):
-    return b"P5\n%d %d\n%d\n" % (width, height, max_sample) + pixels
-
-
-def color(width, height, pixels):
-    return b"P6\n%d %d\n255\n" % (width, height) + pixels
 
 
 def in_color(picture, width, height):
@@ -75,7 +48,7 @@ def check_first_fault():
     pixels[191 * 1000 + 7::1000] = b"\xff" * 809
     with open("input", "wb") as file:
         file.write(gray(1000, 1000, pixels, max_sample=9))
-    done = subprocess.run([os.environ["PROGRAM"], "encode", "input", "-"], capture_output=True, timeout=120)
+    done = attempt("encode", "input", "-")
     assert (done.returncode, done.stdout) == (1, b"") and b"the pixel at (7, 191)" in done.stderr, done
 
 

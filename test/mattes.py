@@ -1,0 +1,35 @@
+"""What the scripts share: the built program, $PROGRAM, and the makings of a picture file."""
+import os
+import subprocess
+import time
+
+
+def attempt(*arguments, data=None, **settings):
+    return subprocess.run([os.environ["PROGRAM"], *arguments], input=data, env=os.environ | settings,
+                          capture_output=True, timeout=120)
+
+
+def program(*arguments, **settings):
+    done = attempt(*arguments, **settings)
+    assert (done.returncode, done.stderr) == (0, b""), f"{arguments}: {done.returncode} {done.stderr}"
+    return done.stdout
+
+
+def run(command, data):
+    """A file is read by several cores at once and a pipe in order, so this tries both."""
+    with open("input", "wb") as file:
+        file.write(data)
+    start = time.monotonic()
+    output = program(command, "input", "-")
+    seconds = time.monotonic() - start
+    assert program(command, "-", "-", data=data) == output, "a pipe gives other bytes"
+    assert program(command, "input", "-", STET_CORES="1") == output, "one core gives other bytes"
+    return output, seconds
+
+
+def gray(width, height, pixels, max_sample=255):
+    return b"P5\n%d %d\n%d\n" % (width, height, max_sample) + pixels
+
+
+def color(width, height, pixels, max_sample=255):
+    return b"P6\n%d %d\n%d\n" % (width, height, max_sample) + pixels
