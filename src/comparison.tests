@@ -36,11 +36,11 @@ fn plainly_compressed(shape: Shape, pixels: [u8]) -> List<u8> {
   plain.compress(picture)
 }
 
-fn decompressed(file: [u8]) -> List<u8>? {
+pub fn decompressed(file: [u8]) -> List<u8>? {
   pixels_of(container.decompress(file) catch _ { return none })
 }
 
-fn plainly_decompressed(file: [u8]) -> List<u8>? {
+pub fn plainly_decompressed(file: [u8]) -> List<u8>? {
   picture = plain.decompress(file) catch _ { return none }
   var pixels = List<u8>()
   picture.each_row(row => pixels.extend(row))
