@@ -48,7 +48,7 @@ Memory follows the number of runs and the length of the borders, and not the are
 280 MB to encode. Noise in full color is the worst case: it grows by 5 to 10%, and 4K of it takes
 over 20 s and about 500 MB each way. A file of a few bytes can describe a picture two billion pixels
 on a side, and decoding that can run out of memory. Labels, and the runs in a strip of 64 rows, are
-numbered in 32 bits, so the program would panic on more than four billion of either.
+numbered in 32 bits, and a file that claims more of either is refused.
 
 ## How it works
 | In src/ | |

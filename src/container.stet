@@ -15,6 +15,7 @@ import leb128
 import ./arithmetic { Malformed }
 import ./borders
 import ./matte { Channels, Matte, MaxSample, Shape, Side }
+import ./pieces { max_strip_runs }
 import ./row_runs { RowCoder }
 import ./scanning { Survey }
 
@@ -34,10 +35,12 @@ pub table BadFile | message: Str {
   malformed       | "its checksum is right, but it doesn't describe a picture"
 }
 
-pub fn compress(survey: Survey) -> List<u8> {
+// A picture with more than `max_runs` in a strip is too busy to be stored as borders.
+pub fn compress(survey: Survey, max_runs: Size = max_strip_runs) -> List<u8> {
   Survey { picture, palette, .. } = survey
   var rival: RowCoder? = RowCoder.new(picture, palette)
-  traced = borders.encode(survey, edit rival)
+  is_too_busy = picture.strips.any(runs => runs.count() > max_runs)
+  traced = if is_too_busy { none } else { borders.encode(survey, edit rival) }
   rows = take rival else panic("the rival is always given back")
 
   max_size = if traced is some(bytes) { bytes.size - 1 } else { Int.max_value() }

@@ -22,6 +22,13 @@ test "a drawing is stored as borders, and speckle as row runs" {
   expect method_of(noise(64, 64, labels: each(2, 3))) == :row_runs
 }
 
+test "a picture with too many runs in a strip for borders is stored as row runs" {
+  survey = draw(64, 130, (x, y) => Int(y >= 64 and x > y / 4)).survey()
+  shape = survey.picture.shape
+  expect compress(survey, max_runs: 128) == wrap(:borders, shape, as_borders_alone(survey))
+  expect compress(survey, max_runs: 127) == wrap(:row_runs, shape, as_row_runs_alone(survey))
+}
+
 fn as_row_runs_alone(survey: Survey) -> List<u8> {
   Survey { picture, palette, .. } = survey
   RowCoder.new(picture, palette).finish(picture, palette, Int.max_value())

@@ -5,6 +5,7 @@ import io
 import system
 import ./container { BadFile }
 import ./netpbm { BadPicture }
+import ./palette { TooManyLabels }
 
 // Compresses flat color mattes without loss. For standard input or output, name the file -.
 data Options { command: Command }
@@ -36,6 +37,7 @@ fn encode(input: cli.FileOrDash, output: cli.FileOrDash) fails Failure {
   picture = netpbm.read(input.path()) catch e {
     match e {
       BadPicture(reason) => fail bad_input(input, "{reason}")
+      TooManyLabels(_) => fail bad_input(input, "it has more than 4,294,967,295 labels")
       io.Error(error) => fail unreadable(error)
     }
   }

@@ -3,14 +3,20 @@ import ./adaptive { Numbers }
 import ./arithmetic { Decoder, Encoder, Malformed }
 import ./matte { Label, Shape, label_limit }
 
-// The labels are in rising order.
-pub type Palette { pub readonly labels: List<Label> } where labels.size > 0
+// An index is kept in 32 bits. Only a picture in 16-bit color can have more labels than this.
+pub const max_labels = (1 << 32) - 1
 
-pub fn Palette.of(take used: List<Label>) -> Palette {
+pub data TooManyLabels {}
+
+// The labels are in rising order.
+pub type Palette { pub readonly labels: List<Label> } where 0 < labels.size <= max_labels
+
+pub fn Palette.of(take used: List<Label>, limit: u32 = max_labels) -> Palette fails TooManyLabels {
   require used.size > 0
 
   used.sort_by_int(label => label)
   used.dedup()
+  if used.size > limit { fail TooManyLabels {} }
   Palette { labels: used }
 }
 
@@ -47,7 +53,7 @@ pub fn Palette.write(self, edit encoder: Encoder) {
 
 pub fn Palette.read(edit decoder: Decoder, shape: Shape) -> Palette fails Malformed {
   var numbers = Numbers.new(), labels = List<Label>(), next = 0
-  count = 1 + numbers.read(edit decoder, below: shape.area())
+  count = 1 + numbers.read(edit decoder, below: min(shape.area(), max_labels))
   for _ in 0..count {
     label = next + numbers.read(edit decoder, below: label_limit - next)
     if not shape.allows(label) { fail Malformed {} }

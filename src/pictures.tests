@@ -3,7 +3,7 @@ import random
 import ./cracks { band_height, tile_width }
 import ./matte { Matte, Shape }
 import ./pipeline { min_tiles_for_threads }
-import ./scanning { SampleTooLarge, Scanner, Survey, Surveyor, margin }
+import ./scanning { Scanner, Survey, Surveyor, margin }
 
 pub data Grid { width: Int, height: Int, pixels: List<u8> }
 
@@ -17,7 +17,7 @@ pub fn Grid.survey(self) -> Survey {
   survey_of(@shape(), @pixels) catch _ { panic("any byte fits") }
 }
 
-pub fn survey_of(shape: Shape, pixels: [u8]) -> Survey fails SampleTooLarge {
+pub fn survey_of(shape: Shape, pixels: [u8]) -> Survey {
   require pixels.size == shape.row_size() * shape.height
 
   filler = List.filled(margin, u8(0x55))

@@ -28,7 +28,7 @@ pub type Pieces {
   pub readonly seeds: List<Seed>,
 
   // Each piece's earlier neighbors, if it's a whole region. Some may be listed twice.
-  first_neighbors: List<u32>,
+  first_neighbors: List<Size>,
   neighbors: List<u32>,
 }
 
@@ -41,12 +41,19 @@ pub data Run { piece: u32, end: u32 }
 
 pub data Division { outline: Outline, pieces: Pieces, runs: List<Run> }
 
-// Fails if a crack has the same piece on both sides, which is never so of a picture's own cracks.
+// Runs are numbered in 32 bits. With this many in a strip, there's still room for the row above.
+pub const max_strip_runs = 1 << 31
+
+// Fails if a crack has the same piece on both sides, which is never so of a picture's own cracks,
+// or if there are too many runs to number.
 pub fn divide(cracks: CrackMap, places: [Place], shape: Shape, strip: Int) -> Division
     fails Malformed {
   (top, bottom) = shape.rows_of(strip)
   first = max(top - 1, 0)
-  var joiner = Joiner.new(count_runs(cracks, places, first, bottom))
+  run_count = count_runs(cracks, places, first, bottom)
+  if run_count > no_piece { fail Malformed {} }
+
+  var joiner = Joiner.new(run_count)
   joiner.add_first_row(cracks, band_of(places, first), first, shape.width)
   above_count = if top == 0 { 0 } else { joiner.next_row }
   if top == 0 { joiner.link_first_row() }
@@ -235,7 +242,7 @@ fn Joiner.finish(take self, above_count: Size) -> Division fails Malformed {
 }
 
 fn group_neighbors(take seeds: List<Seed>, links: [Link]) -> Pieces {
-  var first_neighbors = List.filled(seeds.size + 1, u32(0)), total = u32(0)
+  var first_neighbors = List.filled(seeds.size + 1, Size(0)), total: Size = 0
   for link in links { first_neighbors[link.later] += 1 }
   for edit first in first_neighbors {
     total += first

@@ -1,5 +1,5 @@
 import ./arithmetic { Encoder }
-import ./cracks { CrackMap, Direction, Vertex }
+import ./cracks { CrackMap, CrackRow, Direction, Place, Vertex, band_height, tile_width }
 import ./matte { Shape }
 import ./pictures { Grid, Poster, art, draw, runs_of }
 import ./pieces { Division, divide }
@@ -68,4 +68,16 @@ test "a crack through the middle of a region is malformed" {
   var cracks = grid.survey().cracks
   cracks.add_crack(from, direction)
   expect regions_of(cracks, grid.shape()) fails Malformed {}
+}
+
+// Straight borders cost almost nothing, so a small file can describe these stripes. Here every
+// place has the same tile, to save a gigabyte.
+test "a strip with more runs than can be numbered is malformed" {
+  set_time_limit(120s)
+  shape = Shape { width: 1 << 27, height: band_height, channels: :gray, max_sample: 255 }
+  var cracks = CrackMap.new(shape)
+  stripes = [CrackRow { east: 0, south: u64.max_value() }; band_height]
+  number = u32(cracks.add_tile(Vertex { x: 0, y: 0 }, stripes))
+  places = List.filled_by(1 << 21, i => Place { number, left: u32(i * tile_width), top: 0 })
+  expect divide(cracks, places, shape, 0) fails Malformed {}
 }

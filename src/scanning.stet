@@ -2,7 +2,7 @@
 import masks
 import ./cracks { CrackMap, CrackRow, Tile, Vertex, band_height, blank_tile, tile_width }
 import ./matte { Label, Matte, PixelSize, RunWriter, Runs, Shape, label_at }
-import ./palette { Palette }
+import ./palette { Palette, TooManyLabels }
 
 // All that the encoder needs to know of a picture.
 pub data Survey { picture: Matte, cracks: CrackMap, palette: Palette }
@@ -23,7 +23,7 @@ pub fn Surveyor.add(edit self, take strip: Strip) {
   @picture.strips.push(take strip.runs)
 }
 
-pub fn Surveyor.finish(take self) -> Survey {
+pub fn Surveyor.finish(take self) -> Survey fails TooManyLabels {
   Survey { picture: take @picture, cracks: take @cracks, palette: Palette.of(take @labels) }
 }
 
