@@ -2,6 +2,7 @@
 // it, so the models can work apart, on different cores, and put their chances on a tape.
 import ./arithmetic { Chance, Coder, Encoder, Word, code }
 import ./forecast { Forecast }
+import ./reader { Reader }
 import ./trail { Outlook, Trail }
 import ./turns { WayModel, way_bit_count }
 import ./walk { Model }
@@ -13,6 +14,11 @@ pub type Tape { cues: List<Cue>, at: Size }
 data Cue { chance: u16, bit: u16 }
 
 Tape is Coder {
+  spec fn can_split_at(self, _split: Word) -> Bool { true }
+  spec fn is_writer(self) -> Bool { true }
+  spec fn may_have(self, _file: [u8]) -> Bool { false }
+  spec fn reader(self, file: [u8]) -> Reader { Reader.start(file) }
+
   inline fn split(self, chance: Chance) -> Word { chance }
   inline fn choose(self, bit: Bool, _split: Word) -> Bool { bit }
 
