@@ -70,6 +70,22 @@ pub inline fn code_then(edit coder: any Coder, bit: Bool, chance: Chance, learn:
   }
 }
 
+// Codes the bit and returns true if it's false, and otherwise does nothing.
+pub inline fn code_if_false(edit coder: any Coder, bit: Bool, chance: Chance) -> Bool {
+  claim if result {
+    has_coded(old coder, coder, false, chance)
+  } else {
+    identical(coder, old coder)
+  }
+
+  claim if coder.is_writer() { result != bit }
+
+  split = coder.split(chance)
+  if coder.choose(bit, split) { return false }
+  coder.narrow(false, split)
+  true
+}
+
 pub type Word = Int where 0 <= it <= 0xffff_ffff
 
 // The next four bytes of the interval's ends, which are both inside it.
@@ -202,6 +218,12 @@ pub fn Decoder.new(input: [u8]) -> Decoder {
   Decoder { interval: Interval {}, window }
 }
 
+pub spec fn Decoder.progress(self) -> Reader {
+  claim @may_have(result.file)
+
+  @reader(@window.input)
+}
+
 pub Decoder is Coder {
   spec fn can_split_at(self, split: Word) -> Bool { @interval.low <= split < @interval.high }
   spec fn is_writer(self) -> Bool { false }
@@ -233,14 +255,14 @@ pub Decoder is Coder {
 
 // Fails if the input has run out. A loop whose length comes from the input has to call this.
 pub fn Decoder.check(self) fails Malformed {
-  claim fails == @reader(@window.input).has_run_out()
+  claim fails == @progress().has_run_out()
 
   if @window.position > @window.input.size + implied_zeros { fail Malformed {} }
 }
 
 // Fails unless exactly the whole input was read.
 pub fn Decoder.finish(self) fails Malformed {
-  claim succeeds == @reader(@window.input).is_at_end()
+  claim succeeds == @progress().is_at_end()
 
   if @window.position != @window.input.size + implied_zeros { fail Malformed {} }
 }
