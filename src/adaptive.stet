@@ -75,6 +75,8 @@ const predicted_bits = 3
 pub type Numbers { positions: [Estimate; 64], top_bits: [[Estimate; 1 << predicted_bits]; 64] }
 
 pub fn Numbers.new() -> Numbers {
+  claim never panics
+
   Numbers { positions: [Estimate.new(); 64], top_bits: [[Estimate.new(); 1 << predicted_bits]; 64] }
 }
 

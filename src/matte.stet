@@ -28,6 +28,9 @@ pub fn Shape.row_size(self) -> Size { @width * @pixel_size() }
 
 // Whether a pixel of this picture can hold the label.
 pub fn Shape.allows(self, label: Label) -> Bool {
+  claim never panics
+  claim if result { label < 1 << (8 * @pixel_size()) }
+
   bits = 8 * @sample_size()
   var rest: Int = label
   for _ in 0..@channels.count {

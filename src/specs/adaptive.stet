@@ -15,7 +15,7 @@ pub spec data NumberReading { numbers: Numbers, reader: Reader, value: Int }
 pub spec fn Numbers.reading(self, reader: Reader) -> NumberReading {
   opaque
 
-  claim result.reader.file == reader.file, result.reader.at >= reader.at
+  claim result.value >= 1, result.reader.file == reader.file, result.reader.at >= reader.at
 
   found = NumberReading { numbers: self, reader, value: 1 }.down_to_position()
   position = found.value - 64
@@ -45,7 +45,7 @@ spec fn NumberReading.with_node(self) -> NumberReading {
 spec fn NumberReading.with_bits(self, position: Int, count: Int) -> NumberReading {
   require 0 <= position < 64, @value >= 1
   decreases max(count, 0)
-  claim result.reader.file == @reader.file, result.reader.at >= @reader.at
+  claim result.value >= 1, result.reader.file == @reader.file, result.reader.at >= @reader.at
 
   if count <= 0 { self } else { @with_bit(position).with_bits(position, count - 1) }
 }
