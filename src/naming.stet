@@ -3,8 +3,13 @@
 //
 // The caller's guesses are tried first. After that, an index's chance is in proportion to how often
 // it has been needed.
+part specs/naming
+
 import ./adaptive { Estimate }
-import ./arithmetic { Coder, Decoder, Encoder, Malformed, certain, code }
+import ./arithmetic { Coder, Decoder, Encoder, Malformed }
+import ./palette { max_labels }
+import ./reader { Reader }
+import ./weights { Weights, are_distinct, descend, raised }
 
 pub const max_guesses = 3
 
@@ -12,30 +17,43 @@ pub const max_guesses = 3
 // each number of them, up to this one.
 const many_choices = 8
 
+type Hits = [[Estimate; many_choices + 1]; max_guesses]
+
 pub type Namer {
-  // A binary tree with its root at 1. Its second half has the weight of each index, and every
-  // other node has the sum of its two children. Ruling an index out leaves the tree alone, since a
-  // guess is usually right.
-  weights: List<Int>,
+  weights: Weights,
   is_out: List<Bool>,
-  ruled_out: List<Int>,
-  hits: [[Estimate; many_choices + 1]; max_guesses],
+  pub readonly ruled_out: List<Int>,
+  hits: Hits,
+}
+  claim @weights.count == @is_out.size
+
+  // The flags and the list say the same.
+  claim are_distinct(@ruled_out), @ruled_out.size == @is_out.count(flag => flag)
+  claim every index in @ruled_out { @is_out.get(index) == true }
+  claim every index, flag in @is_out { not flag or @ruled_out.has(index) }
+
+pub spec fn Namer.count(self) -> Int { @is_out.size }
+
+// Whether the index is one of the palette's, and isn't ruled out.
+pub spec fn Namer.is_open(self, index: Int) -> Bool {
+  0 <= index < @count() and not @ruled_out.has(index)
 }
 
 pub fn Namer.new(palette_size: Size) -> Namer {
-  require palette_size > 0
+  require 0 < palette_size <= max_labels
+  claim result.count() == palette_size, result.ruled_out.is_empty()
 
-  first_leaf = 1 << (palette_size - 1).bit_width()
-  var weights = List.filled(2 * first_leaf, 0)
-  weights[first_leaf..first_leaf + palette_size].fill(1)
-  for node in reverse 1..first_leaf { weights[node] = weights[2 * node] + weights[2 * node + 1] }
-
+  weights = Weights.new(palette_size)
   hits = [[Estimate.new(); many_choices + 1]; max_guesses]
   Namer { weights, is_out: List.filled(palette_size, false), ruled_out: [], hits }
 }
 
 // This lasts until the next index has been coded.
 pub inline fn Namer.rule_out(edit self, index: Int) {
+  claim @ruled_out
+    == if (old @ruled_out).has(index) { old @ruled_out } else { old @ruled_out + [index] }
+  claim identical(@weights, old @weights), @hits == old @hits
+
   if @is_out[index] { return }
   @is_out[index] = true
   @ruled_out.push(index)
@@ -43,11 +61,41 @@ pub inline fn Namer.rule_out(edit self, index: Int) {
 
 pub inline fn Namer.write(edit self, edit encoder: Encoder, index: Int, guesses: [Int?]) {
   require @allows(index)
+  proved require guesses.size <= max_guesses
+  claim @count() == (old self).count(), @ruled_out.is_empty()
+  claim every file: List<u8> {
+    if encoder.may_have(file) {
+      (old encoder).may_have(file)
+        and (old self).at((old encoder).reader(file), no_index)
+            .next(@count(), old @ruled_out, guesses, 0)
+          == @at(encoder.reader(file), index)
+    }
+  }
 
+  proof two_are_left(@is_out, index, index)
   _ = @code(edit encoder, index, guesses)
 }
 
 pub inline fn Namer.read(edit self, edit decoder: Decoder, guesses: [Int?]) -> Int fails Malformed {
+  spec expected = (old self).at((old decoder).progress(), no_index)
+    .next((old self).count(), old @ruled_out, guesses, 0)
+  proved require guesses.size <= max_guesses
+
+  // No file, however it was made, gives a name that has been ruled out.
+  claim if succeeds { (old self).is_open(result) and @ruled_out.is_empty() }
+  claim if succeeds { expected == @at(decoder.progress(), result) }
+  claim if any index in 0..@count() { (old self).is_open(index) } {
+    fails == expected.reader.has_run_out()
+  }
+
+  claim @count() == (old self).count()
+
+  prove every index in 0..@count() {
+    if @is_open(index) { @choices() > 0 }
+  } by {
+    two_are_left(@is_out, index, index)
+  }
+
   if @choices() == 0 { fail Malformed {} }
   index = @code(edit decoder, 0, guesses)
   decoder.check()
@@ -64,6 +112,23 @@ pub inline fn Namer.code_beside(
   left: Int,
   guess: Int,
 ) -> Int {
+  proved require @ruled_out.is_empty(), no_index <= left < @count(), no_index <= guess < @count()
+  claim @count() == (old self).count(), @ruled_out.is_empty()
+  claim if @count() == 1 and left == 0 {
+    result == no_index
+  } else {
+    @is_open(result) and result != left
+  }
+
+  claim if coder.is_writer() and @is_open(index) and index != left { result == index }
+  claim every file: List<u8> {
+    if result != no_index and coder.may_have(file) {
+      (old coder).may_have(file)
+        and (old self).at((old coder).reader(file), no_index).next_beside(@count(), left, guess)
+          == @at(coder.reader(file), result)
+    }
+  }
+
   choices = @is_out.size - Int(left != no_index)
   if guess != no_index and guess != left {
     if choices == 1 or @hits[0][min(choices, many_choices)].code(edit coder, guess == index) {
@@ -75,7 +140,9 @@ pub inline fn Namer.code_beside(
 
   if choices == 0 { return no_index }
   if left != no_index { @ruled_out.push(left) }
-  coded = code_by_weight(edit coder, edit @weights, edit @ruled_out, index)
+  spec spare = if not @ruled_out.has(0) { 0 } else if not @ruled_out.has(1) { 1 } else { 2 }
+  prove spare < @is_out.size and not @ruled_out.has(spare)
+  coded = @weights.code(edit coder, edit @ruled_out, index)
   @ruled_out.clear()
   coded
 }
@@ -87,9 +154,28 @@ pub fn Namer.allows(self, index: Int) -> Bool { not @is_out[index] }
 fn Namer.choices(self) -> Int { @is_out.size - @ruled_out.size }
 
 inline fn Namer.code(edit self, edit coder: any Coder, index: Int, guesses: [Int?]) -> Int {
+  proved require @choices() > 0, guesses.size <= max_guesses
+  claim (old self).is_open(result), @count() == (old self).count(), @ruled_out.is_empty()
+  claim if coder.is_writer() and (old self).is_open(index) { result == index }
+  claim every file: List<u8> {
+    if coder.may_have(file) {
+      (old coder).may_have(file)
+        and (old self).at((old coder).reader(file), no_index)
+            .next(@count(), old @ruled_out, guesses, 0)
+          == @at(coder.reader(file), result)
+    }
+  }
+
   guessed = @code_guesses(edit coder, index, guesses)
-  for other in @ruled_out { @is_out[other] = false }
-  coded = guessed else code_by_weight(edit coder, edit @weights, edit @ruled_out, index)
+  proof one_is_left(@is_out)
+  for done, other in @ruled_out {
+    invariant @is_out.size == @weights.count
+    invariant every i, flag in @is_out { not flag or @ruled_out[done..].has(i) }
+
+    @is_out[other] = false
+  }
+
+  coded = guessed else @weights.code(edit coder, edit @ruled_out, index)
   @ruled_out.clear()
   coded
 }
@@ -101,56 +187,44 @@ inline fn Namer.code_guesses(
   index: Int,
   guesses: [Int?],
 ) -> Int? {
+  spec is_told = (old coder).is_writer() and (old self).is_open(index)
+  proved require @choices() > 0, guesses.size <= max_guesses
+  claim @choices() > 0, identical(@weights, old @weights), (old @ruled_out).is_prefix_of(@ruled_out)
+  claim if result is some(guess) { @is_open(guess) }
+  claim if is_told { @is_open(index) and (result else index) == index }
+  claim every file: List<u8> {
+    if coder.may_have(file) {
+      (old coder).may_have(file)
+        and (old self).at((old coder).reader(file), no_index)
+            .next(@count(), old @ruled_out, guesses, 0)
+          == match result {
+            some(guess) => @at(coder.reader(file), guess)
+            none => @at(coder.reader(file), no_index).by_weight(@ruled_out)
+          }
+    }
+  }
+
   for i, slot in guesses {
+    invariant @choices() > 0,
+      identical(@weights, old @weights),
+      (old @ruled_out).is_prefix_of(@ruled_out)
+    invariant if is_told { @is_open(index) }
+    invariant every file: List<u8> {
+      if coder.may_have(file) {
+        (old coder).may_have(file)
+          and (old self).at((old coder).reader(file), no_index)
+              .next(@count(), old @ruled_out, guesses, 0)
+            == @at(coder.reader(file), no_index).next(@count(), @ruled_out, guesses, i)
+      }
+    }
+
     guess = slot else continue
     if not @allows(guess) { continue }
+    proof two_are_left(@is_out, guess, index)
     if @choices() == 1 { return guess }
     if @hits[i][min(@choices(), many_choices)].code(edit coder, guess == index) { return guess }
     @rule_out(guess)
   }
 
   none
-}
-
-// Walks down the tree, and codes a bit wherever both sides have weight that isn't ruled out. It
-// drops each index from `ruled_out` as the walk turns away from it.
-inline fn code_by_weight(
-  edit coder: any Coder,
-  edit weights: [Int],
-  edit ruled_out: List<Int>,
-  index: Int,
-) -> Int {
-  first_leaf = weights.size / 2
-  var node = 1, total = weights[1], bit = first_leaf / 2
-  for other in ruled_out { total -= weights[first_leaf + other] }
-
-  while bit > 0 and not ruled_out.is_empty() {
-    var right = weights[2 * node + 1]
-    for other in ruled_out {
-      right -= weights[first_leaf + other] & -Int(other & bit != 0)
-    }
-
-    goes_right = code_side(edit coder, right, total, index & bit != 0)
-    ruled_out.retain(other => (other & bit != 0) == goes_right)
-    weights[node] += 2
-    total = if goes_right { right } else { total - right }
-    (node, bit) = (2 * node + Int(goes_right), bit >> 1)
-  }
-
-  while bit > 0 {
-    goes_right = code_side(edit coder, weights[2 * node + 1], weights[node], index & bit != 0)
-    weights[node] += 2
-    (node, bit) = (2 * node + Int(goes_right), bit >> 1)
-  }
-
-  weights[node] += 2
-  node - first_leaf
-}
-
-inline fn code_side(edit coder: any Coder, right: Int, total: Int, goes_right: Bool) -> Bool {
-  if 0 < right < total {
-    code(edit coder, goes_right, max(right * certain / total, 1))
-  } else {
-    right > 0
-  }
 }

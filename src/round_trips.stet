@@ -3,6 +3,8 @@
 import ./adaptive { NumberReading, Numbers }
 import ./arithmetic { Chance, Decoder, Encoder, Malformed, code }
 import ./counts { count_is_full }
+import ./naming { NameReading, Namer, max_guesses, no_index }
+import ./weights { are_distinct }
 import ./reader { Reader }
 
 // Where a reader has come to after this many bits.
@@ -88,6 +90,89 @@ pub fn numbers_come_back(values: [Int], start: Numbers) -> Bool fails Malformed 
 
     prove after_numbers(written, start, i + 1).value == value + 1
     if numbers.read(edit decoder, below: value + 1) != value { return false }
+  }
+
+  decoder.finish()
+  true
+}
+
+// A region's name, the names of its earlier neighbors, and the guesses at it.
+pub data Naming { index: Int, neighbors: List<Int>, guesses: [Int?; max_guesses] }
+
+spec fn Naming.suits(self, namer: Namer) -> Bool {
+  namer.is_open(@index)
+    and are_distinct(@neighbors)
+    and (every other in @neighbors { namer.is_open(other) and other != @index })
+    and every guess in @guesses { namer.is_open(guess else 0) }
+}
+
+spec fn after_names(file: [u8], start: Namer, names: [Naming], count: Int) -> NameReading {
+  require count <= names.size
+  claim result.reader.file == file
+
+  if count <= 0 { return start.at(Reader.start(file), no_index) }
+  before = NameReading { ..after_names(file, start, names, count - 1), index: no_index }
+  before.next(start.count(), names[count - 1].neighbors, names[count - 1].guesses, 0)
+}
+
+fn Naming.rule_out_neighbors(self, edit namer: Namer) {
+  spec start = Reader.start([])
+  proved require namer.ruled_out.is_empty(), are_distinct(@neighbors)
+  proved require every other in @neighbors { 0 <= other < namer.count() }
+  claim never panics
+  claim namer.ruled_out == @neighbors, namer.count() == (old namer).count()
+  claim namer.at(start, 0) == (old namer).at(start, 0)
+
+  for done, other in @neighbors {
+    invariant namer.ruled_out == @neighbors[..done], namer.count() == (old namer).count()
+    invariant namer.at(start, 0) == (old namer).at(start, 0)
+
+    namer.rule_out(other)
+  }
+}
+
+// Any names come back, whatever is ruled out or guessed.
+pub fn names_come_back(names: [Naming], start: Namer) -> Bool fails Malformed {
+  proved require start.ruled_out.is_empty(), every name in names { name.suits(start) }
+  claim succeeds and result
+  claim never panics except [count_is_full]
+
+  var encoder = Encoder.new(), namer = copy start
+  for i, name in names {
+    invariant namer.ruled_out.is_empty(), namer.count() == start.count()
+    invariant every file: List<u8> {
+      if encoder.may_have(file) {
+        so_far = after_names(file, start, names, i)
+        so_far == namer.at(encoder.reader(file), so_far.index) and every k in 1..=i {
+          done = after_names(file, start, names, k)
+          done.index == names[k - 1].index and not done.reader.has_run_out()
+        }
+      }
+    }
+
+    prove name.suits(start)
+    name.rule_out_neighbors(edit namer)
+    prove every guess in name.guesses { 0 <= (guess else 0) < namer.count() }
+    namer.write(edit encoder, name.index, name.guesses)
+  }
+
+  written = encoder.finish()
+  var decoder = Decoder.new(written)
+  namer = start
+  for i, name in names {
+    spec so_far = after_names(written, start, names, i)
+
+    invariant namer.ruled_out.is_empty(), namer.count() == start.count()
+    invariant so_far == namer.at(decoder.progress(), so_far.index)
+
+    prove after_names(written, start, names, i + 1).index == name.index
+    prove name.suits(start)
+    name.rule_out_neighbors(edit namer)
+    prove namer.is_open(name.index)
+    prove namer.at(decoder.progress(), no_index)
+        .next(namer.count(), namer.ruled_out, name.guesses, 0)
+      == after_names(written, start, names, i + 1)
+    if namer.read(edit decoder, name.guesses) != name.index { return false }
   }
 
   decoder.finish()

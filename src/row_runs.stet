@@ -16,6 +16,8 @@ type Model {
   previous: Int = no_index,
   before_previous: Int = no_index,  // The guess, since a row usually goes back to it after a speck.
 }
+  claim @namer.ruled_out.is_empty(), @lengths.size == length_sets
+  claim no_index <= @previous < @namer.count(), no_index <= @before_previous < @namer.count()
 
 fn Model.new(palette: Palette) -> Model {
   Model { namer: Namer.new(palette.labels.size), lengths: List.filled(length_sets, Numbers.new()) }
