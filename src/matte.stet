@@ -1,5 +1,6 @@
 // A matte in memory. It's held as runs of equal pixels, so the memory that it takes follows the
 // length of its borders and not its area.
+part specs/matte
 
 // A pixel's bytes, read as one big-endian number. The widest pixel has three samples of 16 bits.
 pub type Label = Int where 0 <= it < label_limit
@@ -57,17 +58,22 @@ pub type Runs {
   long_lengths: List<u32>,
   pixels: List<u8>,  // one for each run, and then `padding` zeros
 }
+  claim @lengths.count_of(0) == @long_lengths.size
 
 // Any pixel can then be read as a whole word or vector.
 const padding = 16
 
 pub inline fn label_at(bytes: [u8], at: Int, size: PixelSize) -> Label {
+  claim result == label_in(bytes, at, size)
+
   Int(bytes.load_be64(at) >> (64 - 8 * size))
 }
 
 pub fn Runs.count(self) -> Size { @lengths.size }
 
 pub inline fn Runs.label(self, run: Int, size: PixelSize) -> Label {
+  claim if 0 <= run < @count() { result == @list(size)[run].label }
+
   label_at(@pixels, run * size, size)
 }
 
@@ -75,23 +81,37 @@ pub inline fn Runs.label(self, run: Int, size: PixelSize) -> Label {
 pub inline fn Runs.each<E>(self, visit: fn(Int, Int) fails E) {
   var long = 0
   for run, short in @lengths {
+    invariant long == @lengths[..run].count_of(0)
+
     var length = Int(short)
     if length == 0 {
       length = Int(@long_lengths[long])
       long += 1
     }
 
+    prove length == length_in(@lengths, @long_lengths, run)
     visit(run, length)
   }
 }
 
 // Gathers a strip's runs. Their lengths and their labels may come at different times.
 pub type RunWriter { lengths: List<u8> = [], long_lengths: List<u32> = [], pixels: List<u8> = [] }
+  claim @lengths.count_of(0) == @long_lengths.size
 
-pub fn RunWriter.new() -> RunWriter { RunWriter {} }
+pub fn RunWriter.new() -> RunWriter {
+  claim result.is_empty()
+
+  RunWriter {}
+}
 
 pub inline fn RunWriter.add_length(edit self, length: Int) {
-  if length < 256 {
+  claim @lengths.size == old @lengths.size + 1, @pixels == old @pixels
+  claim length_in(@lengths, @long_lengths, old @lengths.size) == length
+  claim every run in 0..old @lengths.size {
+    length_in(@lengths, @long_lengths, run) == length_in(old @lengths, old @long_lengths, run)
+  }
+
+  if 0 < length < 256 {
     @lengths.push(u8(length))
   } else {
     @lengths.push(0)
@@ -100,6 +120,10 @@ pub inline fn RunWriter.add_length(edit self, length: Int) {
 }
 
 pub inline fn RunWriter.add_label(edit self, label: Label, size: PixelSize) {
+  claim @pixels.size == old @pixels.size + size, (old @pixels).is_prefix_of(@pixels)
+  claim @lengths == old @lengths, @long_lengths == old @long_lengths
+  claim if label < 1 << (8 * size) { label_in(@pixels, old @pixels.size, size) == label }
+
   if size == 1 {
     @pixels.push(u8(label))
   } else if size == 2 {
@@ -111,12 +135,22 @@ pub inline fn RunWriter.add_label(edit self, label: Label, size: PixelSize) {
   }
 }
 
+pub inline fn RunWriter.add(edit self, length: Int, label: Label, size: PixelSize) {
+  proved require @has_labels_of(size), label < 1 << (8 * size)
+  claim @has_labels_of(size), @list(size) == (old self).list(size) + [Run { length, label }]
+
+  @add_label(label, size)
+  @add_length(length)
+}
+
 // Returns the runs whose lengths have been added, with the label that `label_of` gives each.
 pub inline fn RunWriter.finish_with(
   take self,
   size: PixelSize,
   label_of: fn(Int) -> Label,
 ) -> Runs {
+  claim result.has_labels_of(size)
+
   var pixels = List.filled(@lengths.size * size + padding, u8(0))
   for run in 0..@lengths.size {
     pixels.store_be64(run * size, u64(label_of(run)) <<% (64 - 8 * size))
@@ -127,6 +161,13 @@ pub inline fn RunWriter.finish_with(
 
 // Returns the runs with no room to spare, and is then ready for another strip.
 pub fn RunWriter.finish(edit self) -> Runs {
+  claim @is_empty()
+  claim every size: PixelSize {
+    if (old self).has_labels_of(size) {
+      result.has_labels_of(size) and result.list(size) == (old self).list(size)
+    }
+  }
+
   @pixels.grow_by(padding, 0)
   runs = Runs { lengths: copy @lengths, long_lengths: copy @long_lengths, pixels: copy @pixels }
   @lengths.clear()

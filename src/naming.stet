@@ -41,6 +41,7 @@ pub spec fn Namer.is_open(self, index: Int) -> Bool {
 
 pub fn Namer.new(palette_size: Size) -> Namer {
   require 0 < palette_size <= max_labels
+  claim never panics
   claim result.count() == palette_size, result.ruled_out.is_empty()
 
   weights = Weights.new(palette_size)

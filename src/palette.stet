@@ -3,6 +3,7 @@ part specs/palette
 
 import ./adaptive { Numbers }
 import ./arithmetic { Decoder, Encoder, Malformed }
+import ./counts { count_is_full }
 import ./matte { Label, Shape, label_limit }
 import ./reader { Reader }
 
@@ -93,6 +94,7 @@ pub fn Palette.write(self, edit encoder: Encoder) {
 
 pub fn Palette.read(edit decoder: Decoder, shape: Shape) -> Palette fails Malformed {
   spec expected = palette_at((old decoder).progress())
+  claim never panics except [count_is_full]
   claim if succeeds {
     result.labels == expected.labels and decoder.progress() == expected.reader
   }

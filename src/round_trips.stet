@@ -3,9 +3,13 @@
 import ./adaptive { NumberReading, Numbers }
 import ./arithmetic { Chance, Decoder, Encoder, Malformed, code }
 import ./counts { count_is_full }
+import ./matte { Matte }
 import ./naming { NameReading, Namer, max_guesses, no_index }
 import ./weights { are_distinct }
+import ./palette { Palette, are_labels_of }
 import ./reader { Reader }
+import ./row_runs
+import ./row_runs { RowCoder }
 
 // Where a reader has come to after this many bits.
 spec fn after_bits(file: [u8], bits: [(Bool, Chance)], count: Int) -> Reader {
@@ -177,4 +181,18 @@ pub fn names_come_back(names: [Naming], start: Namer) -> Bool fails Malformed {
 
   decoder.finish()
   true
+}
+
+// Every run of any picture comes back from its row runs, with its length and its exact label.
+pub fn row_runs_come_back(picture: Matte, palette: Palette) -> Matte fails Malformed {
+  spec size = picture.shape.pixel_size()
+  proved require picture.is_whole(palette.labels), are_labels_of(picture.shape, palette.labels)
+  claim succeeds and result.shape == picture.shape and result.strips.size == picture.strips.size
+  claim if succeeds {
+    every strip, runs in picture.strips { result.strips[strip].list(size) == runs.list(size) }
+  }
+
+  written = RowCoder.new(picture, palette).finish(picture, palette, Int.max_value())
+    else panic("there's no limit")
+  row_runs.decode(written, picture.shape)
 }

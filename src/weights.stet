@@ -17,11 +17,16 @@ const max_weight = 1 << 46
 
 pub fn Weights.new(palette_size: Size) -> Weights {
   require 0 < palette_size <= max_labels
+  claim never panics
   claim result.count == palette_size
 
   first_leaf = 1 << (palette_size - 1).bit_width()
   var nodes = List.filled(2 * first_leaf, 0)
   nodes[first_leaf..first_leaf + palette_size].fill(1)
+  prove every leaf in first_leaf..nodes.size { span(nodes.size, leaf) == 1 } by {
+    spans_add_up(nodes.size, leaf)
+  }
+
   for node in reverse 1..first_leaf {
     invariant nodes.size == 2 * first_leaf, nodes[0] == 0
     invariant every leaf in first_leaf..nodes.size {
@@ -29,8 +34,9 @@ pub fn Weights.new(palette_size: Size) -> Weights {
     }
 
     invariant every n in node..first_leaf { nodes[n] == nodes[2 * n] + nodes[2 * n + 1] }
-    invariant every n in max(node, 1)..nodes.size { nodes[n] >= 0 }
+    invariant every n in max(node, 1)..nodes.size { 0 <= nodes[n] <= span(nodes.size, n) }
 
+    proof spans_add_up(nodes.size, node)
     nodes[node] = nodes[2 * node] + nodes[2 * node + 1]
   }
 

@@ -238,6 +238,27 @@ proof fn step_down(tree: [Int], out: [Int], rest: [Int], node: Int, height: Int,
   free_has_leaf(tree, out, index, 2 * node + 1, height - 1)
 }
 
+// How many leaves are under the node.
+spec fn span(size: Int, node: Int) -> Int {
+  opaque
+
+  claim 0 <= result <= 1 << 33
+
+  if 1 <= node < size <= 1 << 33 { size >> node.bit_width() } else { 0 }
+}
+
+proof fn spans_add_up(size: Int, node: Int) {
+  require 1 <= node < size <= 1 << 33, size.is_power_of_two()
+  claim span(size, node)
+    == if node < size / 2 { span(size, 2 * node) + span(size, 2 * node + 1) } else { 1 }
+
+  prove if node >= size / 2 { size >> node.bit_width() == 1 } by bits
+  prove if node < size / 2 {
+    size >> node.bit_width()
+      == (size >> (2 * node).bit_width()) + (size >> (2 * node + 1).bit_width())
+  } by bits
+}
+
 proof fn root_is_heaviest(tree: [Int], node: Int) {
   require is_tree(tree), 1 <= node < tree.size
   decreases node
