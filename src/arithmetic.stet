@@ -151,6 +151,7 @@ pub Encoder is Coder {
   inline fn choose(self, bit: Bool, _split: Word) -> Bool { bit }
 
   inline fn narrow(edit self, bit: Bool, split: Word) {
+    claim @size() >= (old self).size()
     claim every file: List<u8> {
       if @may_have(file) {
         (old self).may_have(file)

@@ -5,23 +5,26 @@ import ./cracks { CrackMap, Place }
 import ./matte { Matte, RunWriter, Runs, Shape }
 import ./palette { Finder, Palette }
 import ./pieces { Division, Outline, Pieces, divide }
-import ./pipeline { divide_own, min_tiles_for_threads, trace_all, usual_batch_size }
+import ./pipeline { GivenUp, divide_own, min_tiles_for_threads, trace_all, usual_batch_size }
 import ./regions { Regions }
 import ./row_runs { RowCoder }
 import ./scanning { Survey }
 import ./tracing
 
-// Returns none as soon as it's clear that the rival's row runs are smaller.
+// Gives up as soon as it's clear that the rival's row runs are smaller.
 pub fn encode(
   survey: Survey,
   edit rival: RowCoder?,
   batch_size: Size = usual_batch_size,
-) -> List<u8>? {
+) -> List<u8> fails GivenUp {
+  // The borders are only given up once they have really lost.
+  claim if fails borders { borders.has_lost_to(rival) }
+
   Survey { picture, cracks, palette } = survey
   places = cracks.places()
   var start = Encoder.new()
   palette.write(edit start)
-  var traced = try trace_all(survey, places, start, edit rival, batch_size)
+  var traced = trace_all(survey, places, start, edit rival, batch_size)
   var regions = Regions.join(take traced.outlines, palette.labels.size) catch _ {
     panic("a crack lies between unlike pixels")
   }
@@ -29,7 +32,10 @@ pub fn encode(
   finder = Finder.new(palette)
   size = picture.shape.pixel_size()
   for strip, runs in picture.strips {
-    if rival is some(rows) and rows.beats(traced.encoder.size()) { return none }
+    if rival is some(rows) and rows.beats(traced.encoder.size()) {
+      fail GivenUp { so_far: take traced.encoder }
+    }
+
     pieces = traced.pieces[strip].take() else divide_own(survey, places, strip).pieces
     _ = regions.name_strip(strip, pieces, (run, edit namer, guesses) => {
       index = finder.index_of(palette, runs.label(run, size))

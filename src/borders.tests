@@ -2,7 +2,7 @@ import ./pictures { Grid, Sketch, art, draw }
 
 fn encoded(survey: Survey, batch_size: Size) -> List<u8> {
   var rival: RowCoder? = none
-  encode(survey, edit rival, batch_size) else panic("there's no rival")
+  encode(survey, edit rival, batch_size)
 }
 
 fn comes_back(grid: Grid) -> Bool {

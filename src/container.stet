@@ -15,7 +15,9 @@ import leb128
 import ./arithmetic { Malformed }
 import ./borders
 import ./matte { Channels, Matte, MaxSample, Shape, Side }
+import ./palette { Palette }
 import ./pieces { max_strip_runs }
+import ./pipeline { GivenUp }
 import ./row_runs { RowCoder }
 import ./scanning { Survey }
 
@@ -37,16 +39,47 @@ pub table BadFile | message: Str {
 
 // A picture with more than `max_runs` in a strip is too busy to be stored as borders.
 pub fn compress(survey: Survey, max_runs: Size = max_strip_runs) -> List<u8> {
+  claim before choose(_, _, _, traced) {
+    match traced {
+      some(bytes) => borders.encode returned bytes
+      none => borders.encode failed _ or survey.picture.strips.any(runs => runs.count() > max_runs)
+    }
+  }
+
   Survey { picture, palette, .. } = survey
   var rival: RowCoder? = RowCoder.new(picture, palette)
   is_too_busy = picture.strips.any(runs => runs.count() > max_runs)
-  traced = if is_too_busy { none } else { borders.encode(survey, edit rival) }
+  traced: List<u8>? = if is_too_busy {
+    none
+  } else {
+    borders.encode(survey, edit rival) catch GivenUp(_) { none }
+  }
+
   rows = take rival else panic("the rival is always given back")
+  (method, body) = choose(rows, picture, palette, traced)
+  wrap(method, picture.shape, body)
+}
+
+// `traced` is none if the borders were given up.
+fn choose(
+  take rows: RowCoder,
+  picture: Matte,
+  palette: Palette,
+  take traced: List<u8>?,
+) -> (Method, List<u8>) {
+  spec runs_size = (old rows).full_size(picture, palette)
+
+  // Row runs are chosen exactly when they're smaller.
+  claim if old traced is some(bytes) and bytes.size <= runs_size {
+    result == (:borders, bytes)
+  } else {
+    result.0 == :row_runs and result.1.size == runs_size
+  }
 
   max_size = if traced is some(bytes) { bytes.size - 1 } else { Int.max_value() }
   match rows.finish(picture, palette, max_size) {
-    some(runs) => wrap(:row_runs, picture.shape, runs)
-    none => wrap(:borders, picture.shape, traced else panic("row runs had no limit"))
+    some(runs) => (:row_runs, runs)
+    none => (:borders, take traced else panic("row runs had no limit"))
   }
 }
 

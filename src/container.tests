@@ -10,7 +10,7 @@ test "every pixel comes back" (sketch: Sketch) {
 
 fn as_borders_alone(survey: Survey) -> List<u8> {
   var rival: RowCoder? = none
-  borders.encode(survey, edit rival) else panic("there's no rival")
+  borders.encode(survey, edit rival)
 }
 
 fn method_of(grid: Grid) -> Method? {

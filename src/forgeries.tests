@@ -29,12 +29,11 @@ type Method = row_runs | borders
 fn body_of(survey: Survey, method: Method) -> List<u8> {
   Survey { picture, palette, .. } = survey
   var rival: RowCoder? = none
-  body = match method {
+  match method {
     :row_runs => RowCoder.new(picture, palette).finish(picture, palette, Int.max_value())
+      else panic("there's no limit")
     :borders => borders.encode(survey, edit rival)
   }
-
-  body else panic("there's no limit and no rival")
 }
 
 // Returns whether the file was read.

@@ -176,6 +176,8 @@ inline fn Namer.code(edit self, edit coder: any Coder, index: Int, guesses: [Int
     @is_out[other] = false
   }
 
+  prove every flag in @is_out { not flag }
+  prove @is_out.count(flag => flag) == 0
   coded = guessed else @weights.code(edit coder, edit @ruled_out, index)
   @ruled_out.clear()
   coded

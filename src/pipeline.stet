@@ -27,14 +27,24 @@ pub const min_tiles_for_threads = 256
 
 pub data Traced { encoder: Encoder, outlines: List<Outline>, pieces: List<Pieces?> }
 
-// Adds the cracks to the encoder. Returns none if the rival turns out to be smaller than they are.
+// The borders weren't finished.
+pub data GivenUp { so_far: Encoder }
+
+// Whether all of the row runs take fewer bytes than a part of the borders does.
+pub spec fn GivenUp.has_lost_to(self, rival: RowCoder?) -> Bool {
+  rival is some(rows) and rows.is_done() and rows.size() < @so_far.size()
+}
+
+// Adds the cracks to the encoder, unless the rival turns out to be smaller than they are.
 pub fn trace_all(
   survey: Survey,
   places: [Place],
   take encoder: Encoder,
   edit rival: RowCoder?,
   batch_size: Size,
-) -> Traced? {
+) -> Traced fails GivenUp {
+  claim if fails borders { borders.has_lost_to(rival) }
+
   agenda = parallel.work_through(
     Agenda.new(survey, encoder, rival.take()),
     at_once: if places.size < min_tiles_for_threads { 1 } else { max_jobs },
@@ -141,6 +151,7 @@ type Agenda {
   strips: List<(Outline, Pieces?)?>,
   next_strip: Size = 0,
 }
+  claim if @playing.worker is some(encoder) { encoder.size() == @coded_size }
 
 fn Agenda.new(survey: Survey, take encoder: Encoder, take rival: RowCoder?) -> Agenda {
   Agenda {
@@ -222,10 +233,14 @@ fn Agenda.finish(edit self, take done: Done) {
 }
 
 // This comes after the last job, and gives the rival back.
-fn Agenda.close(take self, edit rival: RowCoder?) -> Traced? {
+fn Agenda.close(take self, edit rival: RowCoder?) -> Traced fails GivenUp {
+  claim if fails borders { borders.has_lost_to(rival) }
+
   has_lost = @has_lost()
   rival = @rival.take()
-  if has_lost { return none }
+  (some(drafter), some(played)) =
+    (@drafting.worker.take(), @playing.worker.take()) else panic("every job has ended")
+  if has_lost { fail GivenUp { so_far: played } }
 
   var outlines = List<Outline>(), all_pieces = List<Pieces?>()
   for strip in take @strips {
@@ -234,8 +249,6 @@ fn Agenda.close(take self, edit rival: RowCoder?) -> Traced? {
     all_pieces.push(pieces)
   }
 
-  (some(drafter), some(played)) =
-    (@drafting.worker.take(), @playing.worker.take()) else panic("every job has ended")
   var finished = played
   drafter.value.end_networks(edit finished)
   Traced { encoder: finished, outlines, pieces: all_pieces }

@@ -23,7 +23,7 @@ fn trace_in_any_order(
   }
 
   var returned: RowCoder? = none
-  traced = agenda.close(edit returned)
+  traced: Traced? = agenda.close(edit returned) catch GivenUp(_) { none }
   (traced, returned)
 }
 
@@ -31,7 +31,6 @@ fn expect_same_as_in_order(survey: Survey, batch_size: Size, seed: Int) {
   Survey { picture, cracks, palette } = survey
   var no_rival: RowCoder? = none
   in_order = trace_all(survey, cracks.places(), Encoder.new(), edit no_rival, usual_batch_size)
-    else panic("there's no rival")
   expect trace_in_any_order(survey, none, batch_size, seed).0 == in_order
 
   fresh = RowCoder.new(picture, palette)

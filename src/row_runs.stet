@@ -41,7 +41,7 @@ inline fn Model.lengths_of(self, index: Int) -> edit Numbers {
 
 inline fn Model.write_run(edit self, edit encoder: Encoder, x: Int, index: Int, length: Int) {
   spec is_allowed = 0 <= index < (old @namer).count() and (x <= 0 or index != old @previous)
-  claim @namer.count() == (old @namer).count()
+  claim @namer.count() == (old @namer).count(), encoder.size() >= (old encoder).size()
   claim if is_allowed { @previous == index }
   claim every file: List<u8> {
     if is_allowed and encoder.may_have(file) {
@@ -99,7 +99,7 @@ pub fn RowCoder.beats(self, size: Int) -> Bool { @is_done() and @size() < size }
 
 pub simd fn RowCoder.add_strip(edit self, picture: Matte, palette: Palette) {
   spec is_sound = picture.is_whole(palette.labels) and (old self).is_coding(picture, palette)
-  claim @strips_left == old @strips_left - 1
+  claim @strips_left == old @strips_left - 1, @size() >= (old self).size()
   claim if is_sound { @is_coding(picture, palette) }
 
   runs = picture.strips[picture.strips.size - @strips_left]
@@ -114,7 +114,8 @@ pub simd fn RowCoder.add_strip(edit self, picture: Matte, palette: Palette) {
   runs.each((run, length) => {
     spec place = place_after(list, run, width, top)
 
-    invariant @model.namer.count() == (old @model).namer.count()
+    invariant @model.namer.count() == (old @model).namer.count(),
+      encoder.size() >= (old self).size()
     invariant if is_sound {
       x == place.0 and (x == 0 or palette.labels.get(@model.previous) == list[run - 1].label)
     }
@@ -143,11 +144,14 @@ pub simd fn RowCoder.add_strip(edit self, picture: Matte, palette: Palette) {
 // bytes.
 pub fn RowCoder.finish(take self, picture: Matte, palette: Palette, max_size: Int) -> List<u8>? {
   spec is_sound = picture.is_whole(palette.labels) and (old self).is_coding(picture, palette)
+  spec full_size = (old self).full_size(picture, palette)
   claim if result is some(bytes) { bytes.size <= max_size }
+  claim if result is some(bytes) { bytes.size == full_size } else { full_size > max_size }
   claim if is_sound and result is some(bytes) { says_picture(bytes, picture, palette) }
 
   while @size() <= max_size {
     invariant if is_sound { @is_coding(picture, palette) }
+    invariant @full_size(picture, palette) == full_size
 
     if @is_done() { return (take @encoder).finish() }
     @add_strip(picture, palette)

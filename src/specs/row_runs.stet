@@ -134,6 +134,23 @@ pub spec fn RowCoder.is_coding(self, picture: Matte, palette: Palette) -> Bool {
     }
 }
 
+// The size that it comes to if it's never given up.
+pub spec fn RowCoder.full_size(self, picture: Matte, palette: Palette) -> Int {
+  decreases @strips_left
+  claim result >= @size(), if @is_done() { result == @size() }
+
+  if @is_done() { return @size() }
+  next = @with_strip(picture, palette) else return @size()
+  next.full_size(picture, palette)
+}
+
+// To a proof, this is none if the call panics.
+fn RowCoder.with_strip(self, picture: Matte, palette: Palette) -> RowCoder? {
+  var next = copy self
+  next.add_strip(picture, palette)
+  next
+}
+
 proof fn strips_go_on(file: [u8], shape: Shape, some_count: Int, more: Int) {
   require 0 <= some_count <= more
   decreases more
