@@ -20,9 +20,11 @@ pub type Course = u8 where it < 8
 pub inline fn setting_out(heading: Direction) -> Course { u8(2 * Int(heading)) }
 pub inline fn heading(course: Course) -> Direction { Direction.all[course / 2] }
 
+type Shift = i8 where -1 <= it <= 1
+
 // A move and its outcome. The last two are 1 if the vertex that it leaves has that exit, counting
 // only the way in and the way out.
-pub data Stride { course: Course, move: Move, dx: i8, dy: i8, has_east: u16, has_south: u16 }
+pub data Stride { course: Course, move: Move, dx: Shift, dy: Shift, has_east: u16, has_south: u16 }
 
 fn stride_for(course: Course, move: Move) -> Stride {
   was_left = course % 2 == 1

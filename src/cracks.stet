@@ -1,5 +1,8 @@
 // The cracks between unlike pixels. A crack is one pixel long, and joins two vertices. Vertex (x,
 // y) is the top left corner of pixel (x, y). The picture's frame has no cracks along it.
+part specs/cracks
+
+import ./counts { count_is_full }
 import ./matte { Shape }
 
 // The directions in which cracks leave a vertex, as a bit for each.
@@ -48,6 +51,19 @@ pub type CrackMap {
   near_numbers: List<u32>,
   far_numbers: Map<Int, Int>,
 }
+  claim @keys.size == @tiles.size, 0 < @tiles.size <= max_tiles
+  claim every row in @tiles[0] { row.south == 0 }
+
+  // Each tile has a key of its own, by which it's found.
+  claim every number in 1..@keys.size {
+    is_key(@keys[number], @band_width)
+      and number_in(@near_numbers, @far_numbers, @keys[number]) == number
+  }
+  claim every key, number in @near_numbers { number == 0 or @keys.get(number) == key }
+  claim every key, number in @far_numbers { number > 0 and @keys.get(number) == key }
+
+// That many would take two terabytes.
+const max_tiles = (1 << 32) - 1
 
 // This covers a billion pixels.
 const max_near_keys = 1 << 20
@@ -65,6 +81,8 @@ inline fn CrackMap.key(self, vertex: Vertex) -> Int {
 }
 
 pub inline fn CrackMap.tile_number(self, vertex: Vertex) -> Int {
+  claim 0 <= result < @tiles.size
+
   key = @key(vertex)
   if 0 <= key < @near_numbers.size { Int(@near_numbers[key]) } else { @far_number(key) }
 }
@@ -73,14 +91,20 @@ fn CrackMap.far_number(self, key: Int) -> Int { @far_numbers.get(key) else 0 }
 
 // Returns the number of the vertex's tile, which it creates if need be.
 pub inline fn CrackMap.make_tile(edit self, vertex: Vertex) -> Int {
+  claim 0 < result < @tiles.size, @tiles.size >= old @tiles.size
+
   number = @tile_number(vertex)
   if number != 0 { number } else { @add_tile(vertex, blank_tile) }
 }
 
-// The vertex mustn't have a tile yet.
 pub fn CrackMap.add_tile(edit self, vertex: Vertex, tile: Tile) -> Int {
+  require vertex.is_possible(), @tile_number(vertex) == 0
+  claim never panics except [count_is_full]
+  claim result == old @tiles.size, @tiles.size == result + 1
+
   key = @key(vertex)
   number = @tiles.size
+  if number == max_tiles { count_is_full() }
   if key < @near_numbers.size {
     @near_numbers[key] = u32(number)
   } else {
@@ -121,12 +145,18 @@ pub inline fn CrackMap.exits(self, vertex: Vertex) -> Exits {
 
 // Adds the exits that are kept at this vertex, which are the east and south ones.
 pub inline fn CrackMap.add_own(edit self, number: Int, vertex: Vertex, exits: Exits) {
+  proved require number != 0
+
   edit row = @tiles[number][vertex.row()]
   row.east |= u64((exits >> 1) & 1) << vertex.column()
   row.south |= u64(exits >> 3) << vertex.column()
 }
 
 pub fn CrackMap.add_crack(edit self, from: Vertex, direction: Direction) {
+  proved require 0 < from.x < (1 << 31) - 1, 0 < from.y < (1 << 31) - 1
+  claim never panics except [count_is_full]
+  claim @tiles.size >= old @tiles.size
+
   to = from.step(direction)
   @add_own(@make_tile(from), from, direction.bit)
   @add_own(@make_tile(to), to, direction.opposite().bit)

@@ -1,5 +1,6 @@
 // Reads the cracks back, by following each border as its turns are decoded.
 import ./arithmetic { Decoder, Malformed }
+import ./counts { count_is_full }
 import ./courses { Course, exits_for, setting_out, straight, stride, way, ways_on }
 import ./cracks { CrackMap, Tile, Vertex, band_height, tile_width }
 import ./matte { Shape }
@@ -8,8 +9,11 @@ import ./turns { MoveModel, WayModel }
 import ./walk { Model, Reached, ReachedTile, Waiting, first_position, has_one_around, start_exits }
 
 type Tracer { shape: Shape, cracks: CrackMap, reached: Reached, waiting: Waiting, ways: WayModel }
+  claim @reached.tiles.size == @cracks.tiles.size
 
 pub fn read(edit decoder: Decoder, shape: Shape) -> CrackMap fails Malformed {
+  claim never panics except [count_is_full]
+
   cracks = CrackMap.new(shape)
   var tracer = Tracer {
     shape,
@@ -21,6 +25,8 @@ pub fn read(edit decoder: Decoder, shape: Shape) -> CrackMap fails Malformed {
 
   var model = Model.new(), next = first_position
   while model.has_more.code(edit decoder, false) {
+    invariant 0 < next <= shape.area(), tracer.shape == shape
+
     position = next + model.gaps.read(edit decoder, below: shape.area() - next)
     next = position + 1
     tracer.begin_network(Vertex { x: position % shape.width, y: position / shape.width })
@@ -34,6 +40,8 @@ pub fn read(edit decoder: Decoder, shape: Shape) -> CrackMap fails Malformed {
 }
 
 inline fn Tracer.make_tile(edit self, vertex: Vertex) -> Int {
+  claim 0 < result < @cracks.tiles.size, @cracks.tiles.size >= old @cracks.tiles.size
+
   number = @cracks.make_tile(vertex)
   @reached.keep_up_with(@cracks)
   number
@@ -41,6 +49,9 @@ inline fn Tracer.make_tile(edit self, vertex: Vertex) -> Int {
 
 // Fails if the new network would touch an earlier one.
 fn Tracer.begin_network(edit self, start: Vertex) fails Malformed {
+  proved require 0 <= start.x < @shape.width, 0 <= start.y < @shape.height
+  claim never panics except [count_is_full]
+
   number = @make_tile(start)
   exits = start_exits(start)
   if @reached.has(number, start) or @reached.around(@cracks, start) & exits != 0 {
@@ -52,13 +63,22 @@ fn Tracer.begin_network(edit self, start: Vertex) fails Malformed {
   @waiting.begin_network(start)
 }
 
+spec fn surrounds(shape: Shape, vertex: Vertex) -> Bool {
+  0 < vertex.x < shape.width and 0 < vertex.y < shape.height
+}
+
 data Pen { vertex: Vertex, course: Course }
 
 // Follows one trail to its end.
 simd fn Tracer.follow(edit self, edit decoder: Decoder, edit model: MoveModel, start: Pen)
     fails Malformed {
+  proved require start.vertex.is_possible()
+  claim never panics except [count_is_full]
+
   var pen = start, trail = Trail.new(), number = @make_tile(start.vertex)
   while pen.vertex.x < @shape.width and pen.vertex.y < @shape.height {
+    invariant pen.vertex.is_possible(), 0 < number < @cracks.tiles.size
+
     decoder.check()
     around = if pen.vertex.is_inner() {
       @reached.inner_around(number, pen.vertex)
@@ -131,6 +151,10 @@ simd fn follow_plainly(
   edit reached: ReachedTile,
   shape: Shape,
 ) -> Bool {
+  proved require surrounds(shape, pen.vertex)
+  claim never panics except [count_is_full]
+  claim pen.vertex.is_possible(), if result { surrounds(shape, pen.vertex) }
+
   var column = pen.vertex.column(), row = pen.vertex.row(), course = pen.course
   (left, top) = (pen.vertex.x - column, pen.vertex.y - row)
   (right, bottom) =
@@ -139,6 +163,7 @@ simd fn follow_plainly(
   loop {
     // The pen stays inside the tile, which is why the indexes and shifts below are in range.
     invariant 0 <= column < tile_width, 0 <= row < band_height
+    invariant surrounds(shape, Vertex { x: left + column, y: top + row }), not is_junction
 
     if not model.code_is_plain(edit decoder, 0, 0) {
       is_junction = true

@@ -114,6 +114,8 @@ inline fn ask_for_ways(settled: Ways, ways: Ways, is_open: fn(Move, u16) -> Bool
   var found: Ways = ways & settled, unsettled: Ways = settled ^ 7
   var context = u16(known_contexts[8 * Int(settled) + found])
   while unsettled != 0 and (found | unsettled).count_ones() > at_least {
+    invariant context < 2048 >> unsettled.count_ones()
+
     move: Move = u8(unsettled.trailing_zeros())
     bit = u8(Int(is_open(move, context)))
     found |= bit << move

@@ -28,7 +28,7 @@ pub fn start_exits(start: Vertex) -> Exits {
 
 // The vertices that have been reached, in tiles that are numbered as a CrackMap's are. Those on the
 // right and bottom sides of the frame are left out, since only one crack can lead to each.
-pub type Reached { tiles: List<ReachedTile> }
+pub type Reached { pub readonly tiles: List<ReachedTile> }
 pub type ReachedTile = [u64; band_height]
 
 pub fn Reached.new(cracks: CrackMap) -> Reached {
@@ -36,6 +36,8 @@ pub fn Reached.new(cracks: CrackMap) -> Reached {
 }
 
 pub inline fn Reached.keep_up_with(edit self, cracks: CrackMap) {
+  claim @tiles.size == max(old @tiles.size, cracks.tiles.size)
+
   while @tiles.size < cracks.tiles.size { @tiles.push([0; band_height]) }
 }
 
@@ -94,6 +96,8 @@ inline fn Waiting.push(edit self, from: Vertex, direction: Direction) {
 }
 
 pub inline fn Waiting.pop(edit self) -> (Vertex, Direction)? {
+  claim if result is some((vertex, _)) { vertex.is_possible() }
+
   crack = try @cracks.pop()
   (Vertex { x: Int(crack >> 33), y: Int(crack >> 2) & 0x7fff_ffff }, Direction.all[Int(crack & 3)])
 }
