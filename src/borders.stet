@@ -92,6 +92,8 @@ fn read_borders(edit decoder: Decoder, shape: Shape) -> (List<Outline>, List<Unn
 
 fn unnamed_strip(cracks: CrackMap, places: [Place], shape: Shape, strip: Int) -> (Outline, Unnamed)
     fails Malformed {
+  proved require cracks.has_places(places)
+
   Division { outline, pieces, runs } = divide(cracks, places, shape, strip)
   var lengths = RunWriter.new(), start = 0
   for run in runs {

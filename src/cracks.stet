@@ -20,6 +20,9 @@ pub fn Direction.opposite(self) -> Direction { Direction.all[Int(self) ^ 1] }
 
 pub data Vertex { x: Int, y: Int }
 
+// Whether the vertex is in a picture of the largest size, or on its frame.
+pub inline fn Vertex.is_possible(self) -> Bool { 0 <= @x < 1 << 31 and 0 <= @y < 1 << 31 }
+
 pub inline fn Vertex.step(self, direction: Direction) -> Vertex {
   Vertex { x: @x + direction.dx, y: @y + direction.dy }
 }
@@ -81,7 +84,9 @@ inline fn CrackMap.key(self, vertex: Vertex) -> Int {
 }
 
 pub inline fn CrackMap.tile_number(self, vertex: Vertex) -> Int {
-  claim 0 <= result < @tiles.size
+  require -1 <= vertex.x <= 1 << 31, -1 <= vertex.y <= 1 << 31
+  claim never panics
+  claim 0 <= result < @tiles.size, result == @number_at(vertex.x, vertex.y)
 
   key = @key(vertex)
   if 0 <= key < @near_numbers.size { Int(@near_numbers[key]) } else { @far_number(key) }
@@ -136,6 +141,9 @@ inline fn CrackMap.row_at(self, vertex: Vertex) -> CrackRow {
 }
 
 pub inline fn CrackMap.exits(self, vertex: Vertex) -> Exits {
+  require vertex.is_possible()
+  claim never panics
+
   (own, left) = (@row_at(vertex), vertex.step(:west))
   bit_at(@row_at(left).east, left.column())
     | (bit_at(own.east, vertex.column()) << 1)
@@ -167,17 +175,48 @@ pub data Place { number: u32, left: u32, top: u32 }
 
 // Lists the tiles in reading order.
 pub fn CrackMap.places(self) -> List<Place> {
+  claim never panics
+  claim @has_places(result)
+
   var numbers = List.filled_by(@keys.size - 1, i => i + 1)
   numbers.sort_by_int(number => @keys[number])
-  numbers.map(number => Place {
+  prove every number in 1..@keys.size { numbers.has(number) }
+  prove every j in 0..numbers.size {
+    every i in 0..j {
+      numbers[i] != numbers[j] and @keys[numbers[i]] < @keys[numbers[j]]
+    }
+  }
+
+  places = numbers.map(number => Place {
     number: u32(number),
     left: u32(@keys[number] % @band_width * tile_width),
     top: u32(@keys[number] / @band_width * band_height),
   })
+
+  prove every j in 0..places.size {
+    every i in 0..j {
+      places[i].top < places[j].top
+        or (places[i].top == places[j].top and places[i].left < places[j].left)
+    }
+  } by {
+    keys_are_in_reading_order(@keys[numbers[i]], @keys[numbers[j]], @band_width)
+  }
+
+  places
 }
 
 // Returns the places that row y passes through.
 pub fn band_of(places: [Place], y: Int) -> [Place] {
-  rest = places[places.partition_point(place => Int(place.top) + band_height <= y)..]
-  rest[..rest.partition_point(place => place.top <= y)]
+  claim if are_in_order(places) and y >= 0 { result == band_at(places, y) }
+
+  start = places.partition_point(place => Int(place.top) + band_height <= y)
+  rest = places[start..]
+  count = rest.partition_point(place => place.top <= y)
+  prove if are_in_order(places) and y >= 0 { rest[..count] == band_at(places, y) } by {
+    prove places == places[..start] + rest[..count] + rest[count..]
+    prove band_at(places[..start], y).is_empty() and band_at(rest[count..], y).is_empty()
+    prove band_at(rest[..count], y) == rest[..count]
+  }
+
+  rest[..count]
 }

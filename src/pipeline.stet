@@ -43,6 +43,7 @@ pub fn trace_all(
   edit rival: RowCoder?,
   batch_size: Size,
 ) -> Traced fails GivenUp {
+  proved require survey.cracks.has_places(places)
   claim if fails borders { borders.has_lost_to(rival) }
 
   agenda = parallel.work_through(
@@ -57,6 +58,8 @@ pub fn trace_all(
 }
 
 pub fn divide_own(survey: Survey, places: [Place], strip: Int) -> Division {
+  proved require survey.cracks.has_places(places)
+
   divide(survey.cracks, places, survey.picture.shape, strip) catch _ {
     panic("a crack lies between unlike pixels")
   }
@@ -83,6 +86,8 @@ type Done =
   | divided(strip: Int, Outline, Pieces?)
 
 fn run(take job: Job, survey: Survey, places: [Place], batch_size: Size) -> Done {
+  proved require survey.cracks.has_places(places)
+
   match take job {
     :walk(given) => {
       var walker = given

@@ -31,7 +31,7 @@ pub fn Regions.join(take outlines: List<Outline>, palette_size: Size) -> Regions
     }
 
     first += outline.shared.size
-    shared.push(take outline.shared)
+    shared.push(copy outline.shared)
   }
 
   links.sort_by_int(link => -link.later)
