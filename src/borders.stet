@@ -1,12 +1,15 @@
 // Stores a matte as its borders, and then a name for each region that they enclose.
 import parallel
 import ./arithmetic { Decoder, Encoder, Malformed }
+import ./counts { count_is_full }
 import ./cracks { CrackMap, Place }
 import ./matte { Matte, RunWriter, Runs, Shape }
 import ./palette { Finder, Palette }
-import ./pieces { Division, Outline, Pieces, divide }
-import ./pipeline { GivenUp, divide_own, min_tiles_for_threads, trace_all, usual_batch_size }
-import ./regions { Regions }
+import ./pieces { Division, Outline, Pieces, divide, fits_strip }
+import ./pipeline {
+  GivenUp, Traced, divide_own, min_tiles_for_threads, trace_all, usual_batch_size,
+}
+import ./regions { Regions, do_outlines_meet }
 import ./row_runs { RowCoder }
 import ./scanning { Survey }
 import ./tracing
@@ -24,41 +27,56 @@ pub fn encode(
   places = cracks.places()
   var start = Encoder.new()
   palette.write(edit start)
-  var traced = trace_all(survey, places, start, edit rival, batch_size)
-  var regions = Regions.join(take traced.outlines, palette.labels.size) catch _ {
+  var Traced { encoder, outlines, kept } = trace_all(survey, places, start, edit rival, batch_size)
+  spec strip_count = outlines.size
+  var regions = Regions.join(outlines, palette.labels.size) catch _ {
     panic("a crack lies between unlike pixels")
   }
 
   finder = Finder.new(palette)
   size = picture.shape.pixel_size()
   for strip, runs in picture.strips {
-    if rival is some(rows) and rows.beats(traced.encoder.size()) {
-      fail GivenUp { so_far: take traced.encoder }
-    }
+    invariant regions.is_ready_for(strip, strip_count, palette.labels.size),
+      kept.size == strip_count
 
-    pieces = traced.pieces[strip].take() else divide_own(survey, places, strip).pieces
+    if rival is some(rows) and rows.beats(encoder.size()) { fail GivenUp { so_far: encoder } }
+
+    pieces = kept[strip].take() else divide_own(survey, places, strip).pieces
     _ = regions.name_strip(strip, pieces, (run, edit namer, guesses) => {
       index = finder.index_of(palette, runs.label(run, size))
-      namer.write(edit traced.encoder, index, guesses)
+      namer.write(edit encoder, index, guesses)
       index
     })
   }
 
-  (take traced.encoder).finish()
+  encoder.finish()
 }
 
 // A strip that's waiting for its pieces' names.
 data Unnamed { pieces: Pieces, piece_of_run: List<u32>, lengths: RunWriter }
 
+spec fn Unnamed.is_sound(self) -> Bool {
+  @piece_of_run.size == @lengths.count()
+    and every piece in @piece_of_run { piece < @pieces.seeds.size }
+}
+
 pub fn decode(input: [u8], shape: Shape) -> Matte fails Malformed {
+  claim never panics except [count_is_full]
+  claim if succeeds { result.shape == shape and result.can_be_painted() }
+
   var decoder = Decoder.new(input)
   palette = Palette.read(edit decoder, shape)
-  (outlines, all_unnamed) = read_borders(edit decoder, shape)
+  (outlines, all_unnamed) = divide_all(tracing.read(edit decoder, shape), shape)
 
   var regions = Regions.join(outlines, palette.labels.size), strips = List<Runs>()
   size = shape.pixel_size()
-  for unnamed in take all_unnamed {
-    names = regions.name_strip(strips.size, unnamed.pieces, (_, edit namer, guesses) => {
+  spec strip_count = all_unnamed.size
+  for strip, unnamed in take all_unnamed {
+    invariant regions.is_ready_for(strip, strip_count, palette.labels.size)
+    invariant every runs in strips { runs.has_labels_of(size) }
+
+    prove unnamed.is_sound()
+    names = regions.name_strip(strip, unnamed.pieces, (_, edit namer, guesses) => {
       namer.read(edit decoder, guesses)
     })
 
@@ -70,9 +88,15 @@ pub fn decode(input: [u8], shape: Shape) -> Matte fails Malformed {
   Matte { shape, strips }
 }
 
-fn read_borders(edit decoder: Decoder, shape: Shape) -> (List<Outline>, List<Unnamed>)
+fn divide_all(take cracks: CrackMap, shape: Shape) -> (List<Outline>, List<Unnamed>)
     fails Malformed {
-  cracks = tracing.read(edit decoder, shape)
+  claim never panics
+  claim if succeeds {
+    result.0.size == result.1.size == shape.strip_count()
+      and do_outlines_meet(result.0)
+      and every unnamed in result.1 { unnamed.is_sound() }
+  }
+
   places = cracks.places()
   count = shape.strip_count()
   divided = if places.size < min_tiles_for_threads {
@@ -82,7 +106,17 @@ fn read_borders(edit decoder: Decoder, shape: Shape) -> (List<Outline>, List<Unn
   }
 
   var outlines = List<Outline>(), all_unnamed = List<Unnamed>()
-  for (outline, unnamed) in take divided {
+  spec all = divided
+  prove every strip, (outline, unnamed) in all {
+    fits_strip(outline, cracks, places, shape, strip) and unnamed.is_sound()
+  }
+
+  for strip, (outline, unnamed) in take divided {
+    invariant outlines.size == strip == all_unnamed.size
+    invariant every done in 0..strip {
+      identical(outlines[done], all[done].0) and all_unnamed[done].is_sound()
+    }
+
     outlines.push(outline)
     all_unnamed.push(unnamed)
   }
@@ -92,11 +126,18 @@ fn read_borders(edit decoder: Decoder, shape: Shape) -> (List<Outline>, List<Unn
 
 fn unnamed_strip(cracks: CrackMap, places: [Place], shape: Shape, strip: Int) -> (Outline, Unnamed)
     fails Malformed {
-  proved require cracks.has_places(places)
+  proved require cracks.has_places(places), 0 <= strip < shape.strip_count()
+  claim never panics
+  claim if succeeds {
+    fits_strip(result.0, cracks, places, shape, strip) and result.1.is_sound()
+  }
 
   Division { outline, pieces, runs } = divide(cracks, places, shape, strip)
   var lengths = RunWriter.new(), start = 0
-  for run in runs {
+  for done, run in runs {
+    invariant lengths.count() == done, start >= 0
+
+    if run.end < start { fail Malformed {} }
     lengths.add_length(run.end - start)
     start = if run.end == shape.width { 0 } else { run.end }
   }

@@ -14,6 +14,7 @@ import crc
 import leb128
 import ./arithmetic { Malformed }
 import ./borders
+import ./counts { count_is_full }
 import ./matte { Channels, Matte, MaxSample, Shape, Side }
 import ./palette { Palette }
 import ./pieces { max_strip_runs }
@@ -84,6 +85,10 @@ fn choose(
 }
 
 pub fn decompress(file: [u8]) -> Matte fails BadFile {
+  // No file, however it was made, can crash the decoder.
+  claim never panics except [count_is_full]
+  claim if succeeds { result.can_be_painted() }
+
   // No picture comes from a file whose checksum is wrong.
   claim if succeeds {
     file.size >= 8 and file.le32(file.size - 4) == crc.crc32(0, file[..file.size - 4])

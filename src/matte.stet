@@ -45,6 +45,8 @@ pub fn Shape.allows(self, label: Label) -> Bool {
 // A picture is cut into strips of this many rows, which can be worked on at the same time.
 pub const strip_height = 64
 
+pub const max_strips = (1 << 31) / strip_height
+
 pub fn Shape.strip_count(self) -> Size { @height.ceil_div(strip_height) }
 
 // Returns the strip's first row, and the row after its last.
@@ -189,6 +191,8 @@ const spill = 128
 
 // Calls emit with the header and then the pixels, a piece at a time.
 pub simd fn Matte.paint<E>(self, header: [u8], emit: fn([u8]) fails E) {
+  proved require header.size < piece_size, @can_be_painted()
+
   size = @shape.pixel_size()
   var cycle = [u8(0); 32]
   for k in 0..32 { cycle[k] = u8(k % size) }
@@ -196,12 +200,18 @@ pub simd fn Matte.paint<E>(self, header: [u8], emit: fn([u8]) fails E) {
   var piece = List.filled(piece_size + spill, u8(0)), at = header.size
   piece[..at].copy_from(header)
   for runs in @strips {
+    invariant 0 <= at < piece_size, piece.size == piece_size + spill
+
     runs.each((run, length) => {
+      invariant 0 <= at < piece_size, piece.size == piece_size + spill
+
       pixel = runs.pixels[run * size..run * size + padding]
       var pattern = [u8(0); 32], end = at + length * size
       for k in 0..32 { pattern[k] = pixel[cycle[k] & 15] }
 
       while at < end {
+        invariant 0 <= min(at, end) < piece_size, piece.size == piece_size + spill
+
         edit stroke = piece[at..at + spill]
         for i in 0..4 { stroke[30 * i..30 * i + 32].copy_from(pattern) }
         at += stroke_size

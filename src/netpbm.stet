@@ -147,6 +147,8 @@ fn fill(edit input: io.Reader, size: Size) {
 }
 
 pub fn write<E>(picture: Matte, emit: fn([u8]) fails E) {
+  proved require picture.can_be_painted()
+
   picture.paint(header(picture.shape), emit)
 }
 

@@ -9,7 +9,7 @@ import ./arithmetic { Malformed }
 import ./cracks {
   CrackMap, Direction, Place, Vertex, band_at, band_height, band_is_found, band_of, tile_is_listed,
 }
-import ./matte { Shape, Side }
+import ./matte { Shape, Side, strip_height }
 
 // Two pieces with a crack between them.
 pub data Link { earlier: u32, later: u32 }
@@ -22,6 +22,7 @@ pub type Outline {
   pub readonly below: List<u32>,  // one for each run of its last row
   pub readonly links: List<Link>,
 }
+  claim @shared.size <= no_piece
   claim every node in @above { node < @shared.size }
   claim every node in @below { node < @shared.size }
   claim every link in @links { link.earlier < @shared.size and link.later < @shared.size }
@@ -67,12 +68,9 @@ pub fn divide(cracks: CrackMap, places: [Place], shape: Shape, strip: Int) -> Di
     fails Malformed {
   require 0 <= strip < shape.strip_count()
   proved require cracks.has_places(places)
-  spec rows = shape.rows_of(strip)
   claim never panics
   claim if succeeds {
-    result.outline.above.size
-        == (if strip == 0 { 0 } else { runs_in_row(cracks, places, rows.0 - 1) })
-      and result.outline.below.size == runs_in_row(cracks, places, rows.1 - 1)
+    fits_strip(result.outline, cracks, places, shape, strip)
       and every run in result.runs { run.piece < result.pieces.seeds.size }
   }
 

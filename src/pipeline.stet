@@ -25,7 +25,7 @@ const max_kept_pieces = 4096
 // With fewer tiles than this, starting threads takes longer than the work.
 pub const min_tiles_for_threads = 256
 
-pub data Traced { encoder: Encoder, outlines: List<Outline>, pieces: List<Pieces?> }
+pub data Traced { encoder: Encoder, outlines: List<Outline>, kept: List<Pieces?> }
 
 // The borders weren't finished.
 pub data GivenUp { so_far: Encoder }
@@ -45,6 +45,7 @@ pub fn trace_all(
 ) -> Traced fails GivenUp {
   proved require survey.cracks.has_places(places)
   claim if fails borders { borders.has_lost_to(rival) }
+  claim if succeeds { result.outlines.size == result.kept.size }
 
   agenda = parallel.work_through(
     Agenda.new(survey, encoder, rival.take()),
@@ -240,6 +241,7 @@ fn Agenda.finish(edit self, take done: Done) {
 // This comes after the last job, and gives the rival back.
 fn Agenda.close(take self, edit rival: RowCoder?) -> Traced fails GivenUp {
   claim if fails borders { borders.has_lost_to(rival) }
+  claim if succeeds { result.outlines.size == result.kept.size }
 
   has_lost = @has_lost()
   rival = @rival.take()
@@ -256,5 +258,5 @@ fn Agenda.close(take self, edit rival: RowCoder?) -> Traced fails GivenUp {
 
   var finished = played
   drafter.value.end_networks(edit finished)
-  Traced { encoder: finished, outlines, pieces: all_pieces }
+  Traced { encoder: finished, outlines, kept: all_pieces }
 }

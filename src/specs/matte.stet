@@ -45,6 +45,7 @@ pub spec fn RunWriter.has_labels_of(self, size: PixelSize) -> Bool {
   @pixels.size == @lengths.size * size
 }
 
+pub spec fn RunWriter.count(self) -> Int { @lengths.size }
 pub spec fn RunWriter.is_empty(self) -> Bool { @lengths.is_empty() and @pixels.is_empty() }
 
 pub spec fn Matte.can_be_painted(self) -> Bool {

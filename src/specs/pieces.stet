@@ -33,10 +33,23 @@ spec fn norths(cracks: CrackMap, band: [Place], y: Int) -> Int {
   band.sum(place => north_bits(cracks, place, y))
 }
 
-pub spec fn runs_in_row(cracks: CrackMap, places: [Place], y: Int) -> Int {
+spec fn runs_in_row(cracks: CrackMap, places: [Place], y: Int) -> Int {
   claim result >= 1
 
   1 + souths(cracks, band_at(places, y), y % band_height)
+}
+
+// Whether it has all the runs of the strip's last row, and of the row above the strip.
+pub spec fn fits_strip(
+  outline: Outline,
+  cracks: CrackMap,
+  places: [Place],
+  shape: Shape,
+  strip: Int,
+) -> Bool {
+  (top, bottom) = (strip * strip_height, min((strip + 1) * strip_height, shape.height))
+  (strip == 0 or outline.above.size == runs_in_row(cracks, places, top - 1))
+    and outline.below.size == runs_in_row(cracks, places, bottom - 1)
 }
 
 spec fn runs_in_rows(cracks: CrackMap, places: [Place], top: Int, bottom: Int) -> Int {
