@@ -13,13 +13,13 @@ pub data Malformed {}
 // Code that's generic in its Coder serves for both directions, so the two can't predict
 // differently.
 pub trait Coder {
-  split(self, chance: Chance) -> Word
-  choose(self, bit: Bool, split: Word) -> Bool
+  split(self, chance: Chance) -> Split
+  choose(self, bit: Bool, split: Split) -> Bool
 
-  narrow(edit self, bit: Bool, split: Word)
+  narrow(edit self, bit: Bool, split: Split)
     proved require @can_split_at(split)
 
-  spec can_split_at(self, split: Word) -> Bool
+  spec can_split_at(self, split: Split) -> Bool
 
   // Whether it's given its bits, and doesn't read them.
   spec is_writer(self) -> Bool
@@ -86,7 +86,8 @@ pub inline fn code_if_false(edit coder: any Coder, bit: Bool, chance: Chance) ->
   true
 }
 
-pub type Word = Int where 0 <= it <= 0xffff_ffff
+type Word = Int where 0 <= it <= 0xffff_ffff
+pub type Split = Int where 0 <= it < 0xffff_ffff
 
 // The next four bytes of the interval's ends, which are both inside it.
 data Interval { low: Word = 0, high: Word = 0xffff_ffff }
@@ -95,7 +96,7 @@ data Interval { low: Word = 0, high: Word = 0xffff_ffff }
 spec fn Interval.is_unsettled(self) -> Bool { @low / 0x100_0000 < @high / 0x100_0000 }
 
 // Returns the last number of the part that stands for true.
-inline fn Interval.split(self, chance: Chance) -> Word {
+inline fn Interval.split(self, chance: Chance) -> Split {
   require @low < @high
 
   // Neither value of the bit is left without a number to stand for it.
@@ -104,7 +105,7 @@ inline fn Interval.split(self, chance: Chance) -> Word {
   @low + (((@high - @low) * chance) >> 16)
 }
 
-inline fn Interval.narrow(edit self, bit: Bool, split: Word) {
+inline fn Interval.narrow(edit self, bit: Bool, split: Split) {
   (@low, @high) = (if bit { @low } else { split + 1 }, if bit { split } else { @high })
 }
 
@@ -142,15 +143,15 @@ spec fn Interval.reader(self, file: [u8], at: Int) -> Reader {
 }
 
 pub Encoder is Coder {
-  spec fn can_split_at(self, split: Word) -> Bool { @interval.low <= split < @interval.high }
+  spec fn can_split_at(self, split: Split) -> Bool { @interval.low <= split < @interval.high }
   spec fn is_writer(self) -> Bool { true }
   spec fn may_have(self, file: [u8]) -> Bool { leads_to(@output, @interval, file) }
   spec fn reader(self, file: [u8]) -> Reader { @interval.reader(file, @output.size) }
 
-  inline fn split(self, chance: Chance) -> Word { @interval.split(chance) }
-  inline fn choose(self, bit: Bool, _split: Word) -> Bool { bit }
+  inline fn split(self, chance: Chance) -> Split { @interval.split(chance) }
+  inline fn choose(self, bit: Bool, _split: Split) -> Bool { bit }
 
-  inline fn narrow(edit self, bit: Bool, split: Word) {
+  inline fn narrow(edit self, bit: Bool, split: Split) {
     claim @size() >= (old self).size()
     claim every file: List<u8> {
       if @may_have(file) {
@@ -226,15 +227,15 @@ pub spec fn Decoder.progress(self) -> Reader {
 }
 
 pub Decoder is Coder {
-  spec fn can_split_at(self, split: Word) -> Bool { @interval.low <= split < @interval.high }
+  spec fn can_split_at(self, split: Split) -> Bool { @interval.low <= split < @interval.high }
   spec fn is_writer(self) -> Bool { false }
   spec fn may_have(self, file: [u8]) -> Bool { file == @window.input }
   spec fn reader(self, file: [u8]) -> Reader { @interval.reader(file, @window.position - 4) }
 
-  inline fn split(self, chance: Chance) -> Word { @interval.split(chance) }
-  inline fn choose(self, _bit: Bool, split: Word) -> Bool { @window.number <= split }
+  inline fn split(self, chance: Chance) -> Split { @interval.split(chance) }
+  inline fn choose(self, _bit: Bool, split: Split) -> Bool { @window.number <= split }
 
-  inline fn narrow(edit self, bit: Bool, split: Word) {
+  inline fn narrow(edit self, bit: Bool, split: Split) {
     spec input = old @window.input
     claim @window.input == input
     claim (old self).reader(input).narrowed(bit, split) == @reader(input)

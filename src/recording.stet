@@ -1,6 +1,6 @@
 // Codes the steps that the walker wrote down. An encoder knows each bit before it has a chance for
 // it, so the models can work apart, on different cores, and put their chances on a tape.
-import ./arithmetic { Chance, Coder, Encoder, Word, code }
+import ./arithmetic { Chance, Coder, Encoder, Split, code }
 import ./forecast { Forecast }
 import ./reader { Reader }
 import ./trail { Outlook, Trail }
@@ -14,15 +14,15 @@ pub type Tape { cues: List<Cue>, at: Size }
 data Cue { chance: u16, bit: u16 }
 
 Tape is Coder {
-  spec fn can_split_at(self, _split: Word) -> Bool { true }
+  spec fn can_split_at(self, _split: Split) -> Bool { true }
   spec fn is_writer(self) -> Bool { true }
   spec fn may_have(self, _file: [u8]) -> Bool { false }
   spec fn reader(self, file: [u8]) -> Reader { Reader.start(file) }
 
-  inline fn split(self, chance: Chance) -> Word { chance }
-  inline fn choose(self, bit: Bool, _split: Word) -> Bool { bit }
+  inline fn split(self, chance: Chance) -> Split { chance }
+  inline fn choose(self, bit: Bool, _split: Split) -> Bool { bit }
 
-  inline fn narrow(edit self, bit: Bool, split: Word) {
+  inline fn narrow(edit self, bit: Bool, split: Split) {
     @cues[@at] = Cue { chance: u16(split), bit: u16(Int(bit)) }
     @at += 1
   }
