@@ -9,9 +9,9 @@ import ./plain/container as plain
 import ./plain/matte as plain_matte
 
 // Spreads each of the grid's labels over the bytes of a pixel.
-data Depth { channels: Channels, is_deep: Bool }
+pub data Depth { channels: Channels, is_deep: Bool }
 
-fn Depth.pixels(self, grid: Grid) -> List<u8> {
+pub fn Depth.pixels(self, grid: Grid) -> List<u8> {
   size = @channels.count * (if @is_deep { 2 } else { 1 })
   List.filled_by(size * grid.pixels.size, i => {
     label = grid.pixels[i / size]
@@ -19,7 +19,7 @@ fn Depth.pixels(self, grid: Grid) -> List<u8> {
   })
 }
 
-fn Depth.shape(self, grid: Grid) -> Shape {
+pub fn Depth.shape(self, grid: Grid) -> Shape {
   max_sample = if @is_deep { 65535 } else { 255 }
   Shape { width: grid.width, height: grid.height, channels: @channels, max_sample }
 }

@@ -98,11 +98,25 @@ pub fn decompress(file: [u8]) -> Matte fails BadFile {
 }
 
 fn wrap(method: Method, shape: Shape, body: [u8]) -> List<u8> {
+  // The checksum is right, and the method, the shape and the body all come back.
+  claim read_header(checked_contents(result)) == (method, shape, body)
+
   var file = copy magic.bytes
   file.extend([version, method.code, u8(shape.channels.count)])
   for number in [shape.width, shape.height, shape.max_sample] { leb128.put(edit file, u64(number)) }
   file.extend(body)
+  spec contents = file[4..]
+  spec (width, height, max_sample) =
+    (leb128.encoding(shape.width), leb128.encoding(shape.height), leb128.encoding(shape.max_sample))
+  prove contents == [method.code, u8(shape.channels.count)] + width + height + max_sample + body
+  proof {
+    leb128.reads_back(contents[2..], u64(shape.width))
+    leb128.reads_back(contents[2 + width.size..], u64(shape.height))
+    leb128.reads_back(contents[2 + width.size + height.size..], u64(shape.max_sample))
+  }
+
   file.put_le32(crc.crc32(0, file))
+  prove checked_contents(file) == contents
   file
 }
 

@@ -7,6 +7,9 @@ import ./container { BadFile }
 import ./netpbm { BadPicture }
 import ./palette { TooManyLabels }
 
+// Files are only changed by replacing the output whole.
+claim never uses files except [files.read, io.save_or_print]
+
 // Compresses flat color mattes without loss. For standard input or output, name the file -.
 data Options { command: Command }
 
@@ -33,6 +36,11 @@ fn refuse_same_file(input: cli.FileOrDash, output: cli.FileOrDash) fails Failure
 }
 
 fn encode(input: cli.FileOrDash, output: cli.FileOrDash) fails Failure {
+  // The output isn't touched until all of the input has been accepted.
+  claim before io.save_or_print(path, _) {
+    path == output.path() and refuse_same_file(input, output) returned _ and netpbm.read returned _
+  }
+
   refuse_same_file(input, output)
   picture = netpbm.read(input.path()) catch e {
     match e {
@@ -47,6 +55,12 @@ fn encode(input: cli.FileOrDash, output: cli.FileOrDash) fails Failure {
 }
 
 fn decode(input: cli.FileOrDash, output: cli.FileOrDash) fails Failure {
+  claim before io.save_or_print(path, _) {
+    path == output.path()
+      and refuse_same_file(input, output) returned _
+      and container.decompress returned _
+  }
+
   refuse_same_file(input, output)
   file = io.reader_or_stdin(input.path()).read_all() catch e { fail unreadable(e) }
   picture = container.decompress(file) catch BadFile(e) { fail bad_input(input, e.message) }
