@@ -169,7 +169,6 @@ inline fn Numbers.code_position(edit self, edit coder: any Coder, position: Posi
   }
 
   node = 2 * node + Int(@positions[node].code(edit coder, position & 4 != 0))
-  prove has_descended(start, (self, coder, node))
   node = @code_node(edit coder, node, position & 2 != 0)
   @code_node(edit coder, node, position & 1 != 0) - 64
 }

@@ -244,7 +244,6 @@ pub Decoder is Coder {
     if not @interval.has_settled_byte() { return }
     loop {
       invariant @interval.low <= @interval.high, @interval.has_settled_byte()
-      invariant @window.input == input, @window.number == window_at(input, @window.position - 4)
       invariant @interval.reader(input, @window.position - 4).settled()
         == (old self).reader(input).narrowed(bit, split)
 

@@ -28,7 +28,6 @@ pub fn encode(
   var start = Encoder.new()
   palette.write(edit start)
   var Traced { encoder, outlines, kept } = trace_all(survey, places, start, edit rival, batch_size)
-  spec strip_count = outlines.size
   var regions = Regions.join(outlines, palette.labels.size) catch _ {
     panic("a crack lies between unlike pixels")
   }
@@ -36,9 +35,6 @@ pub fn encode(
   finder = Finder.new(palette)
   size = picture.shape.pixel_size()
   for strip, runs in picture.strips {
-    invariant regions.is_ready_for(strip, strip_count, palette.labels.size),
-      kept.size == strip_count
-
     if rival is some(rows) and rows.beats(encoder.size()) { fail GivenUp { so_far: encoder } }
 
     pieces = kept[strip].take() else divide_own(survey, places, strip).pieces
@@ -70,12 +66,7 @@ pub fn decode(input: [u8], shape: Shape) -> Matte fails Malformed {
 
   var regions = Regions.join(outlines, palette.labels.size), strips = List<Runs>()
   size = shape.pixel_size()
-  spec strip_count = all_unnamed.size
   for strip, unnamed in take all_unnamed {
-    invariant regions.is_ready_for(strip, strip_count, palette.labels.size)
-    invariant every runs in strips { runs.has_labels_of(size) }
-
-    prove unnamed.is_sound()
     names = regions.name_strip(strip, unnamed.pieces, (_, edit namer, guesses) => {
       namer.read(edit decoder, guesses)
     })

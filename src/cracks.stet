@@ -181,11 +181,6 @@ pub fn CrackMap.places(self) -> List<Place> {
   var numbers = List.filled_by(@keys.size - 1, i => i + 1)
   numbers.sort_by_int(number => @keys[number])
   prove every number in 1..@keys.size { numbers.has(number) }
-  prove every j in 0..numbers.size {
-    every i in 0..j {
-      numbers[i] != numbers[j] and @keys[numbers[i]] < @keys[numbers[j]]
-    }
-  }
 
   places = numbers.map(number => Place {
     number: u32(number),
@@ -209,14 +204,6 @@ pub fn CrackMap.places(self) -> List<Place> {
 pub fn band_of(places: [Place], y: Int) -> [Place] {
   claim if are_in_order(places) and y >= 0 { result == band_at(places, y) }
 
-  start = places.partition_point(place => Int(place.top) + band_height <= y)
-  rest = places[start..]
-  count = rest.partition_point(place => place.top <= y)
-  prove if are_in_order(places) and y >= 0 { rest[..count] == band_at(places, y) } by {
-    prove places == places[..start] + rest[..count] + rest[count..]
-    prove band_at(places[..start], y).is_empty() and band_at(rest[count..], y).is_empty()
-    prove band_at(rest[..count], y) == rest[..count]
-  }
-
-  rest[..count]
+  rest = places[places.partition_point(place => Int(place.top) + band_height <= y)..]
+  rest[..rest.partition_point(place => place.top <= y)]
 }

@@ -200,11 +200,7 @@ pub simd fn Matte.paint<E>(self, header: [u8], emit: fn([u8]) fails E) {
   var piece = List.filled(piece_size + spill, u8(0)), at = header.size
   piece[..at].copy_from(header)
   for runs in @strips {
-    invariant 0 <= at < piece_size, piece.size == piece_size + spill
-
     runs.each((run, length) => {
-      invariant 0 <= at < piece_size, piece.size == piece_size + spill
-
       pixel = runs.pixels[run * size..run * size + padding]
       var pattern = [u8(0); 32], end = at + length * size
       for k in 0..32 { pattern[k] = pixel[cycle[k] & 15] }

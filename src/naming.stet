@@ -73,7 +73,6 @@ pub inline fn Namer.write(edit self, edit encoder: Encoder, index: Int, guesses:
     }
   }
 
-  proof two_are_left(@is_out, index, index)
   _ = @code(edit encoder, index, guesses)
 }
 

@@ -80,16 +80,12 @@ pub fn divide(cracks: CrackMap, places: [Place], shape: Shape, strip: Int) -> Di
   if run_count > no_piece { fail Malformed {} }
 
   var joiner = Joiner.new(run_count)
-  proof band_is_found(cracks, places, first)
   proof more_rows_have_more_runs(cracks, places, first, first + 1, bottom)
   joiner.add_first_row(cracks, band_of(places, first), first, shape.width)
   above_count = if top == 0 { 0 } else { joiner.next_row }
   if top == 0 { joiner.link_first_row() }
 
   for y in first + 1..bottom {
-    invariant joiner.is_between_rows(),
-      joiner.runs.size == run_count,
-      above_count <= joiner.next_row
     invariant joiner.next_row == runs_in_rows(cracks, places, first, y)
     invariant joiner.next_row - joiner.last_row == runs_in_row(cracks, places, y - 1)
 
@@ -120,7 +116,6 @@ simd fn count_runs(cracks: CrackMap, places: [Place], top: Int, bottom: Int) -> 
     proof band_adds_its_rows(cracks, places, top, y, end - row)
     for i, place in band {
       invariant count == before + souths_in_rows(cracks, band[..i], row, end)
-      invariant count <= before + (end - row) * (1 << 38)
 
       proof tile_adds_its_rows(cracks, band, i, row, end)
       for k, own in cracks.tiles[place.number][row..end] {
@@ -207,11 +202,7 @@ fn Joiner.link_first_row(edit self) {
   claim never panics
   claim @is_between_rows()
 
-  for run in 1..@next_row {
-    invariant @is_between_rows()
-
-    @separate(run - 1, run)
-  }
+  for run in 1..@next_row { @separate(run - 1, run) }
 }
 
 inline fn Joiner.separate(edit self, earlier: Int, later: Int) {
@@ -326,8 +317,6 @@ inline fn find_root(edit parents: [u32], draft: u32) -> u32 {
 
   var at = draft
   while parents[at] != at {
-    invariant is_forest(parents), at <= draft
-
     parents[at] = parents[parents[at]]
     at = parents[at]
   }
@@ -352,13 +341,7 @@ fn Joiner.finish(take self, above_count: Size) -> Division fails Malformed {
   // Each parent is replaced by a piece's number, before any later draft looks at it.
   var count = 0
   for draft in 0..pieces_of.size {
-    invariant 0 <= count <= draft,
-      pieces_of.size == old @parents.size,
-      piece_seeds.size == pieces_of.size
     invariant every done in 0..draft { pieces_of[done] < count }
-    invariant every later in draft..pieces_of.size {
-      pieces_of[later] <= later and piece_seeds[later] == (old @seeds)[later]
-    }
 
     invariant every piece in 0..count {
       is_in_earlier(piece_seeds[piece].up_left, drafted, pieces_of[..draft], piece)
@@ -373,10 +356,8 @@ fn Joiner.finish(take self, above_count: Size) -> Division fails Malformed {
 
   piece_seeds.truncate(count)
   for edit run in all_runs { run.piece = pieces_of[run.piece] }
-  prove every i, run in all_runs {
-    run.piece == pieces_of[drafted[i].piece] and run.piece < count
-  }
 
+  // A corner's draft is older than the seed's, so its piece is named first.
   prove every piece, seed in piece_seeds {
     is_earlier(seed.up_left, all_runs, piece) and is_earlier(seed.up_right, all_runs, piece)
   }
@@ -407,28 +388,19 @@ fn group_neighbors(take seeds: List<Seed>, links: [Link]) -> Pieces {
   claim result.seeds.size == old seeds.size
 
   var first_neighbors = List.filled(seeds.size + 1, Size(0)), total: Size = 0
-  for i, link in links {
-    invariant first_neighbors.size == seeds.size + 1
-    invariant every piece, first in first_neighbors { first == links_of(links[..i], piece) }
-
-    first_neighbors[link.later] += 1
-  }
-
+  for link in links { first_neighbors[link.later] += 1 }
   for next, edit first in first_neighbors {
     invariant total == links_up_to(links, next - 1)
     invariant every piece, own in first_neighbors {
       own == if piece < next { links_up_to(links, piece) } else { links_of(links, piece) }
     }
 
-    proof links_add_up(links, next)
     total += first
     first = total
   }
 
   var neighbors = List.filled(links.size, u32(0))
-  prove links_up_to(links, 0) == 0
   for i, link in links {
-    invariant first_neighbors.size == seeds.size + 1, neighbors.size == links.size
     invariant every piece, first in first_neighbors {
       first == links_up_to(links, piece) - links_of(links[..i], piece)
     }
@@ -441,6 +413,7 @@ fn group_neighbors(take seeds: List<Seed>, links: [Link]) -> Pieces {
     neighbors[first_neighbors[link.later]] = link.earlier
   }
 
+  // Each piece's neighbors now begin where those of the earlier pieces end.
   prove every piece, first in first_neighbors { first == links_up_to(links, piece - 1) }
   Pieces { seeds, first_neighbors, neighbors }
 }

@@ -65,7 +65,6 @@ pub fn Regions.join(take outlines: List<Outline>, palette_size: Size) -> Regions
       shared.size == strip
     invariant every link in links { 0 <= link.earlier < link.later }
 
-    prove first + outline.shared.size == nodes_in(all[..strip + 1]) <= nodes_in(all)
     for link in outline.links {
       (a, b) = (roots[first + link.earlier], roots[first + link.later])
       if a == b { fail Malformed {} }
@@ -90,7 +89,6 @@ fn find_roots(outlines: [Outline]) -> List<Int> {
   var first_above = 0
   for strip in 1..outlines.size {
     invariant parents.size == nodes_in(outlines), is_forest(parents)
-    invariant outlines.is_empty() or first_above == nodes_in(outlines[..strip - 1])
 
     first = first_above + outlines[strip - 1].shared.size
     prove first == nodes_in(outlines[..strip])
@@ -122,8 +120,6 @@ fn find_root(edit parents: [Int], node: Int) -> Int {
 
   var at = node
   while parents[at] != at {
-    invariant is_forest(parents), 0 <= at <= node
-
     parents[at] = parents[parents[at]]
     at = parents[at]
   }

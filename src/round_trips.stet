@@ -92,7 +92,6 @@ pub fn numbers_come_back(values: [Int], start: Numbers) -> Bool fails Malformed 
 
     invariant so_far.numbers == numbers, so_far.reader == decoder.progress()
 
-    prove after_numbers(written, start, i + 1).value == value + 1
     if numbers.read(edit decoder, below: value + 1) != value { return false }
   }
 

@@ -177,7 +177,6 @@ pub fn decode(input: [u8], shape: Shape) -> Matte fails Malformed {
   var model = Model.new(palette), writer = RunWriter.new(), strips = List<Runs>()
   for strip in 0..shape.strip_count() {
     invariant writer.is_empty(), model.namer.count() == palette.labels.size, strips.size == strip
-    invariant every runs in strips { runs.has_labels_of(size) }
     invariant says_strips(input, shape, strips)
     invariant after_strips(input, shape, strip).emptied()
       == model.at(decoder.progress(), (0, min(strip * strip_height, shape.height)), [])
@@ -233,9 +232,6 @@ simd fn decode_row(
   while x < width {
     spec place = if x == width { (0, y + 1) } else { (x, y + 0) }
 
-    invariant 0 <= x <= width,
-      model.namer.count() == palette.labels.size,
-      writer.has_labels_of(size)
     invariant expected == model.at(decoder.progress(), place, writer.list(size))
       .down_to(y + 1, width, palette.labels)
 

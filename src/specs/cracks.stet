@@ -55,9 +55,6 @@ pub spec fn CrackMap.has_band(self, band: [Place]) -> Bool {
 pub proof fn band_is_found(cracks: CrackMap, places: [Place], y: Int) {
   require cracks.has_places(places), 0 <= y < 1 << 31
   claim cracks.has_band(band_at(places, y)), band_of(places, y) == band_at(places, y)
-
-  unfold cracks.has_places(places)
-  prove are_in_order(band_at(places, y))
 }
 
 // A tile that's found below or above a listed one is listed too.
@@ -67,17 +64,6 @@ pub proof fn tile_is_listed(cracks: CrackMap, places: [Place], place: Place, y: 
   spec number = cracks.number_at(place.left, y)
   claim number == 0
     or any other in band_at(places, y) { other.number == number and other.left == place.left }
-
-  unfold cracks.has_places(places)
-  column = cracks.keys[place.number] % cracks.band_width
-  key = y / band_height * cracks.band_width + column
-  prove (y >> 5) * cracks.band_width + (Int(place.left) >> 6) == key
-  prove key % cracks.band_width == column and key / cracks.band_width == y / band_height
-  if number != 0 and places.first_where(other => other.number == number) is some(other) {
-    prove cracks.keys[number] == key
-    prove other.left == place.left and other.top == y - y % band_height
-    prove band_at(places, y).has(other)
-  }
 }
 
 proof fn keys_are_in_reading_order(one: Int, other: Int, band_width: Int) {

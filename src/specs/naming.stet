@@ -65,9 +65,4 @@ proof fn two_are_left(is_out: [Bool], one: Int, other: Int) {
       and not is_out[other] {
     is_out.count(flag => flag) <= is_out.size - 1 - Int(one != other)
   }
-
-  if 0 <= one < is_out.size and 0 <= other < is_out.size {
-    count_with(is_out, one, true, flag => flag)
-    count_with(is_out.with_item_at(one, true), other, true, flag => flag)
-  }
 }

@@ -139,8 +139,6 @@ proof fn norths_are_souths(cracks: CrackMap, band: [Place], upper: [Place], y: I
     rest = band[..band.size - 1]
     if north_bits(cracks, last, y) > 0
         and upper.find_where(other => other.left == last.left) is some(i) {
-      prove south_bits(cracks, upper[i], (y - 1) % band_height) == north_bits(cracks, last, y)
-      prove every place in rest { is_below(cracks, place, upper[..i], y) }
       norths_are_souths(cracks, rest, upper[..i], y)
     } else {
       norths_are_souths(cracks, rest, upper, y)
@@ -154,12 +152,10 @@ proof fn row_stays_under(cracks: CrackMap, places: [Place], y: Int) {
   claim norths(cracks, band_at(places, y), y) < runs_in_row(cracks, places, y - 1)
 
   band_is_found(cracks, places, y)
-  band_is_found(cracks, places, y - 1)
   prove every place in band_at(places, y) {
     is_below(cracks, place, band_at(places, y - 1), y)
   } by {
     tile_is_listed(cracks, places, place, y - 1)
-    cases y % band_height == 0
   }
 
   norths_are_souths(cracks, band_at(places, y), band_at(places, y - 1), y)

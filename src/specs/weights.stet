@@ -53,7 +53,7 @@ spec fn has_shape(tree: [Int], count: Int) -> Bool {
     }
 }
 
-// One node may have been raised before its child.
+// Whether each node has the sum of its children. The lagging one has been raised before its child.
 spec fn is_summed(tree: [Int], lagging: Int) -> Bool {
   every n in 1..tree.size / 2 {
     tree[n] == tree[2 * n] + tree[2 * n + 1] + 2 * Int(n == lagging)
@@ -189,7 +189,6 @@ proof fn free_has_leaf(tree: [Int], out: [Int], index: Int, node: Int, height: I
 
   children_are_nodes(tree, node, height)
   if height > 0 {
-    bit_picks_child(tree, index, node, height)
     free_has_leaf(tree, out, index, 2 * node, height - 1)
     free_has_leaf(tree, out, index, 2 * node + 1, height - 1)
   }
@@ -228,8 +227,9 @@ proof fn step_down(tree: [Int], out: [Int], rest: [Int], node: Int, height: Int,
     is_child(tree, out, rest, node, height, index, true)
 
   bit = (1 << height) / 2
-  children_are_nodes(tree, node, height)
   bit_picks_child(tree, index, node, height)
+
+  // Each fact is needed of the left child and of the right one.
   side_is_rest(tree, out, rest, node, height, false)
   side_is_rest(tree, out, rest, node, height, true)
   free_is_rest(tree, out, side_of(rest, bit, false), 2 * node, height - 1)
