@@ -6,6 +6,9 @@
   label.
 - **Does "lossless" cover more than the pixels?** It's taken to cover the labels, the size and the
   range of the samples. Comments and spacing in a picture's header aren't kept.
+- **Should the decoder limit its memory?** A small file, forged or not, can describe a picture that needs
+  more than the machine has, and decoding it then runs out of memory. SPEC.md gives no largest size, so
+  nothing is refused for that. It matters if files come from strangers.
 
 ## Rules that must always hold
 1. Every pixel gets its exact label back, including holes, single pixels and regions that touch only

@@ -44,11 +44,11 @@ since each turn of a border has to be decoded before the next can be predicted.
 | 8K of 16-bit object numbers | 66 MB | 94 kB | 87 ms, 25 MB | 157 ms, 17 MB |
 | 4K dissolve | 8.3 MB | 1.3 MB | 570 ms, 41 MB | 280 ms, 12 MB |
 
-Memory follows the number of runs and the length of the borders, and not the area. 8K of noise takes
-280 MB to encode. Noise in full color is the worst case: it grows by 5 to 10%, and 4K of it takes
-over 20 s and about 500 MB each way. A file of a few bytes can describe a picture two billion pixels
-on a side, and decoding that can run out of memory. Labels, and the runs in a strip of 64 rows, are
-numbered in 32 bits, and a file that claims more of either is refused.
+Memory follows the number of runs and the length of the borders, and not the area. 8K of noise takes 280
+MB to encode. Noise in full color is the worst case: it grows by 5 to 10%, and 4K of it takes over 20 s
+and about 500 MB each way. A file of a few bytes can describe a picture two billion pixels on a side,
+and one of 100 kB billions of labels or runs. Decoding those can run out of memory. Labels are numbered
+in 32 bits, as are the runs that a strip's borders enclose, and a file with more of either is refused.
 
 ## How it works
 | In src/ | |
@@ -60,26 +60,59 @@ numbered in 32 bits, and a file that claims more of either is refused.
 | walker, forecast, recording, pipeline | The encoder's walk, in stages that run on different cores |
 | tracing | The decoder's walk |
 | turns, trail, curve | Predicting a turn from the last ones, and from a curve fitted to them |
-| pieces, regions, naming, palette | Joining runs into regions, and coding their labels |
+| pieces, regions, naming, weights, palette | Joining runs into regions, and coding their labels |
 | arithmetic, adaptive, mixing | The coder, and the chances that it learns |
+| reader, specs/ | For the proofs: what a file says, and the lemmas |
+| round_trips, forgeries | The claims that things come back, and that no file crashes the decoder |
 | plain/ | For the tests: the same format, coded in the plainest way |
 
 ## What's proved
+`stet doc FILE --code` prints a source file without its proofs. All of them suppose that memory doesn't
+run out, and that Stet's library does what it says.
+
+**What's written comes back.** These run the real encoder and then the real decoder.
+- Any bits, any numbers and any regions' names come back, however badly they were predicted.
+- Row runs give back every run's length and exact label, for any picture whose runs fill its rows, use
+  its palette and differ from those beside them. That goes from runs in memory to runs in memory. Finding
+  them in the pixels, and painting them, are only tested.
+- The method, the size and the body come back from the file, and its checksum is accepted.
+- That borders come back isn't proved, and nor is anything about how their turns are predicted.
+
+**No file can crash the decoder.** That covers both methods, from the checksum to the last painted byte.
+- The claim allows one panic, in src/counts.stet, for a count that would need terabytes of memory or years
+  of work to overflow. It says nothing of memory or time, or of reading and saving the files.
 - No picture comes from a file whose checksum is wrong.
-- Checking the checksum and reading the header can't panic, whatever the file holds.
-- The arithmetic coder's split leaves room for both values of a bit. That its interval has two numbers
-  to split is checked on every call.
+- No file gives a region a name that was ruled out for it. That its neighbors are the ones ruled out is
+  only tested.
 - A count, a gap or a length that's read from a file is below the limit that it was read with.
-- Row runs that exceed the size they were allowed are never returned.
+
+**The smaller method is chosen.**
+- If the borders are finished, row runs are chosen exactly when all of them take fewer bytes.
+- The borders are only given up when the row runs are finished, and are smaller than the part of the
+  borders that has been coded. Coding a bit never makes that part smaller. They aren't begun if a strip
+  has over two billion runs.
+- That the cores pass each job along in order, and hand the row runs back intact, is only tested.
+
+**The output is only written once all of the input has been accepted,** and no other call changes a file.
 
 ## What's only tested
-- Every pixel comes back: on generated pictures, on every 3 × 3 one of two labels, and at 8K.
+- Every pixel comes back, by either method: on generated pictures, on every 3 × 3 one of two labels, at
+  8K, and at 2 × 40,000,000 and 70,000,000 × 2. Some of the generated ones are large enough to be read,
+  coded and divided on several cores.
 - Each crack is stored once, and each region is named once, with its earlier neighbors ruled out. The
   cracks and regions are compared with plain versions that work a pixel at a time.
-- The program writes the very same files as the version in plain/, and accepts the same forged ones.
-  A file, a pipe and a single core all give the same bytes.
-- Row runs are chosen exactly when they're smaller, and large drawings stay near the sizes above.
-- A file with a changed bit or a missing end is refused. A forged one, with a right checksum, is
-  refused or gives a whole picture. Its indexes and sums are checked at run time.
+- The program writes the very same files as the version in plain/. A file, a pipe, a single core and any
+  order of the encoder's jobs all give the same bytes.
+- The whole encoder picks the smaller method, even at a tie over several strips, and large drawings stay
+  near the sizes above.
+- A file with a changed bit or a missing end is refused. A forged one, with a right checksum, is refused
+  or gives a whole picture, as it does in plain/. Those include files of many strips, and borders that
+  aren't any picture's.
+- The limits on labels and runs. No picture that large was tried, so the encoder's are tested with
+  smaller limits.
+- The encoder doesn't crash. Its indexes and sums are checked at run time.
 - A kill, a power cut or a failing disk leaves the old output or the new one.
 - Files that were saved in version 1 of the format still decode.
+
+For more of the large pictures and forgeries, run test/generated.py or test/forged.py in an empty folder,
+with `PROGRAM` naming the built program and `SEEDS=1000:2000`.
