@@ -1,6 +1,8 @@
 // These tests run the real main on a simulated machine.
+import sim
 import server/scenarios {
   CommandResult, check_all_or_nothing, check_concurrent, read_file, read_file_bytes, run_command,
+  write_file,
 }
 
 const ring = "P5\n5 4\n255\n......###..#o#..###."
@@ -64,4 +66,24 @@ test "two commands at once act as if one ran after the other" with scenarios {
   with_tool(
     () => check_concurrent(each(Writer.encode, Writer.replace).arguments, Writer.decode.arguments)
   )
+}
+
+// A picture that's just large enough to have its strips read apart, with a border at this column.
+fn frame(border: Int) -> Text {
+  "P5\n4096 128\n255\n" + ("a".repeat(border) + "b".repeat(4096 - border)).repeat(128)
+}
+
+test "a picture that's rewritten while it's read doesn't crash the encoder" with scenarios {
+  set_time_limit(120s)
+  with_tool(() => {
+    write_file("frame.pgm", frame(100))
+    (done, _) = sim.pause_at_file_operation(
+      each(1..=30),
+      1m,
+      () => run_command("encode frame.pgm out"),
+      _ => write_file("frame.pgm", frame(200)),
+    )
+
+    expect done.exit_code != 101
+  })
 }
