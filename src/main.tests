@@ -2,7 +2,7 @@
 import sim
 import server/scenarios {
   CommandResult, check_all_or_nothing, check_concurrent, read_file, read_file_bytes, run_command,
-  write_file,
+  main_host, write_file,
 }
 
 const ring = "P5\n5 4\n255\n......###..#o#..###."
@@ -68,22 +68,61 @@ test "two commands at once act as if one ran after the other" with scenarios {
   )
 }
 
-// A picture that's just large enough to have its strips read apart, with a border at this column.
-fn frame(border: Int) -> Text {
-  "P5\n4096 128\n255\n" + ("a".repeat(border) + "b".repeat(4096 - border)).repeat(128)
+// With 128 rows, it's just large enough to have its strips read apart.
+fn frame(height: Int, border: Int) -> Text {
+  "P5\n4096 {height}\n255\n" + ("a".repeat(border) + "b".repeat(4096 - border)).repeat(height)
 }
 
-test "a picture that's rewritten while it's read doesn't crash the encoder" with scenarios {
-  set_time_limit(120s)
-  with_tool(() => {
-    write_file("frame.pgm", frame(100))
-    (done, _) = sim.pause_at_file_operation(
-      each(1..=30),
-      1m,
-      () => run_command("encode frame.pgm out"),
-      _ => write_file("frame.pgm", frame(200)),
-    )
+// Encodes the picture, and calls `change` before one of the tool's file operations. Returns what
+// was saved, or none if the tool reported the change.
+fn saved_despite(picture: Str, operation: Int, change: concurrent fn()) -> Text? {
+  write_file("frame.pgm", picture)
+  (done, changed) = sim.pause_at_file_operation(
+    operation,
+    1m,
+    () => run_command("encode frame.pgm out"),
+    _ => change(),
+  )
 
-    expect done.exit_code != 101
+  if operation == max_operations { expect changed is none }  // So none was left out.
+  if done != CommandResult {} {
+    expect done == refusal(2, "frame.pgm: it has changed since it was read")
+    expect read_file("out") == "old" and changed is not none
+    return none
+  }
+
+  back = run_command("decode out -")
+  expect back.exit_code == 0
+  back.stdout
+}
+
+const max_operations = 40
+
+test "a picture that's rewritten while it's read is saved whole, or not at all" with scenarios {
+  set_time_limit(120s)
+  height = each(8, 128)
+  (first, second) = (frame(height, 100), frame(height, each(0, 200)))
+  with_tool(() => {
+    saved = saved_despite(first, each(1..=max_operations), () => write_file("frame.pgm", second))
+    expect saved is none or saved == first or saved == second
+  })
+}
+
+// A write through a mapping is like this, and so is the rest of one that had already begun.
+test "if a rewrite keeps the file's time, each row that's saved is one that it had" with scenarios {
+  set_time_limit(120s)
+  first = frame(128, 100)
+  end = first.size - 4096 * each(0, 64, 65, 127)  // The rewrite stops this many rows short.
+  second = frame(128, each(0, 200))[..end] + first[end..]
+  with_tool(() => {
+    saved = saved_despite(first, each(1..=max_operations), () => {
+      main_host().edit_disk(disk => { disk.files["frame.pgm"] = copy second.bytes })
+    }) else return
+
+    expect saved.size == first.size
+    for at in first.size - 128 * 4096..first.size by 4096 {
+      row = saved[at..at + 4096]
+      expect row == first[at..at + 4096] or row == second[at..at + 4096]
+    }
   })
 }
