@@ -24,6 +24,9 @@
 - Pixels that touch only at a corner aren't neighbors, so they may be separate regions with one label.
 - A picture file with anything after its last row, such as a second picture, is refused, since that
   part would be lost. So is one with a sample above its header's maximum.
+- A picture file that changes while it's read is refused, with exit code 2. A write that leaves its size
+  and time alone, as one through a mapping can, may go unnoticed. The pixels are then saved as they were
+  read.
 - When both methods give the same size, the picture is stored as borders.
 - A picture has from 1 to 2,147,483,647 pixels on each side, as in Netpbm's own tools.
 - A picture with more than 4,294,967,295 labels is refused. One with more than 2,147,483,648 runs in a

@@ -38,6 +38,14 @@ pub fn read(path: Path?) -> Survey {
     }
   }
 
+  if file.stat().kind is :file {
+    file.fail_if_changed(() => read_file(file))
+  } else {
+    read_file(file)
+  }
+}
+
+fn read_file(file: io.File) -> Survey {
   var input = file.reader()
   shape = read_shape(edit input)
 
@@ -64,23 +72,35 @@ fn read_shape(edit input: io.Reader) -> Shape {
   })
 }
 
+// A strip, with the row above it and its own last row as they were read.
+data Reading { strip: Strip, above: List<u8>?, last_row: List<u8> }
+
+// The strips that have been read so far.
+data Progress { surveyor: Surveyor, last_row: List<u8>? = none }
+
+// The row between two strips is read for each of them, and their cracks only meet if both saw the
+// same pixels. The file's time can't vouch for that, since not every write changes it.
 fn read_strips_at_once(file: io.File, start: Int, shape: Shape) -> Survey {
-  cores
-    .fold(
-      List.filled_by(shape.strip_count(), strip => strip),
-      :in_order,
-      Surveyor.new(shape),
-      strip => read_strip(file, start, shape, strip),
-      (edit surveyor, take strip) => surveyor.add(strip),
-    )
-    .finish()
+  all = cores.fold(
+    List.filled_by(shape.strip_count(), strip => strip),
+    :in_order,
+    Progress { surveyor: Surveyor.new(shape) },
+    strip => read_strip(file, start, shape, strip),
+    (edit so_far, take next) => {
+      if next.above != so_far.last_row { fail file.error(:changed) }
+      so_far.surveyor.add(take next.strip)
+      so_far.last_row = take next.last_row
+    },
+  )
+
+  (take all.surveyor).finish()
 }
 
 // About this many bytes are read at a time, so that they're scanned while they're in the cache.
 const read_size = 96 * 1024
 
 // The pixels begin at `start` in the file.
-fn read_strip(file: io.File, start: Int, shape: Shape, strip: Int) -> Strip {
+fn read_strip(file: io.File, start: Int, shape: Shape, strip: Int) -> Reading {
   (top, bottom) = shape.rows_of(strip)
   row_size = shape.row_size()
   rows_at_once = read_size.ceil_div(row_size)
@@ -89,21 +109,26 @@ fn read_strip(file: io.File, start: Int, shape: Shape, strip: Int) -> Strip {
   var scanner = Scanner.new(shape)
   var rows = List.filled((1 + rows_at_once) * row_size + 2 * margin, u8(0))
   fresh = margin + row_size
-  read_exactly(file, start + max(top - 1, 0) * row_size, edit rows[margin..fresh])
+  var above: List<u8>? = none
+  if top > 0 {
+    read_exactly(file, start + (top - 1) * row_size, edit rows[margin..fresh])
+    above = copy rows[margin..fresh]
+  }
 
   var y = top
   while y < bottom {
     count = min(rows_at_once, bottom - y)
     read_exactly(file, start + y * row_size, edit rows[fresh..fresh + count * row_size])
     for i in 0..count {
-      add_row(edit scanner, rows, y + i, fresh + i * row_size, above: margin + i * row_size)
+      at = fresh + i * row_size
+      add_row(edit scanner, rows, y + i, at, above: if y + i == 0 { at } else { at - row_size })
     }
 
     rows.copy_items(margin + count * row_size, margin, row_size)
     y += count
   }
 
-  scanner.end_strip()
+  Reading { strip: scanner.end_strip(), above, last_row: copy rows[margin..fresh] }
 }
 
 // A file that has shrunk fails as it does in a Reader.
