@@ -52,6 +52,15 @@ test "a refusal has its exit code, and leaves the files alone" with scenarios {
   })
 }
 
+test "an output that can't even be looked at has exit code 3" with scenarios {
+  with_tool(() => {
+    write_file("private/file", "old")
+    main_host().edit_disk(disk => { disk.denied = ["private/file"] })
+    expect run_command("encode ring.pgm private/file")
+      == refusal(3, "private/file: access is denied")
+  })
+}
+
 table Writer | arguments: Str {
   encode     | "encode dot.pgm ring.fcb"
   replace    | "encode dot.pgm out"
