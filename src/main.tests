@@ -52,12 +52,18 @@ test "a refusal has its exit code, and leaves the files alone" with scenarios {
   })
 }
 
-test "an output that can't even be looked at has exit code 3" with scenarios {
+test "a path that can't be used has exit code 2 as the input, and 3 as the output" with scenarios {
+  (command, good) = each(("encode", "ring.pgm"), ("decode", "ring.fcb"))
+  too_long = "x".repeat(300)
+  bad = each("folder", "folder/private", "gone/file", "out/file", too_long[..])
   with_tool(() => {
-    write_file("private/file", "old")
-    main_host().edit_disk(disk => { disk.denied = ["private/file"] })
-    expect run_command("encode ring.pgm private/file")
-      == refusal(3, "private/file: access is denied")
+    write_file("folder/private", "old")
+    main_host().edit_disk(disk => { disk.denied = ["folder/private"] })
+    input = read_file_bytes(good) else panic("the machine has it")
+    for (from, to, exit_code) in [(bad, "out", 2), (bad, "-", 2), (good, bad, 3), ("-", bad, 3)] {
+      done = run_command("{command} {from} {to}", input)
+      expect done.exit_code == exit_code and done.stderr.starts_with("fcb: {bad}: ")
+    }
   })
 }
 
