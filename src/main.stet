@@ -30,7 +30,9 @@ fn unwritable(error: io.Error) -> Failure { Failure { exit_code: 3, message: err
 
 fn refuse_same_file(input: cli.FileOrDash, output: cli.FileOrDash) fails Failure {
   (some(from), some(to)) = (input.path(), output.path()) else return
-  if io.is_same_file(from, to) catch e { fail unreadable(e) } {
+  source = (io.stat(from) catch e { fail unreadable(e) }) else return
+  target = (io.stat(to) catch e { fail unwritable(e) }) else return
+  if source.is_same_file(target) {
     fail Failure { exit_code: 2, message: "{output}: the output would replace the input" }
   }
 }
