@@ -33,6 +33,10 @@ cmp ring.pgm back.pgm
 expect_exit 2 "$PROGRAM" encode missing.pgm ring.fcb
 expect_text err 'no such file or folder'
 
+expect_exit 2 "$PROGRAM" encode - ring.pgm < ring.pgm
+expect_text err 'the output would replace the input'
+cmp ring.pgm back.pgm
+
 expect_exit 0 "$PROGRAM" --help
 expect_text out usage
 
