@@ -1,0 +1,69 @@
+#!/usr/bin/env python3
+"""However the input and the output are given, a run is refused exactly when they're one file."""
+import itertools
+import os
+import pathlib
+import socket
+import subprocess
+import sys
+import tempfile
+
+sys.dont_write_bytecode = True
+from mattes import gray, program
+
+INPUTS = ["{}", "./{}", "{}.soft", "{}.hard", "- < {}", "- <> {}", "/dev/stdin < {}"]
+OUTPUTS = ["{}", "./{}", "{}.soft", "{}.hard", "- >> {}", "- 1<> {}", "/dev/stdout >> {}"]
+
+
+def make(name, contents):
+    """Returns the file's two hard links."""
+    file, soft, hard = (pathlib.Path(name + ending) for ending in ("", ".soft", ".hard"))
+    for path in (file, soft, hard):
+        path.unlink(missing_ok=True)
+    file.write_bytes(contents)
+    soft.symlink_to(file)
+    os.link(file, hard)
+    return file, hard
+
+
+def shell(arguments):
+    return subprocess.run(f'"$PROGRAM" {arguments}', shell=True, capture_output=True, timeout=60)
+
+
+def check_names(command, given, expected):
+    for source, target in itertools.product(INPUTS, OUTPUTS):
+        inputs, outputs = make("in", given), make("out", b"")
+        done = shell(f"{command} {source.format('in')} {target.format('in')}")
+        assert all(path.read_bytes() == given for path in inputs), f"{done.args} changed its input"
+        assert done.returncode == 2 and done.stderr.endswith(b"the output would replace the input\n"), done
+
+        done = shell(f"{command} {source.format('in')} {target.format('out')}")
+        assert (done.returncode, done.stderr) == (0, b""), done
+        assert outputs[".hard" in target].read_bytes() == expected, done
+
+
+def through(command, source, target):
+    subprocess.run([os.environ["PROGRAM"], command, "-", "-"], stdin=source, stdout=target, check=True, timeout=60)
+
+
+def check_nameless(command, given, expected):
+    """One socket may be both streams, and files may have lost their names."""
+    ours, theirs = socket.socketpair()
+    ours.sendall(given)
+    ours.shutdown(socket.SHUT_WR)
+    with theirs:
+        through(command, theirs, theirs)
+    assert ours.makefile("rb").read() == expected
+
+    with tempfile.TemporaryFile(dir=".") as source, tempfile.TemporaryFile(dir=".") as target:
+        os.pwrite(source.fileno(), given, 0)
+        through(command, source, target)
+        target.seek(0)
+        assert target.read() == expected
+
+
+picture = gray(3, 2, b"aababb")
+compressed = program("encode", "-", "-", data=picture)
+for case in [("encode", picture, compressed), ("decode", compressed, picture)]:
+    check_names(*case)
+    check_nameless(*case)
