@@ -31,4 +31,5 @@
 - A picture has from 1 to 2,147,483,647 pixels on each side, as in Netpbm's own tools.
 - A picture with more than 4,294,967,295 labels is refused. One with more than 2,147,483,648 runs in a
   strip of 64 rows is always stored as row runs.
-- The output may not be the same file as the input.
+- The output may not be the same file as the input, even through a link or a redirected standard stream.
+  One terminal or socket may be both.

@@ -28,11 +28,12 @@ fn bad_input(input: cli.FileOrDash, reason: Str) -> Failure {
 fn unreadable(error: io.Error) -> Failure { Failure { exit_code: 2, message: error.unquoted() } }
 fn unwritable(error: io.Error) -> Failure { Failure { exit_code: 3, message: error.unquoted() } }
 
+// A standard stream may have been redirected to the file. A terminal or a socket can be both input
+// and output, since what's written to one isn't what's read from it.
 fn refuse_same_file(input: cli.FileOrDash, output: cli.FileOrDash) fails Failure {
-  (some(from), some(to)) = (input.path(), output.path()) else return
-  source = (io.stat(from) catch e { fail unreadable(e) }) else return
-  target = (io.stat(to) catch e { fail unwritable(e) }) else return
-  if source.is_same_file(target) {
+  source = (io.stat(input.path() else "/dev/stdin") catch e { fail unreadable(e) }) else return
+  target = (io.stat(output.path() else "/dev/stdout") catch e { fail unwritable(e) }) else return
+  if source.is_same_file(target) and source.kind is not :char_device | :socket {
     fail Failure { exit_code: 2, message: "{output}: the output would replace the input" }
   }
 }
