@@ -2,7 +2,7 @@
 import sim
 import server/scenarios {
   CommandResult, check_all_or_nothing, check_concurrent, read_file, read_file_bytes, run_command,
-  main_host, write_file,
+  main_host, start_command, write_file,
 }
 
 const ring = "P5\n5 4\n255\n......###..#o#..###."
@@ -64,6 +64,14 @@ test "a path that can't be used has exit code 2 as the input, and 3 as the outpu
       done = run_command("{command} {from} {to}", input)
       expect done.exit_code == exit_code and done.stderr.starts_with("fcb: {bad}: ")
     }
+  })
+}
+
+test "the decoder refuses zeros without waiting for their end" with scenarios {
+  with_tool(() => {
+    tool = start_command("decode - out")
+    tool.type_bytes([0; 100])
+    expect tool.wait_for_exit(1m) == 1
   })
 }
 
