@@ -67,11 +67,17 @@ test "a path that can't be used has exit code 2 as the input, and 3 as the outpu
   })
 }
 
-test "the decoder refuses zeros without waiting for their end" with scenarios {
+test "input that begins wrongly is refused without waiting for its end" (start: List<u8>)
+    with scenarios {
+  (command, lead) = each(("encode", ""), ("encode", "P"), ("decode", ""), ("decode", "FCB"))
+  input = concat([lead, start, [0; 4]])
+  if ["P5", "P6", "FCB\u{1}"].any(right => input.starts_with(right)) { return }
+
   with_tool(() => {
-    tool = start_command("decode - out")
-    tool.type_bytes([0; 100])
+    tool = start_command("{command} - out")
+    tool.type_bytes(input)
     expect tool.wait_for_exit(1m) == 1
+    expect tool.stderr() == run_command("{command} - out", input).stderr
   })
 }
 
