@@ -120,15 +120,21 @@ fn wrap(method: Method, shape: Shape, body: [u8]) -> List<u8> {
   file
 }
 
+// This many bytes tell whether the rest is worth reading.
+pub const signature_size = magic.size + 1
+
+pub fn check_signature(start: [u8]) fails BadFile {
+  if not start.starts_with(magic) { fail :not_compressed }
+  if start.get(magic.size) is some(found) and found != version { fail :other_version }
+}
+
 // Returns what lies between the version and the checksum.
 fn checked_contents(file: [u8]) -> [u8] fails BadFile {
   claim never panics
 
-  if not file.starts_with(magic) { fail :not_compressed }
-  if file.get(magic.size) is some(found) and found != version { fail :other_version }
-
+  check_signature(file)
   end = file.size - checksum_size
-  contents = file.slice(magic.size + 1, end) else fail :bad_checksum
+  contents = file.slice(signature_size, end) else fail :bad_checksum
   if file.load_le32(end) != crc.crc32(0, file[..end]) { fail :bad_checksum }
   contents
 }

@@ -57,6 +57,14 @@ fn encode(input: cli.FileOrDash, output: cli.FileOrDash) fails Failure {
   io.save_or_print(output.path(), add => add(file)) catch e { fail unwritable(e) }
 }
 
+// The wrong file may be huge or endless, so its first bytes are checked before the rest is read.
+fn read_compressed(path: Path?) -> List<u8> {
+  var input = io.reader_or_stdin(path)
+  _ = input.fill(container.signature_size)
+  container.check_signature(input.buffered())
+  input.read_all()
+}
+
 fn decode(input: cli.FileOrDash, output: cli.FileOrDash) fails Failure {
   claim before io.save_or_print(path, _) {
     path == output.path()
@@ -65,8 +73,13 @@ fn decode(input: cli.FileOrDash, output: cli.FileOrDash) fails Failure {
   }
 
   refuse_same_file(input, output)
-  file = io.reader_or_stdin(input.path()).read_all() catch e { fail unreadable(e) }
-  picture = container.decompress(file) catch BadFile(e) { fail bad_input(input, e.message) }
+  picture = container.decompress(read_compressed(input.path())) catch e {
+    match e {
+      BadFile(reason) => fail bad_input(input, reason.message)
+      io.Error(error) => fail unreadable(error)
+    }
+  }
+
   io.save_or_print(output.path(), add => netpbm.write(picture, add)) catch e { fail unwritable(e) }
 }
 
