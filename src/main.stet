@@ -41,8 +41,12 @@ fn refuse_same_file(input: cli.FileOrDash, output: cli.FileOrDash) fails Failure
 fn encode(input: cli.FileOrDash, output: cli.FileOrDash) fails Failure {
   // The output isn't touched until all of the input has been accepted.
   claim before io.save_or_print(path, _) {
-    path == output.path() and refuse_same_file(input, output) returned _ and netpbm.read returned _
+    path == output.path()
+      and refuse_same_file(input, output) returned _
+      and netpbm.read(input.path()) returned _
   }
+
+  claim if succeeds { io.save_or_print returned _ }
 
   refuse_same_file(input, output)
   picture = netpbm.read(input.path()) catch e {
@@ -69,8 +73,11 @@ fn decode(input: cli.FileOrDash, output: cli.FileOrDash) fails Failure {
   claim before io.save_or_print(path, _) {
     path == output.path()
       and refuse_same_file(input, output) returned _
+      and read_compressed(input.path()) returned _
       and container.decompress returned _
   }
+
+  claim if succeeds { io.save_or_print returned _ }
 
   refuse_same_file(input, output)
   picture = container.decompress(read_compressed(input.path())) catch e {
