@@ -19,16 +19,16 @@ import ./matte { Channels, Matte, MaxSample, Shape, Side }
 import ./palette { Palette }
 import ./pieces { max_strip_runs }
 import ./pipeline { GivenUp }
-import ./row_runs { RowCoder }
+import ./row_runs { RowCoder, describes, is_well_formed }
 import ./scanning { Survey }
 
 const magic = "FCB"
 const version = 1
 const checksum_size = 4
 
-table Method | code: u8 {
-  row_runs   | 0
-  borders    | 1
+pub table Method | code: u8 {
+  row_runs       | 0
+  borders        | 1
 }
 
 pub table BadFile | message: Str {
@@ -45,6 +45,15 @@ pub fn compress(survey: Survey, max_runs: Size = max_strip_runs) -> List<u8> {
       some(bytes) => borders.encode returned bytes
       none => borders.encode failed _ or survey.picture.strips.any(runs => runs.count() > max_runs)
     }
+  }
+
+  // The file has what was chosen, under that method's code.
+  claim wrap returned result
+  claim before wrap(method, shape, body) {
+    shape == survey.picture.shape
+      and last choose returned (chosen, bytes)
+      and chosen == method
+      and bytes == body
   }
 
   Survey { picture, palette, .. } = survey
@@ -94,12 +103,21 @@ pub fn decompress(file: [u8]) -> Matte fails BadFile {
     file.size >= 8 and file.le32(file.size - 4) == crc.crc32(0, file[..file.size - 4])
   }
 
+  // Row runs aren't refused without cause, and give the picture that they describe.
+  claim if unwrapped(file) is some((:row_runs, shape, body)) and is_well_formed(body, shape) {
+    succeeds and describes(body, shape, result)
+  }
+
   decode(checked_contents(file)) catch Malformed(_) { fail BadFile.malformed }
 }
 
-fn wrap(method: Method, shape: Shape, body: [u8]) -> List<u8> {
+pub spec fn unwrapped(file: [u8]) -> (Method, Shape, [u8])? {
+  read_header(checked_contents(file) catch _ { return none })
+}
+
+pub fn wrap(method: Method, shape: Shape, body: [u8]) -> List<u8> {
   // The checksum is right, and the method, the shape and the body all come back.
-  claim read_header(checked_contents(result)) == (method, shape, body)
+  claim unwrapped(result) == (method, shape, body)
 
   var file = copy magic.bytes
   file.extend([version, method.code, u8(shape.channels.count)])
@@ -140,6 +158,10 @@ fn checked_contents(file: [u8]) -> [u8] fails BadFile {
 }
 
 fn decode(contents: [u8]) -> Matte fails Malformed {
+  claim if read_header(contents) is some((:row_runs, shape, body)) and is_well_formed(body, shape) {
+    succeeds and describes(body, shape, result)
+  }
+
   (method, shape, body) = read_header(contents) else fail Malformed {}
   match method {
     :row_runs => row_runs.decode(body, shape)

@@ -164,12 +164,7 @@ pub fn decode(input: [u8], shape: Shape) -> Matte fails Malformed {
   spec size = shape.pixel_size()
   claim never panics except [count_is_full]
   claim if is_well_formed(input, shape) { succeeds }
-  claim if succeeds {
-    result.shape == shape
-      and result.can_be_painted()
-      and says_strips(input, shape, result.strips)
-      and result.strips.size == shape.strip_count()
-  }
+  claim if succeeds { result.can_be_painted() and describes(input, shape, result) }
 
   var decoder = Decoder.new(input)
   proof strips_go_on(input, shape, 0, shape.strip_count())

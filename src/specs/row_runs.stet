@@ -110,6 +110,13 @@ pub spec fn says_strips(file: [u8], shape: Shape, strips: [Runs]) -> Bool {
   }
 }
 
+// Whether the picture has this shape, and each of its strips is the file's.
+pub spec fn describes(file: [u8], shape: Shape, picture: Matte) -> Bool {
+  picture.shape == shape
+    and picture.strips.size == shape.strip_count()
+    and says_strips(file, shape, picture.strips)
+}
+
 pub spec fn says_picture(file: [u8], picture: Matte, palette: Palette) -> Bool {
   says_strips(file, picture.shape, picture.strips)
     and if are_labels_of(picture.shape, palette.labels) { is_well_formed(file, picture.shape) }
