@@ -7,8 +7,13 @@
 - **Does "lossless" cover more than the pixels?** It's taken to cover the labels, the size and the
   range of the samples. Comments and spacing in a picture's header aren't kept.
 - **Should the decoder limit its memory?** A small file, forged or not, can describe a picture that needs
-  more than the machine has, and decoding it then runs out of memory. SPEC.md gives no largest size, so
-  nothing is refused for that. It matters if files come from strangers.
+  more than the machine has. One of 19 bytes, for a blank picture of 1 × 2,147,483,647, fills 24 GB in
+  a minute, and the system then kills the decoder. SPEC.md gives no largest size, so nothing is refused
+  for that. If files come from strangers, there could be a limit on the area, with an option to raise it.
+- **Does rule 7 allow these two cases?** If the disk fails in the very last sync, the exit code is 3, but
+  the new output is already in place, whole. Exiting with 0 there would hide that it may not survive a
+  power cut. And a run that's stopped while it saves, even by Ctrl-C, leaves a hidden `.NAME.….saving~`
+  beside the output until that output is next saved. The program could catch Ctrl-C and remove it.
 
 ## Rules that must always hold
 1. Every pixel gets its exact label back, including holes, single pixels and regions that touch only

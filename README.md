@@ -12,7 +12,7 @@ region, ruling out its neighbors' numbers. A picture is stored as row runs when 
 Pictures are binary PGM or PPM files, with 8 or 16 bits to a sample. In a PPM, each color is a label.
 Name a file `-` for standard input or output. An output file is replaced whole or not at all. The exit
 code is 1 for a bad picture or a damaged file, 2 for a wrong command or input that can't be read, and
-3 for output that can't be written.
+3 for output that can't be written. If standard output is a pipe that closes, it ends quietly with 141.
 
 ## Sizes and times
 No studio's mattes were at hand, so all of these pictures are drawn by scripts. Times are for four
@@ -45,10 +45,12 @@ since each turn of a border has to be decoded before the next can be predicted.
 | 4K dissolve | 8.3 MB | 1.3 MB | 570 ms, 41 MB | 280 ms, 12 MB |
 
 Memory follows the number of runs and the length of the borders, and not the area. 8K of noise takes 280
-MB to encode. Noise in full color is the worst case: it grows by 5 to 10%, and 4K of it takes over 20 s
-and about 500 MB each way. A file of a few bytes can describe a picture two billion pixels on a side,
-and one of 100 kB billions of labels or runs. Decoding those can run out of memory. Labels are numbered
-in 32 bits, as are the runs that a strip's borders enclose, and a file with more of either is refused.
+MB to encode. Noise in full color is the slowest case: it grows by 5 to 10%, and 4K of it takes over 20 s
+and about 500 MB each way. A single row or column of noise takes about 100 bytes for each pixel.
+
+A file of a few bytes can describe a picture two billion pixels on a side, and one of 100 kB billions of
+labels or runs. Decoding those can run out of memory. Labels are numbered in 32 bits, as are the runs
+that a strip's borders enclose, and a file with more of either is refused.
 
 ## How it works
 | In src/ | |
@@ -72,13 +74,16 @@ run out, and that Stet's library does what it says.
 
 **What's written comes back.** These run the real encoder and then the real decoder.
 - Any bits, any numbers and any regions' names come back, however badly they were predicted.
-- Row runs give back every run's length and exact label, for any picture whose runs fill its rows, use
-  its palette and differ from those beside them. That goes from runs in memory to runs in memory. Finding
-  them in the pixels, and painting them, are only tested.
+- A file of row runs is accepted, and gives back every run's length and exact label. That's for any
+  picture whose runs fill its rows, differ from those beside them, and use a palette that's within its
+  maximum sample. It goes from runs in memory to runs in memory. Finding them in the pixels, and painting
+  them, are only tested.
 - The method, the size and the body come back from the file, and its checksum is accepted.
-- That borders come back isn't proved, and nor is anything about how their turns are predicted.
+- That a file of borders is accepted or comes back isn't proved, and nor is anything about how their
+  turns are predicted.
 
-**No file can crash the decoder.** That covers both methods, from the checksum to the last painted byte.
+**No file can crash the decoder, except by using up its memory.** That covers both methods, from the
+checksum to the last painted byte.
 - The claim allows one panic, in src/counts.stet, for a count that would need terabytes of memory or years
   of work to overflow. It says nothing of memory or time, or of reading and saving the files.
 - No picture comes from a file whose checksum is wrong.
@@ -91,9 +96,12 @@ run out, and that Stet's library does what it says.
 - The borders are only given up when the row runs are finished, and are smaller than the part of the
   borders that has been coded. Coding a bit never makes that part smaller. They aren't begun if a strip
   has over two billion runs.
+- The file is made from the body that was chosen, with that method's code and the picture's size.
 - That the cores pass each job along in order, and hand the row runs back intact, is only tested.
 
-**The output is only written once all of the input has been accepted,** and no other call changes a file.
+**The output is only written once the input has been accepted,** and no other call changes a file.
+- Encoding and decoding only succeed if the save did.
+- Which inputs are refused, and noticing that the output is the input, are only tested.
 
 ## What's only tested
 - Every pixel comes back, by either method: on generated pictures, on every 3 × 3 one of two labels, at
@@ -111,6 +119,7 @@ run out, and that Stet's library does what it says.
 - The limits on labels and runs. No picture that large was tried, so the encoder's are tested with
   smaller limits.
 - The encoder doesn't crash. Its indexes and sums are checked at run time.
+- A picture file that's rewritten while it's read is refused or saved whole, if its time shows the write.
 - A kill, a power cut or a failing disk leaves the old output or the new one.
 - Files that were saved in version 1 of the format still decode.
 
