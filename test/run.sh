@@ -30,6 +30,12 @@ expect_exit 1 "$PROGRAM" decode short.fcb back.pgm
 expect_text err 'damaged or cut short'
 cmp ring.pgm back.pgm
 
+# A blank picture of 1 x 2,147,483,647. The timeout stops a wrong decoder before it fills the machine.
+printf 'FCB\1\1\1\1\377\377\377\377\7\1\377\377\227\326\247\305' > tall.fcb
+expect_exit 1 timeout 5 "$PROGRAM" decode tall.fcb back.pgm
+expect_text err '--max-pixels'
+cmp ring.pgm back.pgm
+
 expect_exit 2 "$PROGRAM" encode missing.pgm ring.fcb
 expect_text err 'no such file or folder'
 
