@@ -38,6 +38,13 @@ pub table BadFile | message: Str {
   malformed       | "its checksum is right, but it doesn't describe a picture"
 }
 
+// A few bytes can describe a picture that no machine could hold. This admits a 16K frame.
+pub const default_max_pixels = 134_217_728
+
+pub spec fn is_within(shape: Shape, max_pixels: Int) -> Bool {
+  shape.width * shape.height <= max_pixels
+}
+
 // A picture with more than `max_runs` in a strip is too busy to be stored as borders.
 pub fn compress(survey: Survey, max_runs: Size = max_strip_runs) -> List<u8> {
   claim before choose(_, _, _, traced) {
@@ -102,6 +109,9 @@ pub fn decompress(file: [u8]) -> Matte fails BadFile {
   claim if succeeds {
     file.size >= 8 and file.le32(file.size - 4) == crc.crc32(0, file[..file.size - 4])
   }
+
+  // No picture is over the limit.
+  claim if succeeds { is_within(result.shape, default_max_pixels) }
 
   // Row runs aren't refused without cause, and give the picture that they describe.
   claim if unwrapped(file) is some((:row_runs, shape, body)) and is_well_formed(body, shape) {

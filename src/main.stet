@@ -3,12 +3,18 @@
 import cli
 import io
 import system
-import ./container { BadFile }
+import ./borders
+import ./container { BadFile, default_max_pixels, is_within }
 import ./netpbm { BadPicture }
 import ./palette { TooManyLabels }
+import ./row_runs
 
 // Files are only changed by replacing the output whole.
 claim never uses files except [files.read, io.save_or_print]
+
+// Neither method begins on a picture that's over the limit.
+claim before row_runs.decode(_, shape) { is_within(shape, default_max_pixels) }
+claim before borders.decode(_, shape) { is_within(shape, default_max_pixels) }
 
 // Compresses flat color mattes without loss. For standard input or output, name the file -.
 data Options { command: Command }
