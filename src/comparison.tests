@@ -1,7 +1,7 @@
 // Compares the program with the plain version in plain/, which has to write and accept the very
 // same files.
 import crc
-import ./container
+import ./container { default_max_pixels }
 import ./matte { Channels, Shape }
 import ./pictures { Banner, Grid, Poster, Sketch, draw, noise, pixels_of, survey_of }
 import ./pipeline { min_tiles_for_threads }
@@ -36,12 +36,12 @@ fn plainly_compressed(shape: Shape, pixels: [u8]) -> List<u8> {
   plain.compress(picture)
 }
 
-pub fn decompressed(file: [u8]) -> List<u8>? {
-  pixels_of(container.decompress(file) catch _ { return none })
+pub fn decompressed(file: [u8], max_pixels: Int = default_max_pixels) -> List<u8>? {
+  pixels_of(container.decompress(file, max_pixels) catch _ { return none })
 }
 
-pub fn plainly_decompressed(file: [u8]) -> List<u8>? {
-  picture = plain.decompress(file) catch _ { return none }
+pub fn plainly_decompressed(file: [u8], max_pixels: Int = default_max_pixels) -> List<u8>? {
+  picture = plain.decompress(file, max_pixels) catch _ { return none }
   var pixels = List<u8>()
   picture.each_row(row => pixels.extend(row))
   pixels
@@ -81,6 +81,14 @@ test "so is a trail that's too long to forecast" {
   set_time_limit(120s)
   snake = draw(400, 400, (x, y) => Int(y % 4 == 1 and x < 399 or y % 4 == 3 and x > 0))
   expect_same_file(snake, Depth { channels: :gray, is_deep: false })
+}
+
+test "both read a picture of exactly the limit, and no larger" (sketch: Sketch, depth: Depth) {
+  grid = sketch.grid()
+  (pixels, count) = (depth.pixels(grid), grid.pixels.size)
+  file = compressed(depth.shape(grid), pixels)
+  expect decompressed(file, count) == pixels and plainly_decompressed(file, count) == pixels
+  expect decompressed(file, count - 1) is none and plainly_decompressed(file, count - 1) is none
 }
 
 test "a forged file is read or refused as the plain version does" (

@@ -10,6 +10,7 @@
 //
 // The body can only be read with the very predictions that wrote it, so any change to a prediction
 // needs a new version.
+import cost
 import crc
 import leb128
 import ./arithmetic { Malformed }
@@ -44,6 +45,8 @@ pub const default_max_pixels = 134_217_728
 pub spec fn is_within(shape: Shape, max_pixels: Int) -> Bool {
   shape.width * shape.height <= max_pixels
 }
+
+pub data TooManyPixels { shape: Shape }
 
 // A picture with more than `max_runs` in a strip is too busy to be stored as borders.
 pub fn compress(survey: Survey, max_runs: Size = max_strip_runs) -> List<u8> {
@@ -100,7 +103,8 @@ fn choose(
   }
 }
 
-pub fn decompress(file: [u8]) -> Matte fails BadFile {
+pub fn decompress(file: [u8], max_pixels: Int = default_max_pixels) -> Matte
+    fails BadFile | TooManyPixels {
   // No file, however it was made, can crash the decoder.
   claim never panics except [count_is_full]
   claim if succeeds { result.can_be_painted() }
@@ -111,14 +115,35 @@ pub fn decompress(file: [u8]) -> Matte fails BadFile {
   }
 
   // No picture is over the limit.
-  claim if succeeds { is_within(result.shape, default_max_pixels) }
+  claim if succeeds { is_within(result.shape, max_pixels) }
+
+  // A file is called too large exactly when it's sound as far as its body, and declares too much.
+  claim if unwrapped(file) is some((_, shape, _)) and not is_within(shape, max_pixels) {
+    fails TooManyPixels(refusal) and refusal.shape == shape
+  } else {
+    never fails TooManyPixels
+  }
 
   // Row runs aren't refused without cause, and give the picture that they describe.
-  claim if unwrapped(file) is some((:row_runs, shape, body)) and is_well_formed(body, shape) {
+  claim if unwrapped(file) is some((:row_runs, shape, body))
+      and is_within(shape, max_pixels)
+      and is_well_formed(body, shape) {
     succeeds and describes(body, shape, result)
   }
 
-  decode(checked_contents(file)) catch Malformed(_) { fail BadFile.malformed }
+  (method, shape, body) = admit(file, max_pixels)
+  decode(method, shape, body) catch Malformed(_) { fail BadFile.malformed }
+}
+
+// Judges all but the body.
+fn admit(file: [u8], max_pixels: Int) -> (Method, Shape, [u8]) fails BadFile | TooManyPixels {
+  // The work follows the file's length, whatever size it declares.
+  claim never allocates
+  claim cost.steps() <= file.size + 100
+
+  (method, shape, body) = read_header(checked_contents(file)) else fail BadFile.malformed
+  if shape.area() > max_pixels { fail TooManyPixels { shape } }
+  (method, shape, body)
 }
 
 pub spec fn unwrapped(file: [u8]) -> (Method, Shape, [u8])? {
@@ -167,12 +192,11 @@ fn checked_contents(file: [u8]) -> [u8] fails BadFile {
   contents
 }
 
-fn decode(contents: [u8]) -> Matte fails Malformed {
-  claim if read_header(contents) is some((:row_runs, shape, body)) and is_well_formed(body, shape) {
+fn decode(method: Method, shape: Shape, body: [u8]) -> Matte fails Malformed {
+  claim if method is :row_runs and is_well_formed(body, shape) {
     succeeds and describes(body, shape, result)
   }
 
-  (method, shape, body) = read_header(contents) else fail Malformed {}
   match method {
     :row_runs => row_runs.decode(body, shape)
     :borders => borders.decode(body, shape)

@@ -84,7 +84,7 @@ test "the choice is right at a tie and at one byte's difference, over several st
 // Whatever gets past the checksum has to be refused, or else be a whole picture.
 fn expect_refused_or_whole(method: Method, shape: Shape, body: [u8]) {
   picture = decompress(wrap(method, shape, body)) catch e {
-    expect e == :malformed
+    expect e is BadFile(:malformed)
     return
   }
 
@@ -150,6 +150,33 @@ test "an impossible header is refused" {
   for header in headers {
     expect read_header(header) is none
     expect decompress(with_checksum(concat([magic, [version], header]))) fails :malformed
+  }
+}
+
+test "the limit is judged before any body" (method: Method, shape: Shape, body: List<u8>) {
+  file = wrap(method, shape, body)
+  expect decompress(file, shape.width * shape.height - 1) fails TooManyPixels { shape }
+}
+
+test "the signature, the checksum and the header are judged before the limit" (method: Method) {
+  side = (1 << 31) - 1
+  file = wrap(method, Shape { width: side, height: side, channels: :color, max_sample: 9 }, [])
+  expect decompress(file) fails TooManyPixels { .. }
+  expect decompress(file + [0]) fails :bad_checksum
+
+  end = file.size - checksum_size
+  faults: List<(Int, u8, BadFile)> = [
+    (0, 'G', :not_compressed),
+    (3, 2, :other_version),
+    (4, 2, :malformed),        // the method
+    (5, 2, :malformed),        // the samples in a pixel
+    (end - 1, 0, :malformed),  // the maximum sample, which comes after the size
+  ]
+
+  for (at, byte, reason) in faults {
+    var start = copy file[..end]
+    start[at] = byte
+    expect decompress(with_checksum(start)) fails BadFile(found) and found == reason
   }
 }
 

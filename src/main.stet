@@ -4,7 +4,8 @@ import cli
 import io
 import system
 import ./borders
-import ./container { BadFile, default_max_pixels, is_within }
+import ./container { BadFile, TooManyPixels, default_max_pixels, is_within }
+import ./matte { Shape }
 import ./netpbm { BadPicture }
 import ./palette { TooManyLabels }
 import ./row_runs
@@ -12,23 +13,43 @@ import ./row_runs
 // Files are only changed by replacing the output whole.
 claim never uses files except [files.read, io.save_or_print]
 
-// Neither method begins on a picture that's over the limit.
-claim before row_runs.decode(_, shape) { is_within(shape, default_max_pixels) }
-claim before borders.decode(_, shape) { is_within(shape, default_max_pixels) }
+// Neither method begins on a picture that's over the limit that the command line gave.
+claim before row_runs.decode(_, shape) { is_allowed(shape) }
+claim before borders.decode(_, shape) { is_allowed(shape) }
+
+spec fn is_allowed(shape: Shape) -> Bool {
+  any cli.read<Options>(_, _, _, _, _) returned options {
+    options.command is :decode(_, _, limits) and is_within(shape, limits.max_pixels)
+  }
+}
 
 // Compresses flat color mattes without loss. For standard input or output, name the file -.
+// Decoding refuses a picture of more pixels than --max-pixels N (134217728 by default).
 data Options { command: Command }
 
 type Command =
   | encode(picture: cli.FileOrDash, compressed: cli.FileOrDash)  // compress a binary PGM or PPM
-  | decode(compressed: cli.FileOrDash, picture: cli.FileOrDash)  // get the picture back
+  | decode(compressed: cli.FileOrDash, picture: cli.FileOrDash, Limits)  // get the picture back
+
+data Limits {
+  // refuse a picture whose width times height is over N
+  max_pixels: PixelCount = default_max_pixels,
+}
+
+type PixelCount = Int where it >= 1
 
 Options is cli.Cli { command as "COMMAND" }
+Limits is cli.Cli { max_pixels as "--max-pixels N" }
 
 data Failure { exit_code: u8, message: Text }
 
 fn bad_input(input: cli.FileOrDash, reason: Str) -> Failure {
   Failure { exit_code: 1, message: "{input}: {reason}" }
+}
+
+fn over_limit(shape: Shape, max_pixels: Int) -> Text {
+  "its picture is {shape.width} x {shape.height} pixels, which is over the limit of {max_pixels}"
+    + " (raise it with --max-pixels)"
 }
 
 fn unreadable(error: io.Error) -> Failure { Failure { exit_code: 2, message: error.unquoted() } }
@@ -75,7 +96,7 @@ fn read_compressed(path: Path?) -> List<u8> {
   input.read_all()
 }
 
-fn decode(input: cli.FileOrDash, output: cli.FileOrDash) fails Failure {
+fn decode(input: cli.FileOrDash, output: cli.FileOrDash, max_pixels: Int) fails Failure {
   claim before io.save_or_print(path, _) {
     path == output.path()
       and refuse_same_file(input, output) returned _
@@ -86,9 +107,10 @@ fn decode(input: cli.FileOrDash, output: cli.FileOrDash) fails Failure {
   claim if succeeds { io.save_or_print returned _ }
 
   refuse_same_file(input, output)
-  picture = container.decompress(read_compressed(input.path())) catch e {
+  picture = container.decompress(read_compressed(input.path()), max_pixels) catch e {
     match e {
       BadFile(reason) => fail bad_input(input, reason.message)
+      TooManyPixels(refusal) => fail bad_input(input, over_limit(refusal.shape, max_pixels))
       io.Error(error) => fail unreadable(error)
     }
   }
@@ -99,7 +121,7 @@ fn decode(input: cli.FileOrDash, output: cli.FileOrDash) fails Failure {
 fn run(command: Command) fails Failure {
   match command {
     :encode(input, output) => encode(input, output)
-    :decode(input, output) => decode(input, output)
+    :decode(input, output, limits) => decode(input, output, limits.max_pixels)
   }
 }
 

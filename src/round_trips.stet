@@ -2,7 +2,7 @@
 // encoder and reads them with the real decoder, and claims that it gets them all back.
 import ./adaptive { NumberReading, Numbers }
 import ./arithmetic { Chance, Decoder, Encoder, Malformed, code }
-import ./container { BadFile, decompress, wrap }
+import ./container { BadFile, TooManyPixels, decompress, wrap }
 import ./counts { count_is_full }
 import ./matte { Matte }
 import ./naming { NameReading, Namer, max_guesses, no_index }
@@ -183,7 +183,7 @@ pub fn names_come_back(names: [Naming], start: Namer) -> Bool fails Malformed {
 }
 
 // Every run of any picture comes back from a file of row runs, with its length and its exact label.
-pub fn row_runs_come_back(picture: Matte, palette: Palette) -> Matte fails BadFile {
+pub fn row_runs_come_back(picture: Matte, palette: Palette) -> Matte fails BadFile | TooManyPixels {
   spec size = picture.shape.pixel_size()
   proved require picture.is_whole(palette.labels), are_labels_of(picture.shape, palette.labels)
   claim succeeds and result.shape == picture.shape and result.strips.size == picture.strips.size
@@ -193,5 +193,5 @@ pub fn row_runs_come_back(picture: Matte, palette: Palette) -> Matte fails BadFi
 
   written = RowCoder.new(picture, palette).finish(picture, palette, Int.max_value())
     else panic("there's no limit")
-  decompress(wrap(:row_runs, picture.shape, written))
+  decompress(wrap(:row_runs, picture.shape, written), max_pixels: picture.shape.area())
 }

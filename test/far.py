@@ -35,7 +35,7 @@ def wide(rng):
 for draw in (tall, wide):
     picture = draw(random.Random(1))
     compressed, encode_time = run("encode", picture)
-    back, decode_time = run("decode", compressed)
+    back, decode_time = run("decode", compressed, "--max-pixels", "140000000")
     print(f"{draw.__name__}: {len(compressed):,} bytes, in {encode_time:.1f} s and {decode_time:.1f} s")
     assert compressed[4] == BORDERS, "only borders are decoded into tiles"
     assert back == picture, "the picture changed"

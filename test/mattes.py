@@ -15,15 +15,15 @@ def program(*arguments, **settings):
     return done.stdout
 
 
-def run(command, data):
+def run(command, data, *options):
     """A file is read by several cores at once and a pipe in order, so this tries both."""
     with open("input", "wb") as file:
         file.write(data)
     start = time.monotonic()
-    output = program(command, "input", "-")
+    output = program(command, *options, "input", "-")
     seconds = time.monotonic() - start
-    assert program(command, "-", "-", data=data) == output, "a pipe gives other bytes"
-    assert program(command, "input", "-", STET_CORES="1") == output, "one core gives other bytes"
+    assert program(command, *options, "-", "-", data=data) == output, "a pipe gives other bytes"
+    assert program(command, *options, "input", "-", STET_CORES="1") == output, "one core gives other bytes"
     return output, seconds
 
 

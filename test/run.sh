@@ -36,6 +36,19 @@ expect_exit 1 timeout 5 "$PROGRAM" decode tall.fcb back.pgm
 expect_text err '--max-pixels'
 cmp ring.pgm back.pgm
 
+blank() {
+  printf 'P5\n%d %d\n255\n' "$1" "$2"
+  head -c $(($1 * $2)) /dev/zero
+}
+
+# Exactly the default limit, and then one pixel more, which the encoder still takes.
+blank 16384 8192 | "$PROGRAM" encode - full.fcb
+[ "$("$PROGRAM" decode full.fcb - | cksum)" = "$(blank 16384 8192 | cksum)" ]
+blank 87211 1539 | "$PROGRAM" encode - over.fcb
+expect_exit 1 "$PROGRAM" decode over.fcb -
+expect_text err '87211 x 1539 pixels, which is over the limit of 134217728'
+[ "$("$PROGRAM" decode --max-pixels 134217729 over.fcb - | cksum)" = "$(blank 87211 1539 | cksum)" ]
+
 expect_exit 2 "$PROGRAM" encode missing.pgm ring.fcb
 expect_text err 'no such file or folder'
 

@@ -37,6 +37,8 @@ pub table BadFile | message: Str {
   malformed       | "its checksum is right, but it doesn't describe a picture"
 }
 
+pub data TooManyPixels {}
+
 pub fn compress(picture: Matte) -> List<u8> {
   palette = Palette.of(picture.labels)
   traced = borders.encode(picture, palette)
@@ -46,8 +48,8 @@ pub fn compress(picture: Matte) -> List<u8> {
   }
 }
 
-pub fn decompress(file: [u8]) -> Matte fails BadFile {
-  decode(checked_contents(file)) catch Malformed(_) { fail BadFile.malformed }
+pub fn decompress(file: [u8], max_pixels: Int) -> Matte fails BadFile | TooManyPixels {
+  decode(checked_contents(file), max_pixels) catch Malformed(_) { fail BadFile.malformed }
 }
 
 fn wrap(method: Method, shape: Shape, body: [u8]) -> List<u8> {
@@ -70,8 +72,9 @@ fn checked_contents(file: [u8]) -> [u8] fails BadFile {
   contents
 }
 
-fn decode(contents: [u8]) -> Matte fails Malformed {
+fn decode(contents: [u8], max_pixels: Int) -> Matte fails Malformed | TooManyPixels {
   (method, shape, body) = read_header(contents) else fail Malformed {}
+  if shape.width * shape.height > max_pixels { fail TooManyPixels {} }
   match method {
     :row_runs => row_runs.decode(body, shape)
     :borders => borders.decode(body, shape)
