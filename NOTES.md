@@ -1,19 +1,7 @@
 # Notes
 
 ## Open questions about the spec
-- **Which picture files?** SPEC.md names none. The program reads and writes binary PGM and PPM, which
-  hold exact numbers and which most picture tools can convert. In a PPM, a pixel's whole color is its
-  label.
-- **Does "lossless" cover more than the pixels?** It's taken to cover the labels, the size and the
-  range of the samples. Comments and spacing in a picture's header aren't kept.
-- **Should the decoder limit its memory?** A small file, forged or not, can describe a picture that needs
-  more than the machine has. One of 19 bytes, for a blank picture of 1 × 2,147,483,647, fills 24 GB in
-  a minute, and the system then kills the decoder. SPEC.md gives no largest size, so nothing is refused
-  for that. If files come from strangers, there could be a limit on the area, with an option to raise it.
-- **Does rule 7 allow these two cases?** If the disk fails in the very last sync, the exit code is 3, but
-  the new output is already in place, whole. Exiting with 0 there would hide that it may not survive a
-  power cut. And a run that's stopped while it saves, even by Ctrl-C, leaves a hidden `.NAME.….saving~`
-  beside the output until that output is next saved. The program could catch Ctrl-C and remove it.
+None.
 
 ## Rules that must always hold
 1. Every pixel gets its exact label back, including holes, single pixels and regions that touch only
@@ -23,9 +11,19 @@
 4. A picture is stored as row runs whenever that is smaller.
 5. A large, smooth drawing becomes a tiny file, and comes back quickly.
 6. A damaged file is refused with a message. It never becomes a wrong picture or a crash.
-7. A run that fails leaves my files as they were.
+7. A run that fails leaves my files as they were, with two exceptions. If the last sync fails, the exit
+   code is 3, and the new output is whole and in place. A run that's stopped by a signal while it saves
+   may leave a hidden, unfinished `.NAME.….saving~` beside the output, until that output is next saved.
+8. No file makes `decode` build a picture of more pixels than the limit. Refusing one takes time and
+   memory that follow the file's length, whatever size it declares.
+9. The limit never changes the answer for a file that's within it.
 
 ## Other rules
+- Pictures are binary PGM and PPM. Their labels, size and maximum sample are kept, but a header's
+  comments and spacing needn't be.
+- Faster decoding alone isn't worth a new version of the format.
+- A compressed file is judged in this order: its signature, its checksum, its header, the limit on
+  pixels, and then its body. So a damaged file is called damaged, whatever size it declares.
 - Pixels that touch only at a corner aren't neighbors, so they may be separate regions with one label.
 - A picture file with anything after its last row, such as a second picture, is refused, since that
   part would be lost. So is one with a sample above its header's maximum.

@@ -14,6 +14,11 @@ Name a file `-` for standard input or output. An output file is replaced whole o
 code is 1 for a bad picture or a damaged file, 2 for a wrong command or input that can't be read, and
 3 for output that can't be written. If standard output is a pipe that closes, it ends quietly with 141.
 
+A file of a few bytes can describe an enormous picture, so `decode` refuses one whose width times height
+is over 134,217,728 pixels, with exit code 1. That admits a 16K frame, and a color pixel counts once.
+`fcb decode --max-pixels N COMPRESSED PICTURE` sets another limit, from 1 to 9,223,372,036,854,775,807.
+`encode` has no such limit.
+
 ## Sizes and times
 No studio's mattes were at hand, so all of these pictures are drawn by scripts. Times are for four
 cores. Set `STET_CORES=1` to use one, which gives the same bytes.
@@ -49,8 +54,8 @@ MB to encode. Noise in full color is the slowest case: it grows by 5 to 10%, and
 and about 500 MB each way. A single row or column of noise takes about 100 bytes for each pixel.
 
 A file of a few bytes can describe a picture two billion pixels on a side, and one of 100 kB billions of
-labels or runs. Decoding those can run out of memory. Labels are numbered in 32 bits, as are the runs
-that a strip's borders enclose, and a file with more of either is refused.
+labels or runs. With the limit raised, decoding those can run out of memory. Labels are numbered in 32
+bits, as are the runs that a strip's borders enclose, and a file with more of either is refused.
 
 ## How it works
 | In src/ | |
@@ -75,9 +80,9 @@ run out, and that Stet's library does what it says.
 **What's written comes back.** These run the real encoder and then the real decoder.
 - Any bits, any numbers and any regions' names come back, however badly they were predicted.
 - A file of row runs is accepted, and gives back every run's length and exact label. That's for any
-  picture whose runs fill its rows, differ from those beside them, and use a palette that's within its
-  maximum sample. It goes from runs in memory to runs in memory. Finding them in the pixels, and painting
-  them, are only tested.
+  picture within the limit whose runs fill its rows, differ from those beside them, and use a palette
+  that's within its maximum sample. It goes from runs in memory to runs in memory. Finding them in the
+  pixels, and painting them, are only tested.
 - The method, the size and the body come back from the file, and its checksum is accepted.
 - That a file of borders is accepted or comes back isn't proved, and nor is anything about how their
   turns are predicted.
@@ -90,6 +95,14 @@ checksum to the last painted byte.
 - No file gives a region a name that was ruled out for it. That its neighbors are the ones ruled out is
   only tested.
 - A count, a gap or a length that's read from a file is below the limit that it was read with.
+
+**No picture over the limit is built.**
+- Neither method begins on a picture of more pixels than the command line's limit, and none is returned.
+- A file is refused for its size exactly when its signature, checksum and header are accepted, and its
+  width times height is over the limit.
+- Once a file has been read, judging those four allocates nothing, and takes at most a step for each of
+  its bytes and 100 more. A step is about one turn of a loop.
+- The default, the reading of N, and the refusal's words and exit code are only tested.
 
 **The smaller method is chosen.**
 - If the borders are finished, row runs are chosen exactly when all of them take fewer bytes.
