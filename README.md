@@ -17,7 +17,7 @@ code is 1 for a bad picture or a damaged file, 2 for a wrong command or input th
 A file of a few bytes can describe an enormous picture, so `decode` refuses one whose width times height
 is over 134,217,728 pixels, with exit code 1. That admits a 16K frame, and a color pixel counts once.
 `fcb decode --max-pixels N COMPRESSED PICTURE` sets another limit, from 1 to 9,223,372,036,854,775,807.
-`encode` has no such limit.
+`encode` has no such limit. A file within the limit can still be costly: see "Choosing a limit" below.
 
 ## Sizes and times
 No studio's mattes were at hand, so all of these pictures are drawn by scripts. Times are for four
@@ -56,6 +56,30 @@ and about 500 MB each way. A single row or column of noise takes about 100 bytes
 A file of a few bytes can describe a picture two billion pixels on a side, and one of 100 kB billions of
 labels or runs. With the limit raised, decoding those can run out of memory. Labels are numbered in 32
 bits, as are the runs that a strip's borders enclose, and a file with more of either is refused.
+
+## Choosing a limit
+The most that any file, valid or forged, has been made to take is **115 bytes for each pixel**, plus 30 MB
+and the file's own length. So for N, divide the memory that you can spare by 115: 4 GB allows about
+34,000,000 pixels, and the default calls for 16 GB. This is measured, and not proved.
+
+The costliest files known are checkerboards in 16-bit color, whose palettes list a label for every pixel.
+The worst is two rows high, with just over a power of two of pixels. A forgery that's only noticed at its
+last byte takes as much as the valid file.
+
+| Checkerboard | Stored as | File | Memory | For each pixel | Decode |
+|-|-|-:|-:|-:|-:|
+| 4,194,306 × 2 | borders | 1.4 MB | 0.96 GB | 115 B | 3 s |
+| 33,554,434 × 2 | borders | 12 MB | 7.6 GB | 113 B | 28 s |
+| 65 × 1,032,446 | borders | 2.2 kB | 5.9 GB | 88 B | 11 s |
+| 67,108,864 × 2, the default limit | borders | 23 MB | 14.1 GB | 105 B | 53 s |
+| 16,384 × 8,192, the same | borders | 33 kB | 9.3 GB | 69 B | 19 s |
+| 134,217,728 × 1, the same | row runs | 4.8 kB | 5.1 GB | 38 B | 7 s |
+
+More address space is reserved than is used. If that's what you limit, as `ulimit -v` does, allow 210 bytes
+for each pixel, plus 1 GB and twice the file's length. To measure the memory again:
+
+    stet build slow/costly.stet -o tmp/costly
+    python3 slow/memory.py ./fcb tmp/costly
 
 ## How it works
 | In src/ | |

@@ -1,0 +1,50 @@
+"""Decodes the costliest known files, valid and forged, and checks the memory that README.md gives.
+
+    python3 slow/memory.py PROGRAM COSTLY [PIXELS]
+
+COSTLY is a build of costly.stet. PIXELS is best just over a power of two, where the tables have doubled.
+"""
+import os
+import subprocess
+import sys
+import tempfile
+import zlib
+
+BYTES_PER_PIXEL, FIXED_BYTES = 115, 30_000_000
+
+
+def decode(file, pixels):
+    """Returns the exit code, and the peak memory in bytes."""
+    with tempfile.TemporaryFile() as source:
+        source.write(file)
+        source.seek(0)
+        child = subprocess.Popen([program, "decode", "--max-pixels", str(pixels), "-", "-"],
+                                 stdin=source, stdout=subprocess.DEVNULL, stderr=subprocess.DEVNULL)
+        _, status, usage = os.wait4(child.pid, 0)
+    return os.waitstatus_to_exitcode(status), usage.ru_maxrss * 1024
+
+
+def with_extra_byte(file):
+    """No forgery gets further, since this one isn't noticed until the whole picture has been built."""
+    start = file[:-4] + b"\0"
+    return start + zlib.crc32(start).to_bytes(4, "little")
+
+
+def check(method, width, height):
+    pixels = width * height
+    valid = subprocess.check_output([costly, method, str(width), str(height)])
+    for kind, file, expected_code in [("valid", valid, 0), ("forged", with_extra_byte(valid), 1)]:
+        code, peak = decode(file, pixels)
+        print(f"{kind} {method}, {width} x {height}: {len(file):,} bytes take {peak / 1e6:,.0f} MB,",
+              f"or {peak / pixels:.1f} bytes a pixel", flush=True)
+        assert code == expected_code, f"the exit code is {code}"
+        assert peak <= BYTES_PER_PIXEL * pixels + FIXED_BYTES + len(file), "README.md gives too little"
+
+
+program, costly, *rest = sys.argv[1:]
+area = int(rest[0]) if rest else (1 << 23) + 4096
+for breadth in (1, 2, 3, 65, 2048):
+    check("borders", area // breadth, breadth)
+    check("borders", breadth, area // breadth)
+check("row-runs", area, 1)
+check("row-runs", 1, area)
