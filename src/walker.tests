@@ -1,6 +1,6 @@
 import ./arithmetic { Decoder, Encoder }
 import ./cracks { Direction }
-import ./pictures { Grid, Sketch, art }
+import ./pictures { Grid, Sketch, art, draw }
 import ./recording { Completer, Drafter }
 import ./scanning { Survey }
 import ./tracing
@@ -65,6 +65,12 @@ test "only a network that's apart from the rest needs a position" {
   expect questions(art("aaaa abaa aaca aaaa")).0 == [Vertex { x: 1, y: 1 }]
   expect questions(art("aaaaa bbbbb bbcbb bbbbb")).0
     == [Vertex { x: 0, y: 1 }, Vertex { x: 2, y: 2 }]
+}
+
+test "a busy row is walked in several batches" {
+  Survey { picture, cracks, .. } = draw(1000, 1, (x, _) => x % 2).survey()
+  var walker = Walker.new(cracks, picture.shape)
+  expect walker.next_batch(cracks, cracks.places(), 100).starts.size == 100
 }
 
 test "the cracks come back" (sketch: Sketch, batch_size: u8) {
