@@ -67,10 +67,17 @@ test "only a network that's apart from the rest needs a position" {
     == [Vertex { x: 0, y: 1 }, Vertex { x: 2, y: 2 }]
 }
 
-test "a busy row is walked in several batches" {
-  Survey { picture, cracks, .. } = draw(1000, 1, (x, _) => x % 2).survey()
+test "only its last trail can take a batch over its size" (sketch: Sketch) {
+  grid = sketch.grid()
+  (width, height) = each((grid.width, grid.height), (grid.pixels.size, 1), (1, grid.pixels.size))
+  Survey { picture, cracks, .. } = Grid { ..grid, width, height }.survey()
+  size = each(1, 10, 100)
   var walker = Walker.new(cracks, picture.shape)
-  expect walker.next_batch(cracks, cracks.places(), 100).starts.size == 100
+  while not walker.is_done() {
+    Batch { steps, starts } = walker.next_batch(cracks, cracks.places(), size)
+    earlier_steps = steps.find_last_where(step => step.is_first) else 0
+    expect earlier_steps + starts.size <= size
+  }
 }
 
 test "the cracks come back" (sketch: Sketch, batch_size: u8) {
