@@ -51,7 +51,7 @@ since each turn of a border has to be decoded before the next can be predicted.
 
 Memory follows the number of runs and the length of the borders, and not the area. 8K of noise takes 280
 MB to encode. Noise in full color is the slowest case: it grows by 5 to 10%, and 4K of it takes over 20 s
-and about 500 MB each way. A single row or column of noise takes about 100 bytes for each pixel.
+and about 500 MB each way. A single row or column of noise takes 75 to 100 bytes for each pixel.
 
 A file of a few bytes can describe a picture two billion pixels on a side, and one of 100 kB billions of
 labels or runs. With the limit raised, decoding those can run out of memory. Labels are numbered in 32

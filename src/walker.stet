@@ -33,11 +33,11 @@ pub fn Walker.new(cracks: CrackMap, shape: Shape) -> Walker {
 
 pub fn Walker.is_done(self) -> Bool { @row == @shape.height }
 
-// Walks until the batch has at least `size` steps, or there are no more.
+// Walks until the batch has at least `size` steps and starts, or there are no more.
 pub simd fn Walker.next_batch(edit self, cracks: CrackMap, places: [Place], size: Size) -> Batch {
   var steps = List<Step>(), starts = List<Start>()
   steps.reserve(size + size / 4)
-  while steps.size < size {
+  while steps.size + starts.size < size {
     if @waiting.pop() is some((vertex, heading)) {
       @follow(cracks, vertex, setting_out(heading), edit steps)
     } else {
