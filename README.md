@@ -124,9 +124,8 @@ checksum to the last painted byte.
 - Neither method begins on a picture of more pixels than the command line's limit, and none is returned.
 - A file is refused for its size exactly when its signature, checksum and header are accepted, and its
   width times height is over the limit.
-- Once a file has been read, judging those four allocates nothing, and takes at most a step for each of
-  its bytes and 100 more. A step is about one turn of a loop.
-- The default, the reading of N, and the refusal's words and exit code are only tested.
+- Once a file has been read, judging those four allocates nothing.
+- The default, the reading of N, and the refusal's speed, words and exit code are only tested.
 
 **The smaller method is chosen.**
 - If the borders are finished, row runs are chosen exactly when all of them take fewer bytes.

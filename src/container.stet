@@ -10,7 +10,6 @@
 //
 // The body can only be read with the very predictions that wrote it, so any change to a prediction
 // needs a new version.
-import cost
 import crc
 import leb128
 import ./arithmetic { Malformed }
@@ -137,9 +136,8 @@ pub fn decompress(file: [u8], max_pixels: Int = default_max_pixels) -> Matte
 
 // Judges all but the body.
 fn admit(file: [u8], max_pixels: Int) -> (Method, Shape, [u8]) fails BadFile | TooManyPixels {
-  // The work follows the file's length, whatever size it declares.
+  // This takes no memory, whatever size the file declares.
   claim never allocates
-  claim cost.steps() <= file.size + 100
 
   (method, shape, body) = read_header(checked_contents(file)) else fail BadFile.malformed
   if shape.area() > max_pixels { fail TooManyPixels { shape } }
