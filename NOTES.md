@@ -14,9 +14,16 @@ None.
 7. A run that fails leaves my files as they were, with two exceptions. If the last sync fails, the exit
    code is 3, and the new output is whole and in place. A run that's stopped by a signal while it saves
    may leave a hidden, unfinished `.NAME.….saving~` beside the output, until that output is next saved.
-8. No file makes `decode` build a picture of more pixels than the limit. Refusing one takes time and
-   memory that follow the file's length, whatever size it declares.
+   The same goes for `unpack`'s folder, whose unfinished form is `.partial-tree-of-NAME`.
+8. No file makes `decode` or `unpack` build a picture of more pixels than the limit. Refusing one takes
+   time and memory that follow the file's length, whatever size it declares.
 9. The limit never changes the answer for a file that's within it.
+10. Every frame of a shot comes back under its own name with every label exact, whether it's taken alone
+    or with the rest.
+11. A shot is never larger than its frames' separate compressed files, plus their names, plus 16 bytes a
+    frame. A held frame costs at most its name and 16 bytes.
+12. No shot file, however it was forged, makes `unpack` put a frame outside its folder, or one frame over
+    another.
 
 ## Other rules
 - Pictures are binary PGM and PPM. Their labels, size and maximum sample are kept, but a header's
@@ -36,3 +43,18 @@ None.
   strip of 64 rows is always stored as row runs.
 - The output may not be the same file as the input, even through a link or a redirected standard stream.
   One terminal or socket may be both.
+- A shot may not be the same file as any of its frames. That's checked before any frame is judged.
+- A link to a frame may lead out of the folder. One that leads nowhere, or in a circle, is ignored. A frame
+  or a link that can't be read has exit code 2.
+- The control characters, which a frame's name may not have, are U+0000 to U+001F and U+007F to U+009F.
+- `unpack` refuses anything that has its folder's name, even an empty folder or a broken link, before it
+  reads the shot. It doesn't make the folders above.
+- A shot is judged in the same order as a picture's file, and its list of frames counts as its header. It's
+  refused if it has a name that `pack` wouldn't take, or names that are out of order.
+- One checksum covers a whole shot. If a frame's body is forged, and the checksum made right, only a
+  command that builds that frame notices.
+- In a shot, what stays still costs little: 24 drawings, in which two of five characters move before a
+  detailed set, take at most half as much as their separate files.
+- Any one frame takes no longer than about 30 separate ones, once the shot has been read and checked.
+  Packing and unpacking take at most about twice as long as a command for each frame. Their memory follows
+  a few frames and the shot's length.
