@@ -47,15 +47,7 @@ pub spec fn is_within(shape: Shape, max_pixels: Int) -> Bool {
 
 pub data TooManyPixels { shape: Shape }
 
-// A picture with more than `max_runs` in a strip is too busy to be stored as borders.
 pub fn compress(survey: Survey, max_runs: Size = max_strip_runs) -> List<u8> {
-  claim before choose(_, _, _, traced) {
-    match traced {
-      some(bytes) => borders.encode returned bytes
-      none => borders.encode failed _ or survey.picture.strips.any(runs => runs.count() > max_runs)
-    }
-  }
-
   // The file has what was chosen, under that method's code.
   claim wrap returned result
   claim before wrap(method, shape, body) {
@@ -63,6 +55,21 @@ pub fn compress(survey: Survey, max_runs: Size = max_strip_runs) -> List<u8> {
       and last choose returned (chosen, bytes)
       and chosen == method
       and bytes == body
+  }
+
+  (method, body) = encode(survey, max_runs)
+  wrap(method, survey.picture.shape, body)
+}
+
+// Returns the body. A picture with more than `max_runs` in a strip is too busy to be stored as
+// borders.
+pub fn encode(survey: Survey, max_runs: Size = max_strip_runs) -> (Method, List<u8>) {
+  claim last choose returned result
+  claim before choose(_, _, _, traced) {
+    match traced {
+      some(bytes) => borders.encode returned bytes
+      none => borders.encode failed _ or survey.picture.strips.any(runs => runs.count() > max_runs)
+    }
   }
 
   Survey { picture, palette, .. } = survey
@@ -75,8 +82,7 @@ pub fn compress(survey: Survey, max_runs: Size = max_strip_runs) -> List<u8> {
   }
 
   rows = take rival else panic("the rival is always given back")
-  (method, body) = choose(rows, picture, palette, traced)
-  wrap(method, picture.shape, body)
+  choose(rows, picture, palette, traced)
 }
 
 // `traced` is none if the borders were given up.
@@ -153,23 +159,40 @@ pub fn wrap(method: Method, shape: Shape, body: [u8]) -> List<u8> {
   claim unwrapped(result) == (method, shape, body)
 
   var file = copy magic.bytes
-  file.extend([version, method.code, u8(shape.channels.count)])
-  for number in [shape.width, shape.height, shape.max_sample] { leb128.put(edit file, u64(number)) }
+  file.extend([version, method.code])
+  put_shape(edit file, shape)
   file.extend(body)
-  spec contents = file[4..]
-  spec (width, height, max_sample) =
-    (leb128.encoding(shape.width), leb128.encoding(shape.height), leb128.encoding(shape.max_sample))
-
-  // Each number is read back from where the one before it ends.
-  proof {
-    leb128.reads_back(contents[2..], u64(shape.width))
-    leb128.reads_back(contents[2 + width.size..], u64(shape.height))
-    leb128.reads_back(contents[2 + width.size + height.size..], u64(shape.max_sample))
-  }
-
-  file.put_le32(crc.crc32(0, file))
+  proof shape_reads_back(file[5..], shape, body)
+  put_checksum(edit file)
   file
 }
+
+pub spec fn shape_bytes(shape: Shape) -> [u8] {
+  [u8(shape.channels.count)]
+    + leb128.encoding(shape.width)
+    + leb128.encoding(shape.height)
+    + leb128.encoding(shape.max_sample)
+}
+
+pub fn put_shape(edit file: List<u8>, shape: Shape) {
+  claim file == old file + shape_bytes(shape)
+
+  file.push(u8(shape.channels.count))
+  for number in [shape.width, shape.height, shape.max_sample] { leb128.put(edit file, u64(number)) }
+}
+
+proof fn shape_reads_back(bytes: [u8], shape: Shape, rest: [u8]) {
+  require bytes == shape_bytes(shape) + rest
+  claim read_shape(bytes) == (shape, rest)
+
+  // Each number is read back from where the one before it ends.
+  (width, height) = (leb128.encoding(shape.width), leb128.encoding(shape.height))
+  leb128.reads_back(bytes[1..], u64(shape.width))
+  leb128.reads_back(bytes[1 + width.size..], u64(shape.height))
+  leb128.reads_back(bytes[1 + width.size + height.size..], u64(shape.max_sample))
+}
+
+pub fn put_checksum(edit file: List<u8>) { file.put_le32(crc.crc32(0, file)) }
 
 // This many bytes tell whether the rest is worth reading.
 pub const signature_size = magic.size + 1
@@ -190,7 +213,7 @@ fn checked_contents(file: [u8]) -> [u8] fails BadFile {
   contents
 }
 
-fn decode(method: Method, shape: Shape, body: [u8]) -> Matte fails Malformed {
+pub fn decode(method: Method, shape: Shape, body: [u8]) -> Matte fails Malformed {
   claim if method is :row_runs and is_well_formed(body, shape) {
     succeeds and describes(body, shape, result)
   }
@@ -204,13 +227,23 @@ fn decode(method: Method, shape: Shape, body: [u8]) -> Matte fails Malformed {
 fn read_header(contents: [u8]) -> (Method, Shape, [u8])? {
   claim never panics
 
-  [method_code, channel_count, ..] = contents else return none
-  method = try Method.all.first_where(known => known.code == method_code)
+  method = try read_method(try contents.first())
+  (shape, body) = try read_shape(contents[1..])
+  (method, shape, body)
+}
+
+pub fn read_method(code: u8) -> Method? { Method.all.first_where(known => known.code == code) }
+
+// Also returns the bytes that come after the shape.
+pub fn read_shape(bytes: [u8]) -> (Shape, [u8])? {
+  claim never panics
+
+  channel_count = try bytes.first()
   channels = try Channels.all.first_where(known => known.count == channel_count)
 
-  var at = 2
-  width = try Side.of(try leb128.read(contents, edit at))
-  height = try Side.of(try leb128.read(contents, edit at))
-  max_sample = try MaxSample.of(try leb128.read(contents, edit at))
-  (method, Shape { width, height, channels, max_sample }, contents[at..])
+  var at = 1
+  width = try Side.of(try leb128.read(bytes, edit at))
+  height = try Side.of(try leb128.read(bytes, edit at))
+  max_sample = try MaxSample.of(try leb128.read(bytes, edit at))
+  (Shape { width, height, channels, max_sample }, bytes[at..])
 }
