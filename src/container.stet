@@ -22,9 +22,14 @@ import ./pipeline { GivenUp }
 import ./row_runs { RowCoder, describes, is_well_formed }
 import ./scanning { Survey }
 
-const magic = "FCB"
 const version = 1
-const checksum_size = 4
+pub const checksum_size = 4
+
+// A shot's file begins and ends as a picture's does. shot.stet has what lies between.
+pub table Kind | magic: Str {
+  picture      | "FCB"
+  shot         | "FCS"
+}
 
 pub table Method | code: u8 {
   row_runs       | 0
@@ -36,6 +41,9 @@ pub table BadFile | message: Str {
   other_version   | "it's in a version of the format that this program doesn't know"
   bad_checksum    | "it's damaged or cut short, since its checksum is wrong"
   malformed       | "its checksum is right, but it doesn't describe a picture"
+  malformed_shot  | "its checksum is right, but it doesn't describe a shot"
+  is_shot         | "it's a shot, so use unpack, or decode --frame NAME"
+  is_picture      | "it's a single picture and not a shot, so use decode without --frame"
 }
 
 // A few bytes can describe a picture that no machine could hold. This admits a 16K frame.
@@ -145,21 +153,21 @@ fn admit(file: [u8], max_pixels: Int) -> (Method, Shape, [u8]) fails BadFile | T
   // This takes no memory, whatever size the file declares.
   claim never allocates
 
-  (method, shape, body) = read_header(checked_contents(file)) else fail BadFile.malformed
+  (method, shape, body) = read_header(checked_contents(file, :picture)) else fail BadFile.malformed
   if shape.area() > max_pixels { fail TooManyPixels { shape } }
   (method, shape, body)
 }
 
 pub spec fn unwrapped(file: [u8]) -> (Method, Shape, [u8])? {
-  read_header(checked_contents(file) catch _ { return none })
+  read_header(checked_contents(file, :picture) catch _ { return none })
 }
 
 pub fn wrap(method: Method, shape: Shape, body: [u8]) -> List<u8> {
   // The checksum is right, and the method, the shape and the body all come back.
   claim unwrapped(result) == (method, shape, body)
 
-  var file = copy magic.bytes
-  file.extend([version, method.code])
+  var file = signature(:picture)
+  file.push(method.code)
   put_shape(edit file, shape)
   file.extend(body)
   proof shape_reads_back(file[5..], shape, body)
@@ -195,18 +203,23 @@ proof fn shape_reads_back(bytes: [u8], shape: Shape, rest: [u8]) {
 pub fn put_checksum(edit file: List<u8>) { file.put_le32(crc.crc32(0, file)) }
 
 // This many bytes tell whether the rest is worth reading.
-pub const signature_size = magic.size + 1
+pub const signature_size = 4
 
-pub fn check_signature(start: [u8]) fails BadFile {
-  if not start.starts_with(magic) { fail :not_compressed }
-  if start.get(magic.size) is some(found) and found != version { fail :other_version }
+pub fn signature(kind: Kind) -> List<u8> { kind.magic.bytes + [version] }
+
+pub fn check_signature(start: [u8], wanted: Kind) fails BadFile {
+  kind = Kind.all.first_where(known => start.starts_with(known.magic)) else fail :not_compressed
+  if start.get(kind.magic.size) is some(found) and found != version { fail :other_version }
+  if kind != wanted {
+    fail if kind is :shot { :is_shot } else { :is_picture }
+  }
 }
 
 // Returns what lies between the version and the checksum.
-fn checked_contents(file: [u8]) -> [u8] fails BadFile {
+pub fn checked_contents(file: [u8], kind: Kind) -> [u8] fails BadFile {
   claim never panics
 
-  check_signature(file)
+  check_signature(file, kind)
   end = file.size - checksum_size
   contents = file.slice(signature_size, end) else fail :bad_checksum
   if file.load_le32(end) != crc.crc32(0, file[..end]) { fail :bad_checksum }

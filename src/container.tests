@@ -14,7 +14,7 @@ fn as_borders_alone(survey: Survey) -> List<u8> {
 }
 
 fn method_of(grid: Grid) -> Method? {
-  read_header(checked_contents(compress(grid.survey()))).map(((method, _, _)) => method)
+  read_header(checked_contents(compress(grid.survey()), :picture)).map(((method, _, _)) => method)
 }
 
 test "a drawing is stored as borders, and speckle as row runs" {
@@ -149,7 +149,7 @@ test "an impossible header is refused" {
 
   for header in headers {
     expect read_header(header) is none
-    expect decompress(with_checksum(concat([magic, [version], header]))) fails :malformed
+    expect decompress(with_checksum(signature(:picture) + header)) fails :malformed
   }
 }
 

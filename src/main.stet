@@ -92,7 +92,7 @@ fn encode(input: cli.FileOrDash, output: cli.FileOrDash) fails Failure {
 fn read_compressed(path: Path?) -> List<u8> {
   var input = io.reader_or_stdin(path)
   _ = input.fill(container.signature_size)
-  container.check_signature(input.buffered())
+  container.check_signature(input.buffered(), :picture)
   input.read_all()
 }
 

@@ -1,0 +1,129 @@
+// The file of a shot, which is a list of named frames that all have one shape.
+//
+//   3 bytes    "FCS"
+//   1 byte     the format's version, which is 1
+//   1 byte     the samples in a pixel, 1 or 3
+//   3 varints  the width, the height and the maximum sample, in LEB128
+//   the frames, in the order of their names' bytes
+//   4 bytes    the CRC-32 of all that comes before, lowest byte first
+//
+// A frame is:
+//
+//   a varint   the length of its name, and then the name
+//   1 byte     0 if it's held, and then there's no more, or 1 if it's whole
+//   1 byte     the method, as in a picture's file
+//   a varint   the length of its body, and then the body, as in a picture's file
+import leb128
+import ./container
+import ./container { BadFile, Method }
+import ./matte { Shape }
+
+pub data Body { method: Method, bytes: [u8] }
+
+pub type Content =
+  | held  // the same pixels as the frame before
+  | whole(Body)
+
+const held_code = 0
+const whole_code = 1
+
+pub data Frame { name: [u8], content: Content }
+
+pub type Shot { pub readonly shape: Shape, pub readonly frames: List<Frame> }
+
+// Whether a file of this name is meant as a frame.
+pub fn is_picture_name(name: [u8]) -> Bool {
+  not name.starts_with(".")
+    and (name.ends_with(".pgm") or name.ends_with(".ppm") or name.ends_with(".pnm"))
+}
+
+// Whether a shot can have a frame of this name.
+pub fn is_frame_name(name: [u8]) -> Bool {
+  is_picture_name(name) and not name.has('/') and is_printable(name)
+}
+
+fn is_printable(name: [u8]) -> Bool {
+  text = name.utf8() else return false
+  not text.chars.any(char => Int(char) is 0..=0x1f | 0x7f..=0x9f)
+}
+
+// Judges all but the frames' bodies.
+pub fn Shot.read(file: [u8]) -> Shot fails BadFile {
+  contents = container.checked_contents(file, :shot)
+  (shape, listed) = container.read_shape(contents) else fail :malformed_shot
+  Shot { shape, frames: read_frames(listed) else fail :malformed_shot }
+}
+
+fn read_frames(bytes: [u8]) -> List<Frame>? {
+  var frames = List<Frame>(), at = 0
+  while at < bytes.size {
+    name = try read_counted(bytes, edit at)
+    if not is_frame_name(name) { return none }
+    if frames.last() is some(before) and before.name >= name { return none }
+    frames.push(Frame { name, content: try read_content(bytes, edit at) })
+  }
+
+  if (try frames.first()).content is :whole(_) { frames } else { none }
+}
+
+fn read_content(bytes: [u8], edit at: Int) -> Content? {
+  match try read_byte(bytes, edit at) {
+    shot.held_code => :held
+    shot.whole_code => :whole(try read_body(bytes, edit at))
+    else => none
+  }
+}
+
+fn read_body(bytes: [u8], edit at: Int) -> Body? {
+  method = try container.read_method(try read_byte(bytes, edit at))
+  Body { method, bytes: try read_counted(bytes, edit at) }
+}
+
+fn read_byte(bytes: [u8], edit at: Int) -> u8? {
+  byte = try bytes.get(at)
+  at += 1
+  byte
+}
+
+fn read_counted(bytes: [u8], edit at: Int) -> [u8]? {
+  size = try Size.of(try leb128.read(bytes, edit at))
+  counted = try bytes.slice(at, at + size)
+  at += size
+  counted
+}
+
+pub fn Shot.find(self, name: [u8]) -> Int? { @frames.find_where(frame => frame.name == name) }
+
+pub type ShotWriter { file: List<u8> }
+
+pub fn ShotWriter.new(shape: Shape) -> ShotWriter {
+  var file = container.signature(:shot)
+  container.put_shape(edit file, shape)
+  ShotWriter { file }
+}
+
+pub fn ShotWriter.add(edit self, name: [u8], content: Content) {
+  put_counted(edit @file, name)
+  match content {
+    :held => @file.push(held_code)
+    :whole(body) => {
+      @file.push(whole_code)
+      put_body(edit @file, body)
+    }
+  }
+}
+
+pub fn ShotWriter.finish(take self) -> List<u8> {
+  container.put_checksum(edit @file)
+  take @file
+}
+
+fn put_body(edit file: List<u8>, body: Body) {
+  file.push(body.method.code)
+  put_counted(edit file, body.bytes)
+}
+
+fn put_counted(edit file: List<u8>, bytes: [u8]) {
+  leb128.put(edit file, u64(bytes.size))
+  file.extend(bytes)
+}

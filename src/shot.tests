@@ -1,0 +1,103 @@
+import crc
+import ./pictures { art }
+
+const small = Shape { width: 300, height: 2, channels: :color, max_sample: 127 }
+
+// The first frame is whole, and the rest are held.
+fn file_of(names: [Str]) -> List<u8> {
+  var writer = ShotWriter.new(small)
+  for i, name in names {
+    writer.add(name, if i == 0 { :whole(Body { method: :borders, bytes: "body" }) } else { :held })
+  }
+
+  writer.finish()
+}
+
+fn with_checksum(start: [u8]) -> List<u8> { concat([start, crc.crc32(0, start).le_bytes()]) }
+
+test "the layout, worked by hand" {
+  expect file_of(["a.pgm", "b.ppm"]) == with_checksum(concat([
+    "FCS",
+    [1, 3, 0xac, 2, 2, 127],
+    [5],
+    "a.pgm",
+    [1, 1, 4],
+    "body",
+    [5],
+    "b.ppm",
+    [0],
+  ]))
+}
+
+type Entry = held | whole(Method, List<u8>)
+
+fn Entry.content(self) -> Content {
+  match self {
+    :held => :held
+    :whole(method, bytes) => :whole(Body { method, bytes })
+  }
+}
+
+test "the shape and the frames come back" (shape: Shape, first: List<u8>, rest: List<Entry>) {
+  entries = [Entry.whole(:row_runs, first)] + rest
+  var writer = ShotWriter.new(shape)
+  for i, entry in entries { writer.add("é{i.zero_pad(200)}.pnm", entry.content()) }
+  file = writer.finish()
+
+  shot = Shot.read(file)
+  expect shot.shape == shape and shot.frames.size == entries.size
+  for i, entry in entries {
+    expect shot.find("é{i.zero_pad(200)}.pnm") == i and shot.frames[i].content == entry.content()
+  }
+}
+
+test "a shot with any one bit changed, or cut short anywhere, is refused" {
+  file = file_of(["a.pgm", "b.pgm"])
+  for at in 0..file.size {
+    expect Shot.read(file[..at]) fails _
+    for bit in 0..8 {
+      var damaged = copy file
+      damaged[at] ^= u8(1) << bit
+      expect Shot.read(damaged) fails _
+    }
+  }
+}
+
+test "a shot and a picture aren't taken for each other" {
+  expect Shot.read(container.compress(art("a").survey())) fails :is_picture
+  expect container.decompress(file_of(["a.pgm"])) fails :is_shot
+  expect Shot.read(with_checksum("FCS\u{2}")) fails :other_version
+}
+
+test "odd names are allowed" {
+  name = each("-.pgm", " a b .ppm", "a..pnm", `a\b.pgm`, "\u{a0}\u{202e}\u{10fe80}.pgm")
+  expect Shot.read(file_of([name])).find(name) == 0
+}
+
+test "a name that pack wouldn't take is refused" {
+  for name in ["", ".", "..", "../a.pgm", "a/../../b.pgm", "/a.pgm", "a/b.pgm", ".a.pgm", "a.PGM"] {
+    expect Shot.read(file_of([name])) fails :malformed_shot
+  }
+
+  for control in ["\u{0}", "\n", "\u{1f}", "\u{7f}", "\u{80}", "\u{9f}"] {
+    expect Shot.read(file_of(["a.pgm", "b{control}.pgm"])) fails :malformed_shot
+  }
+
+  expect not is_frame_name(concat([[0xff], ".pgm"]))
+}
+
+test "names that are repeated or out of order are refused" {
+  expect Shot.read(file_of(["a.pgm", "b.pgm", each("a.pgm", "b.pgm")])) fails :malformed_shot
+}
+
+test "a shot has to begin with a whole frame, and end where a frame does" {
+  start = concat(["FCS", [1, 1, 1, 1, 9]])
+  named = concat([start, [5], "a.pgm"])
+  expect Shot.read(with_checksum(named + [1, 0, 1, 7])).frames.size == 1
+  expect Shot.read(with_checksum(start)) fails :malformed_shot
+
+  contents: List<List<u8>> = [[], [0], [9], [1, 2, 1, 7], [1, 0, 2, 7], [1, 0, 1, 7, 0]]
+  for content in contents {
+    expect Shot.read(with_checksum(named + content)) fails :malformed_shot
+  }
+}
