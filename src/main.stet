@@ -4,11 +4,15 @@ import cli
 import io
 import system
 import ./borders
-import ./container { BadFile, TooManyPixels, default_max_pixels, is_within }
+import ./container { BadFile, Kind, TooManyPixels, default_max_pixels, is_within }
+import ./folders { FrameFile }
 import ./matte { Shape }
 import ./netpbm { BadPicture }
+import ./packing { Packer }
 import ./palette { TooManyLabels }
 import ./row_runs
+import ./scanning { Survey }
+import ./shot { Shot, is_frame_name }
 
 // Files are only changed by replacing the output whole.
 claim never uses files except [files.read, io.save_or_print]
@@ -30,6 +34,8 @@ data Options { command: Command }
 type Command =
   | encode(picture: cli.FileOrDash, compressed: cli.FileOrDash)  // compress a binary PGM or PPM
   | decode(compressed: cli.FileOrDash, picture: cli.FileOrDash, Limits)  // get the picture back
+  | pack(folder: cli.File, shot: cli.FileOrDash)  // compress a folder of frames into one file
+  | list(shot: cli.FileOrDash)  // print a shot's kind and size, and its frames
 
 data Limits {
   // refuse a picture whose width times height is over N
@@ -43,8 +49,8 @@ Limits is cli.Cli { max_pixels as "--max-pixels N" }
 
 data Failure { exit_code: u8, message: Text }
 
-fn bad_input(input: cli.FileOrDash, reason: Str) -> Failure {
-  Failure { exit_code: 1, message: "{input}: {reason}" }
+fn bad_input(name: Str, reason: Str) -> Failure {
+  Failure { exit_code: 1, message: "{name}: {reason}" }
 }
 
 fn over_limit(shape: Shape, max_pixels: Int) -> Text {
@@ -57,11 +63,22 @@ fn unwritable(error: io.Error) -> Failure { Failure { exit_code: 3, message: err
 
 // A standard stream may have been redirected to the file. A terminal or a socket can be both input
 // and output, since what's written to one isn't what's read from it.
-fn refuse_same_file(input: cli.FileOrDash, output: cli.FileOrDash) fails Failure {
-  source = (io.stat(input.path() else "/dev/stdin") catch e { fail unreadable(e) }) else return
-  target = (io.stat(output.path() else "/dev/stdout") catch e { fail unwritable(e) }) else return
+fn refuse_same_file(input: Path?, output: Path?) fails Failure {
+  source = (io.stat(input else "/dev/stdin") catch e { fail unreadable(e) }) else return
+  target = (io.stat(output else "/dev/stdout") catch e { fail unwritable(e) }) else return
   if source.is_same_file(target) and source.kind is not :char_device | :socket {
-    fail Failure { exit_code: 2, message: "{output}: the output would replace the input" }
+    name = output?.display() else "-"
+    fail Failure { exit_code: 2, message: "{name}: the output would replace the input" }
+  }
+}
+
+fn read_picture(path: Path?, name: Str) -> Survey fails Failure {
+  netpbm.read(path) catch e {
+    match e {
+      BadPicture(reason) => fail bad_input(name, "{reason}")
+      TooManyLabels(_) => fail bad_input(name, "it has more than 4,294,967,295 labels")
+      io.Error(error) => fail unreadable(error)
+    }
   }
 }
 
@@ -69,48 +86,40 @@ fn encode(input: cli.FileOrDash, output: cli.FileOrDash) fails Failure {
   // The output isn't touched until all of the input has been accepted.
   claim before io.save_or_print(path, _) {
     path == output.path()
-      and refuse_same_file(input, output) returned _
+      and refuse_same_file(input.path(), output.path()) returned _
       and netpbm.read(input.path()) returned _
   }
 
   claim if succeeds { io.save_or_print returned _ }
 
-  refuse_same_file(input, output)
-  picture = netpbm.read(input.path()) catch e {
-    match e {
-      BadPicture(reason) => fail bad_input(input, "{reason}")
-      TooManyLabels(_) => fail bad_input(input, "it has more than 4,294,967,295 labels")
-      io.Error(error) => fail unreadable(error)
-    }
-  }
-
-  file = container.compress(picture)
+  refuse_same_file(input.path(), output.path())
+  file = container.compress(read_picture(input.path(), input.text()))
   io.save_or_print(output.path(), add => add(file)) catch e { fail unwritable(e) }
 }
 
 // The wrong file may be huge or endless, so its first bytes are checked before the rest is read.
-fn read_compressed(path: Path?) -> List<u8> {
+fn read_compressed(path: Path?, kind: Kind) -> List<u8> {
   var input = io.reader_or_stdin(path)
   _ = input.fill(container.signature_size)
-  container.check_signature(input.buffered(), :picture)
+  container.check_signature(input.buffered(), kind)
   input.read_all()
 }
 
 fn decode(input: cli.FileOrDash, output: cli.FileOrDash, max_pixels: Int) fails Failure {
   claim before io.save_or_print(path, _) {
     path == output.path()
-      and refuse_same_file(input, output) returned _
-      and read_compressed(input.path()) returned _
+      and refuse_same_file(input.path(), output.path()) returned _
+      and read_compressed(input.path(), :picture) returned _
       and container.decompress returned _
   }
 
   claim if succeeds { io.save_or_print returned _ }
 
-  refuse_same_file(input, output)
-  picture = container.decompress(read_compressed(input.path()), max_pixels) catch e {
+  refuse_same_file(input.path(), output.path())
+  picture = container.decompress(read_compressed(input.path(), :picture), max_pixels) catch e {
     match e {
-      BadFile(reason) => fail bad_input(input, reason.message)
-      TooManyPixels(refusal) => fail bad_input(input, over_limit(refusal.shape, max_pixels))
+      BadFile(reason) => fail bad_input(input.text(), reason.message)
+      TooManyPixels(refusal) => fail bad_input(input.text(), over_limit(refusal.shape, max_pixels))
       io.Error(error) => fail unreadable(error)
     }
   }
@@ -118,10 +127,62 @@ fn decode(input: cli.FileOrDash, output: cli.FileOrDash, max_pixels: Int) fails 
   io.save_or_print(output.path(), add => netpbm.write(picture, add)) catch e { fail unwritable(e) }
 }
 
+// `wanted` is the first frame's shape, or none if this is the first.
+fn read_frame(frame: FrameFile, wanted: Shape?) -> Survey fails Failure {
+  name = frame.path.display()
+  if not is_frame_name(frame.name) {
+    fail bad_input(name, "a frame's name has to be in UTF-8, with no control character")
+  }
+
+  survey = read_picture(frame.path, name)
+  if wanted is some(shape) and survey.picture.shape != shape {
+    (own, first) = (netpbm.summary(survey.picture.shape), netpbm.summary(shape))
+    fail bad_input(name, "it's {own}, but the first frame is {first}")
+  }
+
+  survey
+}
+
+fn pack(folder: cli.File, output: cli.FileOrDash) fails Failure {
+  frames = folders.list(folder.path()) catch e { fail unreadable(e) }
+  for frame in frames { refuse_same_file(frame.path, output.path()) }
+  first = frames.first() else fail bad_input(folder.text(), "it has no .pgm, .ppm or .pnm frames")
+
+  var packer = Packer.new(first.name, read_frame(first, none))
+  for frame in frames[1..] { packer.add(frame.name, read_frame(frame, packer.shape())) }
+  file = packer.finish()
+  io.save_or_print(output.path(), add => add(file)) catch e { fail unwritable(e) }
+}
+
+fn read_shot_file(input: cli.FileOrDash) -> List<u8> fails Failure {
+  read_compressed(input.path(), :shot) catch e {
+    match e {
+      BadFile(reason) => fail bad_input(input.text(), reason.message)
+      io.Error(error) => fail unreadable(error)
+    }
+  }
+}
+
+fn list(input: cli.FileOrDash) fails Failure {
+  refuse_same_file(input.path(), none)
+  file = read_shot_file(input)
+  shot = Shot.read(file) catch e { fail bad_input(input.text(), e.message) }
+  io.with_stdout(add => {
+    add("{netpbm.summary(shot.shape)}\n")
+    for frame in shot.frames {
+      add(concat([if frame.content is :held { "held " } else { "new " }, frame.name, "\n"]))
+    }
+  }) catch e {
+    fail unwritable(e)
+  }
+}
+
 fn run(command: Command) fails Failure {
   match command {
     :encode(input, output) => encode(input, output)
     :decode(input, output, limits) => decode(input, output, limits.max_pixels)
+    :pack(folder, output) => pack(folder, output)
+    :list(input) => list(input)
   }
 }
 

@@ -212,3 +212,86 @@ test "if a rewrite keeps the file's time, each row that's saved is one that it h
     }
   })
 }
+
+const drawing = "P5\n3 2\n255\naabacb"
+const next_drawing = "P5\n3 2\n255\naabdcb"
+
+// Runs a test's commands on a machine with a folder of frames, s, and its shot, s.fcb.
+fn with_shot(scene: fn()) {
+  files: [(Str, [u8])] = [
+    ("s/m.08.pgm", drawing),
+    ("s/m.09.pgm", "P5 # again\n3 2\n255\naabacb"),
+    ("s/m.10.pgm", next_drawing),
+    ("s/m.11.pgm", drawing),
+    ("s/notes.txt", "no picture"),
+    ("s/.m.07.pgm", "no picture"),
+    ("s/old/m.01.pgm", "P5\n1 1\n255\nz"),
+    ("s/older.pgm/m.01.pgm", "P5\n1 1\n255\nz"),
+    ("out", "old"),
+  ]
+
+  scenarios.run(main, autostart: false, files: files, () => {
+    expect run_command("pack s s.fcb") == CommandResult {}
+    scene()
+  })
+}
+
+const listing = "P5 3 2 255\nnew m.08.pgm\nheld m.09.pgm\nnew m.10.pgm\nnew m.11.pgm\n"
+
+test "a shot lists its frames, from a file or from standard input" with scenarios {
+  with_shot(() => {
+    expect run_command("list s.fcb") == CommandResult { stdout: listing }
+    file = read_file_bytes("s.fcb") else panic("it was just saved")
+    expect run_command("list -", input: file) == CommandResult { stdout: listing }
+  })
+}
+
+test "packing names the first frame at fault, and leaves the output alone" with scenarios {
+  unlike = "but the first frame is P5 3 2 255"
+  faults: List<(Str, Text)> = [
+    ("P5\n3 2\n254\naabacb", "it's P5 3 2 254, {unlike}"),
+    ("P5\n2 2\n255\naaba", "it's P5 2 2 255, {unlike}"),
+    ("P5\n3 1\n255\naab", "it's P5 3 1 255, {unlike}"),
+    ("P6\n3 2\n255\nredredskyredinksky", "it's P6 3 2 255, {unlike}"),
+    ("P5\n3 2\n255\naab", "it's cut short"),
+  ]
+
+  with_shot(() => {
+    write_file("mixed/a.pgm", drawing)
+    write_file("mixed/b\u{7f}.pgm", drawing)
+    write_file("mixed/c.pgm", "P5\n2 3\n255\naabacb")
+    for (picture, reason) in faults {
+      write_file("mixed/b.pgm", picture)
+      for output in ["-", "out"] {
+        expect run_command("pack mixed {output}") == refusal(1, "mixed/b.pgm: {reason}")
+      }
+    }
+
+    write_file("mixed/b.pgm", drawing)
+    expect run_command("pack mixed out")
+      == refusal(1, `mixed/b\x7f.pgm: a frame's name has to be in UTF-8, with no control character`)
+    expect read_file("out") == "old"
+  })
+}
+
+test "packing needs a folder of frames that can be read, and another file to write" with scenarios {
+  with_shot(() => {
+    write_file("bare/notes.txt", drawing)
+    expect run_command("pack bare out") == refusal(1, "bare: it has no .pgm, .ppm or .pnm frames")
+    expect run_command("pack gone out") == refusal(2, "gone: no such file or folder")
+    expect run_command("pack s.fcb out").exit_code == 2
+    expect run_command("pack s gone/out") == refusal(3, "gone/out: no such file or folder")
+    expect run_command("pack s ./s/m.11.pgm")
+      == refusal(2, "./s/m.11.pgm: the output would replace the input")
+    expect read_file("s/m.11.pgm") == drawing
+
+    main_host().edit_disk(disk => { disk.denied = ["s/m.10.pgm"] })
+    expect run_command("pack s out") == refusal(2, "s/m.10.pgm: access is denied")
+    expect read_file("out") == "old"
+  })
+}
+
+test "whatever fails, the shot is the old file or the new one" with scenarios {
+  set_time_limit(120s)
+  with_shot(() => check_all_or_nothing("pack s out"))
+}

@@ -186,6 +186,9 @@ fn header(shape: Shape) -> Text {
   "P{Char(magic_digit(shape.channels))}\n{shape.width} {shape.height}\n{shape.max_sample}\n"
 }
 
+// The header's fields on one line.
+pub fn summary(shape: Shape) -> Text { header(shape).trim_end().replace("\n", " ") }
+
 // Takes bytes from `next` up to the one before the first pixel.
 fn read_header<E>(next: fn() -> u8 fails E) -> Shape {
   if next() != 'P' { fail BadPicture.not_netpbm }
