@@ -48,7 +48,8 @@ None.
   or a link that can't be read has exit code 2.
 - The control characters, which a frame's name may not have, are U+0000 to U+001F and U+007F to U+009F.
 - `unpack` refuses anything that has its folder's name, even an empty folder or a broken link, before it
-  reads the shot. It doesn't make the folders above.
+  reads the shot. It doesn't make the folders above. If another `unpack` is still making that folder, it
+  gives way, with exit code 3.
 - A shot is judged in the same order as a picture's file, and its list of frames counts as its header. It's
   refused if it has a name that `pack` wouldn't take, or names that are out of order.
 - One checksum covers a whole shot. If a frame's body is forged, and the checksum made right, only a

@@ -1,7 +1,10 @@
 // A shot as a folder, with a picture file for each frame.
+import file_trees
 import io
 import system
-import ./shot { is_picture_name }
+import ./netpbm
+import ./packing
+import ./shot { Shot, is_picture_name }
 
 // The name is the file's own bytes, which needn't be UTF-8.
 pub data FrameFile { name: List<u8>, path: Path }
@@ -29,4 +32,21 @@ fn leads_to_file(path: Path) -> Bool fails io.Error {
   // Links that go round in a circle are invalid.
   target = io.stat(path.any_links()) catch io.Error { reason: :invalid, .. } { none }
   target?.kind == :file
+}
+
+// Makes a new folder of the shot's frames, whole or not at all.
+pub fn save(folder: Path, shot: Shot) {
+  // A shot has its own rule for names, and the only limit on its size is the one on each frame.
+  options = system.TreeOptions {
+    max_total_bytes: Size.largest(),
+    max_entries: Size.largest(),
+    allow_control_chars: true,
+    mode: 0o666,
+  }
+
+  file_trees.save_tree_with(folder, options, (edit tree) => {
+    packing.each_picture(shot, (name, picture) => {
+      tree.add_file(system.decode_file_name(name), add => netpbm.write(picture, add))
+    })
+  })
 }

@@ -1,6 +1,8 @@
 // The command line. Exits with 1 for input that isn't what it should be, with 2 for a wrong command
 // or input that can't be read, and with 3 for output that can't be written.
 import cli
+import error
+import file_trees
 import io
 import system
 import ./borders
@@ -14,8 +16,13 @@ import ./row_runs
 import ./scanning { Survey }
 import ./shot { Shot, is_frame_name }
 
-// Files are only changed by replacing the output whole.
-claim never uses files except [files.read, io.save_or_print]
+// Files are only changed by replacing the output whole, or by making a new folder whole.
+claim never uses files except [
+  files.read,
+  io.save_or_print,
+  file_trees.save_tree_with,
+  file_trees.TreeWriter.add_file,
+]
 
 // Neither method begins on a picture that's over the limit that the command line gave.
 claim before row_runs.decode(_, shape) { is_allowed(shape) }
@@ -23,28 +30,41 @@ claim before borders.decode(_, shape) { is_allowed(shape) }
 
 spec fn is_allowed(shape: Shape) -> Bool {
   any cli.read<Options>(_, _, _, _, _) returned options {
-    options.command is :decode(_, _, limits) and is_within(shape, limits.max_pixels)
+    match options.command {
+      :decode(_, _, decoding) => is_within(shape, decoding.max_pixels)
+      :unpack(_, _, limits) => is_within(shape, limits.max_pixels)
+      else => false
+    }
   }
 }
 
 // Compresses flat color mattes without loss. For standard input or output, name the file -.
-// Decoding refuses a picture of more pixels than --max-pixels N (134217728 by default).
+// decode and unpack refuse a picture of more pixels than --max-pixels N (134217728 by default).
 data Options { command: Command }
 
 type Command =
   | encode(picture: cli.FileOrDash, compressed: cli.FileOrDash)  // compress a binary PGM or PPM
-  | decode(compressed: cli.FileOrDash, picture: cli.FileOrDash, Limits)  // get the picture back
+  | decode(compressed: cli.FileOrDash, picture: cli.FileOrDash, Decoding)  // get the picture back
   | pack(folder: cli.File, shot: cli.FileOrDash)  // compress a folder of frames into one file
+  | unpack(shot: cli.FileOrDash, folder: cli.File, Limits)  // get the frames back, in a new folder
   | list(shot: cli.FileOrDash)  // print a shot's kind and size, and its frames
 
-data Limits {
+data Decoding {
+  frame: cli.AnyText?,  // take the frame of this name from a shot
+
   // refuse a picture whose width times height is over N
+  max_pixels: PixelCount = default_max_pixels,
+}
+
+data Limits {
+  // refuse frames whose width times height is over N
   max_pixels: PixelCount = default_max_pixels,
 }
 
 type PixelCount = Int where it >= 1
 
 Options is cli.Cli { command as "COMMAND" }
+Decoding is cli.Cli { frame as "--frame NAME", max_pixels as "--max-pixels N" }
 Limits is cli.Cli { max_pixels as "--max-pixels N" }
 
 data Failure { exit_code: u8, message: Text }
@@ -163,6 +183,56 @@ fn read_shot_file(input: cli.FileOrDash) -> List<u8> fails Failure {
   }
 }
 
+fn admit_shot(input: cli.FileOrDash, file: [u8], max_pixels: Int) -> Shot fails Failure {
+  packing.admit(file, max_pixels) catch e {
+    match e {
+      BadFile(reason) => fail bad_input(input.text(), reason.message)
+      TooManyPixels(refusal) => fail bad_input(input.text(), over_limit(refusal.shape, max_pixels))
+    }
+  }
+}
+
+fn unpack(input: cli.FileOrDash, folder: cli.File, max_pixels: Int) fails Failure {
+  if io.exists(folder.path()) catch e { fail unwritable(e) } { fail taken(folder) }
+
+  file = read_shot_file(input)
+  shot = admit_shot(input, file, max_pixels)
+  folders.save(folder.path(), shot) catch e {
+    match e {
+      BadFile(reason) => fail bad_input(input.text(), reason.message)
+      error.Error(failure) => fail unsaved(folder, failure)
+    }
+  }
+}
+
+fn taken(folder: cli.File) -> Failure {
+  Failure { exit_code: 2, message: "{folder}: it already exists, and unpack makes a new folder" }
+}
+
+// Another program may have taken the folder's name meanwhile. The code is also "exists" if the disk
+// takes two frames' names for the same.
+fn unsaved(folder: cli.File, failure: error.Error) -> Failure {
+  is_taken =
+    failure.code == "exists" and (io.exists(folder.path()) catch e { return unwritable(e) })
+  if is_taken {
+    taken(folder)
+  } else {
+    Failure { exit_code: 3, message: "{folder}: {failure.reason}" }
+  }
+}
+
+fn decode_frame(input: cli.FileOrDash, name: Str, output: cli.FileOrDash, max_pixels: Int)
+    fails Failure {
+  refuse_same_file(input.path(), output.path())
+  file = read_shot_file(input)
+  shot = admit_shot(input, file, max_pixels)
+  index = shot.find(system.raw_name_bytes(name))
+    else fail bad_input(input.text(), "it has no frame named {name} (use list to see its frames)")
+
+  picture = packing.picture_at(shot, index) catch e { fail bad_input(input.text(), e.message) }
+  io.save_or_print(output.path(), add => netpbm.write(picture, add)) catch e { fail unwritable(e) }
+}
+
 fn list(input: cli.FileOrDash) fails Failure {
   refuse_same_file(input.path(), none)
   file = read_shot_file(input)
@@ -180,8 +250,12 @@ fn list(input: cli.FileOrDash) fails Failure {
 fn run(command: Command) fails Failure {
   match command {
     :encode(input, output) => encode(input, output)
-    :decode(input, output, limits) => decode(input, output, limits.max_pixels)
+    :decode(input, output, Decoding { frame, max_pixels }) => match frame {
+      some(name) => decode_frame(input, name.text(), output, max_pixels)
+      none => decode(input, output, max_pixels)
+    }
     :pack(folder, output) => pack(folder, output)
+    :unpack(input, folder, limits) => unpack(input, folder, limits.max_pixels)
     :list(input) => list(input)
   }
 }

@@ -4,6 +4,7 @@ import server/scenarios {
   CommandResult, check_all_or_nothing, check_concurrent, read_file, read_file_bytes, run_command,
   main_host, start_command, write_file,
 }
+import ./shot { Body, ShotWriter }
 
 const ring = "P5\n5 4\n255\n......###..#o#..###."
 
@@ -294,4 +295,123 @@ test "packing needs a folder of frames that can be read, and another file to wri
 test "whatever fails, the shot is the old file or the new one" with scenarios {
   set_time_limit(120s)
   with_shot(() => check_all_or_nothing("pack s out"))
+}
+
+fn files_in(folder: Path) -> List<(Text, Text)> {
+  io.list_names(folder).map(name => (copy name, io.read_text("{folder}/{name}")))
+}
+
+const all_frames: List<(Text, Text)> = [
+  ("m.08.pgm", drawing),
+  ("m.09.pgm", drawing),
+  ("m.10.pgm", next_drawing),
+  ("m.11.pgm", drawing),
+]
+
+test "frames come back under their names, together or alone" with scenarios {
+  with_shot(() => {
+    expect run_command("unpack --max-pixels 6 s.fcb back") == CommandResult {}
+    expect files_in("back") == all_frames
+    expect run_command("pack back again.fcb") == CommandResult {}
+    expect run_command("list again.fcb") == CommandResult { stdout: listing }
+    for (name, picture) in all_frames {
+      expect run_command("decode --frame {name} again.fcb -") == CommandResult { stdout: picture }
+    }
+  })
+}
+
+test "unpacking refuses a name that's taken, and leaves it alone" with scenarios {
+  with_shot(() => {
+    io.make_folders("empty")
+    for name in ["s", "empty", "out", "s.fcb", "."] {
+      expect run_command("unpack s.fcb {name}")
+        == refusal(2, "{name}: it already exists, and unpack makes a new folder")
+    }
+
+    expect read_file("out") == "old" and files_in("empty") == []
+    expect run_command("unpack s.fcb gone/back") == refusal(3, "gone/back: no such file or folder")
+  })
+}
+
+test "the limit on pixels holds for a shot's frames, and isn't for pack or list" with scenarios {
+  with_shot(() => {
+    for command in ["unpack", "decode --frame m.08.pgm"] {
+      expect run_command("{command} --max-pixels 5 s.fcb back") == too_large("s.fcb", "3 x 2", 5)
+    }
+
+    expect run_command("pack --max-pixels 6 s back").exit_code == 2
+    expect run_command("list --max-pixels 6 s.fcb").exit_code == 2
+    expect not io.exists("back")
+
+    var writer =
+      ShotWriter.new(Shape { width: 1, height: 134_217_729, channels: :color, max_sample: 9 })
+    writer.add("a.ppm", :whole(Body { method: :borders, bytes: [] }))
+    write_file("tall.fcb", writer.finish())
+    expect run_command("list tall.fcb") == CommandResult { stdout: "P6 1 134217729 9\nnew a.ppm\n" }
+    expect run_command("unpack tall.fcb back")
+      == too_large("tall.fcb", "1 x 134217729", 134_217_728)
+  })
+}
+
+test "the wrong name or kind of file is refused with what to use instead" with scenarios {
+  with_shot(() => {
+    expect run_command("decode --frame -m.pgm s.fcb out")
+      == refusal(1, "s.fcb: it has no frame named -m.pgm (use list to see its frames)")
+    expect run_command("decode s.fcb out")
+      == refusal(1, "s.fcb: it's a shot, so use unpack, or decode --frame NAME")
+    expect run_command("decode --frame m.08.pgm s.fcb s.fcb")
+      == refusal(2, "s.fcb: the output would replace the input")
+
+    expect run_command("encode s/m.08.pgm one") == CommandResult {}
+    for command in ["list one", "unpack one back", "decode --frame m.08.pgm one out"] {
+      expect run_command(command)
+        == refusal(1, "one: it's a single picture and not a shot, so use decode without --frame")
+    }
+
+    expect read_file("out") == "old" and not io.exists("back")
+  })
+}
+
+test "all three ways of reading refuse a shot that's damaged anywhere" with scenarios {
+  with_shot(() => {
+    file = read_file_bytes("s.fcb") else panic("it was just saved")
+    for at in 0..file.size {
+      var damaged = copy file
+      damaged[at] ^= 1
+      for command in ["list -", "unpack - back", "decode --frame m.08.pgm - -"] {
+        done = run_command(command, input: damaged)
+        expect done.exit_code == 1 and done.stdout == ""
+      }
+    }
+
+    expect not io.exists("back")
+  })
+}
+
+test "a forged last frame leaves no folder, or part of one" with scenarios {
+  with_shot(() => {
+    file = read_file_bytes("s.fcb") else panic("it was just saved")
+    shot = Shot.read(file)
+    var writer = ShotWriter.new(shot.shape)
+    for frame in shot.frames { writer.add(frame.name, frame.content) }
+    writer.add("z.pgm", :whole(Body { method: :borders, bytes: [] }))
+
+    before = io.list_names(".")
+    expect run_command("unpack - back", input: writer.finish())
+      == refusal(1, "-: its checksum is right, but it doesn't describe a shot")
+    expect io.list_names(".") == before
+  })
+}
+
+test "whatever fails, the folder is missing or whole" with scenarios {
+  set_time_limit(120s)
+  with_shot(() => check_all_or_nothing("unpack s.fcb back"))
+}
+
+test "of two shots that are unpacked to one name at once, one gets it" with scenarios {
+  set_time_limit(120s)
+  with_shot(() => {
+    expect run_command("pack s/old old.fcb") == CommandResult {}
+    check_concurrent("unpack s.fcb back", "unpack old.fcb back", busy: ["busy"])
+  })
 }

@@ -1,5 +1,6 @@
 """What the scripts share: the built program, $PROGRAM, and the makings of a picture file."""
 import os
+import pathlib
 import subprocess
 import time
 
@@ -33,3 +34,14 @@ def gray(width, height, pixels, max_sample=255):
 
 def color(width, height, pixels, max_sample=255):
     return b"P6\n%d %d\n%d\n" % (width, height, max_sample) + pixels
+
+
+def write_folder(folder, files):
+    """Makes a folder from its files' names, which are bytes, and their contents."""
+    os.mkdir(folder)
+    for name, contents in files.items():
+        pathlib.Path(folder, os.fsdecode(name)).write_bytes(contents)
+
+
+def read_folder(folder):
+    return {os.fsencode(path.name): path.read_bytes() for path in pathlib.Path(folder).iterdir()}

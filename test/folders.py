@@ -1,0 +1,82 @@
+#!/usr/bin/env python3
+"""Packs and unpacks real folders, with links and odd names, and unpacks shots with forged names."""
+import os
+import pathlib
+import subprocess
+import sys
+import zlib
+
+sys.dont_write_bytecode = True
+from mattes import attempt, gray, program, read_folder, write_folder
+
+PICTURE = gray(3, 2, b"aabacb")
+
+
+def check_refusal(exit_code, words, *arguments, **settings):
+    done = attempt(*arguments, **settings)
+    assert (done.returncode, done.stdout) == (exit_code, b"") and words in done.stderr, done
+
+
+def check_links():
+    write_folder("renders", {b"frame": PICTURE})
+    write_folder("linked", {b"a.pgm": PICTURE})
+    files = ["a.pgm", "../renders/frame", os.path.abspath("renders/frame")]
+    others = ["gone", "f.pgm", "../renders", "/dev/zero", "a.pgm/below"]
+    for name, target in zip("bcdefghi", files + others):
+        os.symlink(target, f"linked/{name}.pgm")
+    os.mkfifo("linked/pipe.pgm")
+    shot = program("pack", "linked", "-")
+    assert program("list", "-", data=shot) == b"P5 3 2 255\nnew a.pgm\nheld b.pgm\nheld c.pgm\nheld d.pgm\n"
+
+    os.symlink("linked/a.pgm", "soft")
+    os.link("linked/a.pgm", "hard")
+    for output in ["linked/a.pgm", "renders/frame", "soft", "hard", "- >> renders/frame"]:
+        done = subprocess.run(f'"$PROGRAM" pack linked {output}', shell=True, capture_output=True, timeout=60)
+        assert done.returncode == 2 and done.stderr.endswith(b"the output would replace the input\n"), done
+    assert pathlib.Path("hard").read_bytes() == pathlib.Path("renders/frame").read_bytes() == PICTURE
+
+    for taken in ["linked/e.pgm", "linked/e.pgm/", "linked/g.pgm", "linked/", "hard/"]:
+        check_refusal(2, b"already exists", "unpack", "-", taken, data=shot)
+
+
+def check_names():
+    stems = ["-", " a", "B", "a", "a\\b", "a\\..\\..\\b", "c:", "é", "e\u0301", "\u202e", "\uffff", "\U0001f600",
+             "\U0010fe80", "\U0010fe81", "\U0010fea0", "\U0010ffff", "x" * 251]
+    frames = {f"{stem}.pnm".encode(): gray(1, 1, bytes([i])) for i, stem in enumerate(stems)}
+    write_folder("odd", frames)
+    shot = program("pack", "odd/", "-")
+    assert program("list", "-", data=shot) == b"P5 1 1 255\n" + b"".join(b"new %s\n" % name for name in sorted(frames))
+    for name, picture in frames.items():
+        assert program("decode", "--frame", name, "-", "-", data=shot) == picture
+
+    for folder in ["back/", "./odd/../again", os.path.abspath("absolute"), "y" * 255]:
+        program("unpack", "-", folder, data=shot)
+        assert read_folder(folder) == frames
+    assert os.stat("back").st_mode == os.stat("odd").st_mode
+    assert os.stat("back/a.pnm").st_mode == os.stat("odd/a.pnm").st_mode
+
+    # By their bytes, the name that isn't UTF-8 comes before the bad picture.
+    write_folder("bad", {b"\xff.txt": b"", b"m\x80.pgm": PICTURE, "mé.pgm".encode(): b""})
+    check_refusal(1, b"m\\x{80}.pgm: a frame's name", "pack", "bad", "-")
+
+
+def forged(*names):
+    body = program("encode", "-", "-", data=PICTURE)
+    contents = [bytes([1, body[4], len(body) - 14]) + body[10:-4]] + [b"\0"] * len(names)
+    start = b"FCS\1" + body[5:10] + b"".join(bytes([len(name)]) + name + rest for name, rest in zip(names, contents))
+    return start + zlib.crc32(start).to_bytes(4, "little")
+
+
+def check_forged_names():
+    os.mkdir("empty")
+    for names in [[b"../a.pgm"], [b"a/../../a.pgm"], [os.path.abspath(b"empty/a.pgm")], [b"a/b.pgm"],
+                  [b"a.pgm", b"a.pgm"], [b"a.pgm", b"a.pgm\0.pgm"], [b"a.pgm", b"b.pgm", b"a.pgm"]]:
+        check_refusal(1, b"doesn't describe a shot", "unpack", "-", "empty/out", data=forged(*names))
+        assert os.listdir("empty") == []
+    program("unpack", "-", "empty/out", data=forged(b"a.pgm", b"b.pgm"))
+    assert read_folder("empty/out") == {b"a.pgm": PICTURE, b"b.pgm": PICTURE}
+
+
+check_forged_names()
+check_names()
+check_links()
