@@ -96,6 +96,21 @@ pub inline fn Runs.each<E>(self, visit: fn(Int, Int) fails E) {
   }
 }
 
+// How many of a strip's runs have been read, and how many of those were long.
+pub data Bookmark { run: Size = 0, long: Size = 0 }
+
+// Returns the next run's length and label.
+pub inline fn Runs.next(self, edit at: Bookmark, size: PixelSize) -> (u32, Label)? {
+  var length = u32(try @lengths.get(at.run))
+  if length == 0 {
+    length = try @long_lengths.get(at.long)
+    at.long += 1
+  }
+
+  at.run += 1
+  (length, @label(at.run - 1, size))
+}
+
 // Gathers a strip's runs. Their lengths and their labels may come at different times.
 pub type RunWriter { lengths: List<u8> = [], long_lengths: List<u32> = [], pixels: List<u8> = [] }
   claim @lengths.count_of(0) == @long_lengths.size
