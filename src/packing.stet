@@ -1,12 +1,22 @@
 // Chooses how each frame of a shot is stored, and builds the frames' pictures again.
 import ./arithmetic { Malformed }
 import ./container
-import ./container { BadFile, TooManyPixels }
-import ./matte { Matte, Shape }
+import ./container { BadFile, Method, TooManyPixels }
+import ./matte { Label, Matte, Shape }
+import ./patches
+import ./patches { patch_shape }
+import ./row_runs
 import ./scanning { Survey }
 import ./shot { Body, Content, Shot, ShotWriter }
 
-pub type Packer { writer: ShotWriter, last: Matte }
+// A frame that's taken alone needs the last whole drawing, and at most this many patches.
+const max_patches = 19
+
+pub type Packer {
+  writer: ShotWriter,
+  last: Matte,
+  patch_count: Int = 0,  // since the last whole drawing
+}
 
 // Begins with the first frame.
 pub fn Packer.new(name: [u8], take survey: Survey) -> Packer {
@@ -27,8 +37,32 @@ pub fn Packer.add(edit self, name: [u8], take survey: Survey) {
   }
 
   (method, bytes) = container.encode(survey)
-  @writer.add(name, :whole(Body { method, bytes }))
+  if @coded_patch(survey, method) is some(patch) and patch.bytes.size < bytes.size {
+    @writer.add(name, :patch(Body { method: patch.method, bytes: patch.bytes }, patch.clear))
+    @patch_count += 1
+  } else {
+    @writer.add(name, :whole(Body { method, bytes }))
+    @patch_count = 0
+  }
+
   @last = take survey.picture
+}
+
+data CodedPatch { method: Method, bytes: List<u8>, clear: Label }
+
+fn Packer.coded_patch(self, survey: Survey, whole_method: Method) -> CodedPatch? {
+  if @patch_count == max_patches { return none }
+  patch = try patches.between(@last, survey)
+  clear = patch.clear
+
+  // Speckle's borders take several times as long to decode as its row runs, so a patch of them
+  // could be much slower than the whole drawing.
+  (method, bytes) = match whole_method {
+    :borders => container.encode(patch.survey())
+    :row_runs => (Method.row_runs, row_runs.encode_all(patch.picture, patch.palette))
+  }
+
+  CodedPatch { method, bytes, clear }
 }
 
 pub fn Packer.finish(take self) -> List<u8> { (take @writer).finish() }
@@ -67,5 +101,9 @@ fn advance(edit picture: Matte, content: Content) fails Malformed {
   match content {
     :held => {}
     :whole(body) => picture = container.decode(body.method, picture.shape, body.bytes)
+    :patch(body, clear) => {
+      patch = container.decode(body.method, patch_shape(picture.shape), body.bytes)
+      picture = patches.apply(picture, patch, clear)
+    }
   }
 }

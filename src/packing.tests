@@ -1,4 +1,4 @@
-import ./pictures { Grid, Poster, Sketch, art, draw, pixels_of }
+import ./pictures { Grid, Poster, Sketch, art, draw, noise, pixels_of, survey_of }
 
 // What happens between one frame and the next.
 type Change = hold | go_back(u8) | pan(u8) | paste(Sketch, left: u8, top: u8)
@@ -83,4 +83,46 @@ test "the limit is on each frame, and comes after the checksum" {
   expect admit(file, max_pixels: 6).frames.size == 2
   expect admit(file, max_pixels: 5) fails TooManyPixels { .. }
   expect admit(file + [0], max_pixels: 5) fails :bad_checksum
+}
+
+test "every 20th drawing is whole, however long each is held" {
+  set = noise(60, 3, labels: 4)
+  shown = each(1, 3)
+  surveys = List.filled_by(50 * shown, i => {
+    draw(60, 3, (x, y) => if x == i / shown { 9 } else { set.at(x, y) }).survey()
+  })
+
+  expect_frames_come_back(surveys)
+  file = packed(surveys)
+  for i, frame in Shot.read(file).frames {
+    expect (frame.content is :whole(_)) == (i % (20 * shown) == 0)
+  }
+}
+
+test "a patch on speckle is stored as row runs, though its borders would be smaller" {
+  set = noise(100, 100, labels: 2)
+  after = draw(100, 100, (x, y) => if x * x + y * y < 1600 { 7 } else { set.at(x, y) })
+  surveys = [set.survey(), after.survey()]
+  patch = patches.between(surveys[0].picture, surveys[1]) else panic("most of it is still")
+  expect container.encode(patch.survey()).0 == :borders
+
+  file = packed(surveys)
+  expect Shot.read(file).frames[1].content is :patch(Body { method: :row_runs, .. }, _)
+  expect_frames_come_back(surveys)
+}
+
+test "a forged shot is refused, or gives whole pictures" (film: Film, at: u16, byte: u8) {
+  var file = packed(film.surveys())
+  file.truncate(file.size - container.checksum_size)
+  file[file.size - 1 - Int(at) % file.size] = byte
+  container.put_checksum(edit file)
+
+  shot = admit(file, max_pixels: 100_000) catch _ { return }
+  each_picture(shot, (_, picture) => {
+    expect (survey_of(shot.shape, pixels_of(picture)) catch _ {
+      panic("a sample is too large")
+    }).picture == picture
+  }) catch e {
+    expect e == :malformed_shot
+  }
 }

@@ -7,7 +7,7 @@ import ./palette { Finder, Palette, TooManyLabels }
 import ./scanning { Survey }
 import ./spans { combined, each_edge, each_row }
 
-pub data Patch { survey: Survey, clear: Label }
+pub data Patch { picture: Matte, palette: Palette, clear: Label }
 
 // A drawing may use every label that its own pixels can hold, so a patch has the widest kind.
 pub fn patch_shape(drawing: Shape) -> Shape {
@@ -20,7 +20,7 @@ pub fn between(before: Matte, after: Survey) -> Patch? {
   finder = Finder.new(after.palette)
   {
     census = Census.of(before, after, finder)
-    if 4 * census.most_in_patch() >= 3 * census.in_drawing { return none }
+    if 3 * census.most_in_patch() >= 2 * census.in_drawing { return none }
     cut(before, after, finder, census)
   } catch e {
     match e {
@@ -79,28 +79,38 @@ fn Census.of(before: Matte, after: Survey, finder: Finder) -> Census fails Malfo
 fn cut(before: Matte, after: Survey, finder: Finder, census: Census) -> Patch
     fails Malformed | TooManyLabels {
   (shape, clear) = (patch_shape(before.shape), first_unused(after.palette))
-  var cracks = CrackMap.new(shape), used = List<Label>()
 
   // The clear label has the index after the palette's last.
-  var is_used = List.filled(census.labels.size + 1, false)
-  picture = combined(
-    before,
-    after.picture,
-    shape,
-    (was, label) => {
-      own = finder.index_of(after.palette, label)
-      is_clear = label == was and census.labels[own].is_left_clear()
-      (index, shown) = if is_clear { (census.labels.size, clear) } else { (own, label) }
-      if not is_used[index] { used.push(shown) }
-      is_used[index] = true
-      shown
-    },
-    (y, above, row) => each_edge(above, row, edge => {
-      for x in edge.x..edge.x + edge.length { cracks.add_crack(Vertex { x, y }, edge.direction) }
-    }),
-  )
+  var is_used = List.filled(census.labels.size + 1, false), used = List<Label>()
+  picture = combined(before, after.picture, shape, (was, label) => {
+    own = finder.index_of(after.palette, label)
+    is_clear = label == was and census.labels[own].is_left_clear()
+    (index, shown) = if is_clear { (census.labels.size, clear) } else { (own, label) }
+    if not is_used[index] { used.push(shown) }
+    is_used[index] = true
+    shown
+  })
 
-  Patch { survey: Survey { picture, cracks, palette: Palette.of(used) }, clear }
+  Patch { picture, palette: Palette.of(used), clear }
+}
+
+// Finds the patch's cracks from its runs.
+pub fn Patch.survey(take self) -> Survey {
+  var cracks = CrackMap.new(@picture.shape)
+  each_row(
+    @picture,
+    @picture,
+    (label, _) => label,
+    (y, above, row) => {
+      each_edge(above, row, edge => {
+        for x in edge.x..edge.x + edge.length { cracks.add_crack(Vertex { x, y }, edge.direction) }
+      })
+    },
+  ) catch _ {
+    panic("a patch's runs fill its rows")
+  }
+
+  Survey { picture: take @picture, cracks, palette: take @palette }
 }
 
 fn first_unused(palette: Palette) -> Label {
@@ -120,11 +130,5 @@ pub fn apply(before: Matte, patch: Matte, clear: Label) -> Matte fails Malformed
     }
   }
 
-  combined(
-    before,
-    patch,
-    before.shape,
-    (was, label) => if label == clear { was } else { label },
-    (_, _, _) => {},
-  )
+  combined(before, patch, before.shape, (was, label) => if label == clear { was } else { label })
 }

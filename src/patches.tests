@@ -11,8 +11,8 @@ fn any_patch(before: Grid, after: Grid) -> Patch {
 // Each word is a row, and a dot is a clear pixel.
 fn Patch.art(self) -> Text {
   var text = ""
-  for i, pixel in pixels_of(@survey.picture).chunks(6).list() {
-    if i > 0 and i % @survey.picture.shape.width == 0 { text.push(' ') }
+  for i, pixel in pixels_of(@picture).chunks(6).list() {
+    if i > 0 and i % @picture.shape.width == 0 { text.push(' ') }
     text.push_char(if pixel[5] == @clear { '.' } else { Char(pixel[5]) })
   }
 
@@ -38,12 +38,12 @@ fn Pair.grids(self) -> (Grid, Grid) {
 test "a patch turns one drawing into the next" (pair: Pair) {
   (before, after) = pair.grids()
   patch = any_patch(before, after)
-  expect apply(before.survey().picture, patch.survey.picture, patch.clear) == after.survey().picture
+  expect apply(before.survey().picture, patch.picture, patch.clear) == after.survey().picture
 }
 
 test "a patch is coded just as a picture of its pixels would be" (pair: Pair) {
   (before, after) = pair.grids()
-  survey = any_patch(before, after).survey
+  survey = any_patch(before, after).survey()
   scanned = survey_of(survey.picture.shape, pixels_of(survey.picture))
   expect survey.picture == scanned.picture and count_cracks(survey) == count_cracks(scanned)
   expect container.compress(survey) == container.compress(scanned)
@@ -54,7 +54,7 @@ test "the census has the drawing's cracks, and at least the patch's" (pair: Pair
   survey = after.survey()
   census = Census.of(before.survey().picture, survey, Finder.new(survey.palette))
   expect census.in_drawing == count_cracks(survey)
-  expect census.most_in_patch() >= count_cracks(any_patch(before, after).survey)
+  expect census.most_in_patch() >= count_cracks(any_patch(before, after).survey())
 }
 
 test "the set is left clear, and a character that has moved is painted whole" {
@@ -69,10 +69,10 @@ test "there's a clear label even if the changes use all 256" {
   after = draw(256, 8, (x, y) => if y == 0 { x } else { before.at(x, y) })
   patch = any_patch(before, after)
   expect patch.clear == 256
-  expect apply(before.survey().picture, patch.survey.picture, 256) == after.survey().picture
+  expect apply(before.survey().picture, patch.picture, 256) == after.survey().picture
 
   // With another label as the clear one, 256 would have to go in a pixel of one byte.
-  expect apply(before.survey().picture, patch.survey.picture, 257) fails Malformed {}
+  expect apply(before.survey().picture, patch.picture, 257) fails Malformed {}
 }
 
 test "no patch is made if everything has changed" {

@@ -160,6 +160,11 @@ pub fn RowCoder.finish(take self, picture: Matte, palette: Palette, max_size: In
   none
 }
 
+pub fn encode_all(picture: Matte, palette: Palette) -> List<u8> {
+  RowCoder.new(picture, palette).finish(picture, palette, Int.max_value())
+    else panic("there's no limit")
+}
+
 pub fn decode(input: [u8], shape: Shape) -> Matte fails Malformed {
   spec size = shape.pixel_size()
   claim never panics except [count_is_full]

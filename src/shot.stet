@@ -10,22 +10,25 @@
 // A frame is:
 //
 //   a varint   the length of its name, and then the name
-//   1 byte     0 if it's held, and then there's no more, or 1 if it's whole
+//   1 byte     0 if it's held, and then there's no more, 1 if it's whole, or 2 if it's a patch
+//   a varint   for a patch only, its clear label
 //   1 byte     the method, as in a picture's file
 //   a varint   the length of its body, and then the body, as in a picture's file
 import leb128
 import ./container
 import ./container { BadFile, Method }
-import ./matte { Shape }
+import ./matte { Label, Shape }
 
 pub data Body { method: Method, bytes: [u8] }
 
 pub type Content =
   | held  // the same pixels as the frame before
   | whole(Body)
+  | patch(Body, clear: Label)  // laid over the frame before
 
 const held_code = 0
 const whole_code = 1
+const patch_code = 2
 
 pub data Frame { name: [u8], content: Content }
 
@@ -70,6 +73,10 @@ fn read_content(bytes: [u8], edit at: Int) -> Content? {
   match try read_byte(bytes, edit at) {
     shot.held_code => :held
     shot.whole_code => :whole(try read_body(bytes, edit at))
+    shot.patch_code => {
+      clear = try Label.of(try leb128.read(bytes, edit at))
+      :patch(try read_body(bytes, edit at), clear)
+    }
     else => none
   }
 }
@@ -108,6 +115,11 @@ pub fn ShotWriter.add(edit self, name: [u8], content: Content) {
     :held => @file.push(held_code)
     :whole(body) => {
       @file.push(whole_code)
+      put_body(edit @file, body)
+    }
+    :patch(body, clear) => {
+      @file.push(patch_code)
+      leb128.put(edit @file, u64(clear))
       put_body(edit @file, body)
     }
   }

@@ -29,12 +29,13 @@ test "the layout, worked by hand" {
   ]))
 }
 
-type Entry = held | whole(Method, List<u8>)
+type Entry = held | whole(Method, List<u8>) | patch(Method, List<u8>, Label)
 
 fn Entry.content(self) -> Content {
   match self {
     :held => :held
     :whole(method, bytes) => :whole(Body { method, bytes })
+    :patch(method, bytes, clear) => :patch(Body { method, bytes }, clear)
   }
 }
 
@@ -96,7 +97,15 @@ test "a shot has to begin with a whole frame, and end where a frame does" {
   expect Shot.read(with_checksum(named + [1, 0, 1, 7])).frames.size == 1
   expect Shot.read(with_checksum(start)) fails :malformed_shot
 
-  contents: List<List<u8>> = [[], [0], [9], [1, 2, 1, 7], [1, 0, 2, 7], [1, 0, 1, 7, 0]]
+  contents: List<List<u8>> = [
+    [],
+    [0],
+    [2, 0, 0, 1, 7],
+    [9],
+    [1, 2, 1, 7],
+    [1, 0, 2, 7],
+    [1, 0, 1, 7, 0],
+  ]
   for content in contents {
     expect Shot.read(with_checksum(named + content)) fails :malformed_shot
   }

@@ -17,8 +17,8 @@ pub inline fn each_row(
   var above = List<Span>(), row = List<Span>()
   (width, a_size, b_size) = (one.shape.width, one.shape.pixel_size(), other.shape.pixel_size())
   for strip in 0..one.shape.strip_count() {
-    (some(ones), some(others)) = (one.strips.get(strip), other.strips.get(strip))
-      else fail Malformed {}
+    ones = one.strips.get(strip) else fail Malformed {}
+    others = other.strips.get(strip) else fail Malformed {}
     var a = Cursor {}, b = Cursor {}
     (top, bottom) = one.shape.rows_of(strip)
     for y in top..bottom {
@@ -53,20 +53,18 @@ inline fn Cursor.advance(edit self, runs: Runs, size: PixelSize, width: Side) fa
   (@end, @label) = (@end + length, label)
 }
 
-// Like `each_row`, and returns the picture that has those values as its labels.
+// Returns the picture that has the values of `each_row` as its labels.
 pub inline fn combined(
   one: Matte,
   other: Matte,
   shape: Shape,
   combine: fn(Label, Label) -> Label,
-  visit: fn(Int, [Span], [Span]),
 ) -> Matte fails Malformed {
   var writer = RunWriter.new(), strips = List<Runs>()
   size = shape.pixel_size()
-  each_row(one, other, combine, (y, above, row) => {
+  each_row(one, other, combine, (y, _, row) => {
     for span in row { writer.add(span.length, span.value, size) }
     if (y + 1) % strip_height == 0 or y + 1 == shape.height { strips.push(writer.finish()) }
-    visit(y, above, row)
   })
 
   Matte { shape, strips }
