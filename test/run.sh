@@ -65,3 +65,6 @@ golden=$(dirname "$0")/golden
 expect_text sum '2755964492 230415'
 "$PROGRAM" decode "$golden/speckle.fcb" - | cksum > sum
 expect_text sum '3986014239 3613'
+"$PROGRAM" unpack "$golden/shot.fcb" shot
+cat shot/m.000[0-5].pnm | cksum > sum
+expect_text sum '699928621 31182'
