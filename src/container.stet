@@ -162,9 +162,14 @@ pub spec fn unwrapped(file: [u8]) -> (Method, Shape, [u8])? {
   read_header(checked_contents(file, :picture) catch _ { return none })
 }
 
+pub spec fn file_size(shape: Shape, body: [u8]) -> Int {
+  signature_size + 1 + shape_bytes(shape).size + body.size + checksum_size
+}
+
 pub fn wrap(method: Method, shape: Shape, body: [u8]) -> List<u8> {
   // The checksum is right, and the method, the shape and the body all come back.
   claim unwrapped(result) == (method, shape, body)
+  claim result.size == file_size(shape, body)
 
   var file = signature(:picture)
   file.push(method.code)
@@ -227,6 +232,7 @@ pub fn checked_contents(file: [u8], kind: Kind) -> [u8] fails BadFile {
 }
 
 pub fn decode(method: Method, shape: Shape, body: [u8]) -> Matte fails Malformed {
+  claim if succeeds { result.shape == shape and result.can_be_painted() }
   claim if method is :row_runs and is_well_formed(body, shape) {
     succeeds and describes(body, shape, result)
   }

@@ -4,7 +4,8 @@ import io
 import system
 import ./netpbm
 import ./packing
-import ./shot { Shot, is_picture_name }
+import ./shot { Shot, is_picture_name, stays_in_folder }
+import ./matte { Matte }
 
 // The name is the file's own bytes, which needn't be UTF-8.
 pub data FrameFile { name: List<u8>, path: Path }
@@ -36,6 +37,8 @@ fn leads_to_file(path: Path) -> Bool fails io.Error {
 
 // Makes a new folder of the shot's frames, whole or not at all.
 pub fn save(folder: Path, shot: Shot) {
+  claim if succeeds { file_trees.save_tree_with(folder, _, _) returned _ }
+
   // A shot has its own rule for names, and the only limit on its size is the one on each frame.
   options = system.TreeOptions {
     max_total_bytes: Size.largest(),
@@ -45,8 +48,17 @@ pub fn save(folder: Path, shot: Shot) {
   }
 
   file_trees.save_tree_with(folder, options, (edit tree) => {
-    packing.each_picture(shot, (name, picture) => {
-      tree.add_file(system.decode_file_name(name), add => netpbm.write(picture, add))
-    })
+    packing.each_picture(shot, (name, picture) => add_frame(edit tree, name, picture))
   })
+}
+
+fn add_frame(edit tree: file_trees.TreeWriter, name: [u8], picture: Matte) {
+  proved require picture.can_be_painted(), stays_in_folder(name)
+
+  // The file gets exactly the bytes of the name.
+  claim before file_trees.TreeWriter.add_file(_, given, _, _) {
+    system.raw_name_bytes(given) == name
+  }
+
+  tree.add_file(system.decode_file_name(name), add => netpbm.write(picture, add))
 }

@@ -164,6 +164,15 @@ fn read_frame(frame: FrameFile, wanted: Shape?) -> Survey fails Failure {
 }
 
 fn pack(folder: cli.File, output: cli.FileOrDash) fails Failure {
+  claim before io.save_or_print(path, _) {
+    path == output.path()
+      and refuse_same_file never failed
+      and read_frame never failed
+      and Packer.finish returned _
+  }
+
+  claim if succeeds { io.save_or_print returned _ }
+
   frames = folders.list(folder.path()) catch e { fail unreadable(e) }
   for frame in frames { refuse_same_file(frame.path, output.path()) }
   first = frames.first() else fail bad_input(folder.text(), "it has no .pgm, .ppm or .pnm frames")
@@ -193,6 +202,14 @@ fn admit_shot(input: cli.FileOrDash, file: [u8], max_pixels: Int) -> Shot fails 
 }
 
 fn unpack(input: cli.FileOrDash, folder: cli.File, max_pixels: Int) fails Failure {
+  claim before folders.save(path, _) {
+    path == folder.path()
+      and read_compressed(input.path(), :shot) returned _
+      and packing.admit returned _
+  }
+
+  claim if succeeds { folders.save returned _ }
+
   if io.exists(folder.path()) catch e { fail unwritable(e) } { fail taken(folder) }
 
   file = read_shot_file(input)
@@ -223,6 +240,15 @@ fn unsaved(folder: cli.File, failure: error.Error) -> Failure {
 
 fn decode_frame(input: cli.FileOrDash, name: Str, output: cli.FileOrDash, max_pixels: Int)
     fails Failure {
+  claim before io.save_or_print(path, _) {
+    path == output.path()
+      and refuse_same_file(input.path(), output.path()) returned _
+      and read_compressed(input.path(), :shot) returned _
+      and packing.picture_at returned _
+  }
+
+  claim if succeeds { io.save_or_print returned _ }
+
   refuse_same_file(input.path(), output.path())
   file = read_shot_file(input)
   shot = admit_shot(input, file, max_pixels)

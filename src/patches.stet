@@ -103,7 +103,11 @@ pub fn Patch.survey(take self) -> Survey {
     (label, _) => label,
     (y, above, row) => {
       each_edge(above, row, edge => {
-        for x in edge.x..edge.x + edge.length { cracks.add_crack(Vertex { x, y }, edge.direction) }
+        for x in edge.x..edge.x + edge.length {
+          from = Vertex { x, y }
+          cracks.add_own(cracks.make_tile(from), from, edge.direction.bit)
+          _ = cracks.make_tile(from.step(edge.direction))  // The walk marks both ends of a crack.
+        }
       })
     },
   ) catch _ {
@@ -123,12 +127,9 @@ fn first_unused(palette: Palette) -> Label {
 
 // Fails if the patch has a label that the drawing's pixels can't hold.
 pub fn apply(before: Matte, patch: Matte, clear: Label) -> Matte fails Malformed {
-  for runs in patch.strips {
-    for run in 0..runs.count() {
-      label = runs.label(run, patch.shape.pixel_size())
-      if label != clear and not before.shape.allows(label) { fail Malformed {} }
-    }
-  }
+  proved require before.can_be_painted(), patch.can_be_painted()
+  claim never panics
+  claim if succeeds { result.shape == before.shape and result.can_be_painted() }
 
   combined(before, patch, before.shape, (was, label) => if label == clear { was } else { label })
 }

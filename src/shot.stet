@@ -33,6 +33,17 @@ const patch_code = 2
 pub data Frame { name: [u8], content: Content }
 
 pub type Shot { pub readonly shape: Shape, pub readonly frames: List<Frame> }
+  claim @frames.size > 0, @frames[0].content is :whole(_)
+
+  // However its file was forged, no frame's name leads out of a folder, or is another frame's.
+  claim every frame in @frames { stays_in_folder(frame.name) }
+  claim every j in 0..@frames.size {
+    every i in 0..j { @frames[i].name != @frames[j].name }
+  }
+
+pub spec fn stays_in_folder(name: [u8]) -> Bool {
+  name.size > 0 and name[0] != '.' and every byte in name { byte != '/' and byte != 0 }
+}
 
 // Whether a file of this name is meant as a frame.
 pub fn is_picture_name(name: [u8]) -> Bool {
@@ -42,12 +53,14 @@ pub fn is_picture_name(name: [u8]) -> Bool {
 
 // Whether a shot can have a frame of this name.
 pub fn is_frame_name(name: [u8]) -> Bool {
+  claim if result { stays_in_folder(name) }
+
   is_picture_name(name) and not name.has('/') and is_printable(name)
 }
 
 fn is_printable(name: [u8]) -> Bool {
   text = name.utf8() else return false
-  not text.chars.any(char => Int(char) is 0..=0x1f | 0x7f..=0x9f)
+  name.all(byte => byte >= ' ') and not text.chars.any(char => Int(char) is 0x7f..=0x9f)
 }
 
 // Judges all but the frames' bodies.
@@ -60,6 +73,11 @@ pub fn Shot.read(file: [u8]) -> Shot fails BadFile {
 fn read_frames(bytes: [u8]) -> List<Frame>? {
   var frames = List<Frame>(), at = 0
   while at < bytes.size {
+    invariant every frame in frames { stays_in_folder(frame.name) }
+    invariant every j in 0..frames.size {
+      every i in 0..j { frames[i].name < frames[j].name }
+    }
+
     name = try read_counted(bytes, edit at)
     if not is_frame_name(name) { return none }
     if frames.last() is some(before) and before.name >= name { return none }
@@ -103,6 +121,8 @@ pub fn Shot.find(self, name: [u8]) -> Int? { @frames.find_where(frame => frame.n
 
 pub type ShotWriter { file: List<u8> }
 
+pub spec fn ShotWriter.size(self) -> Int { @file.size + container.checksum_size }
+
 pub fn ShotWriter.new(shape: Shape) -> ShotWriter {
   var file = container.signature(:shot)
   container.put_shape(edit file, shape)
@@ -126,6 +146,8 @@ pub fn ShotWriter.add(edit self, name: [u8], content: Content) {
 }
 
 pub fn ShotWriter.finish(take self) -> List<u8> {
+  claim result.size == (old self).size()
+
   container.put_checksum(edit @file)
   take @file
 }
@@ -136,6 +158,8 @@ fn put_body(edit file: List<u8>, body: Body) {
 }
 
 fn put_counted(edit file: List<u8>, bytes: [u8]) {
+  claim file.size <= old file.size + bytes.size + if bytes.size < 1 << 28 { 4 } else { 9 }
+
   leb128.put(edit file, u64(bytes.size))
   file.extend(bytes)
 }

@@ -12,7 +12,7 @@ pub inline fn each_row(
   one: Matte,
   other: Matte,
   combine: fn(Label, Label) -> Label,
-  visit: fn(Int, [Span], [Span]),
+  visit: fn(Int, [Span], [Span]) fails Malformed,
 ) fails Malformed {
   var above = List<Span>(), row = List<Span>()
   (width, a_size, b_size) = (one.shape.width, one.shape.pixel_size(), other.shape.pixel_size())
@@ -53,7 +53,8 @@ inline fn Cursor.advance(edit self, runs: Runs, size: PixelSize, width: Side) fa
   (@end, @label) = (@end + length, label)
 }
 
-// Returns the picture that has the values of `each_row` as its labels.
+// Returns the picture that has the values of `each_row` as its labels. Fails if its pixels can't
+// hold one.
 pub inline fn combined(
   one: Matte,
   other: Matte,
@@ -63,7 +64,15 @@ pub inline fn combined(
   var writer = RunWriter.new(), strips = List<Runs>()
   size = shape.pixel_size()
   each_row(one, other, combine, (y, _, row) => {
-    for span in row { writer.add(span.length, span.value, size) }
+    invariant writer.has_labels_of(size), every runs in strips { runs.has_labels_of(size) }
+
+    for span in row {
+      invariant writer.has_labels_of(size)
+
+      if not shape.allows(span.value) { fail Malformed {} }
+      writer.add(span.length, span.value, size)
+    }
+
     if (y + 1) % strip_height == 0 or y + 1 == shape.height { strips.push(writer.finish()) }
   })
 
