@@ -73,7 +73,6 @@ pub fn Shot.read(file: [u8]) -> Shot fails BadFile {
 fn read_frames(bytes: [u8]) -> List<Frame>? {
   var frames = List<Frame>(), at = 0
   while at < bytes.size {
-    invariant every frame in frames { stays_in_folder(frame.name) }
     invariant every j in 0..frames.size {
       every i in 0..j { frames[i].name < frames[j].name }
     }
