@@ -10,15 +10,15 @@ import sys
 import tempfile
 import zlib
 
-BYTES_PER_PIXEL, FIXED_BYTES = 115, 30_000_000
+BYTES_PER_PIXEL, SHOT_BYTES_PER_PIXEL, FIXED_BYTES = 115, 130, 30_000_000
 
 
-def decode(file, pixels):
+def decode(file, pixels, *options):
     """Returns the exit code, and the peak memory in bytes."""
     with tempfile.TemporaryFile() as source:
         source.write(file)
         source.seek(0)
-        child = subprocess.Popen([program, "decode", "--max-pixels", str(pixels), "-", "-"],
+        child = subprocess.Popen([program, "decode", "--max-pixels", str(pixels), *options, "-", "-"],
                                  stdin=source, stdout=subprocess.DEVNULL, stderr=subprocess.DEVNULL)
         _, status, usage = os.wait4(child.pid, 0)
     return os.waitstatus_to_exitcode(status), usage.ru_maxrss * 1024
@@ -27,6 +27,18 @@ def decode(file, pixels):
 def with_extra_byte(file):
     """No forgery gets further, since this one isn't noticed until the whole picture has been built."""
     start = file[:-4] + b"\0"
+    return start + zlib.crc32(start).to_bytes(4, "little")
+
+
+def varint(number):
+    return bytes([number]) if number < 128 else bytes([number % 128 + 128]) + varint(number // 128)
+
+
+def as_shot(file, width, height):
+    """The picture, and then the same body as three patches, none of whose pixels is clear."""
+    end = 6 + len(varint(width) + varint(height) + varint(65535))
+    body = file[4:5] + varint(len(file) - end - 4) + file[end:-4]
+    start = b"FCS\1" + file[5:end] + b"\5a.ppm\1" + body + b"".join(b"\5%c.ppm\2\2" % stem + body for stem in b"bcd")
     return start + zlib.crc32(start).to_bytes(4, "little")
 
 
@@ -39,6 +51,12 @@ def check(method, width, height):
               f"or {peak / pixels:.1f} bytes a pixel", flush=True)
         assert code == expected_code, f"the exit code is {code}"
         assert peak <= BYTES_PER_PIXEL * pixels + FIXED_BYTES + len(file), "README.md gives too little"
+
+    shot = as_shot(valid, width, height)
+    code, peak = decode(shot, pixels, "--frame", "d.ppm")
+    print(f"  as a shot: {len(shot):,} bytes take {peak / 1e6:,.0f} MB, or {peak / pixels:.1f} bytes a pixel", flush=True)
+    assert code == 0, f"the exit code is {code}"
+    assert peak <= SHOT_BYTES_PER_PIXEL * pixels + FIXED_BYTES + len(shot), "README.md gives too little"
 
 
 program, costly, *rest = sys.argv[1:]
