@@ -47,5 +47,5 @@ def retouched(rng):
 check("still set", still(1920, 1080, 24), max_share=1 / 3)
 check("pan", pan(1920, 1080, 6), shown=2)
 check("500 frames", still(160, 90, 250), shown=2, max_share=1 / 3)
-for seed in range(*map(int, os.environ.get("SEEDS", "0:10").split(":"))):
+for seed in range(*map(int, os.environ.get("SEEDS", "0:12").split(":"))):
     check(f"mural {seed}", itertools.islice(retouched(random.Random(seed)), 5))
