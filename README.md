@@ -19,6 +19,24 @@ is over 134,217,728 pixels, with exit code 1. That admits a 16K frame, and a col
 `fcb decode --max-pixels N COMPRESSED PICTURE` sets another limit, from 1 to 9,223,372,036,854,775,807.
 `encode` has no such limit. A file within the limit can still be costly: see "Choosing a limit" below.
 
+## Shots
+    ./fcb pack frames shot.fcb
+    ./fcb list shot.fcb                                # P5 3840 2160 255, then "new NAME" or "held NAME"
+    ./fcb decode --frame m.0007.pgm shot.fcb one.pgm
+    ./fcb unpack shot.fcb back
+
+The frames are the files in the folder, or links to files, whose names end in `.pgm`, `.ppm` or `.pnm` and
+don't begin with a dot, in the order of their names' bytes. They all need the same kind, size and maximum
+sample, and names in UTF-8 with no control character. The shot may be `-`. `unpack` makes a new folder,
+whole or not at all, and its exit code is 2 if that already exists. `--max-pixels` limits each frame for
+`decode` and `unpack`. `list` builds no picture, and has no limit.
+
+A frame with the same pixels as the one before is *held*, and costs its name and two or three bytes. Any
+other is a drawing, and is stored whole, or as a *patch* that's laid over the one before and is clear where
+the set stays still. A patch is tried if it's sure to have under two thirds of the drawing's length of
+borders, and kept if it's smaller. At least every 20th drawing is whole, so one frame never needs more than
+20 to be decoded. Nothing follows motion, so the drawings of a pan take as much as they do apart.
+
 ## Sizes and times
 No studio's mattes were at hand, so all of these pictures are drawn by scripts. Times are for four
 cores. Set `STET_CORES=1` to use one, which gives the same bytes.
@@ -49,6 +67,22 @@ since each turn of a border has to be decoded before the next can be predicted.
 | 8K of 16-bit object numbers | 66 MB | 94 kB | 87 ms, 25 MB | 157 ms, 17 MB |
 | 4K dissolve | 8.3 MB | 1.3 MB | 570 ms, 41 MB | 280 ms, 12 MB |
 
+These shots are 4K, with five characters before an inked set, and two of them move. In the pan, the set
+moves too. In brackets are the figures for a file and a command for each frame.
+
+    python3 test/films.py still 3840 2160 24 still    # or pan
+    python3 slow/time_pack.py ./fcb still
+
+| Shot | Size | Pack | Unpack | Slowest frame alone |
+|-|-:|-:|-:|-:|
+| Still set, 24 drawings | 68 kB (243 kB) | 0.29 s (0.29 s) | 0.22 s (0.56 s) | 64 ms (23 ms) |
+| The same, each shown twice | 68 kB (485 kB) | 0.30 s (0.57 s) | 0.51 s (1.03 s) | 67 ms (21 ms) |
+| Still set, 500 drawings | 1.4 MB (5.1 MB) | 5.8 s (6.7 s) | 9.2 s (12.5 s) | 96 ms (25 ms) |
+| Pan, 24 drawings | 240 kB (240 kB) | 0.20 s (0.25 s) | 0.34 s (0.46 s) | 27 ms (19 ms) |
+
+None of those takes over 25 MB. The slowest shots found are speckle or dither of which about half moves.
+They take up to twice as long to pack as their frames do to encode, and one frame as long as 25 apart.
+
 Memory follows the number of runs and the length of the borders, and not the area. 8K of noise takes 280
 MB to encode. Noise in full color is the slowest case: it grows by 5 to 10%, and 4K of it takes over 20 s
 and about 500 MB each way. A single row or column of noise takes 75 to 100 bytes for each pixel.
@@ -60,7 +94,8 @@ bits, as are the runs that a strip's borders enclose, and a file with more of ei
 ## Choosing a limit
 The most that any file, valid or forged, has been made to take is **115 bytes for each pixel**, plus 30 MB
 and the file's own length. So for N, divide the memory that you can spare by 115: 4 GB allows about
-34,000,000 pixels, and the default calls for 16 GB. This is measured, and not proved.
+34,000,000 pixels, and the default calls for 16 GB. This is measured, and not proved. A shot also
+keeps the frame before, so allow **130 bytes for each pixel** of one frame, and 100 bytes a frame for their list.
 
 The costliest files known are checkerboards in 16-bit color, whose palettes list a label for every pixel.
 The worst is two rows high, with just over a power of two of pixels. A forgery that's only noticed at its
@@ -76,7 +111,8 @@ last byte takes as much as the valid file.
 | 134,217,728 × 1, the same | row runs | 4.8 kB | 5.1 GB | 38 B | 7 s |
 
 More address space is reserved than is used. If that's what you limit, as `ulimit -v` does, allow 210 bytes
-for each pixel, plus 1 GB and twice the file's length. To measure the memory again:
+for each pixel, plus 1 GB and twice the file's length. That wasn't measured for shots.
+To measure the memory again:
 
     stet build slow/costly.stet -o tmp/costly
     python3 slow/memory.py ./fcb tmp/costly
@@ -85,6 +121,8 @@ for each pixel, plus 1 GB and twice the file's length. To measure the memory aga
 | In src/ | |
 |-|-|
 | container | The file's layout, and the choice of method |
+| shot, packing, folders | A shot's layout and names, the choice for each frame, and its folder |
+| patches, spans | Cutting and laying a patch, from two pictures' runs |
 | netpbm, scanning, matte | Reading a picture a strip at a time, into runs and cracks, and painting it |
 | borders, row_runs | The two methods |
 | cracks, courses, walk | The cracks between pixels, and the order in which they're followed |
@@ -111,23 +149,24 @@ run out, and that Stet's library does what it says.
 - That a file of borders is accepted or comes back isn't proved, and nor is anything about how their
   turns are predicted.
 
-**No file can crash the decoder, except by using up its memory.** That covers both methods, from the
-checksum to the last painted byte.
+**No file can crash the decoder, except by using up its memory.** That covers both methods and shots,
+from the checksum to the last painted byte.
 - The claim allows one panic, in src/counts.stet, for a count that would need terabytes of memory or years
   of work to overflow. It says nothing of memory or time, or of reading and saving the files.
-- No picture comes from a file whose checksum is wrong.
+- No picture comes from a picture's file whose checksum is wrong. For a shot, that's only tested.
 - No file gives a region a name that was ruled out for it. That its neighbors are the ones ruled out is
   only tested.
 - A count, a gap or a length that's read from a file is below the limit that it was read with.
 
 **No picture over the limit is built.**
 - Neither method begins on a picture of more pixels than the command line's limit, and none is returned.
-- A file is refused for its size exactly when its signature, checksum and header are accepted, and its
-  width times height is over the limit.
-- Once a file has been read, judging those four allocates nothing.
+  That covers a shot's frames and patches too.
+- A picture's file is refused for its size exactly when its signature, checksum and header are accepted,
+  and its width times height is over the limit. For a shot, that's only tested.
+- Once a picture's file has been read, judging those four allocates nothing.
 - The default, the reading of N, and the refusal's speed, words and exit code are only tested.
 
-**The smaller method is chosen.**
+**The smaller method is chosen,** except that a drawing that's best as row runs has its patch as row runs.
 - If the borders are finished, row runs are chosen exactly when all of them take fewer bytes.
 - The borders are only given up when the row runs are finished, and are smaller than the part of the
   borders that has been coded. Coding a bit never makes that part smaller. They aren't begun if a strip
@@ -136,13 +175,29 @@ checksum to the last painted byte.
 - That the cores pass each job along in order, and hand the row runs back intact, is only tested.
 
 **The output is only written once the input has been accepted,** and no other call changes a file.
-- Encoding and decoding only succeed if the save did.
+- Encoding, decoding, packing and unpacking only succeed if the save did.
+- `unpack` begins its hidden folder once all but the frames' bodies are accepted. That a bad body leaves no
+  folder is only tested.
 - Which inputs are refused, and noticing that the output is the input, are only tested.
+
+**A shot's names are safe, however it was forged.**
+- In a shot that's accepted, no two frames have the same name, and no name is empty, begins with a dot, or
+  has a slash or a zero byte. `unpack` names a frame's file with exactly those bytes.
+- If a disk takes two names for the same, as some do `a.pgm` and `A.pgm`, it's Stet's library that refuses
+  the second. That wasn't tried.
+
+**A frame adds at most its name and 16 bytes to a shot, plus the size of its own file unless it's held.**
+- That's for names of under 256 MB. Its own file is the one with the body that the encoder gave `pack`.
+- A frame counts as held if it has the same runs as the one before. That the same pixels always give
+  the same runs, and the same body, is only tested.
 
 ## What's only tested
 - Every pixel comes back, by either method: on generated pictures, on every 3 × 3 one of two labels, at
   8K, and at 2 × 40,000,000 and 70,000,000 × 2. Some of the generated ones are large enough to be read,
   coded and divided on several cores.
+- Every frame of a shot comes back under its name, alone or with the rest: in generated shots, in large ones
+  of each kind of pixel, and in one of 500 frames. A still set's shot takes under a third of its files' size.
+- A shot with a changed bit or a missing end is refused. The times and the memory of shots are only measured.
 - Each crack is stored once, and each region is named once, with its earlier neighbors ruled out. The
   cracks and regions are compared with plain versions that work a pixel at a time.
 - The program writes the very same files as the version in plain/. A file, a pipe, a single core and any
@@ -156,7 +211,7 @@ checksum to the last painted byte.
   smaller limits.
 - The encoder doesn't crash. Its indexes and sums are checked at run time.
 - A picture file that's rewritten while it's read is refused or saved whole, if its time shows the write.
-- A kill, a power cut or a failing disk leaves the old output or the new one.
+- A kill, a power cut or a failing disk leaves the old output or the new one, and no folder or all of it.
 - Files that were saved in version 1 of the format still decode.
 
 For more of the large pictures and forgeries, run test/generated.py or test/forged.py in an empty folder,
