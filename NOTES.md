@@ -1,7 +1,11 @@
 # Notes
 
 ## Open questions about the spec
-None.
+- Should `pack` refuse a folder with names that differ only in leading zeros, such as `m.01.pgm` and
+  `m.1.pgm`? The ticket on frame numbers makes them equal, but rule 10 promises each its own picture. For
+  now both are kept, in the order of their bytes, and `decode --frame` prefers the exact spelling.
+- Which of those two should `decode --frame m.001.pgm` give? For now it's refused, like a name that matches
+  nothing, since a guess could be the wrong picture.
 
 ## Rules that must always hold
 1. Every pixel gets its exact label back, including holes, single pixels and regions that touch only
@@ -24,6 +28,9 @@ None.
     frame. A held frame costs at most its name and 16 bytes.
 12. No shot file, however it was forged, makes `unpack` put a frame outside its folder, or one frame over
     another.
+13. A shot numbered 1, 2, 3 and so on has the same order and the same held frames as it would with its
+    numbers padded to one width.
+14. Shots that were packed before still open, with their frames in the order in which they were packed.
 
 ## Other rules
 - Pictures are binary PGM and PPM. Their labels, size and maximum sample are kept, but a header's
@@ -43,6 +50,11 @@ None.
   strip of 64 rows is always stored as row runs.
 - The output may not be the same file as the input, even through a link or a redirected standard stream.
   One terminal or socket may be both.
+- `pack` and `decode --frame` compare names from the left. Where both have a digit from 0 to 9, their whole
+  runs of digits are compared as numbers, of any length, and leading zeros make no difference. Everywhere
+  else their bytes are compared, so a minus sign or a dot is never part of a number.
+- The first frame, the frame before a held one and the first frame at fault all follow that order. A folder
+  whose names' bytes give the same order packs to the same bytes as it always has.
 - A shot may not be the same file as any of its frames. That's checked before any frame is judged.
 - A link to a frame may lead out of the folder. One that leads nowhere, or in a circle, is ignored. A frame
   or a link that can't be read has exit code 2.
@@ -51,7 +63,8 @@ None.
   reads the shot. It doesn't make the folders above. If another `unpack` is still making that folder, it
   gives way, with exit code 3.
 - A shot is judged in the same order as a picture's file, and its list of frames counts as its header. It's
-  refused if it has a name that `pack` wouldn't take, or names that are out of order.
+  refused if it has a name that `pack` wouldn't take, or names that are out of order. They may all be
+  in `pack`'s order, or all in the order of their bytes, which it used to follow.
 - One checksum covers a whole shot. If a frame's body is forged, and the checksum made right, only a
   command that builds that frame notices.
 - In a shot, what stays still costs little: 24 drawings, in which two of five characters move before a
