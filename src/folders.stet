@@ -2,6 +2,7 @@
 import file_trees
 import io
 import system
+import ./frame_order { sort_key }
 import ./netpbm
 import ./packing
 import ./shot { Shot, is_picture_name, stays_in_folder }
@@ -10,19 +11,17 @@ import ./matte { Matte }
 // The name is the file's own bytes, which needn't be UTF-8.
 pub data FrameFile { name: List<u8>, path: Path }
 
-// Lists the frames in the order of their names' bytes.
+// Lists the frames in order, and fails for the first whose link can't be followed.
 pub fn list(folder: Path) -> List<FrameFile> fails io.Error {
   var files = List<FrameFile>()
   for listed in io.list_names(folder) {
     name = system.raw_name_bytes(listed)
     path: Path = "{folder}/{listed}"
-    if is_picture_name(name) and leads_to_file(path) {
-      files.push(FrameFile { name, path: path.any_links() })
-    }
+    if is_picture_name(name) { files.push(FrameFile { name, path: path.any_links() }) }
   }
 
-  files.sort_by(file => file.name[..])
-  files
+  files.sort_by(file => sort_key(file.name))
+  files.filter(file => leads_to_file(file.path))
 }
 
 // A link may lead anywhere, since a shot is often put together from links to renders.
@@ -31,7 +30,7 @@ fn leads_to_file(path: Path) -> Bool fails io.Error {
   if kind != :link { return kind == :file }
 
   // Links that go round in a circle are invalid.
-  target = io.stat(path.any_links()) catch io.Error { reason: :invalid, .. } { none }
+  target = io.stat(path) catch io.Error { reason: :invalid, .. } { none }
   target?.kind == :file
 }
 

@@ -1,4 +1,5 @@
 // These tests run the real main on a simulated machine.
+import file_details
 import sim
 import server/scenarios {
   CommandResult, check_all_or_nothing, check_concurrent, read_file, read_file_bytes, run_command,
@@ -413,5 +414,92 @@ test "of two shots that are unpacked to one name at once, one gets it" with scen
   with_shot(() => {
     expect run_command("pack s/old old.fcb") == CommandResult {}
     check_concurrent("unpack s.fcb back", "unpack old.fcb back", busy: ["busy"])
+  })
+}
+
+// The frames of the folder s, in order, and how each is listed.
+const unpadded: [(Str, Str, Str)] = [
+  ("new", "c9_2.pgm", "P5\n3 2\n255\nhhhhhh"),
+  ("new", "c9_10.pgm", "P5\n3 2\n255\ngggggg"),
+  ("held", "c10_2.pgm", "P5\n3 2\n255\ngggggg"),
+  ("new", "m.-3.pgm", drawing),
+  ("held", "m.8.pgm", drawing),
+  ("new", "m.9.pgm", next_drawing),
+  ("held", "m.10.pgm", next_drawing),
+  ("new", "m.011.pgm", "P5\n3 2\n255\naabdeb"),
+  ("new", "m.100.pgm", drawing),
+  ("held", "m.99999999999999999999.pgm", drawing),
+  ("new", "m.100000000000000000000.pgm", "P5\n3 2\n255\nffffff"),
+  ("held", "m.a.pgm", "P5\n3 2\n255\nffffff"),
+]
+
+fn with_unpadded_shot(scene: fn()) {
+  scenarios.run(main, autostart: false, () => {
+    for (_, name, picture) in unpadded { write_file("s/{name}", picture) }
+    expect run_command("pack s s.fcb") == CommandResult {}
+    scene()
+  })
+}
+
+test "frames are packed in the order of their numbers, and keep their spelling" with scenarios {
+  with_unpadded_shot(() => {
+    lines = unpadded.map(((status, name, _)) => "{status} {name}\n").join("")
+    expect run_command("list s.fcb") == CommandResult { stdout: "P5 3 2 255\n{lines}" }
+    expect run_command("unpack s.fcb back") == CommandResult {}
+    expect files_in("back") == files_in("s")
+  })
+}
+
+type Holds = List<Bool> where it.size <= 16
+
+test "padding a shot's numbers changes neither its order nor its held frames" (holds: Holds)
+    with scenarios {
+  (start, width) = (each(1, 95), each(0, 4))
+  scenarios.run(main, autostart: false, () => {
+    var label = 0, lines = "P5 1 1 255\n"
+    for i, is_held in [false] + holds {
+      if not is_held { label += 1 }
+      name = "m.{(start + i).zero_pad(width)}.pgm"
+      write_file("s/{name}", concat(["P5\n1 1\n255\n", [u8(label)]]))
+      lines.add("{if is_held { "held" } else { "new" }} {name}\n")
+    }
+
+    expect run_command("pack s s.fcb") == CommandResult {}
+    expect run_command("list s.fcb") == CommandResult { stdout: lines }
+  })
+}
+
+test "the first frame, and the first at fault, go by their numbers" with scenarios {
+  with_tool(() => {
+    write_file("mixed/m.9.pgm", drawing)
+    write_file("mixed/m.10.pgm", "P5\n2 3\n255\naabacb")
+    write_file("mixed/m.11.pgm", drawing)
+    expect run_command("pack mixed -")
+      == refusal(1, "mixed/m.10.pgm: it's P5 2 3 255, but the first frame is P5 3 2 255")
+
+    write_file("mixed/m.2.pgm", "P5\n3 2\n255\naab")
+    expect run_command("pack mixed -") == refusal(1, "mixed/m.2.pgm: it's cut short")
+
+    main_host().edit_disk(disk => { disk.denied = ["mixed/m.9.pgm", "mixed/m.10.pgm"] })
+    expect run_command("pack mixed -") == refusal(2, "mixed/m.9.pgm: access is denied")
+  })
+}
+
+test "of the links that can't be followed, the first by its number is named" with scenarios {
+  with_tool(() => {
+    write_file("vault/frame", drawing)
+    io.make_folders("s")
+    for name in ["m.9.pgm", "m.10.pgm"] { file_details.make_symlink("../vault/frame", "s/{name}") }
+    file_details.chmod("vault", 0)
+    expect run_command("pack s -") == refusal(2, "s/m.9.pgm: access is denied")
+  })
+}
+
+test "a shot in the order of its names' bytes is listed as it was packed" with scenarios {
+  file = "FCS\u{1}\u{1}\u{3}\u{2}\u{7f}"
+    + "\u{8}m.10.pgm\u{1}\u{1}\u{1}D\u{7}m.8.pgm\u{1}\u{1}\u{1}H\u{7}m.9.pgm\u{0}XZF~"
+  with_tool(() => {
+    expect run_command("list -", input: file)
+      == CommandResult { stdout: "P5 3 2 127\nnew m.10.pgm\nnew m.8.pgm\nheld m.9.pgm\n" }
   })
 }

@@ -4,7 +4,7 @@
 //   1 byte     the format's version, which is 1
 //   1 byte     the samples in a pixel, 1 or 3
 //   3 varints  the width, the height and the maximum sample, in LEB128
-//   the frames, in the order of their names' bytes
+//   the frames, in the order of frame_order.stet, or in older shots that of their names' bytes
 //   4 bytes    the CRC-32 of all that comes before, lowest byte first
 //
 // A frame is:
@@ -17,6 +17,7 @@
 import leb128
 import ./container
 import ./container { BadFile, Method }
+import ./frame_order { sort_key }
 import ./matte { Label, Shape }
 
 pub data Body { method: Method, bytes: [u8] }
@@ -73,17 +74,21 @@ pub fn Shot.read(file: [u8]) -> Shot fails BadFile {
 fn read_frames(bytes: [u8]) -> List<Frame>? {
   var frames = List<Frame>(), at = 0
   while at < bytes.size {
-    invariant every j in 0..frames.size {
-      every i in 0..j { frames[i].name < frames[j].name }
-    }
-
     name = try read_counted(bytes, edit at)
     if not is_frame_name(name) { return none }
-    if frames.last() is some(before) and before.name >= name { return none }
     frames.push(Frame { name, content: try read_content(bytes, edit at) })
   }
 
+  if not is_in_byte_order(frames) and not is_in_number_order(frames) { return none }
   if (try frames.first()).content is :whole(_) { frames } else { none }
+}
+
+fn is_in_byte_order(frames: [Frame]) -> Bool {
+  every i in 1..frames.size { frames[i - 1].name < frames[i].name }
+}
+
+fn is_in_number_order(frames: [Frame]) -> Bool {
+  every i in 1..frames.size { sort_key(frames[i - 1].name) < sort_key(frames[i].name) }
 }
 
 fn read_content(bytes: [u8], edit at: Int) -> Content? {

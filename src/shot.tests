@@ -91,6 +91,17 @@ test "names that are repeated or out of order are refused" {
   expect Shot.read(file_of(["a.pgm", "b.pgm", each("a.pgm", "b.pgm")])) fails :malformed_shot
 }
 
+test "names may be in the order of their numbers or of their bytes, but not some of each" {
+  expect Shot.read(file_of(["m8.pgm", "m9.pgm", "m10.pgm"])).find("m10.pgm") == 2
+  expect Shot.read(file_of(["m10.pgm", "m8.pgm", "m9.pgm"])).find("m10.pgm") == 0
+  expect Shot.read(file_of(["m9.pgm", "m10.pgm", "m8.pgm"])) fails :malformed_shot
+
+  // Each step here is forward in one of the orders, and yet a name comes round again.
+  expect Shot.read(file_of(["m9.pgm", "m10.pgm", "m9.pgm"])) fails :malformed_shot
+  expect Shot.read(file_of(["m1.pgm", "m01.pgm", "m1.pgm"])) fails :malformed_shot
+  expect Shot.read(file_of(["m9.pgm", "m10.pgm", "m10.pgm"])) fails :malformed_shot
+}
+
 test "a shot has to begin with a whole frame, and end where a frame does" {
   start = concat(["FCS", [1, 1, 1, 1, 9]])
   named = concat([start, [5], "a.pgm"])

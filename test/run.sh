@@ -68,3 +68,12 @@ expect_text sum '3986014239 3613'
 "$PROGRAM" unpack "$golden/shot.fcb" shot
 cat shot/m.000[0-5].pnm | cksum > sum
 expect_text sum '699928621 31182'
+
+# The same frames, numbered 7 to 12, as they were packed when names went by their bytes.
+"$PROGRAM" unpack "$golden/byte_order.fcb" unpadded
+cat unpadded/m.[7-9].pnm unpadded/m.1[0-2].pnm | cksum > sum
+expect_text sum '699928621 31182'
+"$PROGRAM" decode --frame m.9.pnm "$golden/byte_order.fcb" - | cmp shot/m.0002.pnm -
+
+# Their order doesn't change while they're padded, so neither do their shot's bytes.
+"$PROGRAM" pack shot - | cmp "$golden/shot.fcb" -
