@@ -450,6 +450,36 @@ test "frames are packed in the order of their numbers, and keep their spelling" 
   })
 }
 
+fn no_frame(name: Str) -> CommandResult {
+  refusal(1, "s.fcb: it has no frame named {name} (use list to see its frames)")
+}
+
+test "a frame is found however its number is padded" with scenarios {
+  with_unpadded_shot(() => {
+    expect run_command("decode --frame m.0010.pgm s.fcb -")
+      == CommandResult { stdout: next_drawing }
+    expect run_command("decode --frame m.11.pgm s.fcb -")
+      == CommandResult { stdout: "P5\n3 2\n255\naabdeb" }
+    expect run_command("decode --frame m.1.pgm s.fcb -") == no_frame("m.1.pgm")
+  })
+}
+
+test "frames whose names differ only in leading zeros each come back as themselves" with scenarios {
+  with_tool(() => {
+    write_file("s/m.1.pgm", drawing)
+    write_file("s/m.01.pgm", next_drawing)
+    expect run_command("pack s s.fcb") == CommandResult {}
+    expect run_command("list s.fcb").stdout == "P5 3 2 255\nnew m.01.pgm\nnew m.1.pgm\n"
+    expect run_command("unpack s.fcb back") == CommandResult {}
+      and files_in("back") == files_in("s")
+    for (name, picture) in files_in("s") {
+      expect run_command("decode --frame {name} s.fcb -") == CommandResult { stdout: picture }
+    }
+
+    expect run_command("decode --frame m.001.pgm s.fcb -") == no_frame("m.001.pgm")
+  })
+}
+
 type Holds = List<Bool> where it.size <= 16
 
 test "padding a shot's numbers changes neither its order nor its held frames" (holds: Holds)

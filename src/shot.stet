@@ -17,7 +17,7 @@
 import leb128
 import ./container
 import ./container { BadFile, Method }
-import ./frame_order { sort_key }
+import ./frame_order { number_key, sort_key }
 import ./matte { Label, Shape }
 
 pub data Body { method: Method, bytes: [u8] }
@@ -121,7 +121,14 @@ fn read_counted(bytes: [u8], edit at: Int) -> [u8]? {
   counted
 }
 
-pub fn Shot.find(self, name: [u8]) -> Int? { @frames.find_where(frame => frame.name == name) }
+// Finds the frame of this name, or else the only one whose name differs just in leading zeros.
+pub fn Shot.find(self, name: [u8]) -> Int? {
+  if @frames.find_where(frame => frame.name == name) is some(exact) { return exact }
+
+  key = number_key(name)
+  first = try @frames.find_where(frame => number_key(frame.name) == key)
+  if @frames[first + 1..].any(frame => number_key(frame.name) == key) { none } else { first }
+}
 
 pub type ShotWriter { file: List<u8> }
 

@@ -102,6 +102,20 @@ test "names may be in the order of their numbers or of their bytes, but not some
   expect Shot.read(file_of(["m9.pgm", "m10.pgm", "m10.pgm"])) fails :malformed_shot
 }
 
+test "a name finds its own frame, or else the only one with its numbers, in either order" {
+  names =
+    each(["m0.pgm", "m01.pgm", "m1.pgm", "m02.pgm"], ["m0.pgm", "m01.pgm", "m02.pgm", "m1.pgm"])
+  file = file_of(names)
+  shot = Shot.read(file)
+  for i, name in names { expect shot.find(name) == i }
+
+  expect shot.find("m000.pgm") == 0
+  expect shot.find(each("m2.pgm", "m002.pgm")) == names.find("m02.pgm")
+  for name in ["m001.pgm", "m.pgm", "m20.pgm", "m-2.pgm", "m2.ppm", "0m2.pgm", ""] {
+    expect shot.find(name) is none
+  }
+}
+
 test "a shot has to begin with a whole frame, and end where a frame does" {
   start = concat(["FCS", [1, 1, 1, 1, 9]])
   named = concat([start, [5], "a.pgm"])

@@ -73,7 +73,9 @@ expect_text sum '699928621 31182'
 "$PROGRAM" unpack "$golden/byte_order.fcb" unpadded
 cat unpadded/m.[7-9].pnm unpadded/m.1[0-2].pnm | cksum > sum
 expect_text sum '699928621 31182'
-"$PROGRAM" decode --frame m.9.pnm "$golden/byte_order.fcb" - | cmp shot/m.0002.pnm -
+for name in m.9.pnm m.0009.pnm; do
+  "$PROGRAM" decode --frame "$name" "$golden/byte_order.fcb" - | cmp shot/m.0002.pnm -
+done
 
 # Their order doesn't change while they're padded, so neither do their shot's bytes.
 "$PROGRAM" pack shot - | cmp "$golden/shot.fcb" -
