@@ -60,6 +60,21 @@ def check_names():
     check_refusal(1, b"m\\x{80}.pgm: a frame's name", "pack", "bad", "-")
 
 
+def check_numbers():
+    """A long shot on twos, padded anyhow, that ends with the longest numbers that a disk allows."""
+    numbers = [*range(1, 2001), 2**64 - 1, 2**64, 10**248 - 1, 10**248]
+    frames = {b"m.%0*d.pgm" % (i % 7, number): gray(1, 1, bytes([i // 2 % 256])) for i, number in enumerate(numbers)}
+    write_folder("numbered", frames)
+    shot = program("pack", "numbered", "-")
+    lines = [b"%s %s\n" % (b"held" if i % 2 else b"new", name) for i, name in enumerate(frames)]
+    assert program("list", "-", data=shot) == b"P5 1 1 255\n" + b"".join(lines)
+    for number, picture in list(zip(numbers, frames.values()))[-8:]:
+        assert program("decode", "--frame", f"m.{number:01000}.pgm", "-", "-", data=shot) == picture
+
+    program("unpack", "-", "numbered again", data=shot)
+    assert read_folder("numbered again") == frames
+
+
 def forged(*names):
     body = program("encode", "-", "-", data=PICTURE)
     contents = [bytes([1, body[4], len(body) - 14]) + body[10:-4]] + [b"\0"] * len(names)
@@ -79,4 +94,5 @@ def check_forged_names():
 
 check_forged_names()
 check_names()
+check_numbers()
 check_links()
