@@ -38,9 +38,13 @@ pub type Shot { pub readonly shape: Shape, pub readonly frames: List<Frame> }
 
   // However its file was forged, no frame's name leads out of a folder, or is another frame's.
   claim every frame in @frames { stays_in_folder(frame.name) }
-  claim every j in 0..@frames.size {
-    every i in 0..j { @frames[i].name != @frames[j].name }
+  claim have_distinct_names(@frames)
+
+spec fn have_distinct_names(frames: [Frame]) -> Bool {
+  every j in 0..frames.size {
+    every i in 0..j { frames[i].name != frames[j].name }
   }
+}
 
 pub spec fn stays_in_folder(name: [u8]) -> Bool {
   name.size > 0 and name[0] != '.' and every byte in name { byte != '/' and byte != 0 }
@@ -84,11 +88,23 @@ fn read_frames(bytes: [u8]) -> List<Frame>? {
 }
 
 fn is_in_byte_order(frames: [Frame]) -> Bool {
+  claim if result { have_distinct_names(frames) }
+
   every i in 1..frames.size { frames[i - 1].name < frames[i].name }
 }
 
 fn is_in_number_order(frames: [Frame]) -> Bool {
-  every i in 1..frames.size { sort_key(frames[i - 1].name) < sort_key(frames[i].name) }
+  claim if result { have_distinct_names(frames) }
+
+  for at in 1..frames.size {
+    invariant every j in 0..min(at, frames.size) {
+      every i in 0..j { sort_key(frames[i].name) < sort_key(frames[j].name) }
+    }
+
+    if sort_key(frames[at - 1].name) >= sort_key(frames[at].name) { return false }
+  }
+
+  true
 }
 
 fn read_content(bytes: [u8], edit at: Int) -> Content? {
@@ -123,6 +139,20 @@ fn read_counted(bytes: [u8], edit at: Int) -> [u8]? {
 
 // Finds the frame of this name, or else the only one whose name differs just in leading zeros.
 pub fn Shot.find(self, name: [u8]) -> Int? {
+  // A frame's own name never gives another frame, however alike their numbers are.
+  claim every i, frame in @frames {
+    if frame.name == name { result == i }
+  }
+
+  // Any other name gives a frame exactly when that one alone has its numbers.
+  claim if every frame in @frames { frame.name != name } {
+    every i in 0..@frames.size {
+      (result == i) == every j in 0..@frames.size {
+        (number_key(@frames[j].name) == number_key(name)) == (j == i)
+      }
+    }
+  }
+
   if @frames.find_where(frame => frame.name == name) is some(exact) { return exact }
 
   key = number_key(name)
