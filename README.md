@@ -26,10 +26,15 @@ is over 134,217,728 pixels, with exit code 1. That admits a 16K frame, and a col
     ./fcb unpack shot.fcb back
 
 The frames are the files in the folder, or links to files, whose names end in `.pgm`, `.ppm` or `.pnm` and
-don't begin with a dot, in the order of their names' bytes. They all need the same kind, size and maximum
+don't begin with a dot, in the order of their names. They all need the same kind, size and maximum
 sample, and names in UTF-8 with no control character. The shot may be `-`. `unpack` makes a new folder,
 whole or not at all, and its exit code is 2 if that already exists. `--max-pixels` limits each frame for
 `decode` and `unpack`. `list` builds no picture, and has no limit.
+
+A run of digits in a name counts as a number, so `m.9.pgm` comes before `m.10.pgm`, and `--frame m.7.pgm`
+finds `m.0007.pgm`. If a shot has both of those, each spelling gives its own frame, and any other is refused.
+`list` and `unpack` spell names as they were packed. Older shots, in the order of their names' bytes, still
+open in that order. An older `fcb` refuses a new shot whose order isn't also that of its names' bytes.
 
 A frame with the same pixels as the one before is *held*, and costs its name and two or three bytes. Any
 other is a drawing, and is stored whole, or as a *patch* that's laid over the one before and is clear where
@@ -96,6 +101,7 @@ The most that any file, valid or forged, has been made to take is **115 bytes fo
 and the file's own length. So for N, divide the memory that you can spare by 115: 4 GB allows about
 34,000,000 pixels, and the default calls for 16 GB. This is measured, and not proved. A shot also
 keeps the frame before, so allow **130 bytes for each pixel** of one frame, and 100 bytes a frame for their list.
+Comparing numbers takes up to 1.5 times the length of two names, which only matters if they were forged.
 
 The costliest files known are checkerboards in 16-bit color, whose palettes list a label for every pixel.
 The worst is two rows high, with just over a power of two of pixels. A forgery that's only noticed at its
@@ -122,6 +128,7 @@ To measure the memory again:
 |-|-|
 | container | The file's layout, and the choice of method |
 | shot, packing, folders | A shot's layout and names, the choice for each frame, and its folder |
+| frame_order | Comparing names, with their digits read as numbers |
 | patches, spans | Cutting and laying a patch, from two pictures' runs |
 | netpbm, scanning, matte | Reading a picture a strip at a time, into runs and cracks, and painting it |
 | borders, row_runs | The two methods |
@@ -186,6 +193,10 @@ from the checksum to the last painted byte.
 - If a disk takes two names for the same, as some do `a.pgm` and `A.pgm`, it's Stet's library that refuses
   the second. That wasn't tried.
 
+**A frame's own name always finds that frame,** even beside one that differs only in leading zeros.
+- Any other name finds a frame exactly when that one alone compares equal to it. That the comparison
+  reads numbers rightly is only tested.
+
 **A frame adds at most its name and 16 bytes to a shot, plus the size of its own file unless it's held.**
 - That's for names of under 256 MB. Its own file is the one with the body that the encoder gave `pack`.
 - A frame counts as held if it has the same runs as the one before. That the same pixels always give
@@ -197,6 +208,8 @@ from the checksum to the last painted byte.
   coded and divided on several cores.
 - Every frame of a shot comes back under its name, alone or with the rest: in generated shots, in large ones
   of each kind of pixel, and in one of 500 frames. A still set's shot takes under a third of its files' size.
+- Names compare as in a plain version of the rule, and `pack` follows that order, so padding a shot's numbers
+  changes neither its order nor its held frames. A shot that was saved in the old order still opens.
 - A shot with a changed bit or a missing end is refused. The times and the memory of shots are only measured.
 - Each crack is stored once, and each region is named once, with its earlier neighbors ruled out. The
   cracks and regions are compared with plain versions that work a pixel at a time.
