@@ -143,64 +143,58 @@ To measure the memory again:
 | plain/ | For the tests: the same format, coded in the plainest way |
 
 ## What's proved
-`stet doc FILE --code` prints a source file without its proofs. All of them suppose that memory doesn't
-run out, and that Stet's library does what it says.
+**That a whole picture or shot comes back is only tested.** No proof says that borders, the method that suits
+most drawings, give their picture back, or that patches do. Nor does one say that a command saves the very
+bytes that it coded or decoded. The rules below are what's proved. They suppose that memory doesn't run
+out, and that Stet's library does what it says. `stet doc FILE --code` prints a source file without its proofs.
 
-**What's written comes back.** These run the real encoder and then the real decoder.
-- Any bits, any numbers and any regions' names come back, however badly they were predicted.
-- A file of row runs is accepted, and gives back every run's length and exact label. That's for any
-  picture within the limit whose runs fill its rows, differ from those beside them, and use a palette
-  that's within its maximum sample. It goes from runs in memory to runs in memory. Finding them in the
-  pixels, and painting them, are only tested.
-- The method, the size and the body come back from the file, and its checksum is accepted.
-- That a file of borders is accepted or comes back isn't proved, and nor is anything about how their
-  turns are predicted.
+**Row runs come back, and so do the parts that both methods share.**
+- A file of row runs is accepted, and gives back every run's length and exact label, for any valid picture
+  within the limit. Finding the runs in the pixels, and painting them again, are only tested.
+- Any bits, numbers and regions' names come back from the coder, however badly they were predicted.
+- A picture's file gives back its method, its size and its coded data, and its checksum is accepted.
 
 **No file can crash the decoder, except by using up its memory.** That covers both methods and shots,
 from the checksum to the last painted byte.
-- The claim allows one panic, in src/counts.stet, for a count that would need terabytes of memory or years
-  of work to overflow. It says nothing of memory or time, or of reading and saving the files.
-- No picture comes from a picture's file whose checksum is wrong. For a shot, that's only tested.
+- The one exception, in src/counts.stet, is a count that would need terabytes of memory or years of work to
+  overflow. Nothing is proved about how long decoding takes, or about reading and saving the files.
+- A picture's file whose checksum is wrong is refused. For a shot, that's only tested.
 - No file gives a region a name that was ruled out for it. That its neighbors are the ones ruled out is
   only tested.
-- A count, a gap or a length that's read from a file is below the limit that it was read with.
 
-**No picture over the limit is built.**
-- Neither method begins on a picture of more pixels than the command line's limit, and none is returned.
-  That covers a shot's frames and patches too.
+**No picture whose header is over the limit is decoded.** That covers a shot's frames and patches too.
+- That a decoded picture has just the pixels that its header declares is only tested.
 - A picture's file is refused for its size exactly when its signature, checksum and header are accepted,
-  and its width times height is over the limit. For a shot, that's only tested.
-- Once a picture's file has been read, judging those four allocates nothing.
+  and its width times height is over the limit. Judging those takes no memory beyond the file's own. For a
+  shot, both are only tested.
 - The default, the reading of N, and the refusal's speed, words and exit code are only tested.
 
-**The smaller method is chosen,** except that a drawing that's best as row runs has its patch as row runs.
-- If the borders are finished, row runs are chosen exactly when all of them take fewer bytes.
-- The borders are only given up when the row runs are finished, and are smaller than the part of the
-  borders that has been coded. Coding a bit never makes that part smaller. They aren't begun if a strip
-  has over two billion runs.
-- The file is made from the body that was chosen, with that method's code and the picture's size.
-- That the cores pass each job along in order, and hand the row runs back intact, is only tested.
+**The smaller method is chosen for a picture,** and borders win a tie.
+- Borders are only given up early if the finished row runs are already smaller, or if a strip of 64 rows has
+  over two billion runs. That the cores hand each other their work intact is only tested.
+- A picture's file is made from the method that was chosen. What a shot stores for a frame is only tested.
+  A drawing that's best as row runs always has its patch as row runs, even if borders would be smaller.
 
-**The output is only written once the input has been accepted,** and no other call changes a file.
+**The output is only written once the input has been accepted,** and nothing else changes a file.
 - Encoding, decoding, packing and unpacking only succeed if the save did.
-- `unpack` begins its hidden folder once all but the frames' bodies are accepted. That a bad body leaves no
+- `unpack` is the exception: it decodes the frames while it fills a hidden folder. That a bad frame leaves no
   folder is only tested.
 - Which inputs are refused, and noticing that the output is the input, are only tested.
 
 **A shot's names are safe, however it was forged.**
 - In a shot that's accepted, no two frames have the same name, and no name is empty, begins with a dot, or
   has a slash or a zero byte. `unpack` names a frame's file with exactly those bytes.
-- If a disk takes two names for the same, as some do `a.pgm` and `A.pgm`, it's Stet's library that refuses
-  the second. That wasn't tried.
+- Some disks take `a.pgm` and `A.pgm` for one name. There it's left to Stet's library to refuse the second,
+  and that wasn't tried.
 
-**A frame's own name always finds that frame,** even beside one that differs only in leading zeros.
-- Any other name finds a frame exactly when that one alone compares equal to it. That the comparison
-  reads numbers rightly is only tested.
+**A frame's own name always finds it in the shot's list,** even beside one that differs only in leading zeros.
+- Any other name finds a frame exactly when that one alone matches it.
+- That numbers are matched rightly, and that `decode --frame` then gives that frame's picture, are only tested.
 
-**A frame adds at most its name and 16 bytes to a shot, plus the size of its own file unless it's held.**
-- That's for names of under 256 MB. Its own file is the one with the body that the encoder gave `pack`.
-- A frame counts as held if it has the same runs as the one before. That the same pixels always give
-  the same runs, and the same body, is only tested.
+**A frame adds at most its name and 16 bytes to a shot, plus its own file's size unless it's held.**
+- That's for names of under 256 MB.
+- That a frame is held whenever it has the pixels of the one before, and that `pack` codes a whole drawing
+  just as `encode` does, are only tested.
 
 ## What's only tested
 - Every pixel comes back, by either method: on generated pictures, on every 3 × 3 one of two labels, at
