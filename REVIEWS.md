@@ -48,3 +48,75 @@ Each of these follows the rules as they're written, and could still hurt a user.
 - Odd headers, files that are joined or empty, slow pipes, links, the output as the input, closed streams,
   full output, three `unpack`s at once, a folder that appears meanwhile, and a kill followed by a retry.
 - Not tried: a disk that ignores case, a user without permission, and the worst case for memory.
+
+## 2027-01-08, a second review of the same code
+I looked where the review above didn't, and found no wrong pixel or crash. There's one more minor bug, in a
+shot's size.
+
+### Bug: with finely drawn characters, a still set's shot takes well over half as much as its files
+This is the still set of test/films.py, in 4K. In `stripes`, the two characters that move have a shirt with
+stripes K pixels high. In `strokes`, all five have K more strokes of the set's own ink.
+
+    cat > dress.py <<'END'
+    import films, math, random, sys
+    from drawings import arc, ribbon
+    kind, k, plain = sys.argv[1], int(sys.argv[2]), films.add_character
+    def dressed(canvas, n, t):
+        plain(canvas, n, t)
+        x, rng = int(3840 * (.14 + .18 * n + .08 * math.sin(t / 20))), random.Random(n)
+        if kind == "stripes" and n % 2:
+            for y in range(800, 1600):
+                canvas.rows[y + t][x - 200:x + 200] = bytes([240 + n + y // k % 2]) * 400
+        if kind == "strokes":
+            for _ in range(k):
+                path = arc(rng, x + rng.gauss(0, 150), rng.gauss(1100, 250), 200)
+                canvas.fill(ribbon(path, [3] * len(path)), 1)
+    films.add_character = dressed
+    films.save(f"{kind}{k}", films.still(3840, 2160, 24), 1)
+    END
+    PYTHONPATH=test python3 dress.py stripes 2
+    for f in stripes2/*; do ./fcb encode $f -; done | wc -c
+    ./fcb pack stripes2 - | wc -c
+
+- **Right:** at most 50%. NOTES.md says that "24 drawings, in which two of five characters move before a
+  detailed set, take at most half as much as their separate files". The last column shows that there's room:
+  it's the 24 files of just the two that move, with no set.
+- **Seen:** up to 100%, as below. Every frame still comes back exactly.
+
+| Kind and K | Separate files | Shot | The two that move |
+|-|-:|-:|-:|
+| stripes 1 | 255,164 B | 255,155 B (100%) | 38,645 B |
+| stripes 2 | 249,744 B | 200,045 B (80%) | 35,638 B |
+| stripes 3, which keeps the rule | 244,158 B | 63,689 B (26%) | 31,690 B |
+| strokes 100 | 741,747 B | 470,390 B (63%) | 218,804 B |
+| strokes 50 | 474,384 B | 253,262 B (53%) | 113,916 B |
+
+### For the owner to decide
+No written rule forbids these.
+1. **Should `pack` notice that its folder was replaced?** I pointed a link, `latest`, at another render 0.15 s
+   into `pack latest shot.fcb`. The shot had the first 7 to 9 frames of the old render and the rest of the
+   new, with exit code 0 and no message. Renaming the two folders did the same. That's 10 runs of 10, and
+   neither render's files changed.
+2. **Should `encode` refuse to replace a picture?** In a folder of two frames, `fcb encode *.pnm` replaces the
+   second with the first's compressed file, with exit code 0. `cp` would lose it too.
+3. **Should a shot with over 19 patches in a row be refused?** README.md says that one frame never needs more
+   than 20 to be decoded, but only `pack` sees to that. The last frame of a forged 4K shot with 499 patches
+   took 3.2 s, against 22 ms for its first.
+
+### What I tried
+- The sizes and times of about 30 kinds of 4K shot, with bricks, stipple, screen tone, hair, line art in two
+  labels, shared labels, and labels that change in every frame. All came back exactly. None was clearly over
+  the limits on time.
+- The worst case for memory: slow/memory.py, 16 more sizes, 12 shots with 19 patches, and a list of two million
+  frames. All kept within README.md's figures.
+- 3,864 generated shots of long, thin pictures, up to 1,048,576 pixels on a side, with runs of about 64 and 256
+  pixels, up to 3,000 labels, and `STET_CORES` from 1 to 256. Every pixel came back.
+- Builds with `--dev` and `--no-avx512`. They packed four shots to the same bytes, and unpacked them exactly.
+  A copy of the curve's filter in C stayed finite on 6,000 repeating borders of 100,000 steps.
+- About 65 commands with odd paths or settings: trailing slashes, `..` after a link, names of 255 bytes or not
+  in UTF-8, a shot inside its own folder, piping into itself, input that's partly read, appended output,
+  umasks, and limits on file size, stack and open files. With only 6 or 8 open files allowed, a failed `unpack`
+  left its `.partial-tree-of-NAME`. Rule 7 allows that only after a signal, but no user has so low a limit.
+- 500 encodes of a picture that was being rewritten in place. 75 were refused, and none was torn.
+- Not tried, since this machine doesn't allow them: a disk that ignores case, a user without permission, and
+  another kind of processor.
