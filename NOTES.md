@@ -1,11 +1,7 @@
 # Notes
 
 ## Open questions about the spec
-- Should `pack` refuse a folder with names that differ only in leading zeros, such as `m.01.pgm` and
-  `m.1.pgm`? The ticket on frame numbers makes them equal, but rule 10 promises each its own picture. For
-  now both are kept, in the order of their bytes, and `decode --frame` prefers the exact spelling.
-- Which of those two should `decode --frame m.001.pgm` give? For now it's refused, like a name that matches
-  nothing, since a guess could be the wrong picture.
+None.
 
 ## Rules that must always hold
 1. Every pixel gets its exact label back, including holes, single pixels and regions that touch only
@@ -53,6 +49,7 @@
 - `pack` and `decode --frame` compare names from the left. Where both have a digit from 0 to 9, their whole
   runs of digits are compared as numbers, of any length, and leading zeros make no difference. Everywhere
   else their bytes are compared, so a minus sign or a dot is never part of a number.
+- Names that differ only in leading zeros are all packed, in the order of their bytes.
 - The first frame, the frame before a held one and the first frame at fault all follow that order. A folder
   whose names' bytes give the same order packs to the same bytes as it always has.
 - A shot may not be the same file as any of its frames. That's checked before any frame is judged.
