@@ -525,11 +525,28 @@ test "of the links that can't be followed, the first by its number is named" wit
   })
 }
 
+const old_shot = "FCS\u{1}\u{1}\u{3}\u{2}\u{7f}"
+  + "\u{8}m.10.pgm\u{1}\u{1}\u{1}D\u{7}m.8.pgm\u{1}\u{1}\u{1}H\u{7}m.9.pgm\u{0}XZF~"
+
 test "a shot in the order of its names' bytes is listed as it was packed" with scenarios {
-  file = "FCS\u{1}\u{1}\u{3}\u{2}\u{7f}"
-    + "\u{8}m.10.pgm\u{1}\u{1}\u{1}D\u{7}m.8.pgm\u{1}\u{1}\u{1}H\u{7}m.9.pgm\u{0}XZF~"
   with_tool(() => {
-    expect run_command("list -", input: file)
+    expect run_command("list -", input: old_shot)
       == CommandResult { stdout: "P5 3 2 127\nnew m.10.pgm\nnew m.8.pgm\nheld m.9.pgm\n" }
+  })
+}
+
+test "a slip in the output's name doesn't destroy a picture or a compressed file" with scenarios {
+  with_shot(() => {
+    write_file("keyframe", "P6\n1 1\n255\nred")
+    write_file("old.fcb", old_shot)
+    expect run_command("encode s/m.08.pgm s/m.10.pgm")
+      == refusal(2, "s/m.10.pgm: the output would replace a picture")
+    expect run_command("pack s keyframe")
+      == refusal(2, "keyframe: the output would replace a picture")
+    expect run_command("decode --frame m.8.pgm old.fcb s.fcb")
+      == refusal(2, "s.fcb: the output would replace a compressed file")
+
+    expect read_file("s/m.10.pgm") == next_drawing and read_file("keyframe") == "P6\n1 1\n255\nred"
+    expect run_command("list s.fcb") == CommandResult { stdout: listing }
   })
 }
