@@ -550,3 +550,34 @@ test "a slip in the output's name doesn't destroy a picture or a compressed file
     expect run_command("list s.fcb") == CommandResult { stdout: listing }
   })
 }
+
+// Each command, with input that's good and bad, and how the files that it has to spare begin.
+const replacers: [(Str, Str, Str, [Str])] = [
+  ("encode", "s/m.08.pgm", "s.fcb", ["P5", "P6"]),
+  ("pack", "s", "empty", ["P5", "P6"]),
+  ("decode", "one.fcb", "s.fcb", ["FCB", "FCS"]),
+  ("decode --frame m.8.pgm", "s.fcb", "one.fcb", ["FCB", "FCS"]),
+]
+
+const leads: [Str] = ["", "P", "P4", "P5", "P6", "p5", " P5", "FC", "FCB", "FCS", "FCT", "fcb"]
+
+test "a file is spared exactly when it begins as the other kind does" (lead: u8, rest: List<u8>)
+    with scenarios {
+  set_time_limit(120s)
+  contents = concat([leads[Int(lead) % leads.size], rest])
+  with_shot(() => {
+    expect run_command("encode s/m.08.pgm one.fcb") == CommandResult {}
+    io.make_folders("empty")
+    file_details.make_symlink("out", "link")
+    for (command, good, bad, spared) in replacers {
+      is_spared = spared.any(start => contents.starts_with(start))
+      for (input, output, usual_code) in [(good, "out", 0), (good, "link", 0), (bad, "out", 1)] {
+        write_file("out", contents)
+        done = run_command("{command} {input} {output}")
+        expect done.exit_code == if is_spared { 2 } else { usual_code }
+        expect done.stderr.starts_with("fcb: {output}: ") == is_spared
+        expect (read_file_bytes("out") == contents) == (done.exit_code != 0)
+      }
+    }
+  })
+}
