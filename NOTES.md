@@ -1,7 +1,9 @@
 # Notes
 
 ## Open questions about the spec
-None.
+- Is a last look at the output enough for rule 15? It's examined before the work, and again once the new
+  file has been written. But no rename can depend on what it replaces, so a file that another program, or
+  another `fcb`, puts there during the final sync is still replaced.
 
 ## Rules that must always hold
 1. Every pixel gets its exact label back, including holes, single pixels and regions that touch only
@@ -27,6 +29,7 @@ None.
 13. A shot numbered 1, 2, 3 and so on has the same order and the same held frames as it would with its
     numbers padded to one width.
 14. Shots that were packed before still open, with their frames in the order in which they were packed.
+15. A picture file is never replaced by a compressed one, nor a compressed one by a picture.
 
 ## Other rules
 - Pictures are binary PGM and PPM. Their labels, size and maximum sample are kept, but a header's
@@ -46,6 +49,8 @@ None.
   strip of 64 rows is always stored as row runs.
 - The output may not be the same file as the input, even through a link or a redirected standard stream.
   One terminal or socket may be both.
+- Rule 15 is checked next, before the input's contents are judged. An old output that can't be read might
+  be a picture, so it's left alone, with exit code 3.
 - `pack` and `decode --frame` compare names from the left. Where both have a digit from 0 to 9, their whole
   runs of digits are compared as numbers, of any length, and leading zeros make no difference. Everywhere
   else their bytes are compared, so a minus sign or a dot is never part of a number.

@@ -14,6 +14,10 @@ Name a file `-` for standard input or output. An output file is replaced whole o
 code is 1 for a bad picture or a damaged file, 2 for a wrong command or input that can't be read, and
 3 for output that can't be written. If standard output is a pipe that closes, it ends quietly with 141.
 
+`encode` and `pack` won't replace a file that begins with `P5` or `P6`, nor `decode` one that begins with
+`FCB` or `FCS`, whatever its name, and even through a link. The exit code is 2. Standard output, pipes and
+devices aren't examined.
+
 A file of a few bytes can describe an enormous picture, so `decode` refuses one whose width times height
 is over 134,217,728 pixels, with exit code 1. That admits a 16K frame, and a color pixel counts once.
 `fcb decode --max-pixels N COMPRESSED PICTURE` sets another limit, from 1 to 9,223,372,036,854,775,807.

@@ -212,8 +212,11 @@ pub const signature_size = 4
 
 pub fn signature(kind: Kind) -> List<u8> { kind.magic.bytes + [version] }
 
+// What a file that starts so is meant to be, whatever its version.
+pub fn kind_of(start: [u8]) -> Kind? { Kind.all.first_where(kind => start.starts_with(kind.magic)) }
+
 pub fn check_signature(start: [u8], wanted: Kind) fails BadFile {
-  kind = Kind.all.first_where(known => start.starts_with(known.magic)) else fail :not_compressed
+  kind = kind_of(start) else fail :not_compressed
   if start.get(kind.magic.size) is some(found) and found != version { fail :other_version }
   if kind != wanted {
     fail if kind is :shot { :is_shot } else { :is_picture }

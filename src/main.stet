@@ -8,7 +8,7 @@ import system
 import ./borders
 import ./container { BadFile, Kind, TooManyPixels, default_max_pixels, is_within }
 import ./folders { FrameFile }
-import ./matte { Shape }
+import ./matte { Matte, Shape }
 import ./netpbm { BadPicture }
 import ./packing { Packer }
 import ./palette { TooManyLabels }
@@ -33,6 +33,21 @@ spec fn is_allowed(shape: Shape) -> Bool {
     match options.command {
       :decode(_, _, decoding) => is_within(shape, decoding.max_pixels)
       :unpack(_, _, limits) => is_within(shape, limits.max_pixels)
+      else => false
+    }
+  }
+}
+
+// No command begins to save over a file that it last saw to be of the kind that it reads.
+claim before io.save_or_print(path, _) {
+  last start_of_replaced(output) returned start and output.path() == path and may_replace(start)
+}
+
+spec fn may_replace(start: [u8]) -> Bool {
+  any cli.read<Options>(_, _, _, _, _) returned options {
+    match options.command {
+      :encode(_, _) | :pack(_, _) => not start.starts_with("P5") and not start.starts_with("P6")
+      :decode(_, _, _) => not start.starts_with("FCB") and not start.starts_with("FCS")
       else => false
     }
   }
@@ -92,6 +107,60 @@ fn refuse_same_file(input: Path?, output: Path?) fails Failure {
   }
 }
 
+// What a command never replaces, since it writes the other kind of file.
+table Spared | noun: Str {
+  pictures   | "a picture"
+  compressed | "a compressed file"
+}
+
+// Standard output is written to and not replaced, even if it has been redirected to a file.
+const standard_output_names: [Str] = ["/dev/stdout", "/dev/fd/1", "/proc/self/fd/1"]
+
+// Returns the first bytes of the regular file that the output would replace, if there is one.
+fn start_of_replaced(output: cli.FileOrDash) -> List<u8> fails io.Error {
+  path = output.path() else return []
+  if standard_output_names.has(output.text()) or io.stat(path)?.kind != :file { return [] }
+
+  var start = List.filled(container.signature_size, u8(0))
+  size = io.open(path).read_at(0, edit start)
+  start.truncate(size)
+  start
+}
+
+fn refuse_to_replace(output: cli.FileOrDash, spared: Spared) fails Failure {
+  start = start_of_replaced(output) catch e { fail unwritable(e) }
+  is_spared = match spared {
+    :pictures => netpbm.has_magic(start)
+    :compressed => container.kind_of(start) is not none
+  }
+
+  if is_spared {
+    message = "{output.text()}: the output would replace {spared.noun}"
+    fail Failure { exit_code: 2, message }
+  }
+}
+
+// These two look at the old file again at the last moment, since the work may have taken minutes.
+fn save_compressed(output: cli.FileOrDash, file: [u8]) fails Failure {
+  io.save_or_print(output.path(), add => {
+    add(file)
+    refuse_to_replace(output, :pictures)
+  }) catch io.Error(e) {
+    fail unwritable(e)
+  }
+}
+
+fn save_picture(output: cli.FileOrDash, picture: Matte) fails Failure {
+  proved require picture.can_be_painted()
+
+  io.save_or_print(output.path(), add => {
+    netpbm.write(picture, add)
+    refuse_to_replace(output, :compressed)
+  }) catch io.Error(e) {
+    fail unwritable(e)
+  }
+}
+
 fn read_picture(path: Path?, name: Str) -> Survey fails Failure {
   netpbm.read(path) catch e {
     match e {
@@ -113,8 +182,9 @@ fn encode(input: cli.FileOrDash, output: cli.FileOrDash) fails Failure {
   claim if succeeds { io.save_or_print returned _ }
 
   refuse_same_file(input.path(), output.path())
+  refuse_to_replace(output, :pictures)
   file = container.compress(read_picture(input.path(), input.text()))
-  io.save_or_print(output.path(), add => add(file)) catch e { fail unwritable(e) }
+  save_compressed(output, file)
 }
 
 // The wrong file may be huge or endless, so its first bytes are checked before the rest is read.
@@ -136,6 +206,7 @@ fn decode(input: cli.FileOrDash, output: cli.FileOrDash, max_pixels: Int) fails 
   claim if succeeds { io.save_or_print returned _ }
 
   refuse_same_file(input.path(), output.path())
+  refuse_to_replace(output, :compressed)
   picture = container.decompress(read_compressed(input.path(), :picture), max_pixels) catch e {
     match e {
       BadFile(reason) => fail bad_input(input.text(), reason.message)
@@ -144,7 +215,7 @@ fn decode(input: cli.FileOrDash, output: cli.FileOrDash, max_pixels: Int) fails 
     }
   }
 
-  io.save_or_print(output.path(), add => netpbm.write(picture, add)) catch e { fail unwritable(e) }
+  save_picture(output, picture)
 }
 
 // `wanted` is the first frame's shape, or none if this is the first.
@@ -175,12 +246,13 @@ fn pack(folder: cli.File, output: cli.FileOrDash) fails Failure {
 
   frames = folders.list(folder.path()) catch e { fail unreadable(e) }
   for frame in frames { refuse_same_file(frame.path, output.path()) }
+  refuse_to_replace(output, :pictures)
   first = frames.first() else fail bad_input(folder.text(), "it has no .pgm, .ppm or .pnm frames")
 
   var packer = Packer.new(first.name, read_frame(first, none))
   for frame in frames[1..] { packer.add(frame.name, read_frame(frame, packer.shape())) }
   file = packer.finish()
-  io.save_or_print(output.path(), add => add(file)) catch e { fail unwritable(e) }
+  save_compressed(output, file)
 }
 
 fn read_shot_file(input: cli.FileOrDash) -> List<u8> fails Failure {
@@ -250,13 +322,14 @@ fn decode_frame(input: cli.FileOrDash, name: Str, output: cli.FileOrDash, max_pi
   claim if succeeds { io.save_or_print returned _ }
 
   refuse_same_file(input.path(), output.path())
+  refuse_to_replace(output, :compressed)
   file = read_shot_file(input)
   shot = admit_shot(input, file, max_pixels)
   index = shot.find(system.raw_name_bytes(name))
     else fail bad_input(input.text(), "it has no frame named {name} (use list to see its frames)")
 
   picture = packing.picture_at(shot, index) catch e { fail bad_input(input.text(), e.message) }
-  io.save_or_print(output.path(), add => netpbm.write(picture, add)) catch e { fail unwritable(e) }
+  save_picture(output, picture)
 }
 
 fn list(input: cli.FileOrDash) fails Failure {

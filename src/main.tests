@@ -142,7 +142,6 @@ test "input that begins wrongly is refused without waiting for its end" (start: 
 
 table Writer | arguments: Str {
   encode     | "encode dot.pgm ring.fcb"
-  replace    | "encode dot.pgm out"
   decode     | "decode ring.fcb out"
 }
 
@@ -151,9 +150,16 @@ test "whatever fails, the output is the old file or the new one" with scenarios 
 }
 
 test "two commands at once act as if one ran after the other" with scenarios {
-  with_tool(
-    () => check_concurrent(each(Writer.encode, Writer.replace).arguments, Writer.decode.arguments)
+  (first, second) = each(
+    (Writer.encode.arguments, Writer.decode.arguments),
+    ("encode dot.pgm out", "encode ring.pgm out"),
+    ("decode dot.fcb out", Writer.decode.arguments),
   )
+
+  with_tool(() => {
+    expect run_command("encode dot.pgm dot.fcb") == CommandResult {}
+    check_concurrent(first, second)
+  })
 }
 
 // With 128 rows, it's just large enough to have its strips read apart.
@@ -579,5 +585,34 @@ test "a file is spared exactly when it begins as the other kind does" (lead: u8,
         expect (read_file_bytes("out") == contents) == (done.exit_code != 0)
       }
     }
+  })
+}
+
+// No rename can depend on what it replaces. The library's last write, sync, check and rename all
+// come after the last look.
+test "a file that appears during the work is spared, until the last look" with scenarios {
+  set_time_limit(120s)
+  (command, input, _, spared) = each(replacers)
+  with_shot(() => {
+    expect run_command("encode s/m.08.pgm one.fcb") == CommandResult {}
+    var outcomes = ""
+    loop {
+      write_file("out", "old")
+      (done, some(_)) = sim.pause_at_file_operation(
+        outcomes.size + 1,
+        1m,
+        () => run_command("{command} {input} out"),
+        _ => write_file("out", spared[0]),
+      ) else break
+
+      outcomes.push(match (done.exit_code, read_file_bytes("out") == spared[0].bytes) {
+        (2, true) => 'r'   // refused
+        (0, false) => 'l'  // lost
+        (0, true) => 's'   // saved already
+        else => '?'
+      })
+    }
+
+    expect outcomes.trim_start_chars("r").trim_end_chars("s") == "llll"
   })
 }

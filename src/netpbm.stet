@@ -182,6 +182,11 @@ table magic_digit(channels: Channels) -> u8 {
   :color => '6'
 }
 
+// Whether a file that starts so is meant to be a picture.
+pub fn has_magic(start: [u8]) -> Bool {
+  Channels.all.any(channels => start.starts_with(['P', magic_digit(channels)]))
+}
+
 fn header(shape: Shape) -> Text {
   "P{Char(magic_digit(shape.channels))}\n{shape.width} {shape.height}\n{shape.max_sample}\n"
 }

@@ -1,5 +1,6 @@
 #!/usr/bin/env python3
-"""However the input and the output are given, a run is refused exactly when they're one file."""
+"""However the input and the output are given, a run is refused exactly when they're one file, or
+when it would replace a file of the input's kind."""
 import itertools
 import os
 import pathlib
@@ -42,6 +43,22 @@ def check_names(command, given, expected):
         assert outputs[".hard" in target].read_bytes() == expected, done
 
 
+def check_spared(command, given, expected):
+    """Another file like the input is spared under any name, but streams, pipes and devices aren't examined."""
+    make("in", given)
+    for target in ["out", "out.soft", "out.hard", "out >> out"]:
+        outputs, done = make("out", given), shell(f"{command} in {target}")
+        assert done.returncode == 2 and all(path.read_bytes() == given for path in outputs), done
+
+    for target in ["-", "/dev/stdout", "/dev/fd/1", "/proc/self/fd/1"]:
+        outputs, done = make("out", given), shell(f"{command} in {target} >> out")
+        assert done.returncode == 0 and outputs[0].read_bytes() == given + expected, done
+
+    os.mkfifo(f"{command}.pipe")
+    assert shell(f"{command} in {command}.pipe & cat {command}.pipe").stdout == expected
+    assert shell(f"{command} in /dev/null").returncode == 0
+
+
 def through(command, source, target):
     subprocess.run([os.environ["PROGRAM"], command, "-", "-"], stdin=source, stdout=target, check=True, timeout=60)
 
@@ -67,3 +84,4 @@ compressed = program("encode", "-", "-", data=picture)
 for case in [("encode", picture, compressed), ("decode", compressed, picture)]:
     check_names(*case)
     check_nameless(*case)
+    check_spared(*case)
