@@ -616,3 +616,33 @@ test "a file that appears during the work is spared, until the last look" with s
     expect outcomes.trim_start_chars("r").trim_end_chars("s") == "llll"
   })
 }
+
+test "a frame's ending may be in either case, and its name keeps its spelling" with scenarios {
+  last = "P5\n3 2\n255\naabdeb"
+  files: [(Str, [u8])] = [
+    ("s/m.1.pgm", drawing),
+    ("s/m.2.pgm", next_drawing),
+    ("s/m.4.PGM", last),
+    ("s/m.5.Pnm", last),
+    ("s/m.10.pgm", next_drawing),
+    ("s/m.6.PGM.bak", "no picture"),
+    ("s/.m.7.PGM", "no picture"),
+    ("s.fcb", "stale"),
+  ]
+
+  scenarios.run(main, autostart: false, files: files, () => {
+    expect run_command("pack s s.fcb") == CommandResult {}
+    expect run_command("list s.fcb").stdout
+      == "P5 3 2 255\nnew m.1.pgm\nnew m.2.pgm\nnew m.4.PGM\nheld m.5.Pnm\nnew m.10.pgm\n"
+    expect run_command("decode --frame m.04.PGM s.fcb -") == CommandResult { stdout: last }
+    expect run_command("decode --frame m.4.pgm s.fcb -") == no_frame("m.4.pgm")
+  })
+}
+
+test "a frame that's a link to a render that's gone is refused" with scenarios {
+  with_shot(() => {
+    file_details.make_symlink("../gone/m.3.pgm", "s/m.3.pgm")
+    expect run_command("pack s out") == refusal(2, "s/m.3.pgm: it's a link that leads nowhere")
+    expect read_file("out") == "old"
+  })
+}
