@@ -58,8 +58,8 @@
 - The first frame, the frame before a held one and the first frame at fault all follow that order. A folder
   whose names' bytes give the same order packs to the same bytes as it always has.
 - A shot may not be the same file as any of its frames. That's checked before any frame is judged.
-- A link to a frame may lead out of the folder. One that leads nowhere, or in a circle, is ignored. A frame
-  or a link that can't be read has exit code 2.
+- A link to a frame may lead out of the folder. A frame or a link that can't be read has exit code 2. All the
+  links are followed before any frame is judged. One that leads to a folder, a pipe or a device is ignored.
 - The control characters, which a frame's name may not have, are U+0000 to U+001F and U+007F to U+009F.
 - `unpack` refuses anything that has its folder's name, even an empty folder or a broken link, before it
   reads the shot. It doesn't make the folders above. If another `unpack` is still making that folder, it

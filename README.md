@@ -29,16 +29,18 @@ is over 134,217,728 pixels, with exit code 1. That admits a 16K frame, and a col
     ./fcb decode --frame m.0007.pgm shot.fcb one.pgm
     ./fcb unpack shot.fcb back
 
-The frames are the files in the folder, or links to files, whose names end in `.pgm`, `.ppm` or `.pnm` and
-don't begin with a dot, in the order of their names. They all need the same kind, size and maximum
-sample, and names in UTF-8 with no control character. The shot may be `-`. `unpack` makes a new folder,
+The frames are the files in the folder, or links to files, whose names end in `.pgm`, `.ppm` or `.pnm`, in any
+mix of upper and lower case, and don't begin with a dot. A link with such a name that leads nowhere, or in a
+circle, is refused with exit code 2. Frames go in the order of their names, and all need the same kind, size and
+maximum sample, and names in UTF-8 with no control character. The shot may be `-`. `unpack` makes a new folder,
 whole or not at all, and its exit code is 2 if that already exists. `--max-pixels` limits each frame for
 `decode` and `unpack`. `list` builds no picture, and has no limit.
 
 A run of digits in a name counts as a number, so `m.9.pgm` comes before `m.10.pgm`, and `--frame m.7.pgm`
 finds `m.0007.pgm`. If a shot has both of those, each spelling gives its own frame, and any other is refused.
 `list` and `unpack` spell names as they were packed. Older shots, in the order of their names' bytes, still
-open in that order. An older `fcb` refuses a new shot whose order isn't also that of its names' bytes.
+open in that order. Case matters in a name, so `--frame m.4.pgm` doesn't find `m.4.PGM`. An older `fcb` may
+refuse a new shot that has such an ending, or whose order isn't also that of its names' bytes.
 
 A frame with the same pixels as the one before is *held*, and costs its name and two or three bytes. Any
 other is a drawing, and is stored whole, or as a *patch* that's laid over the one before and is clear where

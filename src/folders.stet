@@ -11,8 +11,11 @@ import ./matte { Matte }
 // The name is the file's own bytes, which needn't be UTF-8.
 pub data FrameFile { name: List<u8>, path: Path }
 
+// A frame's link that leads nowhere, or in a circle.
+pub data BrokenLink { path: Text }
+
 // Lists the frames in order, and fails for the first whose link can't be followed.
-pub fn list(folder: Path) -> List<FrameFile> fails io.Error {
+pub fn list(folder: Path) -> List<FrameFile> fails io.Error | BrokenLink {
   var files = List<FrameFile>()
   for listed in io.list_names(folder) {
     name = system.raw_name_bytes(listed)
@@ -25,13 +28,15 @@ pub fn list(folder: Path) -> List<FrameFile> fails io.Error {
 }
 
 // A link may lead anywhere, since a shot is often put together from links to renders.
-fn leads_to_file(path: Path) -> Bool fails io.Error {
+fn leads_to_file(path: Path) -> Bool fails io.Error | BrokenLink {
   kind = io.stat_no_follow(path)?.kind
   if kind != :link { return kind == :file }
 
   // Links that go round in a circle are invalid.
-  target = io.stat(path) catch io.Error { reason: :invalid, .. } { none }
-  target?.kind == :file
+  target = (io.stat(path) catch io.Error { reason: :invalid, .. } { none })
+    else fail BrokenLink { path: path.display() }
+
+  target.kind == :file
 }
 
 // Makes a new folder of the shot's frames, whole or not at all.

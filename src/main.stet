@@ -7,7 +7,7 @@ import io
 import system
 import ./borders
 import ./container { BadFile, Kind, TooManyPixels, default_max_pixels, is_within }
-import ./folders { FrameFile }
+import ./folders { BrokenLink, FrameFile }
 import ./matte { Matte, Shape }
 import ./netpbm { BadPicture }
 import ./packing { Packer }
@@ -218,6 +218,18 @@ fn decode(input: cli.FileOrDash, output: cli.FileOrDash, max_pixels: Int) fails 
   save_picture(output, picture)
 }
 
+fn list_frames(folder: cli.File) -> List<FrameFile> fails Failure {
+  folders.list(folder.path()) catch e {
+    fail match e {
+      BrokenLink(link) => Failure {
+        exit_code: 2,
+        message: "{link.path}: it's a link that leads nowhere",
+      }
+      io.Error(error) => unreadable(error)
+    }
+  }
+}
+
 // `wanted` is the first frame's shape, or none if this is the first.
 fn read_frame(frame: FrameFile, wanted: Shape?) -> Survey fails Failure {
   name = frame.path.display()
@@ -244,7 +256,7 @@ fn pack(folder: cli.File, output: cli.FileOrDash) fails Failure {
 
   claim if succeeds { io.save_or_print returned _ }
 
-  frames = folders.list(folder.path()) catch e { fail unreadable(e) }
+  frames = list_frames(folder)
   for frame in frames { refuse_same_file(frame.path, output.path()) }
   refuse_to_replace(output, :pictures)
   first = frames.first() else fail bad_input(folder.text(), "it has no .pgm, .ppm or .pnm frames")

@@ -670,7 +670,7 @@ fn ItemKind.make(self, name: Str) {
     :link_to_file => file_details.make_symlink("../ring.pgm", "s/{name}")
     :link_to_folder => file_details.make_symlink("..", "s/{name}")
     :broken(:gone) => file_details.make_symlink("gone", "s/{name}")
-    :broken(:circle) => file_details.make_symlink("../s/{name}", "s/{name}")
+    :broken(:circle) => file_details.make_symlink("circle", "s/{name}")
     :broken(:below_file) => file_details.make_symlink("../ring.pgm/below", "s/{name}")
   }
 }
@@ -678,6 +678,7 @@ fn ItemKind.make(self, name: Str) {
 test "whatever is meant as a frame is packed, or named in a refusal" (items: Items) with scenarios {
   with_tool(() => {
     write_file("s/a.pgm", ring)
+    file_details.make_symlink("circle", "s/circle")
     var lines = "P5 5 4 255\nnew a.pgm\n", broken = List<Text>()
     for i, item in items {
       name = item.name(i)

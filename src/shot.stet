@@ -52,8 +52,9 @@ pub spec fn stays_in_folder(name: [u8]) -> Bool {
 
 // Whether a file of this name is meant as a frame.
 pub fn is_picture_name(name: [u8]) -> Bool {
+  ending = name.slice(name.size - 4, name.size) else return false
   not name.starts_with(".")
-    and (name.ends_with(".pgm") or name.ends_with(".ppm") or name.ends_with(".pnm"))
+    and [".pgm", ".ppm", ".pnm"].any(known => ending.equals_no_case_ascii(known))
 }
 
 // Whether a shot can have a frame of this name.

@@ -71,12 +71,12 @@ test "a shot and a picture aren't taken for each other" {
 }
 
 test "odd names are allowed" {
-  name = each("-.pgm", " a b .ppm", "a..pnm", `a\b.pgm`, "\u{a0}\u{202e}\u{10fe80}.pgm")
+  name = each("-.pgm", "a.PGM", " a b .ppm", "a..pnm", `a\b.pgm`, "\u{a0}\u{202e}\u{10fe80}.pgm")
   expect Shot.read(file_of([name])).find(name) == 0
 }
 
 test "a name that pack wouldn't take is refused" {
-  for name in ["", ".", "..", "../a.pgm", "a/../../b.pgm", "/a.pgm", "a/b.pgm", ".a.pgm", "a.PGM"] {
+  for name in ["", ".", "..", "../a.pgm", "a/../../b.pgm", "/a.pgm", "a/b.pgm", ".a.pgm", "a.pbm"] {
     expect Shot.read(file_of([name])) fails :malformed_shot
   }
 

@@ -21,8 +21,7 @@ def check_links():
     write_folder("renders", {b"frame": PICTURE})
     write_folder("linked", {b"a.pgm": PICTURE})
     files = ["a.pgm", "../renders/frame", os.path.abspath("renders/frame")]
-    others = ["gone", "f.pgm", "../renders", "/dev/zero", "a.pgm/below"]
-    for name, target in zip("bcdefghi", files + others):
+    for name, target in zip("bcdgh", files + ["../renders", "/dev/zero"]):
         os.symlink(target, f"linked/{name}.pgm")
     os.mkfifo("linked/pipe.pgm")
     shot = program("pack", "linked", "-")
@@ -34,6 +33,11 @@ def check_links():
         done = subprocess.run(f'"$PROGRAM" pack linked {output}', shell=True, capture_output=True, timeout=60)
         assert done.returncode == 2 and done.stderr.endswith(b"the output would replace the input\n"), done
     assert pathlib.Path("hard").read_bytes() == pathlib.Path("renders/frame").read_bytes() == PICTURE
+
+    # Each of these comes before the last, so it's the one that's named.
+    for name, target in [("i.PGM", "a.pgm/below"), ("f.pgm", "f.pgm"), ("e.pgm", "gone")]:
+        os.symlink(target, f"linked/{name}")
+        check_refusal(2, f"linked/{name}: it's a link that leads nowhere".encode(), "pack", "linked", "-")
 
     for taken in ["linked/e.pgm", "linked/e.pgm/", "linked/g.pgm", "linked/", "hard/"]:
         check_refusal(2, b"already exists", "unpack", "-", taken, data=shot)
