@@ -305,7 +305,10 @@ test "whatever fails, the shot is the old file or the new one" with scenarios {
 }
 
 fn files_in(folder: Path) -> List<(Text, Text)> {
-  io.list_names(folder).map(name => (copy name, io.read_text("{folder}/{name}")))
+  io.list_names(folder).map(name => {
+    path: Path = "{folder}/{name}"
+    (copy name, io.read_text(path.any_links()))
+  })
 }
 
 const all_frames: List<(Text, Text)> = [
@@ -699,4 +702,51 @@ test "whatever is meant as a frame is packed, or named in a refusal" (items: Ite
       expect done == CommandResult {} and run_command("list out").stdout == lines
     }
   })
+}
+
+// Runs a test's commands on a machine with two renders, and a link, latest, to the old one.
+fn with_renders(scene: fn()) {
+  scenarios.run(main, autostart: false, () => {
+    for name in ["m.1.pgm", "m.2.pgm", "m.3.pgm"] {
+      write_file("old/{name}", drawing)
+      write_file("new/{name}", next_drawing)
+    }
+
+    file_details.make_symlink("old", "latest")
+    write_file("out", "old")
+    scene()
+  })
+}
+
+fn relink(target: Path, link: Path) {
+  io.remove(link)
+  file_details.make_symlink(target, link)
+}
+
+const max_pack_operations = 60
+
+// Packs latest, and calls `change` before each of the tool's file operations in turn.
+fn expect_one_moment(change: concurrent fn() fails io.Error) {
+  (before, operation) = (files_in("latest"), each(1..=max_pack_operations))
+  (done, changed) = sim.pause_at_file_operation(
+    operation,
+    1m,
+    () => run_command("pack latest out"),
+    _ => change() catch e { panic("{e}") },
+  )
+
+  if operation == max_pack_operations { expect changed is none }  // So none was left out.
+  if done != CommandResult {} {
+    expect done.exit_code == 2 and done.stderr.starts_with("fcb: latest")
+    expect read_file("out") == "old" and changed is not none
+    return
+  }
+
+  expect run_command("unpack out back") == CommandResult {}
+  expect files_in("back") == before or files_in("back") == files_in("latest")
+}
+
+test "a link that's pointed at another render doesn't mix the two" with scenarios {
+  set_time_limit(120s)
+  with_renders(() => expect_one_moment(() => relink("new", "latest")))
 }
