@@ -750,3 +750,75 @@ test "a link that's pointed at another render doesn't mix the two" with scenario
   set_time_limit(120s)
   with_renders(() => expect_one_moment(() => relink("new", "latest")))
 }
+
+type Upheaval = repoint | swap_folders | replace_frames | rewrite_frames | relink_frames
+
+// How the new render differs, besides its pixels. None of these may be blamed on a frame.
+type Difference = nothing_else | more_frames | other_frames | other_size
+
+fn Upheaval.happen(self) {
+  match self {
+    :repoint => relink("new", "latest")
+    :swap_folders => {
+      io.rename("old", "older")
+      io.rename("new", "old")
+    }
+    :replace_frames => for name in io.list_names("new") { io.rename("new/{name}", "old/{name}") }
+    :rewrite_frames => for (name, picture) in files_in("new") {
+      file = io.open_to_write("old/{name}")
+      file.write_at(0, picture)
+    }
+    :relink_frames => {
+      relink("../new/m.1.pgm", "old/m.1.pgm")
+      relink("../new/m.3.pgm", "old/m.3.pgm")
+    }
+  }
+}
+
+test "however its folder changes, a shot has the frames of one moment" with scenarios {
+  set_time_limit(120s)
+  (upheaval, difference) = (each(Upheaval.all), each(Difference.all))
+  with_renders(() => {
+    if difference is :more_frames | :other_frames { write_file("new/m.4.pgm", drawing) }
+    if difference is :other_frames { io.remove("new/m.2.pgm") }
+    if difference is :other_size {
+      for name in io.list_names("new") { write_file("new/{name}", ring) }
+      io.remove("old/m.2.pgm")
+    }
+
+    expect_one_moment(() => upheaval.happen())
+  })
+}
+
+test "so does a shot of links to a render that changes" with scenarios {
+  set_time_limit(120s)
+  upheaval = each(Upheaval.all)
+  with_renders(() => {
+    io.make_folders("links")
+    file_details.make_symlink("../old/m.1.pgm", "links/m.1.pgm")
+    file_details.make_symlink("../old/m.3.pgm", "links/m.3.pgm")
+    relink("links", "latest")
+    expect_one_moment(() => upheaval.happen())
+  })
+}
+
+test "a frame that's cut short once pack has looked at it is said to have changed" with scenarios {
+  set_time_limit(120s)
+  with_renders(() => {
+    var exit_codes = List<Int>()
+    for operation in 1..=max_pack_operations {
+      write_file("old/m.2.pgm", drawing)
+      (done, _) = sim.pause_at_file_operation(
+        operation,
+        1m,
+        () => run_command("pack latest out"),
+        _ => write_file("old/m.2.pgm", "P5 9 9 255 a little longer"),
+      )
+
+      exit_codes.push(done.exit_code)
+    }
+
+    exit_codes.dedup()
+    expect exit_codes == [1, 2, 0]
+  })
+}
