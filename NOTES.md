@@ -4,6 +4,9 @@
 - Is a last look at the output enough for rule 15? It's examined before the work, and again once the new
   file has been written. But no rename can depend on what it replaces, so a file that another program, or
   another `fcb`, puts there during the final sync is still replaced.
+- Are three looks at a frame enough for rule 16? `pack` lists the folder twice, and then compares each frame
+  as it reads it. Frames, or what their links lead to, could be swapped away and back in step with all three.
+  That has only been seen with a link that was switched to and fro without a pause.
 
 ## Rules that must always hold
 1. Every pixel gets its exact label back, including holes, single pixels and regions that touch only
@@ -30,6 +33,8 @@
     numbers padded to one width.
 14. Shots that were packed before still open, with their frames in the order in which they were packed.
 15. A picture file is never replaced by a compressed one, nor a compressed one by a picture.
+16. When `pack` succeeds, the shot has every frame that the folder had throughout, as they all stood at one
+    moment, bar a write that leaves size and time alone.
 
 ## Other rules
 - Pictures are binary PGM and PPM. Their labels, size and maximum sample are kept, but a header's

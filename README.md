@@ -36,6 +36,10 @@ maximum sample, and names in UTF-8 with no control character. The shot may be `-
 whole or not at all, and its exit code is 2 if that already exists. `--max-pixels` limits each frame for
 `decode` and `unpack`. `list` builds no picture, and has no limit.
 
+`pack` saves the frames as they all stood when it listed them. If the folder or a frame is replaced or rewritten
+before it has been read, the exit code is 2 and nothing is saved. A frame that's added meanwhile, or a write
+that leaves a file's size and time alone, may go unnoticed.
+
 A run of digits in a name counts as a number, so `m.9.pgm` comes before `m.10.pgm`, and `--frame m.7.pgm`
 finds `m.0007.pgm`. If a shot has both of those, each spelling gives its own frame, and any other is refused.
 `list` and `unpack` spell names as they were packed. Older shots, in the order of their names' bytes, still

@@ -161,8 +161,11 @@ fn save_picture(output: cli.FileOrDash, picture: Matte) fails Failure {
   }
 }
 
-fn read_picture(path: Path?, name: Str) -> Survey fails Failure {
-  netpbm.read(path) catch e {
+fn read_picture(
+  name: Str,
+  reading: fn() -> Survey fails BadPicture | TooManyLabels | io.Error,
+) -> Survey fails Failure {
+  reading() catch e {
     match e {
       BadPicture(reason) => fail bad_input(name, "{reason}")
       TooManyLabels(_) => fail bad_input(name, "it has more than 4,294,967,295 labels")
@@ -183,7 +186,7 @@ fn encode(input: cli.FileOrDash, output: cli.FileOrDash) fails Failure {
 
   refuse_same_file(input.path(), output.path())
   refuse_to_replace(output, :pictures)
-  file = container.compress(read_picture(input.path(), input.text()))
+  file = container.compress(read_picture(input.text(), () => netpbm.read(input.path())))
   save_compressed(output, file)
 }
 
@@ -237,7 +240,7 @@ fn read_frame(frame: FrameFile, wanted: Shape?) -> Survey fails Failure {
     fail bad_input(name, "a frame's name has to be in UTF-8, with no control character")
   }
 
-  survey = read_picture(frame.path, name)
+  survey = read_picture(name, () => frame.read())
   if wanted is some(shape) and survey.picture.shape != shape {
     (own, first) = (netpbm.summary(survey.picture.shape), netpbm.summary(shape))
     fail bad_input(name, "it's {own}, but the first frame is {first}")
@@ -255,6 +258,9 @@ fn pack(folder: cli.File, output: cli.FileOrDash) fails Failure {
   }
 
   claim if succeeds { io.save_or_print returned _ }
+
+  // No frame is read without being compared with the folder's list.
+  claim never uses netpbm.read_file except [FrameFile.read]
 
   frames = list_frames(folder)
   for frame in frames { refuse_same_file(frame.path, output.path()) }

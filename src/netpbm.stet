@@ -45,7 +45,8 @@ pub fn read(path: Path?) -> Survey {
   }
 }
 
-fn read_file(file: io.File) -> Survey {
+// The caller has to watch for changes to the file.
+pub fn read_file(file: io.File) -> Survey {
   var input = file.reader()
   shape = read_shape(edit input)
 

@@ -1,9 +1,11 @@
 #!/usr/bin/env python3
 """Packs and unpacks real folders, with links and odd names, and unpacks shots with forged names."""
+import itertools
 import os
 import pathlib
 import subprocess
 import sys
+import threading
 import zlib
 
 sys.dont_write_bytecode = True
@@ -79,6 +81,27 @@ def check_numbers():
     assert read_folder("numbered again") == frames
 
 
+def check_switching():
+    """Packs a link that's being switched to and fro between two renders."""
+    for render in ["A", "B"]:
+        write_folder(render, {b"%d.pgm" % i: gray(1, 1, render.encode()) for i in range(2)})
+    shots, has_ended = [program("pack", render, "-") for render in "AB"], threading.Event()
+    os.symlink("A", "latest")
+
+    def switch():
+        for render in itertools.takewhile(lambda _: not has_ended.is_set(), itertools.cycle("BA")):
+            os.symlink(render, "next")
+            os.rename("next", "latest")
+
+    threading.Thread(target=switch).start()
+    try:
+        for _ in range(300):
+            done = attempt("pack", "latest", "-")
+            assert (done.returncode, done.stdout) in [(0, shots[0]), (0, shots[1]), (2, b"")], done
+    finally:
+        has_ended.set()
+
+
 def forged(*names):
     body = program("encode", "-", "-", data=PICTURE)
     contents = [bytes([1, body[4], len(body) - 14]) + body[10:-4]] + [b"\0"] * len(names)
@@ -100,3 +123,4 @@ check_forged_names()
 check_names()
 check_numbers()
 check_links()
+check_switching()
