@@ -822,3 +822,11 @@ test "a frame that's cut short once pack has looked at it is said to have change
     expect exit_codes == [1, 2, 0]
   })
 }
+
+test "a vertical tab is white space in a header, and a pixel after it" with scenarios {
+  with_tool(() => {
+    expect run_command("encode - ring.fcb", input: "P5\u{b}3\u{b}\u{b}2\u{b}255\u{b}\u{b}abacb")
+      == CommandResult {}
+    expect run_command("decode ring.fcb -") == CommandResult { stdout: "P5\n3 2\n255\n\u{b}abacb" }
+  })
+}
