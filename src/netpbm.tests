@@ -29,6 +29,22 @@ test "a header may have comments and any spacing" {
   expect runs_of(picture) == [(1, 10), (1, 32)]
 }
 
+test "each of C's six spaces can stand wherever a space does, and no other byte can" {
+  for code in 0..256 {
+    byte = u8(code)
+    if byte.is_digit() or byte == '#' { continue }
+    for at in [2, 4, 5, 7, 11] {
+      var contents = concat(["P5 2  1 255 ab"])
+      contents[at] = byte
+      if byte is 9..=13 | 32 {
+        expect runs_of(read_bytes(contents)) == [(1, 97), (1, 98)]
+      } else {
+        expect read_bytes(contents) fails BadPicture.bad_header
+      }
+    }
+  }
+}
+
 test "a row may be longer than the reader's buffer" {
   picture = read_bytes("P5 200000 2 255 {"a".repeat(399_999)}b")
   expect runs_of(picture) == [(200_000, 97), (199_999, 97), (1, 98)]
