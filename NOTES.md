@@ -38,7 +38,7 @@
 
 ## Other rules
 - Pictures are binary PGM and PPM. Their labels, size and maximum sample are kept, but a header's
-  comments and spacing needn't be.
+  comments and spacing needn't be. A vertical tab there counts as a space.
 - Faster decoding alone isn't worth a new version of the format.
 - A compressed file is judged in this order: its signature, its checksum, its header, the limit on
   pixels, and then its body. So a damaged file is called damaged, whatever size it declares.

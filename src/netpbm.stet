@@ -209,13 +209,16 @@ fn read_header<E>(next: fn() -> u8 fails E) -> Shape {
   Shape { width, height, channels, max_sample }
 }
 
+// The library's is_space leaves out the vertical tab.
+const spaces = ascii_set(" \t\n\u{b}\u{c}\r")
+
 // Reads a number, the spaces before it and one space after it.
 fn read_number<E>(next: fn() -> u8 fails E, too_large: BadPicture) -> Int {
   var byte = skip_comment(next)
-  while byte.is_space() { byte = skip_comment(next) }
+  while spaces.has(byte) { byte = skip_comment(next) }
 
   var number = 0
-  while not byte.is_space() {
+  while not spaces.has(byte) {
     digit = byte.to_digit(10) else fail BadPicture.bad_header
     number = 10 * number + digit
     if number > u32.max_value() { fail too_large }
