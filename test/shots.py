@@ -7,7 +7,7 @@ import shutil
 import sys
 
 sys.dont_write_bytecode = True
-from films import pan, save, still
+from films import DRESSED, pan, save, still
 from mattes import program, read_folder
 from murals import mural
 
@@ -47,5 +47,7 @@ def retouched(rng):
 check("still set", still(1920, 1080, 24), max_share=1 / 3)
 check("pan", pan(1920, 1080, 6), shown=2)
 check("500 frames", still(160, 90, 250), shown=2, max_share=1 / 3)
+for kind, draw in DRESSED.items():
+    check(kind, draw(3840, 2160, 24), max_share=1 / 2)
 for seed in range(*map(int, os.environ.get("SEEDS", "0:12").split(":"))):
     check(f"mural {seed}", itertools.islice(retouched(random.Random(seed)), 5))
