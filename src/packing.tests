@@ -1,3 +1,4 @@
+import random
 import ./pictures { Grid, Poster, Sketch, art, draw, noise, pixels_of, survey_of }
 
 // What happens between one frame and the next.
@@ -97,6 +98,55 @@ test "every 20th drawing is whole, however long each is held" {
   for i, frame in Shot.read(file).frames {
     expect (frame.content is :whole(_)) == (i % (20 * shown) == 0)
   }
+}
+
+// Rings of ink on paper.
+fn rings(width: Int, count: Int, seed: Int) -> Grid {
+  var rng = random.new(seed), grid = draw(width, 128, (_, _) => 0)
+  for _ in 0..count {
+    (middle, level, radius) = (rng.below(width), rng.below(128), 6 + rng.below(20))
+    for y in max(level - radius, 0)..min(level + radius, 128) {
+      for x in max(middle - radius, 0)..min(middle + radius, width) {
+        distance = ((x - middle).pow(2) + (y - level).pow(2)).isqrt()
+        if radius - 3 <= distance < radius { grid.pixels[y * width + x] = 1 }
+      }
+    }
+  }
+
+  grid
+}
+
+type Dress = level | upright | slanting | checked | inked
+type Gauge = Int where 1 <= it <= 4
+
+test "however finely a figure is drawn, the set around it isn't paid for again" (
+  dress: Dress,
+  gauge: Gauge,
+  step: Gauge,
+  seed: u8,
+) {
+  set_time_limit(120s)
+  (set, strokes) = (rings(640, 60, seed), rings(200, 4 * gauge, 256 + Int(seed)))
+  frames = [0, Int(step)].map(moved => draw(640, 128, (x, y) => {
+    (u, v) = (x - 2 * moved, y - moved)
+    if not (0 <= u < 200 and 0 <= v < 124) { return set.at(x, y) }
+    match dress {
+      :level => 2 + v / gauge % 2
+      :upright => 2 + u / gauge % 2
+      :slanting => 2 + (u + v) / gauge % 2
+      :checked => 2 + (u / gauge + v / gauge) % 2
+      :inked => strokes.at(u, v)
+    }
+  }))
+
+  // The part of the second frame that the figure has passed over, and the rest.
+  [near, far] = [true, false].map(is_near => {
+    part = draw(640, 128, (x, y) => if (x < 208) == is_near { frames[1].at(x, y) } else { 9 })
+    container.compress(part.survey()).size
+  }) else panic("there are two")
+
+  surveys = frames.map(frame => frame.survey())
+  expect packed(surveys).size - packed(surveys[..1]).size <= near + far / 4
 }
 
 test "a patch on speckle is stored as row runs, though its borders would be smaller" {
