@@ -76,13 +76,12 @@ data CodedPatch { method: Method, bytes: List<u8>, clear: Label }
 
 fn Packer.coded_patch(self, survey: Survey, whole_method: Method) -> CodedPatch? {
   if @patch_count == max_patches { return none }
-  patch = try patches.between(@last, survey)
-  clear = patch.clear
+  patches.Patch { survey: patch, clear } = try patches.between(@last, survey)
 
   // Speckle's borders take several times as long to decode as its row runs, so a patch of them
   // could be much slower than the whole drawing.
   (method, bytes) = match whole_method {
-    :borders => container.encode(patch.survey())
+    :borders => container.encode(patch)
     :row_runs => (Method.row_runs, row_runs.encode_all(patch.picture, patch.palette))
   }
 

@@ -154,7 +154,7 @@ test "a patch on speckle is stored as row runs, though its borders would be smal
   after = draw(100, 100, (x, y) => if x * x + y * y < 1600 { 7 } else { set.at(x, y) })
   surveys = [set.survey(), after.survey()]
   patch = patches.between(surveys[0].picture, surveys[1]) else panic("most of it is still")
-  expect container.encode(patch.survey()).0 == :borders
+  expect container.encode(patch.survey).0 == :borders
 
   file = packed(surveys)
   expect Shot.read(file).frames[1].content is :patch(Body { method: :row_runs, .. }, _)

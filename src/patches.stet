@@ -1,13 +1,15 @@
 // A patch is a picture that's laid over one drawing to make the next, like a cel. One of its labels
 // is clear, and lets the earlier pixels show through, so the borders there aren't stored again.
+import graph
 import ./arithmetic { Malformed }
-import ./cracks { CrackMap, Vertex }
+import ./cracks { CrackMap, Direction, Vertex }
 import ./matte { Label, Matte, Shape }
-import ./palette { Finder, Palette, TooManyLabels }
-import ./scanning { Survey }
-import ./spans { combined, each_edge, each_row }
+import ./palette { Palette, TooManyLabels }
+import ./pieces { max_strip_runs }
+import ./scanning { Scanner, Strip, Survey, Surveyor }
+import ./spans { Span, combined, each_contact, each_edge, each_row }
 
-pub data Patch { picture: Matte, palette: Palette, clear: Label }
+pub data Patch { survey: Survey, clear: Label }
 
 // A drawing may use every label that its own pixels can hold, so a patch has the widest kind.
 pub fn patch_shape(drawing: Shape) -> Shape {
@@ -17,104 +19,124 @@ pub fn patch_shape(drawing: Shape) -> Shape {
 // Returns none if too little has stayed still. A patch is coded as well as the whole drawing, so
 // that the smaller can be kept, and the time that each takes follows its cracks.
 pub fn between(before: Matte, after: Survey) -> Patch? {
-  finder = Finder.new(after.palette)
-  {
-    census = Census.of(before, after, finder)
-    if 3 * census.most_in_patch() >= 2 * census.in_drawing { return none }
-    cut(before, after, finder, census)
-  } catch e {
-    match e {
-      TooManyLabels(_) => return none
-      Malformed(_) => panic("the drawings have one size")
-    }
-  }
+  if is_too_busy(before) or is_too_busy(after.picture) { return none }
+  patch = cut(before, after) catch TooManyLabels(_) { return none }
+  if 3 * patch.survey.cracks.count() < 2 * after.cracks.count() { patch } else { none }
 }
 
-// The pixels of one label that haven't changed can be left clear, or painted again. These are the
-// cracks that each choice adds to a patch. A set is cheaper to leave clear. A character that has
-// moved a little is cheaper to paint, or else the patch would trace its old outlines too.
-data Costs { if_clear: Int = 0, if_painted: Int = 0 }
+// A strip's spans are numbered in 32 bits.
+fn is_too_busy(picture: Matte) -> Bool { picture.strips.any(runs => runs.count() > max_strip_runs) }
 
-fn Costs.is_left_clear(self) -> Bool { @if_clear <= @if_painted }
+// Twice a pixel's new label, plus 1 if it has changed.
+data Mark { code: Int }
 
-// Counts of cracks.
+fn Mark.of(was: Label, label: Label) -> Mark { Mark { code: 2 * label + Int(label != was) } }
+fn Mark.label(self) -> Int { @code >> 1 }
+fn Mark.is_still(self) -> Bool { @code & 1 == 0 }
+
+// Pixels that haven't changed can be left clear, or painted again. A set is cheaper to leave clear.
+// A character that has moved a little is cheaper to paint, or else the patch would trace its old
+// outlines too. The two may share a label, as they do their ink, so the choice is made for each
+// area: the pixels of a strip that are still, alike and joined.
 data Census {
-  in_drawing: Int = 0,
-  beside_changes: Int = 0,  // those of the drawing's that any patch has
-  labels: List<Costs>,      // in the palette's order
+  spans: List<Span<Mark>> = [],  // in reading order
+  areas: graph.UnionFind = graph.UnionFind.new(),
+
+  // The cracks that painting each span saves, less those that it may add. In the end, an area's
+  // first span has the sum for all of it.
+  gains: List<Int> = [],
 }
 
-// A crack between two painted labels is counted for both.
-fn Census.most_in_patch(self) -> Int {
-  @beside_changes + @labels.sum(costs => min(costs.if_clear, costs.if_painted))
-}
+fn Census.of(before: Matte, after: Matte, strip: Int) -> Census {
+  var census = Census {}, above = List<Span<Mark>>()
+  each_row(before, after, strip, Mark.of, row => {
+    first = census.spans.size
+    census.spans.extend(row)
+    census.gains.grow_by(row.size, 0)
+    for span in first + 1..first + row.size { census.meet(span - 1, span, length: 1) }
+    each_contact(above, row, contact => {
+      census.meet(first - above.size + contact.over, first + contact.under, contact.length)
+    })
 
-fn Census.of(before: Matte, after: Survey, finder: Finder) -> Census fails Malformed {
-  var census = Census { labels: List.filled(after.palette.labels.size, Costs {}) }
+    above.clear()
+    above.extend(row)
+  }) catch _ {
+    panic("the drawings have one size")
+  }
 
-  // A pixel's value is twice its label's index, plus 1 if it has changed.
-  each_row(
-    before,
-    after.picture,
-    (was, label) => 2 * finder.index_of(after.palette, label) + Int(label != was),
-    (_, above, row) => each_edge(above, row, edge => {
-      (a, b) = (edge.sides.0 / 2, edge.sides.1 / 2)
-      if a == b {
-        census.labels[a].if_clear += edge.length
-        return
-      }
-
-      census.in_drawing += edge.length
-      if edge.sides.0 % 2 == 1 or edge.sides.1 % 2 == 1 {
-        census.beside_changes += edge.length
-      } else {
-        for index in [a, b] { census.labels[index].if_painted += edge.length }
-      }
-    }),
-  )
+  for span in 0..census.spans.size {
+    area = census.areas.find(span)
+    if area != span { census.gains[area] += census.gains[span] }
+  }
 
   census
 }
 
-fn cut(before: Matte, after: Survey, finder: Finder, census: Census) -> Patch
-    fails Malformed | TooManyLabels {
-  (shape, clear) = (patch_shape(before.shape), first_unused(after.palette))
-
-  // The clear label has the index after the palette's last.
-  var is_used = List.filled(census.labels.size + 1, false), used = List<Label>()
-  picture = combined(before, after.picture, shape, (was, label) => {
-    own = finder.index_of(after.palette, label)
-    is_clear = label == was and census.labels[own].is_left_clear()
-    (index, shown) = if is_clear { (census.labels.size, clear) } else { (own, label) }
-    if not is_used[index] { used.push(shown) }
-    is_used[index] = true
-    shown
-  })
-
-  Patch { picture, palette: Palette.of(used), clear }
+// Counts two spans that touch along this many pixels.
+inline fn Census.meet(edit self, a: Size, b: Size, length: Int) {
+  (one, other) = (@spans[a].value, @spans[b].value)
+  if one == other {
+    if one.is_still() { _ = @areas.union(a, b) }
+  } else if one.label() == other.label() {
+    @gains[a] += length
+    @gains[b] += length
+  } else if one.is_still() and other.is_still() {
+    @gains[a] -= length
+    @gains[b] -= length
+  }
 }
 
-// Finds the patch's cracks from its runs.
-pub fn Patch.survey(take self) -> Survey {
-  var cracks = CrackMap.new(@picture.shape)
-  each_row(
-    @picture,
-    @picture,
-    (label, _) => label,
-    (y, above, row) => {
-      each_edge(above, row, edge => {
-        for x in edge.x..edge.x + edge.length {
-          from = Vertex { x, y }
-          cracks.add_own(cracks.make_tile(from), from, edge.direction.bit)
-          _ = cracks.make_tile(from.step(edge.direction))  // The walk marks both ends of a crack.
-        }
-      })
-    },
-  ) catch _ {
-    panic("a patch's runs fill its rows")
+inline fn Census.is_left_clear(edit self, span: Size) -> Bool {
+  @spans[span].value.is_still() and @gains[@areas.find(span)] <= 0
+}
+
+// A strip of a patch, without the cracks along its top, which depend on the strip above.
+data Cutting { strip: Strip, first_row: List<Span<Label>>, last_row: List<Span<Label>> }
+
+fn cut_strip(before: Matte, after: Matte, strip: Int, clear: Label) -> Cutting {
+  shape = patch_shape(before.shape)
+  (top, bottom) = shape.rows_of(strip)
+  var census = Census.of(before, after, strip), scanner = Scanner.new(shape), next = 0
+  var first_row = List<Span<Label>>(), above = List<Span<Label>>(), row = List<Span<Label>>()
+  for y in top..bottom {
+    var x = 0
+    while x < shape.width {
+      Span { length, value: mark } = census.spans[next]
+      value: Label = if census.is_left_clear(next) { clear } else { mark.label() }
+      if edit row.last() is some(left) and left.value == value {
+        left.length += length
+      } else {
+        row.push(Span { length, value })
+      }
+
+      (x, next) = (x + length, next + 1)
+    }
+
+    scanner.add_spans(y, above, row) catch _ { panic("a patch's pixels hold any label") }
+    if y == top { first_row = copy row }
+    swap(edit above, edit row)
+    row.clear()
   }
 
-  Survey { picture: take @picture, cracks, palette: take @palette }
+  Cutting { strip: scanner.end_strip(), first_row, last_row: above }
+}
+
+fn cut(before: Matte, after: Survey) -> Patch fails TooManyLabels {
+  (shape, clear) = (patch_shape(before.shape), first_unused(after.palette))
+  cuttings =
+    List.filled_by(shape.strip_count(), strip => cut_strip(before, after.picture, strip, clear))
+
+  var surveyor = Surveyor.new(shape), above = List<Span<Label>>(), seams = List<(Vertex, Int)>()
+  for strip, cutting in take cuttings {
+    (y, _) = shape.rows_of(strip)
+    each_edge(above, cutting.first_row, (x, length) => seams.push((Vertex { x, y }, length)))
+    surveyor.add(take cutting.strip)
+    above = take cutting.last_row
+  }
+
+  var survey = surveyor.finish()
+  for (start, length) in seams { survey.cracks.add_eastward(start, length) }
+  Patch { survey, clear }
 }
 
 fn first_unused(palette: Palette) -> Label {

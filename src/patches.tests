@@ -2,25 +2,30 @@ import ./container
 import ./pictures { Grid, Poster, art, draw, noise, pixels_of, survey_of }
 
 // The patch, even if it isn't worth coding.
-fn any_patch(before: Grid, after: Grid) -> Patch {
-  (picture, survey) = (before.survey().picture, after.survey())
-  finder = Finder.new(survey.palette)
-  cut(picture, survey, finder, Census.of(picture, survey, finder))
-}
+fn any_patch(before: Grid, after: Grid) -> Patch { cut(before.survey().picture, after.survey()) }
 
 // Each word is a row, and a dot is a clear pixel.
 fn Patch.art(self) -> Text {
   var text = ""
-  for i, pixel in pixels_of(@picture).chunks(6).list() {
-    if i > 0 and i % @picture.shape.width == 0 { text.push(' ') }
+  for i, pixel in pixels_of(@survey.picture).chunks(6).list() {
+    if i > 0 and i % @survey.picture.shape.width == 0 { text.push(' ') }
     text.push_char(if pixel[5] == @clear { '.' } else { Char(pixel[5]) })
   }
 
   text
 }
 
+// Counts them from the pixels.
 fn count_cracks(survey: Survey) -> Int {
-  survey.cracks.tiles.sum(tile => tile.sum(row => row.east.count_ones() + row.south.count_ones()))
+  (shape, bytes) = (survey.picture.shape, pixels_of(survey.picture))
+  pixels = bytes.chunks(shape.pixel_size()).list()
+  var count = 0
+  for i, pixel in pixels {
+    count += Int(i % shape.width > 0 and pixel != pixels[i - 1])
+    count += Int(i >= shape.width and pixel != pixels[i - shape.width])
+  }
+
+  count
 }
 
 // The second drawing is the first, with part of another poster over it.
@@ -38,30 +43,35 @@ fn Pair.grids(self) -> (Grid, Grid) {
 test "a patch turns one drawing into the next" (pair: Pair) {
   (before, after) = pair.grids()
   patch = any_patch(before, after)
-  expect apply(before.survey().picture, patch.picture, patch.clear) == after.survey().picture
+  expect apply(before.survey().picture, patch.survey.picture, patch.clear) == after.survey().picture
 }
 
 test "a patch is coded just as a picture of its pixels would be" (pair: Pair) {
   (before, after) = pair.grids()
-  survey = any_patch(before, after).survey()
+  survey = any_patch(before, after).survey
   scanned = survey_of(survey.picture.shape, pixels_of(survey.picture))
-  expect survey.picture == scanned.picture and count_cracks(survey) == count_cracks(scanned)
+  expect survey.picture == scanned.picture and survey.cracks.count() == scanned.cracks.count()
   expect container.compress(survey) == container.compress(scanned)
 }
 
-test "the census has the drawing's cracks, and at least the patch's" (pair: Pair) {
+test "a patch's cracks and a drawing's are counted exactly" (pair: Pair) {
   (before, after) = pair.grids()
-  survey = after.survey()
-  census = Census.of(before.survey().picture, survey, Finder.new(survey.palette))
-  expect census.in_drawing == count_cracks(survey)
-  expect census.most_in_patch() >= count_cracks(any_patch(before, after).survey())
+  for survey in [after.survey(), any_patch(before, after).survey] {
+    expect survey.cracks.count() == count_cracks(survey)
+  }
 }
 
 test "the set is left clear, and a character that has moved is painted whole" {
   before = art("ababaaaaaa ababaXXXaa ababaXXXaa ababaaaaaa")
   after = art("ababaaaaaa ababaaaaaa ababaaXXXa ababaaXXXa")
   expect between(before.survey().picture, after.survey())?.art()
-    == ".......... .....aaa.. .....aXXX. ......XXX."
+    == "....aaaaaa ....aaaaaa ....aaXXXa ....aaXXXa"
+}
+
+test "that's so even if the character has one of the set's labels" {
+  before = art("ababaaaaaa abababbbaa abababbbaa ababaaaaaa")
+  after = art("ababaaaaaa ababaaaaaa ababaabbba ababaabbba")
+  expect any_patch(before, after).art() == "....aaaaaa ....aaaaaa ....aabbba ....aabbba"
 }
 
 test "there's a clear label even if the changes use all 256" {
@@ -69,10 +79,10 @@ test "there's a clear label even if the changes use all 256" {
   after = draw(256, 8, (x, y) => if y == 0 { x } else { before.at(x, y) })
   patch = any_patch(before, after)
   expect patch.clear == 256
-  expect apply(before.survey().picture, patch.picture, 256) == after.survey().picture
+  expect apply(before.survey().picture, patch.survey.picture, 256) == after.survey().picture
 
   // With another label as the clear one, 256 would have to go in a pixel of one byte.
-  expect apply(before.survey().picture, patch.picture, 257) fails Malformed {}
+  expect apply(before.survey().picture, patch.survey.picture, 257) fails Malformed {}
 }
 
 test "no patch is made if everything has changed" {

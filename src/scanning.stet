@@ -3,6 +3,7 @@ import masks
 import ./cracks { CrackMap, CrackRow, Tile, Vertex, band_height, blank_tile, tile_width }
 import ./matte { Label, Matte, PixelSize, RunWriter, Runs, Shape, label_at }
 import ./palette { Palette, TooManyLabels }
+import ./spans { Span, each_edge }
 
 // All that the encoder needs to know of a picture.
 pub data Survey { picture: Matte, cracks: CrackMap, palette: Palette }
@@ -106,6 +107,39 @@ inline fn Scanner.scan(edit self, bytes: [u8], y: Int, at: Size, above: Size, si
   }
 
   @runs.add_length(width - start)
+}
+
+// Like `add_row`, for a row that's given as runs. `above` may be empty.
+pub fn Scanner.add_spans(edit self, y: Int, above: [Span<Label>], row: [Span<Label>])
+    fails SampleTooLarge {
+  if y % band_height == 0 { @band.fill(0) }
+  size = @shape.pixel_size()
+  var x = 0
+  for span in row {
+    if x > 0 {
+      @tiles[@make_tile(x, y)][y % band_height].south |= u64(1) << (x % tile_width)
+    }
+
+    @add_label(span.value, x, y, size)
+    @runs.add_length(span.length)
+    x += span.length
+  }
+
+  each_edge(above, row, (start, length) => {
+    for at in start..start + length {
+      @tiles[@make_tile(at, y)][y % band_height].east |= u64(1) << (at % tile_width)
+    }
+
+    // The walk marks both ends of a crack.
+    if start + length < @shape.width { _ = @make_tile(start + length, y) }
+  })
+}
+
+// Returns the index of the vertex's tile, which it adds if need be.
+inline fn Scanner.make_tile(edit self, x: Int, y: Int) -> Int {
+  place = x / tile_width
+  if @band[place] == 0 { @add_tile(place, y) }
+  @band[place] - 1
 }
 
 fn Scanner.add_tile(edit self, place: Int, y: Int) {
