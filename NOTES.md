@@ -60,8 +60,7 @@
   runs of digits are compared as numbers, of any length, and leading zeros make no difference. Everywhere
   else their bytes are compared, so a minus sign or a dot is never part of a number.
 - Names that differ only in leading zeros are all packed, in the order of their bytes.
-- The first frame, the frame before a held one and the first frame at fault all follow that order. A folder
-  whose names' bytes give the same order packs to the same bytes as it always has.
+- The first frame, the frame before a held one and the first frame at fault all follow that order.
 - A shot may not be the same file as any of its frames. That's checked before any frame is judged.
 - A link to a frame may lead out of the folder. A frame or a link that can't be read has exit code 2. All the
   links are followed before any frame is judged. One that leads to a folder, a pipe or a device is ignored.

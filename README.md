@@ -48,8 +48,8 @@ refuse a new shot that has such an ending, or whose order isn't also that of its
 
 A frame with the same pixels as the one before is *held*, and costs its name and two or three bytes. Any
 other is a drawing, and is stored whole, or as a *patch* that's laid over the one before and is clear where
-the set stays still. A patch is tried if it's sure to have under two thirds of the drawing's length of
-borders, and kept if it's smaller. At least every 20th drawing is whole, so one frame never needs more than
+the set stays still. A patch is tried if the borders and corners that it leaves out are likely to save a third of
+the drawing's size, and kept if it's smaller. At least every 20th drawing is whole, so one frame never needs more than
 20 to be decoded. Nothing follows motion, so the drawings of a pan take as much as they do apart.
 
 ## Sizes and times

@@ -183,6 +183,11 @@ pub fn CrackMap.count(self) -> Int {
   @tiles.sum(tile => tile.sum(row => row.east.count_ones() + row.south.count_ones()))
 }
 
+// Counts the vertices where a crack goes south from a level one, which is about half of all bends.
+pub fn CrackMap.corner_count(self) -> Int {
+  @tiles.sum(tile => tile.sum(row => (row.south & (row.east | (row.east <<% 1))).count_ones()))
+}
+
 // A tile, and the vertex at its top left corner.
 pub data Place { number: u32, left: u32, top: u32 }
 

@@ -61,7 +61,7 @@ pub fn Packer.add(edit self, name: [u8], take survey: Survey) {
   }
 
   (method, bytes) = container.encode(survey)
-  if @coded_patch(survey, method) is some(patch) and patch.bytes.size < bytes.size {
+  if @coded_patch(survey, Body { method, bytes }) is some(patch) and patch.bytes.size < bytes.size {
     @writer.add(name, :patch(Body { method: patch.method, bytes: patch.bytes }, patch.clear))
     @patch_count += 1
   } else {
@@ -74,18 +74,19 @@ pub fn Packer.add(edit self, name: [u8], take survey: Survey) {
 
 data CodedPatch { method: Method, bytes: List<u8>, clear: Label }
 
-fn Packer.coded_patch(self, survey: Survey, whole_method: Method) -> CodedPatch? {
+fn Packer.coded_patch(self, survey: Survey, whole: Body) -> CodedPatch? {
   if @patch_count == max_patches { return none }
-  patches.Patch { survey: patch, clear } = try patches.between(@last, survey)
+  patch = try patches.between(@last, survey)
+  if not patch.is_promising(survey, whole) { return none }
 
   // Speckle's borders take several times as long to decode as its row runs, so a patch of them
   // could be much slower than the whole drawing.
-  (method, bytes) = match whole_method {
-    :borders => container.encode(patch)
-    :row_runs => (Method.row_runs, row_runs.encode_all(patch.picture, patch.palette))
+  (method, bytes) = match whole.method {
+    :borders => container.encode(patch.survey)
+    :row_runs => (Method.row_runs, row_runs.encode_all(patch.survey.picture, patch.survey.palette))
   }
 
-  CodedPatch { method, bytes, clear }
+  CodedPatch { method, bytes, clear: patch.clear }
 }
 
 pub fn Packer.finish(take self) -> List<u8> {

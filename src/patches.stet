@@ -2,11 +2,13 @@
 // is clear, and lets the earlier pixels show through, so the borders there aren't stored again.
 import graph
 import ./arithmetic { Malformed }
-import ./cracks { CrackMap, Direction, Vertex }
+import ./container { Method }
+import ./cracks { Vertex }
 import ./matte { Label, Matte, Shape }
 import ./palette { Palette, TooManyLabels }
 import ./pieces { max_strip_runs }
 import ./scanning { Scanner, Strip, Survey, Surveyor }
+import ./shot { Body }
 import ./spans { Span, combined, each_contact, each_edge, each_row }
 
 pub data Patch { survey: Survey, clear: Label }
@@ -16,12 +18,28 @@ pub fn patch_shape(drawing: Shape) -> Shape {
   Shape { ..drawing, channels: :color, max_sample: 65535 }
 }
 
-// Returns none if too little has stayed still. A patch is coded as well as the whole drawing, so
-// that the smaller can be kept, and the time that each takes follows its cracks.
+// Returns none if the patch would have too many runs or labels to be numbered.
 pub fn between(before: Matte, after: Survey) -> Patch? {
   if is_too_busy(before) or is_too_busy(after.picture) { return none }
-  patch = cut(before, after) catch TooManyLabels(_) { return none }
-  if 3 * patch.survey.cracks.count() < 2 * after.cracks.count() { patch } else { none }
+  cut(before, after) catch TooManyLabels(_) { none }
+}
+
+// About how many corners of an intricate drawing fit in a byte.
+table corners_per_byte(method: Method) -> Int {
+  :borders  => 3
+  :row_runs => 1
+}
+
+// Whether the patch is likely to save a third of the whole drawing's size, and so to repay
+// the time that coding it takes. Stripes and checks have many cracks that cost next to nothing, so
+// it's enough to leave out a third of the corners, or of as many as that size could pay for.
+pub fn Patch.is_promising(self, drawing: Survey, coded: Body) -> Bool {
+  (own, whole) = (@survey.cracks, drawing.cracks)
+  if 3 * own.count() < 2 * whole.count() { return true }
+
+  corners = whole.corner_count()
+  3 * (corners - own.corner_count())
+    > min(corners, corners_per_byte(coded.method) * coded.bytes.size)
 }
 
 // A strip's spans are numbered in 32 bits.
@@ -42,8 +60,8 @@ data Census {
   spans: List<Span<Mark>> = [],  // in reading order
   areas: graph.UnionFind = graph.UnionFind.new(),
 
-  // The cracks that painting each span saves, less those that it may add. In the end, an area's
-  // first span has the sum for all of it.
+  // Twice the cracks that painting each span saves, less those that it may add, whose cost it
+  // shares with the span on their other side. In the end, an area's first span has all of its sum.
   gains: List<Int> = [],
 }
 
@@ -78,8 +96,8 @@ inline fn Census.meet(edit self, a: Size, b: Size, length: Int) {
   if one == other {
     if one.is_still() { _ = @areas.union(a, b) }
   } else if one.label() == other.label() {
-    @gains[a] += length
-    @gains[b] += length
+    @gains[a] += 2 * length
+    @gains[b] += 2 * length
   } else if one.is_still() and other.is_still() {
     @gains[a] -= length
     @gains[b] -= length

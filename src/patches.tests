@@ -85,6 +85,8 @@ test "there's a clear label even if the changes use all 256" {
   expect apply(before.survey().picture, patch.survey.picture, 257) fails Malformed {}
 }
 
-test "no patch is made if everything has changed" {
-  expect between(noise(64, 64, 9).survey().picture, noise(64, 64, 9, seed: 2).survey()) is none
+test "no patch is coded if everything has changed" {
+  after = noise(64, 64, 9, seed: 2)
+  (method, bytes) = container.encode(after.survey())
+  expect not any_patch(noise(64, 64, 9), after).is_promising(after.survey(), Body { method, bytes })
 }

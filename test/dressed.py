@@ -1,0 +1,10 @@
+#!/usr/bin/env python3
+"""A still set's shot takes at most half as much as its files, even if its characters are finely drawn."""
+import sys
+
+sys.dont_write_bytecode = True
+from films import DRESSED
+from round_trip import check
+
+for kind, draw in DRESSED.items():
+    check(kind, draw(3840, 2160, 24), max_share=1 / 2)
