@@ -3,10 +3,15 @@
     python3 slow/pack_speed.py PROGRAM
 """
 import pathlib
+import random
 import subprocess
 import sys
 import tempfile
 import time
+
+sys.dont_write_bytecode = True
+sys.path.append(str(pathlib.Path(__file__).parent.parent / "test"))
+from drawings import inked_pixels
 
 WIDTH, HEIGHT, MAX_RATIO = 3840, 2160, 2.2
 
@@ -33,12 +38,35 @@ def upright(shift, width):
     return [bytes((x + shift) // 2 % 2 for x in range(width))] * HEIGHT
 
 
-def sliding(pattern, percent, count):
-    """The left part of the pattern slides a pixel in each frame."""
-    width, still = WIDTH * percent // 100, pattern(0, WIDTH)
+def level(shift, width):
+    return [bytes([(y + shift) % 2]) * width for y in range(HEIGHT)]
+
+
+def slanting(shift, width):
+    return [upright(shift + y, width)[0] for y in range(4)] * (HEIGHT // 4)
+
+
+def checked(shift, width):
+    return [upright(shift + y // 2 * 2, width)[0] for y in range(4)] * (HEIGHT // 4)
+
+
+def speckled(shift, width):
+    rng, low_bit = random.Random(shift), bytes([0, 1]) * 128
+    return [rng.randbytes(width).translate(low_bit) for _ in range(HEIGHT)]
+
+
+def sliding(pattern, percent, still, count=6):
+    """The pattern covers the left part of the still rows, and slides a pixel in each frame."""
+    width = WIDTH * percent // 100
     for shift in range(count):
         yield b"".join(moved + row[width:] for moved, row in zip(pattern(shift, width), still))
 
 
-results = [is_quick("20 frames of upright, 30%", sliding(upright, 30, 20))]
+inked = inked_pixels(WIDTH, HEIGHT, seed=1)
+inked_rows = [inked[start:start + WIDTH] for start in range(0, len(inked), WIDTH)]
+results = [is_quick("20 frames of upright, 30%", sliding(upright, 30, upright(0, WIDTH), count=20))]
+for kind in [upright, level, slanting, checked, speckled]:
+    for share in [30, 60, 90]:
+        results.append(is_quick(f"{kind.__name__}, {share}%", sliding(kind, share, kind(0, WIDTH))))
+    results.append(is_quick(f"{kind.__name__}, before a set", sliding(kind, 60, inked_rows)))
 sys.exit(None if all(results) else "pack is too slow")
