@@ -1,12 +1,14 @@
 // A patch is a picture that's laid over one drawing to make the next, like a cel. One of its labels
 // is clear, and lets the earlier pixels show through, so the borders there aren't stored again.
 import graph
+import parallel
 import ./arithmetic { Malformed }
 import ./container { Method }
 import ./cracks { Vertex }
 import ./matte { Label, Matte, Shape }
 import ./palette { Palette, TooManyLabels }
 import ./pieces { max_strip_runs }
+import ./pipeline { min_tiles_for_threads }
 import ./scanning { Scanner, Strip, Survey, Surveyor }
 import ./shot { Body }
 import ./spans { Span, combined, each_contact, each_edge, each_row }
@@ -52,47 +54,64 @@ fn Mark.of(was: Label, label: Label) -> Mark { Mark { code: 2 * label + Int(labe
 fn Mark.label(self) -> Int { @code >> 1 }
 fn Mark.is_still(self) -> Bool { @code & 1 == 0 }
 
+// Rows that are all the same. The encoder is quickest for each run where rows repeat, so this keeps
+// pace with it. `first` is its first span's number in the strip.
+data Layer { spans: List<Span<Mark>>, first: Size, height: Int = 1 }
+
+fn layers_of(before: Matte, after: Matte, strip: Int) -> List<Layer> {
+  var layers = List<Layer>(), count = 0
+  each_row(before, after, strip, Mark.of, row => {
+    if edit layers.last() is some(layer) and layer.spans == row {
+      layer.height += 1
+    } else {
+      layers.push(Layer { spans: row, first: count })
+      count += row.size
+    }
+  }) catch _ {
+    panic("the drawings have one size")
+  }
+
+  layers
+}
+
 // Pixels that haven't changed can be left clear, or painted again. A set is cheaper to leave clear.
 // A character that has moved a little is cheaper to paint, or else the patch would trace its old
 // outlines too. The two may share a label, as they do their ink, so the choice is made for each
 // area: the pixels of a strip that are still, alike and joined.
 data Census {
-  spans: List<Span<Mark>> = [],  // in reading order
-  areas: graph.UnionFind = graph.UnionFind.new(),
+  areas: graph.UnionFind,
 
   // Twice the cracks that painting each span saves, less those that it may add, whose cost it
-  // shares with the span on their other side. In the end, an area's first span has all of its sum.
-  gains: List<Int> = [],
+  // shares with the span on their other side.
+  gains: List<Int>,
 }
 
-fn Census.of(before: Matte, after: Matte, strip: Int) -> Census {
-  var census = Census {}, above = List<Span<Mark>>()
-  each_row(before, after, strip, Mark.of, row => {
-    first = census.spans.size
-    census.spans.extend(row)
-    census.gains.grow_by(row.size, 0)
-    for span in first + 1..first + row.size { census.meet(span - 1, span, length: 1) }
-    each_contact(above, row, contact => {
-      census.meet(first - above.size + contact.over, first + contact.under, contact.length)
+// Returns what painting gains for each span's whole area.
+fn area_gains(layers: [Layer]) -> List<Int> {
+  count = layers.sum(layer => layer.spans.size)
+  var census = Census { areas: graph.UnionFind.new(), gains: List.filled(count, 0) }
+  for i, layer in layers {
+    for at in 1..layer.spans.size { census.meet(layer, at - 1, layer, at, layer.height) }
+    above = layers.get(i - 1) else continue
+    each_contact(above.spans, layer.spans, contact => {
+      census.meet(above, contact.over, layer, contact.under, contact.length)
     })
-
-    above.clear()
-    above.extend(row)
-  }) catch _ {
-    panic("the drawings have one size")
   }
 
-  for span in 0..census.spans.size {
-    area = census.areas.find(span)
-    if area != span { census.gains[area] += census.gains[span] }
+  var Census { areas, gains } = census
+  for span in 0..count {
+    area = areas.find(span)
+    if area != span { gains[area] += gains[span] }
   }
 
-  census
+  for span in 0..count { gains[span] = gains[areas.find(span)] }
+  gains
 }
 
 // Counts two spans that touch along this many pixels.
-inline fn Census.meet(edit self, a: Size, b: Size, length: Int) {
-  (one, other) = (@spans[a].value, @spans[b].value)
+inline fn Census.meet(edit self, upper: Layer, i: Int, lower: Layer, j: Int, length: Int) {
+  (one, other) = (upper.spans[i].value, lower.spans[j].value)
+  (a, b) = (upper.first + i, lower.first + j)
   if one == other {
     if one.is_still() { _ = @areas.union(a, b) }
   } else if one.label() == other.label() {
@@ -104,36 +123,39 @@ inline fn Census.meet(edit self, a: Size, b: Size, length: Int) {
   }
 }
 
-inline fn Census.is_left_clear(edit self, span: Size) -> Bool {
-  @spans[span].value.is_still() and @gains[@areas.find(span)] <= 0
+fn Layer.patch_row(self, gains: [Int], clear: Label) -> List<Span<Label>> {
+  var row = List<Span<Label>>()
+  row.reserve(@spans.size)
+  for i, Span { length, value: mark } in @spans {
+    value: Label = if mark.is_still() and gains[@first + i] <= 0 { clear } else { mark.label() }
+    if edit row.last() is some(left) and left.value == value {
+      left.length += length
+    } else {
+      row.push(Span { length, value })
+    }
+  }
+
+  row
 }
 
 // A strip of a patch, without the cracks along its top, which depend on the strip above.
 data Cutting { strip: Strip, first_row: List<Span<Label>>, last_row: List<Span<Label>> }
 
 fn cut_strip(before: Matte, after: Matte, strip: Int, clear: Label) -> Cutting {
-  shape = patch_shape(before.shape)
-  (top, bottom) = shape.rows_of(strip)
-  var census = Census.of(before, after, strip), scanner = Scanner.new(shape), next = 0
-  var first_row = List<Span<Label>>(), above = List<Span<Label>>(), row = List<Span<Label>>()
-  for y in top..bottom {
-    var x = 0
-    while x < shape.width {
-      Span { length, value: mark } = census.spans[next]
-      value: Label = if census.is_left_clear(next) { clear } else { mark.label() }
-      if edit row.last() is some(left) and left.value == value {
-        left.length += length
-      } else {
-        row.push(Span { length, value })
+  layers = layers_of(before, after, strip)
+  gains = area_gains(layers)
+  var scanner = Scanner.new(patch_shape(before.shape)), y = before.shape.rows_of(strip).0
+  var first_row = List<Span<Label>>(), above = List<Span<Label>>()
+  for i, layer in layers {
+    row = layer.patch_row(gains, clear)
+    for repeat in 0..layer.height {
+      scanner.add_spans(y + repeat, if repeat == 0 { above[..] } else { [] }, row) catch _ {
+        panic("a patch's pixels hold any label")
       }
-
-      (x, next) = (x + length, next + 1)
     }
 
-    scanner.add_spans(y, above, row) catch _ { panic("a patch's pixels hold any label") }
-    if y == top { first_row = copy row }
-    swap(edit above, edit row)
-    row.clear()
+    if i == 0 { first_row = row }
+    (y, above) = (y + layer.height, row)
   }
 
   Cutting { strip: scanner.end_strip(), first_row, last_row: above }
@@ -141,8 +163,12 @@ fn cut_strip(before: Matte, after: Matte, strip: Int, clear: Label) -> Cutting {
 
 fn cut(before: Matte, after: Survey) -> Patch fails TooManyLabels {
   (shape, clear) = (patch_shape(before.shape), first_unused(after.palette))
-  cuttings =
-    List.filled_by(shape.strip_count(), strip => cut_strip(before, after.picture, strip, clear))
+  count = shape.strip_count()
+  cuttings = if after.cracks.tiles.size < min_tiles_for_threads {
+    List.filled_by(count, strip => cut_strip(before, after.picture, strip, clear))
+  } else {
+    parallel.filled_by(count, strip => cut_strip(before, after.picture, strip, clear))
+  }
 
   var surveyor = Surveyor.new(shape), above = List<Span<Label>>(), seams = List<(Vertex, Int)>()
   for strip, cutting in take cuttings {

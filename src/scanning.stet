@@ -109,7 +109,8 @@ inline fn Scanner.scan(edit self, bytes: [u8], y: Int, at: Size, above: Size, si
   @runs.add_length(width - start)
 }
 
-// Like `add_row`, for a row that's given as runs. `above` may be empty.
+// Like `add_row`, for a row that's given as runs. With nothing `above`, it has no cracks along its
+// top.
 pub fn Scanner.add_spans(edit self, y: Int, above: [Span<Label>], row: [Span<Label>])
     fails SampleTooLarge {
   if y % band_height == 0 { @band.fill(0) }

@@ -21,20 +21,22 @@ pub inline fn each_row<V: Plain + Equal>(
   (top, bottom) = one.shape.rows_of(strip)
   for _ in top..bottom {
     (a.end, b.end) = (0, 0)
-    var start = 0, x = 0, value: V? = none
+    a.advance(ones, a_size, width)
+    b.advance(others, b_size, width)
+    var start = 0, x = min(a.end, b.end), value = combine(a.label, b.label)
     while x < width {
       if a.end == x { a.advance(ones, a_size, width) }
       if b.end == x { b.advance(others, b_size, width) }
       next = combine(a.label, b.label)
-      if value is some(last) and next != last {
-        row.push(Span { length: u32(x - start), value: last })
+      if next != value {
+        row.push(Span { length: u32(x - start), value })
         start = x
       }
 
       (x, value) = (min(a.end, b.end), next)
     }
 
-    if value is some(last) { row.push(Span { length: u32(x - start), value: last }) }
+    row.push(Span { length: u32(x - start), value })
     visit(row)
     row.clear()
   }
