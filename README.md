@@ -49,8 +49,8 @@ refuse a new shot that has such an ending, or whose order isn't also that of its
 A frame with the same pixels as the one before is *held*, and costs its name and two or three bytes. Any
 other is a drawing, and is stored whole, or as a *patch* that's laid over the one before and is clear where
 the set stays still. A patch is tried if the borders and corners that it leaves out are likely to save a third of
-the drawing's size, and kept if it's smaller. At least every 20th drawing is whole, so one frame never needs more than
-20 to be decoded. Nothing follows motion, so the drawings of a pan take as much as they do apart.
+the drawing's size, and kept if it's smaller. At least every 20th drawing is whole, so one frame never needs
+more than 20 to be decoded. Nothing follows motion, so the drawings of a pan take as much as they do apart.
 
 ## Sizes and times
 No studio's mattes were at hand, so all of these pictures are drawn by scripts. Times are for four
@@ -83,20 +83,26 @@ since each turn of a border has to be decoded before the next can be predicted.
 | 4K dissolve | 8.3 MB | 1.3 MB | 570 ms, 41 MB | 280 ms, 12 MB |
 
 These shots are 4K, with five characters before an inked set, and two of them move. In the pan, the set
-moves too. In brackets are the figures for a file and a command for each frame.
+moves too. The last four are the still set's 24 drawings, with striped shirts on the two that move, or more ink
+strokes on all five. In brackets are the figures for a file and a command for each frame.
 
-    python3 test/films.py still 3840 2160 24 still    # or pan
+    python3 test/films.py still 3840 2160 24 still    # or pan, stripes1, stripes2, strokes50 or strokes100
     python3 slow/time_pack.py ./fcb still
 
 | Shot | Size | Pack | Unpack | Slowest frame alone |
 |-|-:|-:|-:|-:|
-| Still set, 24 drawings | 68 kB (243 kB) | 0.29 s (0.29 s) | 0.22 s (0.56 s) | 64 ms (23 ms) |
-| The same, each shown twice | 68 kB (485 kB) | 0.30 s (0.57 s) | 0.51 s (1.03 s) | 67 ms (21 ms) |
-| Still set, 500 drawings | 1.4 MB (5.1 MB) | 5.8 s (6.7 s) | 9.2 s (12.5 s) | 96 ms (25 ms) |
-| Pan, 24 drawings | 240 kB (240 kB) | 0.20 s (0.25 s) | 0.34 s (0.46 s) | 27 ms (19 ms) |
+| Still set, 24 drawings | 57 kB (243 kB) | 0.30 s (0.35 s) | 0.26 s (0.65 s) | 95 ms (27 ms) |
+| The same, each shown twice | 57 kB (485 kB) | 0.36 s (0.72 s) | 0.41 s (1.27 s) | 82 ms (26 ms) |
+| Still set, 500 drawings | 1.1 MB (5.1 MB) | 6.9 s (9.3 s) | 9.4 s (19.8 s) | 149 ms (40 ms) |
+| Pan, 24 drawings | 240 kB (240 kB) | 0.26 s (0.32 s) | 0.45 s (0.56 s) | 31 ms (23 ms) |
+| Stripes one pixel high | 72 kB (255 kB) | 0.86 s (0.63 s) | 1.30 s (1.59 s) | 919 ms (66 ms) |
+| Stripes two pixels high | 66 kB (250 kB) | 0.50 s (0.39 s) | 0.55 s (0.82 s) | 344 ms (34 ms) |
+| 50 more strokes each | 187 kB (474 kB) | 0.39 s (0.35 s) | 0.35 s (0.68 s) | 172 ms (28 ms) |
+| 100 more strokes each | 331 kB (742 kB) | 0.52 s (0.43 s) | 0.35 s (0.79 s) | 197 ms (33 ms) |
 
-None of those takes over 25 MB. The slowest shots found are speckle or dither of which about half moves.
-They take up to twice as long to pack as their frames do to encode, and one frame as long as 25 apart.
+None of those takes over 35 MB. The slowest shots found are fine stripes or checks that move over most of the
+frame. They take about twice as long to pack as their frames do to encode, and `python3 slow/pack_speed.py ./fcb`
+checks that. One frame of half-moving speckle or dither can take as long as 25 apart.
 
 Memory follows the number of runs and the length of the borders, and not the area. 8K of noise takes 280
 MB to encode. Noise in full color is the slowest case: it grows by 5 to 10%, and 4K of it takes over 20 s
@@ -191,6 +197,16 @@ from the checksum to the last painted byte.
   folder is only tested.
 - Which inputs are refused, and noticing that the output is the input, are only tested.
 
+**No save begins over a file that was just seen to be of the other kind.** For `encode` and `pack`, that's one
+that begins with `P5` or `P6`, and for `decode`, with `FCB` or `FCS`.
+- That the right file's first bytes are read, and that other files are still replaced, are only tested.
+- So is the second look, once the new file has been written. A file that arrives after that, during the final
+  sync, is replaced.
+
+**`pack` checks every frame after reading it,** and only takes one that's still the file that it listed, with
+the same size and time.
+- That the list has every frame, and is of one moment, is only tested.
+
 **A shot's names are safe, however it was forged.**
 - In a shot that's accepted, no two frames have the same name, and no name is empty, begins with a dot, or
   has a slash or a zero byte. `unpack` names a frame's file with exactly those bytes.
@@ -211,7 +227,8 @@ from the checksum to the last painted byte.
   8K, and at 2 × 40,000,000 and 70,000,000 × 2. Some of the generated ones are large enough to be read,
   coded and divided on several cores.
 - Every frame of a shot comes back under its name, alone or with the rest: in generated shots, in large ones
-  of each kind of pixel, and in one of 500 frames. A still set's shot takes under a third of its files' size.
+  of each kind of pixel, and in one of 500 frames. A still set's shot takes under a third of its files' size,
+  and under half with the finely drawn characters above.
 - Names compare as in a plain version of the rule, and `pack` follows that order, so padding a shot's numbers
   changes neither its order nor its held frames. A shot that was saved in the old order still opens.
 - A shot with a changed bit or a missing end is refused. The times and the memory of shots are only measured.
@@ -228,6 +245,7 @@ from the checksum to the last painted byte.
   smaller limits.
 - The encoder doesn't crash. Its indexes and sums are checked at run time.
 - A picture file that's rewritten while it's read is refused or saved whole, if its time shows the write.
+- If its folder, frames or links change at any point, `pack` saves one moment's frames or refuses.
 - A kill, a power cut or a failing disk leaves the old output or the new one, and no folder or all of it.
 - Files that were saved in version 1 of the format still decode.
 

@@ -32,9 +32,9 @@ table corners_per_byte(method: Method) -> Int {
   :row_runs => 1
 }
 
-// Whether the patch is likely to save a third of the whole drawing's size, and so to repay
-// the time that coding it takes. Stripes and checks have many cracks that cost next to nothing, so
-// it's enough to leave out a third of the corners, or of as many as that size could pay for.
+// Whether the patch is likely to save a third of the whole drawing's size, and so to repay the time
+// that coding it takes. Stripes and checks have many cracks that cost next to nothing, so it's
+// enough to leave out a third of the corners, or of as many as that size could pay for.
 pub fn Patch.is_promising(self, drawing: Survey, coded: Body) -> Bool {
   (own, whole) = (@survey.cracks, drawing.cracks)
   if 3 * own.count() < 2 * whole.count() { return true }
