@@ -162,6 +162,23 @@ test "two commands at once act as if one ran after the other" with scenarios {
   })
 }
 
+// Runs the command, and calls `change` just before its file operation of this number, counting from
+// 1. Also returns whether the command got that far.
+fn run_with_change(
+  arguments: Str,
+  operation: Int,
+  change: concurrent fn() fails io.Error,
+) -> (CommandResult, Bool) {
+  (done, changed) = sim.pause_at_file_operation(
+    operation,
+    1m,
+    () => run_command(arguments),
+    _ => change() catch e { panic("{e}") },
+  )
+
+  (done, changed is not none)
+}
+
 // With 128 rows, it's just large enough to have its strips read apart.
 fn frame(height: Int, border: Int) -> Text {
   "P5\n4096 {height}\n255\n" + ("a".repeat(border) + "b".repeat(4096 - border)).repeat(height)
@@ -171,17 +188,11 @@ fn frame(height: Int, border: Int) -> Text {
 // was saved, or none if the tool reported the change.
 fn saved_despite(picture: Str, operation: Int, change: concurrent fn()) -> Text? {
   write_file("frame.pgm", picture)
-  (done, changed) = sim.pause_at_file_operation(
-    operation,
-    1m,
-    () => run_command("encode frame.pgm out"),
-    _ => change(),
-  )
-
-  if operation == max_operations { expect changed is none }  // So none was left out.
+  (done, has_changed) = run_with_change("encode frame.pgm out", operation, change)
+  if operation == max_encode_operations { expect not has_changed }  // So none was left out.
   if done != CommandResult {} {
     expect done == refusal(2, "frame.pgm: it has changed since it was read")
-    expect read_file("out") == "old" and changed is not none
+    expect read_file("out") == "old" and has_changed
     return none
   }
 
@@ -190,14 +201,15 @@ fn saved_despite(picture: Str, operation: Int, change: concurrent fn()) -> Text?
   back.stdout
 }
 
-const max_operations = 40
+const max_encode_operations = 40
 
 test "a picture that's rewritten while it's read is saved whole, or not at all" with scenarios {
   set_time_limit(120s)
   height = each(8, 128)
   (first, second) = (frame(height, 100), frame(height, each(0, 200)))
   with_tool(() => {
-    saved = saved_despite(first, each(1..=max_operations), () => write_file("frame.pgm", second))
+    saved =
+      saved_despite(first, each(1..=max_encode_operations), () => write_file("frame.pgm", second))
     expect saved is none or saved == first or saved == second
   })
 }
@@ -209,7 +221,7 @@ test "if a rewrite keeps the file's time, each row that's saved is one that it h
   end = first.size - 4096 * each(0, 64, 65, 127)  // The rewrite stops this many rows short.
   second = frame(128, each(0, 200))[..end] + first[end..]
   with_tool(() => {
-    saved = saved_despite(first, each(1..=max_operations), () => {
+    saved = saved_despite(first, each(1..=max_encode_operations), () => {
       main_host().edit_disk(disk => { disk.files["frame.pgm"] = copy second.bytes })
     }) else return
 
@@ -601,13 +613,11 @@ test "a file that appears during the work is spared, until the last look" with s
     var outcomes = ""
     loop {
       write_file("out", "old")
-      (done, some(_)) = sim.pause_at_file_operation(
-        outcomes.size + 1,
-        1m,
-        () => run_command("{command} {input} out"),
-        _ => write_file("out", spared[0]),
-      ) else break
+      (done, has_appeared) = run_with_change("{command} {input} out", outcomes.size + 1, () => {
+        write_file("out", spared[0])
+      })
 
+      if not has_appeared { break }
       outcomes.push(match (done.exit_code, read_file_bytes("out") == spared[0].bytes) {
         (2, true) => 'r'   // refused
         (0, false) => 'l'  // lost
@@ -728,17 +738,11 @@ const max_pack_operations = 60
 // Packs latest, and calls `change` before each of the tool's file operations in turn.
 fn expect_one_moment(change: concurrent fn() fails io.Error) {
   (before, operation) = (files_in("latest"), each(1..=max_pack_operations))
-  (done, changed) = sim.pause_at_file_operation(
-    operation,
-    1m,
-    () => run_command("pack latest out"),
-    _ => change() catch e { panic("{e}") },
-  )
-
-  if operation == max_pack_operations { expect changed is none }  // So none was left out.
+  (done, has_changed) = run_with_change("pack latest out", operation, change)
+  if operation == max_pack_operations { expect not has_changed }  // So none was left out.
   if done != CommandResult {} {
     expect done.exit_code == 2 and done.stderr.starts_with("fcb: latest")
-    expect read_file("out") == "old" and changed is not none
+    expect read_file("out") == "old" and has_changed
     return
   }
 
@@ -808,18 +812,18 @@ test "a frame that's cut short once pack has looked at it is said to have change
     var exit_codes = List<Int>()
     for operation in 1..=max_pack_operations {
       write_file("old/m.2.pgm", drawing)
-      (done, _) = sim.pause_at_file_operation(
-        operation,
-        1m,
-        () => run_command("pack latest out"),
-        _ => write_file("old/m.2.pgm", "P5 9 9 255 a little longer"),
-      )
+      (done, _) = run_with_change("pack latest out", operation, () => {
+        write_file("old/m.2.pgm", "P5 9 9 255 a little longer")
+      })
 
       exit_codes.push(done.exit_code)
     }
 
+    // If it's cut before pack first looks at it, it's just a bad picture. From then until it has
+    // been read, it has changed. Any later, and pack already has its pixels.
+    (bad_picture, changed, packed) = (1, 2, 0)
     exit_codes.dedup()
-    expect exit_codes == [1, 2, 0]
+    expect exit_codes == [bad_picture, changed, packed]
   })
 }
 
