@@ -116,6 +116,8 @@ test "frames whose names differ only in leading zeros each come back as themselv
     }
 
     expect run_command("decode --frame m.001.pgm s.fcb -") == no_frame("m.001.pgm")
+    expect run_command("decode s.fcb -")
+      == refusal(1, "s.fcb: it's a shot, so use unpack, or decode --frame NAME")
   })
 }
 

@@ -1,8 +1,9 @@
 // Encoding and decoding one picture, and refusing the wrong input.
+import io
 import server/scenarios {
   CommandResult, main_host, read_file, read_file_bytes, run_command, start_command, write_file,
 }
-import ../main { refusal, ring, with_tool }
+import ../main { refusal, ring, with_files, with_tool }
 
 test "a picture comes back, from a file or from standard input" with scenarios {
   with_tool(() => {
@@ -17,6 +18,13 @@ test "every kind of pixel comes back" with scenarios {
   with_tool(() => {
     expect run_command("encode - out", input: picture) == CommandResult {}
     expect run_command("decode out -") == CommandResult { stdout: picture }
+  })
+}
+
+test "a header's comments, spacing and leading zeros aren't kept" with scenarios {
+  with_files([("deep.pgm", "P5 # object numbers\n 002\t2\n32639\nabacacab")], () => {
+    expect run_command("encode deep.pgm deep.fcb") == CommandResult {}
+    expect run_command("decode deep.fcb -") == CommandResult { stdout: "P5\n2 2\n32639\nabacacab" }
   })
 }
 
@@ -41,6 +49,17 @@ test "a refusal has its exit code, and leaves the files alone" with scenarios {
     expect run_command("decode ring.fcb gone/out") == refusal(3, "gone/out: no such file or folder")
     expect run_command("encode ring.pgm").exit_code == 2
     expect read_file("out") == "old" and read_file("ring.pgm") == ring
+  })
+}
+
+test "a second picture, or a sample over the maximum, is refused and makes no file" with scenarios {
+  with_files([], () => {
+    before = io.list_names(".")
+    expect run_command("encode - two.fcb", input: "P5\n1 1\n255\naP5\n1 1\n255\nb")
+      == refusal(1, "-: there's more data after its last row")
+    expect run_command("encode - over.fcb", input: "P5\n3 2\n98\naabacb")
+      == refusal(1, "-: the pixel at (1, 1) is above the header's maximum")
+    expect io.list_names(".") == before
   })
 }
 
