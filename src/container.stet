@@ -53,7 +53,7 @@ pub spec fn is_within(shape: Shape, max_pixels: Int) -> Bool {
   shape.width * shape.height <= max_pixels
 }
 
-pub data TooManyPixels { shape: Shape }
+pub data TooManyPixels { shape: Shape, max_pixels: Int }
 
 pub fn compress(survey: Survey, max_runs: Size = max_strip_runs) -> List<u8> {
   // The file has what was chosen, under that method's code.
@@ -154,7 +154,7 @@ fn admit(file: [u8], max_pixels: Int) -> (Method, Shape, [u8]) fails BadFile | T
   claim never allocates
 
   (method, shape, body) = read_header(checked_contents(file, :picture)) else fail BadFile.malformed
-  if shape.area() > max_pixels { fail TooManyPixels { shape } }
+  if shape.area() > max_pixels { fail TooManyPixels { shape, max_pixels } }
   (method, shape, body)
 }
 

@@ -155,7 +155,8 @@ test "an impossible header is refused" {
 
 test "the limit is judged before any body" (method: Method, shape: Shape, body: List<u8>) {
   file = wrap(method, shape, body)
-  expect decompress(file, shape.width * shape.height - 1) fails TooManyPixels { shape }
+  max_pixels = shape.width * shape.height - 1
+  expect decompress(file, max_pixels) fails TooManyPixels { shape, max_pixels }
 }
 
 test "the signature, the checksum and the header are judged before the limit" (method: Method) {

@@ -1,17 +1,16 @@
-// The command line. Exits with 1 for input that isn't what it should be, with 2 for a wrong command
-// or input that can't be read, and with 3 for output that can't be written.
+// The five commands, and the claims that hold across them.
 import cli
 import error
 import file_trees
 import io
 import system
 import ./borders
-import ./container { BadFile, Kind, TooManyPixels, default_max_pixels, is_within }
-import ./folders { BrokenLink, FrameFile }
+import ./container { Kind, default_max_pixels, is_within }
+import ./failures { Failure, bad_input, reading, unreadable, unwritable, wrong_file }
+import ./folders { FrameFile }
 import ./matte { Matte, Shape }
-import ./netpbm { BadPicture }
+import ./netpbm
 import ./packing { Packer }
-import ./palette { TooManyLabels }
 import ./row_runs
 import ./scanning { Survey }
 import ./shot { Shot, is_frame_name }
@@ -82,28 +81,13 @@ Options is cli.Cli { command as "COMMAND" }
 Decoding is cli.Cli { frame as "--frame NAME", max_pixels as "--max-pixels N" }
 Limits is cli.Cli { max_pixels as "--max-pixels N" }
 
-data Failure { exit_code: u8, message: Text }
-
-fn bad_input(name: Str, reason: Str) -> Failure {
-  Failure { exit_code: 1, message: "{name}: {reason}" }
-}
-
-fn over_limit(shape: Shape, max_pixels: Int) -> Text {
-  "its picture is {shape.width} x {shape.height} pixels, which is over the limit of {max_pixels}"
-    + " (raise it with --max-pixels)"
-}
-
-fn unreadable(error: io.Error) -> Failure { Failure { exit_code: 2, message: error.unquoted() } }
-fn unwritable(error: io.Error) -> Failure { Failure { exit_code: 3, message: error.unquoted() } }
-
 // A standard stream may have been redirected to the file. A terminal or a socket can be both input
 // and output, since what's written to one isn't what's read from it.
 fn refuse_same_file(input: Path?, output: Path?) fails Failure {
   source = (io.stat(input else "/dev/stdin") catch e { fail unreadable(e) }) else return
   target = (io.stat(output else "/dev/stdout") catch e { fail unwritable(e) }) else return
   if source.is_same_file(target) and source.kind is not :char_device | :socket {
-    name = output?.display() else "-"
-    fail Failure { exit_code: 2, message: "{name}: the output would replace the input" }
+    fail wrong_file(output?.display() else "-", "the output would replace the input")
   }
 }
 
@@ -135,8 +119,7 @@ fn refuse_to_replace(output: cli.FileOrDash, spared: Spared) fails Failure {
   }
 
   if is_spared {
-    message = "{output.text()}: the output would replace {spared.noun}"
-    fail Failure { exit_code: 2, message }
+    fail wrong_file(output.text(), "the output would replace {spared.noun}")
   }
 }
 
@@ -161,19 +144,6 @@ fn save_picture(output: cli.FileOrDash, picture: Matte) fails Failure {
   }
 }
 
-fn read_picture(
-  name: Str,
-  reading: fn() -> Survey fails BadPicture | TooManyLabels | io.Error,
-) -> Survey fails Failure {
-  reading() catch e {
-    match e {
-      BadPicture(reason) => fail bad_input(name, "{reason}")
-      TooManyLabels(_) => fail bad_input(name, "it has more than 4,294,967,295 labels")
-      io.Error(error) => fail unreadable(error)
-    }
-  }
-}
-
 fn encode(input: cli.FileOrDash, output: cli.FileOrDash) fails Failure {
   // The output isn't touched until all of the input has been accepted.
   claim before io.save_or_print(path, _) {
@@ -186,23 +156,25 @@ fn encode(input: cli.FileOrDash, output: cli.FileOrDash) fails Failure {
 
   refuse_same_file(input.path(), output.path())
   refuse_to_replace(output, :pictures)
-  file = container.compress(read_picture(input.text(), () => netpbm.read(input.path())))
+  file = container.compress(reading(input.text(), () => netpbm.read(input.path())))
   save_compressed(output, file)
 }
 
 // The wrong file may be huge or endless, so its first bytes are checked before the rest is read.
-fn read_compressed(path: Path?, kind: Kind) -> List<u8> {
-  var input = io.reader_or_stdin(path)
-  _ = input.fill(container.signature_size)
-  container.check_signature(input.buffered(), kind)
-  input.read_all()
+fn read_compressed(input: cli.FileOrDash, kind: Kind) -> List<u8> fails Failure {
+  reading(input.text(), () => {
+    var reader = io.reader_or_stdin(input.path())
+    _ = reader.fill(container.signature_size)
+    container.check_signature(reader.buffered(), kind)
+    reader.read_all()
+  })
 }
 
 fn decode(input: cli.FileOrDash, output: cli.FileOrDash, max_pixels: Int) fails Failure {
   claim before io.save_or_print(path, _) {
     path == output.path()
       and refuse_same_file(input.path(), output.path()) returned _
-      and read_compressed(input.path(), :picture) returned _
+      and read_compressed(input, :picture) returned _
       and container.decompress returned _
   }
 
@@ -210,27 +182,9 @@ fn decode(input: cli.FileOrDash, output: cli.FileOrDash, max_pixels: Int) fails 
 
   refuse_same_file(input.path(), output.path())
   refuse_to_replace(output, :compressed)
-  picture = container.decompress(read_compressed(input.path(), :picture), max_pixels) catch e {
-    match e {
-      BadFile(reason) => fail bad_input(input.text(), reason.message)
-      TooManyPixels(refusal) => fail bad_input(input.text(), over_limit(refusal.shape, max_pixels))
-      io.Error(error) => fail unreadable(error)
-    }
-  }
-
+  file = read_compressed(input, :picture)
+  picture = reading(input.text(), () => container.decompress(file, max_pixels))
   save_picture(output, picture)
-}
-
-fn list_frames(folder: cli.File) -> List<FrameFile> fails Failure {
-  folders.list(folder.path()) catch e {
-    fail match e {
-      BrokenLink(link) => Failure {
-        exit_code: 2,
-        message: "{link.path}: it's a link that leads nowhere",
-      }
-      io.Error(error) => unreadable(error)
-    }
-  }
 }
 
 // `wanted` is the first frame's shape, or none if this is the first.
@@ -240,7 +194,7 @@ fn read_frame(frame: FrameFile, wanted: Shape?) -> Survey fails Failure {
     fail bad_input(name, "a frame's name has to be in UTF-8, with no control character")
   }
 
-  survey = read_picture(name, () => frame.read())
+  survey = reading(name, () => frame.read())
   if wanted is some(shape) and survey.picture.shape != shape {
     (own, first) = (netpbm.summary(survey.picture.shape), netpbm.summary(shape))
     fail bad_input(name, "it's {own}, but the first frame is {first}")
@@ -262,7 +216,7 @@ fn pack(folder: cli.File, output: cli.FileOrDash) fails Failure {
   // No frame is read without being compared with the folder's list.
   claim never uses netpbm.read_file except [FrameFile.read]
 
-  frames = list_frames(folder)
+  frames = reading(folder.text(), () => folders.list(folder.path()))
   for frame in frames { refuse_same_file(frame.path, output.path()) }
   refuse_to_replace(output, :pictures)
   first = frames.first() else fail bad_input(folder.text(), "it has no .pgm, .ppm or .pnm frames")
@@ -273,47 +227,24 @@ fn pack(folder: cli.File, output: cli.FileOrDash) fails Failure {
   save_compressed(output, file)
 }
 
-fn read_shot_file(input: cli.FileOrDash) -> List<u8> fails Failure {
-  read_compressed(input.path(), :shot) catch e {
-    match e {
-      BadFile(reason) => fail bad_input(input.text(), reason.message)
-      io.Error(error) => fail unreadable(error)
-    }
-  }
-}
-
-fn admit_shot(input: cli.FileOrDash, file: [u8], max_pixels: Int) -> Shot fails Failure {
-  packing.admit(file, max_pixels) catch e {
-    match e {
-      BadFile(reason) => fail bad_input(input.text(), reason.message)
-      TooManyPixels(refusal) => fail bad_input(input.text(), over_limit(refusal.shape, max_pixels))
-    }
-  }
-}
-
 fn unpack(input: cli.FileOrDash, folder: cli.File, max_pixels: Int) fails Failure {
   claim before folders.save(path, _) {
-    path == folder.path()
-      and read_compressed(input.path(), :shot) returned _
-      and packing.admit returned _
+    path == folder.path() and read_compressed(input, :shot) returned _ and packing.admit returned _
   }
 
   claim if succeeds { folders.save returned _ }
 
   if io.exists(folder.path()) catch e { fail unwritable(e) } { fail taken(folder) }
 
-  file = read_shot_file(input)
-  shot = admit_shot(input, file, max_pixels)
-  folders.save(folder.path(), shot) catch e {
-    match e {
-      BadFile(reason) => fail bad_input(input.text(), reason.message)
-      error.Error(failure) => fail unsaved(folder, failure)
-    }
-  }
+  file = read_compressed(input, :shot)
+  shot = reading(input.text(), () => packing.admit(file, max_pixels))
+  reading(input.text(), () => {
+    folders.save(folder.path(), shot) catch error.Error(e) { fail unsaved(folder, e) }
+  })
 }
 
 fn taken(folder: cli.File) -> Failure {
-  Failure { exit_code: 2, message: "{folder}: it already exists, and unpack makes a new folder" }
+  wrong_file("{folder}", "it already exists, and unpack makes a new folder")
 }
 
 // Another program may have taken the folder's name meanwhile. The code is also "exists" if the disk
@@ -333,7 +264,7 @@ fn decode_frame(input: cli.FileOrDash, name: Str, output: cli.FileOrDash, max_pi
   claim before io.save_or_print(path, _) {
     path == output.path()
       and refuse_same_file(input.path(), output.path()) returned _
-      and read_compressed(input.path(), :shot) returned _
+      and read_compressed(input, :shot) returned _
       and packing.picture_at returned _
   }
 
@@ -341,19 +272,19 @@ fn decode_frame(input: cli.FileOrDash, name: Str, output: cli.FileOrDash, max_pi
 
   refuse_same_file(input.path(), output.path())
   refuse_to_replace(output, :compressed)
-  file = read_shot_file(input)
-  shot = admit_shot(input, file, max_pixels)
+  file = read_compressed(input, :shot)
+  shot = reading(input.text(), () => packing.admit(file, max_pixels))
   index = shot.find(system.raw_name_bytes(name))
     else fail bad_input(input.text(), "it has no frame named {name} (use list to see its frames)")
 
-  picture = packing.picture_at(shot, index) catch e { fail bad_input(input.text(), e.message) }
+  picture = reading(input.text(), () => packing.picture_at(shot, index))
   save_picture(output, picture)
 }
 
 fn list(input: cli.FileOrDash) fails Failure {
   refuse_same_file(input.path(), none)
-  file = read_shot_file(input)
-  shot = Shot.read(file) catch e { fail bad_input(input.text(), e.message) }
+  file = read_compressed(input, :shot)
+  shot = reading(input.text(), () => Shot.read(file))
   io.with_stdout(add => {
     add("{netpbm.summary(shot.shape)}\n")
     for frame in shot.frames {

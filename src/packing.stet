@@ -100,7 +100,7 @@ pub fn admit(file: [u8], max_pixels: Int) -> Shot fails BadFile | TooManyPixels 
   claim if succeeds { is_within(result.shape, max_pixels) }
 
   shot = Shot.read(file)
-  if shot.shape.area() > max_pixels { fail TooManyPixels { shape: shot.shape } }
+  if shot.shape.area() > max_pixels { fail TooManyPixels { shape: shot.shape, max_pixels } }
   shot
 }
 
