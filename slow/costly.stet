@@ -8,11 +8,9 @@
 // would.
 import cli
 import io
-import /src/borders
-import /src/container { Method, wrap }
+import /src/container { Method, borrowed, encode_by, wrap }
 import /src/matte { Shape, Side }
 import /src/palette { Palette }
-import /src/row_runs { RowCoder }
 import /src/scanning { Scanner, Survey, Surveyor, margin }
 
 data Options { method: Method, width: Side, height: Side }
@@ -41,15 +39,7 @@ fn checkerboard(shape: Shape) -> Survey {
 fn main() {
   Options { method, width, height } = cli.read<Options>("costly")
   shape = Shape { width, height, channels: :color, max_sample: 65535 }
-  var survey = checkerboard(shape), rival: RowCoder? = none
+  var survey = checkerboard(shape)
   survey.palette = Palette.of(List.filled_by(shape.area(), label => label))
-
-  Survey { picture, palette, .. } = survey
-  body = match method {
-    :borders => borders.encode(survey, edit rival) catch _ { panic("there's no rival") }
-    :row_runs => RowCoder.new(picture, palette).finish(picture, palette, Int.max_value())
-      else panic("there's no limit")
-  }
-
-  io.write_stdout(wrap(method, shape, body))
+  io.write_stdout(wrap(shape, borrowed(encode_by(method, survey))))
 }

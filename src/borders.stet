@@ -48,6 +48,12 @@ pub fn encode(
   encoder.finish()
 }
 
+// With no rival, it never gives up.
+pub fn encode_all(survey: Survey, batch_size: Size = usual_batch_size) -> List<u8> {
+  var rival: RowCoder? = none
+  encode(survey, edit rival, batch_size) catch GivenUp(_) { panic("there's no rival") }
+}
+
 // A strip that's waiting for its pieces' names.
 data Unnamed { pieces: Pieces, piece_of_run: List<u32>, lengths: RunWriter }
 

@@ -1,18 +1,13 @@
 import ./pictures { Grid, Sketch, art, draw }
 
-fn encoded(survey: Survey, batch_size: Size) -> List<u8> {
-  var rival: RowCoder? = none
-  encode(survey, edit rival, batch_size)
-}
-
 fn comes_back(grid: Grid) -> Bool {
   survey = grid.survey()
-  decode(encoded(survey, usual_batch_size), grid.shape()) == survey.picture
+  decode(encode_all(survey), grid.shape()) == survey.picture
 }
 
 test "the size of a batch doesn't change the result" (sketch: Sketch, batch_size: u8) {
   survey = sketch.grid().survey()
-  expect encoded(survey, 1 + Int(batch_size)) == encoded(survey, usual_batch_size)
+  expect encode_all(survey, 1 + Int(batch_size)) == encode_all(survey)
 }
 
 test "a picture comes back" (sketch: Sketch) { expect comes_back(sketch.grid()) }

@@ -36,6 +36,14 @@ pub table Method | code: u8 {
   borders        | 1
 }
 
+// A picture as one of the methods has coded it. The encoder owns the bytes that it makes, and all
+// else borrows them, so that reading a file copies nothing.
+pub data Body<B> { method: Method, bytes: B }
+
+pub fn borrowed(body: Body<List<u8>>) -> Body<[u8]> {
+  Body { method: body.method, bytes: body.bytes }
+}
+
 pub table BadFile | message: Str {
   not_compressed  | "it isn't a compressed matte"
   other_version   | "it's in a version of the format that this program doesn't know"
@@ -58,20 +66,19 @@ pub data TooManyPixels { shape: Shape, max_pixels: Int }
 pub fn compress(survey: Survey, max_runs: Size = max_strip_runs) -> List<u8> {
   // The file has what was chosen, under that method's code.
   claim wrap returned result
-  claim before wrap(method, shape, body) {
+  claim before wrap(shape, body) {
     shape == survey.picture.shape
-      and last choose returned (chosen, bytes)
-      and chosen == method
-      and bytes == body
+      and last choose returned chosen
+      and chosen.method == body.method
+      and chosen.bytes == body.bytes
   }
 
-  (method, body) = encode(survey, max_runs)
-  wrap(method, survey.picture.shape, body)
+  wrap(survey.picture.shape, borrowed(encode(survey, max_runs)))
 }
 
-// Returns the body. A picture with more than `max_runs` in a strip is too busy to be stored as
-// borders.
-pub fn encode(survey: Survey, max_runs: Size = max_strip_runs) -> (Method, List<u8>) {
+// Codes the picture by the smaller method. One with more than `max_runs` in a strip is too busy to
+// be stored as borders.
+pub fn encode(survey: Survey, max_runs: Size = max_strip_runs) -> Body<List<u8>> {
   claim last choose returned result
   claim before choose(_, _, _, traced) {
     match traced {
@@ -93,26 +100,36 @@ pub fn encode(survey: Survey, max_runs: Size = max_strip_runs) -> (Method, List<
   choose(rows, picture, palette, traced)
 }
 
+// Codes the picture by this method, even if the other would be smaller.
+pub fn encode_by(method: Method, survey: Survey) -> Body<List<u8>> {
+  bytes = match method {
+    :row_runs => row_runs.encode_all(survey.picture, survey.palette)
+    :borders => borders.encode_all(survey)
+  }
+
+  Body { method, bytes }
+}
+
 // `traced` is none if the borders were given up.
 fn choose(
   take rows: RowCoder,
   picture: Matte,
   palette: Palette,
   take traced: List<u8>?,
-) -> (Method, List<u8>) {
+) -> Body<List<u8>> {
   spec runs_size = (old rows).full_size(picture, palette)
 
   // Row runs are chosen exactly when they're smaller.
   claim if old traced is some(bytes) and bytes.size <= runs_size {
-    result == (:borders, bytes)
+    result.method == :borders and result.bytes == bytes
   } else {
-    result.0 == :row_runs and result.1.size == runs_size
+    result.method == :row_runs and result.bytes.size == runs_size
   }
 
   max_size = if traced is some(bytes) { bytes.size - 1 } else { Int.max_value() }
   match rows.finish(picture, palette, max_size) {
-    some(runs) => (:row_runs, runs)
-    none => (:borders, take traced else panic("row runs had no limit"))
+    some(runs) => Body { method: :row_runs, bytes: runs }
+    none => Body { method: :borders, bytes: take traced else panic("row runs had no limit") }
   }
 }
 
@@ -131,34 +148,35 @@ pub fn decompress(file: [u8], max_pixels: Int = default_max_pixels) -> Matte
   claim if succeeds { is_within(result.shape, max_pixels) }
 
   // A file is called too large exactly when it's sound as far as its body, and declares too much.
-  claim if unwrapped(file) is some((_, shape, _)) and not is_within(shape, max_pixels) {
+  claim if unwrapped(file) is some((shape, _)) and not is_within(shape, max_pixels) {
     fails TooManyPixels(refusal) and refusal.shape == shape
   } else {
     never fails TooManyPixels
   }
 
   // Row runs aren't refused without cause, and give the picture that they describe.
-  claim if unwrapped(file) is some((:row_runs, shape, body))
+  claim if unwrapped(file) is some((shape, body))
+      and body.method is :row_runs
       and is_within(shape, max_pixels)
-      and is_well_formed(body, shape) {
-    succeeds and describes(body, shape, result)
+      and is_well_formed(body.bytes, shape) {
+    succeeds and describes(body.bytes, shape, result)
   }
 
-  (method, shape, body) = admit(file, max_pixels)
-  decode(method, shape, body) catch Malformed(_) { fail BadFile.malformed }
+  (shape, body) = admit(file, max_pixels)
+  decode(shape, body) catch Malformed(_) { fail BadFile.malformed }
 }
 
 // Judges all but the body.
-fn admit(file: [u8], max_pixels: Int) -> (Method, Shape, [u8]) fails BadFile | TooManyPixels {
+fn admit(file: [u8], max_pixels: Int) -> (Shape, Body<[u8]>) fails BadFile | TooManyPixels {
   // This takes no memory, whatever size the file declares.
   claim never allocates
 
-  (method, shape, body) = read_header(checked_contents(file, :picture)) else fail BadFile.malformed
+  (shape, body) = read_header(checked_contents(file, :picture)) else fail BadFile.malformed
   if shape.area() > max_pixels { fail TooManyPixels { shape, max_pixels } }
-  (method, shape, body)
+  (shape, body)
 }
 
-pub spec fn unwrapped(file: [u8]) -> (Method, Shape, [u8])? {
+pub spec fn unwrapped(file: [u8]) -> (Shape, Body<[u8]>)? {
   read_header(checked_contents(file, :picture) catch _ { return none })
 }
 
@@ -166,16 +184,16 @@ pub spec fn file_size(shape: Shape, body: [u8]) -> Int {
   signature_size + 1 + shape_bytes(shape).size + body.size + checksum_size
 }
 
-pub fn wrap(method: Method, shape: Shape, body: [u8]) -> List<u8> {
-  // The checksum is right, and the method, the shape and the body all come back.
-  claim unwrapped(result) == (method, shape, body)
-  claim result.size == file_size(shape, body)
+pub fn wrap(shape: Shape, body: Body<[u8]>) -> List<u8> {
+  // The checksum is right, and the shape, the method and the bytes all come back.
+  claim unwrapped(result) == (shape, body)
+  claim result.size == file_size(shape, body.bytes)
 
   var file = signature(:picture)
-  file.push(method.code)
+  file.push(body.method.code)
   put_shape(edit file, shape)
-  file.extend(body)
-  proof shape_reads_back(file[5..], shape, body)
+  file.extend(body.bytes)
+  proof shape_reads_back(file[5..], shape, body.bytes)
   put_checksum(edit file)
   file
 }
@@ -234,24 +252,24 @@ pub fn checked_contents(file: [u8], kind: Kind) -> [u8] fails BadFile {
   contents
 }
 
-pub fn decode(method: Method, shape: Shape, body: [u8]) -> Matte fails Malformed {
+pub fn decode(shape: Shape, body: Body<[u8]>) -> Matte fails Malformed {
   claim if succeeds { result.shape == shape and result.can_be_painted() }
-  claim if method is :row_runs and is_well_formed(body, shape) {
-    succeeds and describes(body, shape, result)
+  claim if body.method is :row_runs and is_well_formed(body.bytes, shape) {
+    succeeds and describes(body.bytes, shape, result)
   }
 
-  match method {
-    :row_runs => row_runs.decode(body, shape)
-    :borders => borders.decode(body, shape)
+  match body.method {
+    :row_runs => row_runs.decode(body.bytes, shape)
+    :borders => borders.decode(body.bytes, shape)
   }
 }
 
-fn read_header(contents: [u8]) -> (Method, Shape, [u8])? {
+fn read_header(contents: [u8]) -> (Shape, Body<[u8]>)? {
   claim never panics
 
   method = try read_method(try contents.first())
-  (shape, body) = try read_shape(contents[1..])
-  (method, shape, body)
+  (shape, bytes) = try read_shape(contents[1..])
+  (shape, Body { method, bytes })
 }
 
 pub fn read_method(code: u8) -> Method? { Method.all.first_where(known => known.code == code) }

@@ -1,6 +1,6 @@
 import ./pictures { Grid, Sketch, art, draw, noise, pixels_of, survey_of }
 
-fn with_checksum(start: [u8]) -> List<u8> { concat([start, crc.crc32(0, start).le_bytes()]) }
+pub fn with_checksum(start: [u8]) -> List<u8> { concat([start, crc.crc32(0, start).le_bytes()]) }
 
 test "every pixel comes back" (sketch: Sketch) {
   survey = sketch.grid().survey()
@@ -8,13 +8,12 @@ test "every pixel comes back" (sketch: Sketch) {
   expect pixels_of(survey.picture) == sketch.grid().pixels
 }
 
-fn as_borders_alone(survey: Survey) -> List<u8> {
-  var rival: RowCoder? = none
-  borders.encode(survey, edit rival)
+fn compress_by(method: Method, survey: Survey) -> List<u8> {
+  wrap(survey.picture.shape, borrowed(encode_by(method, survey)))
 }
 
 fn method_of(grid: Grid) -> Method? {
-  read_header(checked_contents(compress(grid.survey()), :picture)).map(((method, _, _)) => method)
+  read_header(checked_contents(compress(grid.survey()), :picture)).map(((_, body)) => body.method)
 }
 
 test "a drawing is stored as borders, and speckle as row runs" {
@@ -24,22 +23,15 @@ test "a drawing is stored as borders, and speckle as row runs" {
 
 test "a picture with too many runs in a strip for borders is stored as row runs" {
   survey = draw(64, 130, (x, y) => Int(y >= 64 and x > y / 4)).survey()
-  shape = survey.picture.shape
-  expect compress(survey, max_runs: 128) == wrap(:borders, shape, as_borders_alone(survey))
-  expect compress(survey, max_runs: 127) == wrap(:row_runs, shape, as_row_runs_alone(survey))
-}
-
-fn as_row_runs_alone(survey: Survey) -> List<u8> {
-  Survey { picture, palette, .. } = survey
-  RowCoder.new(picture, palette).finish(picture, palette, Int.max_value())
-    else panic("there's no limit")
+  expect compress(survey, max_runs: 128) == compress_by(:borders, survey)
+  expect compress(survey, max_runs: 127) == compress_by(:row_runs, survey)
 }
 
 // Returns how many bytes the row runs save, which may be negative.
 fn expect_smaller_is_chosen(grid: Grid) -> Int {
   survey = grid.survey()
-  as_runs = wrap(:row_runs, grid.shape(), as_row_runs_alone(survey))
-  as_borders = wrap(:borders, grid.shape(), as_borders_alone(survey))
+  as_runs = compress_by(:row_runs, survey)
+  as_borders = compress_by(:borders, survey)
   expect compress(survey) == if as_runs.size < as_borders.size { as_runs } else { as_borders }
   as_borders.size - as_runs.size
 }
@@ -83,7 +75,7 @@ test "the choice is right at a tie and at one byte's difference, over several st
 
 // Whatever gets past the checksum has to be refused, or else be a whole picture.
 fn expect_refused_or_whole(method: Method, shape: Shape, body: [u8]) {
-  picture = decompress(wrap(method, shape, body)) catch e {
+  picture = decompress(wrap(shape, Body { method, bytes: body })) catch e {
     expect e is BadFile(:malformed)
     return
   }
@@ -95,11 +87,7 @@ fn expect_refused_or_whole(method: Method, shape: Shape, body: [u8]) {
 test "a forged body can't crash the decoder" (sketch: Sketch, method: Method, at: u16, byte: u8) {
   survey = sketch.grid().survey()
   picture = survey.picture
-  var body = match method {
-    :row_runs => as_row_runs_alone(survey)
-    :borders => as_borders_alone(survey)
-  }
-
+  var body = encode_by(method, survey).bytes
   place = Int(at) % body.size
   expect_refused_or_whole(method, picture.shape, body[..place])
   body[place] = byte
@@ -109,12 +97,13 @@ test "a forged body can't crash the decoder" (sketch: Sketch, method: Method, at
 test "a border that runs into a dead end is refused" {
   shape = Shape { width: 5, height: 18, channels: :gray, max_sample: 255 }
   body: List<u8> = [0xf9, 0xfd, 0x92, 0, 0x36, 0x80, 0xf4, 8, 0xad, 0, 0xa8, 0xe8, 0x40, 0x96]
-  expect decompress(wrap(:borders, shape, body)) fails :malformed
+  expect decompress(wrap(shape, Body { method: :borders, bytes: body })) fails :malformed
 }
 
 test "the header, worked by hand" {
   shape = Shape { width: 300, height: 2, channels: :color, max_sample: 127 }
-  expect wrap(:row_runs, shape, [9]) == with_checksum(['F', 'C', 'B', 1, 0, 3, 0xac, 2, 2, 127, 9])
+  expect wrap(shape, Body { method: :row_runs, bytes: [9] })
+    == with_checksum(['F', 'C', 'B', 1, 0, 3, 0xac, 2, 2, 127, 9])
 }
 
 test "a file with any one bit changed, or cut short anywhere, is refused" {
@@ -154,14 +143,15 @@ test "an impossible header is refused" {
 }
 
 test "the limit is judged before any body" (method: Method, shape: Shape, body: List<u8>) {
-  file = wrap(method, shape, body)
+  file = wrap(shape, Body { method, bytes: body })
   max_pixels = shape.width * shape.height - 1
   expect decompress(file, max_pixels) fails TooManyPixels { shape, max_pixels }
 }
 
 test "the signature, the checksum and the header are judged before the limit" (method: Method) {
   side = (1 << 31) - 1
-  file = wrap(method, Shape { width: side, height: side, channels: :color, max_sample: 9 }, [])
+  shape = Shape { width: side, height: side, channels: :color, max_sample: 9 }
+  file = wrap(shape, Body { method, bytes: [] })
   expect decompress(file) fails TooManyPixels { .. }
   expect decompress(file + [0]) fails :bad_checksum
 

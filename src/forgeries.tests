@@ -4,15 +4,13 @@ import crc
 import leb128
 import random
 import ./arithmetic { Encoder, certain, code }
-import ./borders
 import ./comparison { decompressed, plainly_decompressed }
+import ./container { Method, encode_by }
 import ./cracks { CrackMap, Direction, Vertex }
 import ./matte { Shape }
 import ./palette { Palette }
 import ./pictures { Banner, Grid, Poster, draw }
 import ./recording { Completer, Drafter }
-import ./row_runs { RowCoder }
-import ./scanning { Survey }
 import ./walker { Walker }
 
 type Original = poster(Poster) | banner(Banner)
@@ -21,18 +19,6 @@ fn Original.grid(self) -> Grid {
   match self {
     :poster(poster) => poster.grid()
     :banner(banner) => banner.grid()
-  }
-}
-
-type Method = row_runs | borders
-
-fn body_of(survey: Survey, method: Method) -> List<u8> {
-  Survey { picture, palette, .. } = survey
-  var rival: RowCoder? = none
-  match method {
-    :row_runs => RowCoder.new(picture, palette).finish(picture, palette, Int.max_value())
-      else panic("there's no limit")
-    :borders => borders.encode(survey, edit rival)
   }
 }
 
@@ -52,7 +38,7 @@ fn expect_same_verdict(method: Method, shape: Shape, body: [u8]) -> Bool {
 test "a body with a wrong byte, or a missing end" (original: Original, method: Method, seed: u16) {
   set_time_limit(120s)
   grid = original.grid()
-  var body = body_of(grid.survey(), method), rng = random.new(seed)
+  var body = encode_by(method, grid.survey()).bytes, rng = random.new(seed)
   expect expect_same_verdict(method, grid.shape(), body)
 
   // The names come last, and damage there isn't noticed until the strips have been joined.
@@ -74,7 +60,7 @@ test "a body under the wrong size" (
   grid = original.grid()
   (width, height) = each((grid.width + wider, grid.height), (grid.width, grid.height + taller))
   shape = Shape { ..grid.shape(), width: max(width, 1), height: max(height, 1) }
-  _ = expect_same_verdict(method, shape, body_of(grid.survey(), method))
+  _ = expect_same_verdict(method, shape, encode_by(method, grid.survey()).bytes)
 }
 
 // Stores cracks that needn't be any picture's, and then any bits for the names. A wrong byte

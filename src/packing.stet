@@ -1,14 +1,11 @@
 // Chooses how each frame of a shot is stored, and builds the frames' pictures again.
 import ./arithmetic { Malformed }
-import ./container
-import ./container { BadFile, Method, TooManyPixels, file_size, is_within }
+import ./container { BadFile, Body, TooManyPixels, borrowed, file_size, is_within }
 import ./counts { count_is_full }
 import ./matte { Label, Matte, Shape }
-import ./patches
 import ./patches { patch_shape }
-import ./row_runs
 import ./scanning { Survey }
-import ./shot { Body, Content, Shot, ShotWriter }
+import ./shot { Content, Shot, ShotWriter }
 
 // A frame that's taken alone needs the last whole drawing, and at most this many patches.
 const max_patches = 19
@@ -27,16 +24,15 @@ spec fn is_short(name: [u8]) -> Bool { name.size < 1 << 28 }
 // Begins with the first frame.
 pub fn Packer.new(name: [u8], take survey: Survey) -> Packer {
   // A shot of one frame takes at most that frame's own file, its name and 16 bytes.
-  claim any container.encode(given, _) returned (_, body) {
+  claim any container.encode(given, _) returned body {
     given.picture == old survey.picture
       and if is_short(name) {
-        result.size() <= file_size(given.picture.shape, body) + name.size + 16
+        result.size() <= file_size(given.picture.shape, body.bytes) + name.size + 16
       }
   }
 
   var writer = ShotWriter.new(survey.picture.shape)
-  (method, bytes) = container.encode(survey)
-  writer.add(name, :whole(Body { method, bytes }))
+  writer.add(name, :whole(borrowed(container.encode(survey))))
   Packer { writer, last: take survey.picture }
 }
 
@@ -49,9 +45,10 @@ pub fn Packer.add(edit self, name: [u8], take survey: Survey) {
   claim if old survey.picture == old @last {
     @size() <= (old self).size() + name.size + 16
   } else {
-    any container.encode(given, _) returned (_, body) {
+    any container.encode(given, _) returned body {
       given.picture == old survey.picture
-        and @size() <= (old self).size() + file_size(given.picture.shape, body) + name.size + 16
+        and @size()
+          <= (old self).size() + file_size(given.picture.shape, body.bytes) + name.size + 16
     }
   }
 
@@ -60,33 +57,32 @@ pub fn Packer.add(edit self, name: [u8], take survey: Survey) {
     return
   }
 
-  (method, bytes) = container.encode(survey)
-  if @coded_patch(survey, Body { method, bytes }) is some(patch) and patch.bytes.size < bytes.size {
-    @writer.add(name, :patch(Body { method: patch.method, bytes: patch.bytes }, patch.clear))
+  whole = container.encode(survey)
+  if @coded_patch(survey, whole) is some((patch, clear)) and patch.bytes.size < whole.bytes.size {
+    @writer.add(name, :patch(borrowed(patch), clear))
     @patch_count += 1
   } else {
-    @writer.add(name, :whole(Body { method, bytes }))
+    @writer.add(name, :whole(borrowed(whole)))
     @patch_count = 0
   }
 
   @last = take survey.picture
 }
 
-data CodedPatch { method: Method, bytes: List<u8>, clear: Label }
-
-fn Packer.coded_patch(self, survey: Survey, whole: Body) -> CodedPatch? {
+// Returns the patch's body and its clear label, if one is worth trying.
+fn Packer.coded_patch(self, survey: Survey, whole: Body<List<u8>>) -> (Body<List<u8>>, Label)? {
   if @patch_count == max_patches { return none }
   patch = try patches.between(@last, survey)
   if not patch.is_promising(survey, whole) { return none }
 
   // Speckle's borders take several times as long to decode as its row runs, so a patch of them
   // could be much slower than the whole drawing.
-  (method, bytes) = match whole.method {
+  body = match whole.method {
     :borders => container.encode(patch.survey)
-    :row_runs => (Method.row_runs, row_runs.encode_all(patch.survey.picture, patch.survey.palette))
+    :row_runs => container.encode_by(:row_runs, patch.survey)
   }
 
-  CodedPatch { method, bytes, clear: patch.clear }
+  (body, patch.clear)
 }
 
 pub fn Packer.finish(take self) -> List<u8> {
@@ -141,9 +137,9 @@ fn advance(edit picture: Matte, content: Content) fails Malformed {
 
   match content {
     :held => {}
-    :whole(body) => picture = container.decode(body.method, picture.shape, body.bytes)
+    :whole(body) => picture = container.decode(picture.shape, body)
     :patch(body, clear) => {
-      patch = container.decode(body.method, patch_shape(picture.shape), body.bytes)
+      patch = container.decode(patch_shape(picture.shape), body)
       picture = patches.apply(picture, patch, clear)
     }
   }

@@ -1,5 +1,4 @@
 import random
-import ./borders
 import ./pictures { Grid, Poster, Sketch, art, draw, noise, pixels_of, survey_of }
 
 // What happens between one frame and the next.
@@ -117,14 +116,6 @@ fn rings(width: Int, count: Int, seed: Int) -> Grid {
   grid
 }
 
-fn size_by(method: Method, survey: Survey) -> Int {
-  var no_rival: row_runs.RowCoder? = none
-  match method {
-    :borders => borders.encode(survey, edit no_rival).size
-    :row_runs => row_runs.encode_all(survey.picture, survey.palette).size
-  }
-}
-
 type Dress = level | upright | slanting | checked | inked
 type Gauge = Int where 1 <= it <= 4
 
@@ -151,10 +142,10 @@ test "however finely a figure is drawn, the set around it isn't paid for again" 
   // The part of the second frame that the figure has passed over, and the rest. Each is coded by
   // the frame's own method, to find its share of the frame's file.
   surveys = frames.map(frame => frame.survey())
-  (method, _) = container.encode(surveys[1])
+  method = container.encode(surveys[1]).method
   [near, far] = [true, false].map(is_near => {
     part = draw(640, 128, (x, y) => if (x < 208) == is_near { frames[1].at(x, y) } else { 9 })
-    size_by(method, part.survey())
+    container.encode_by(method, part.survey()).bytes.size
   }) else panic("there are two")
 
   if near > far { return }  // No patch could halve this one.
@@ -166,7 +157,7 @@ test "a patch on speckle is stored as row runs, though its borders would be smal
   after = draw(100, 100, (x, y) => if x * x + y * y < 1600 { 7 } else { set.at(x, y) })
   surveys = [set.survey(), after.survey()]
   patch = patches.between(surveys[0].picture, surveys[1]) else panic("most of it is still")
-  expect container.encode(patch.survey).0 == :borders
+  expect container.encode(patch.survey).method == :borders
 
   file = packed(surveys)
   expect Shot.read(file).frames[1].content is :patch(Body { method: :row_runs, .. }, _)

@@ -3,14 +3,13 @@
 import graph
 import parallel
 import ./arithmetic { Malformed }
-import ./container { Method }
+import ./container { Body, Method }
 import ./cracks { Vertex }
 import ./matte { Label, Matte, Shape }
 import ./palette { Palette, TooManyLabels }
 import ./pieces { max_strip_runs }
 import ./pipeline { min_tiles_for_threads }
 import ./scanning { Scanner, Strip, Survey, Surveyor }
-import ./shot { Body }
 import ./spans { Span, combined, each_contact, each_edge, each_row }
 
 pub data Patch { survey: Survey, clear: Label }
@@ -35,7 +34,7 @@ table corners_per_byte(method: Method) -> Int {
 // Whether the patch is likely to save a third of the whole drawing's size, and so to repay the time
 // that coding it takes. Stripes and checks have many cracks that cost next to nothing, so it's
 // enough to leave out a third of the corners, or of as many as that size could pay for.
-pub fn Patch.is_promising(self, drawing: Survey, coded: Body) -> Bool {
+pub fn Patch.is_promising(self, drawing: Survey, coded: Body<List<u8>>) -> Bool {
   (own, whole) = (@survey.cracks, drawing.cracks)
   if 3 * own.count() < 2 * whole.count() { return true }
 

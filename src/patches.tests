@@ -87,6 +87,6 @@ test "there's a clear label even if the changes use all 256" {
 
 test "no patch is coded if everything has changed" {
   after = noise(64, 64, 9, seed: 2)
-  (method, bytes) = container.encode(after.survey())
-  expect not any_patch(noise(64, 64, 9), after).is_promising(after.survey(), Body { method, bytes })
+  whole = container.encode(after.survey())
+  expect not any_patch(noise(64, 64, 9), after).is_promising(after.survey(), whole)
 }

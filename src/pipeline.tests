@@ -34,7 +34,7 @@ fn expect_same_as_in_order(survey: Survey, batch_size: Size, seed: Int) {
   expect trace_in_any_order(survey, none, batch_size, seed).0 == in_order
 
   fresh = RowCoder.new(picture, palette)
-  runs = fresh.finish(picture, palette, Int.max_value()) else panic("there's no limit")
+  runs = row_runs.encode_all(picture, palette)
   (traced, rival) = trace_in_any_order(survey, fresh, batch_size, seed)
   expect rival?.finish(picture, palette, Int.max_value()) == runs
   match traced {

@@ -2,14 +2,14 @@
 // encoder and reads them with the real decoder, and claims that it gets them all back.
 import ./adaptive { NumberReading, Numbers }
 import ./arithmetic { Chance, Decoder, Encoder, Malformed, code }
-import ./container { BadFile, TooManyPixels, decompress, wrap }
+import ./container { BadFile, Body, TooManyPixels, decompress, wrap }
 import ./counts { count_is_full }
 import ./matte { Matte }
 import ./naming { NameReading, Namer, max_guesses, no_index }
 import ./weights { are_distinct }
 import ./palette { Palette, are_labels_of }
 import ./reader { Reader }
-import ./row_runs { RowCoder }
+import ./row_runs
 
 // Where a reader has come to after this many bits.
 spec fn after_bits(file: [u8], bits: [(Bool, Chance)], count: Int) -> Reader {
@@ -191,7 +191,7 @@ pub fn row_runs_come_back(picture: Matte, palette: Palette) -> Matte fails BadFi
     every strip, runs in picture.strips { result.strips[strip].list(size) == runs.list(size) }
   }
 
-  written = RowCoder.new(picture, palette).finish(picture, palette, Int.max_value())
-    else panic("there's no limit")
-  decompress(wrap(:row_runs, picture.shape, written), max_pixels: picture.shape.area())
+  written = row_runs.encode_all(picture, palette)
+  file = wrap(picture.shape, Body { method: :row_runs, bytes: written })
+  decompress(file, max_pixels: picture.shape.area())
 }

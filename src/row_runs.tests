@@ -1,13 +1,11 @@
 import ./pictures { Poster, Sketch, noise }
 import ./scanning { Survey }
 
-fn encode(survey: Survey, max_size: Int) -> List<u8>? {
+fn encode_within(survey: Survey, max_size: Int) -> List<u8>? {
   RowCoder.new(survey.picture, survey.palette).finish(survey.picture, survey.palette, max_size)
 }
 
-fn encoded(survey: Survey) -> List<u8> {
-  encode(survey, Int.max_value()) else panic("there's no limit")
-}
+fn encoded(survey: Survey) -> List<u8> { encode_all(survey.picture, survey.palette) }
 
 test "a picture comes back" (poster: Poster) {
   survey = each(poster.sketch.grid(), poster.grid()).survey()
@@ -22,6 +20,6 @@ test "noise takes little more than the bits that it holds" {
 test "it gives up only when the result is over the limit" (sketch: Sketch) {
   survey = sketch.grid().survey()
   bytes = encoded(survey)
-  expect encode(survey, bytes.size) == bytes
-  expect encode(survey, bytes.size - 1) is none
+  expect encode_within(survey, bytes.size) == bytes
+  expect encode_within(survey, bytes.size - 1) is none
 }

@@ -15,17 +15,14 @@
 //   1 byte     the method, as in a picture's file
 //   a varint   the length of its body, and then the body, as in a picture's file
 import leb128
-import ./container
-import ./container { BadFile, Method }
+import ./container { BadFile, Body }
 import ./frame_order { number_key, sort_key }
 import ./matte { Label, Shape }
 
-pub data Body { method: Method, bytes: [u8] }
-
 pub type Content =
   | held  // the same pixels as the frame before
-  | whole(Body)
-  | patch(Body, clear: Label)  // laid over the frame before
+  | whole(Body<[u8]>)
+  | patch(Body<[u8]>, clear: Label)  // laid over the frame before
 
 const held_code = 0
 const whole_code = 1
@@ -120,7 +117,7 @@ fn read_content(bytes: [u8], edit at: Int) -> Content? {
   }
 }
 
-fn read_body(bytes: [u8], edit at: Int) -> Body? {
+fn read_body(bytes: [u8], edit at: Int) -> Body<[u8]>? {
   method = try container.read_method(try read_byte(bytes, edit at))
   Body { method, bytes: try read_counted(bytes, edit at) }
 }
@@ -194,7 +191,7 @@ pub fn ShotWriter.finish(take self) -> List<u8> {
   take @file
 }
 
-fn put_body(edit file: List<u8>, body: Body) {
+fn put_body(edit file: List<u8>, body: Body<[u8]>) {
   file.push(body.method.code)
   put_counted(edit file, body.bytes)
 }

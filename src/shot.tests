@@ -1,4 +1,4 @@
-import crc
+import ./container { Method, with_checksum }
 import ./pictures { art }
 
 const small = Shape { width: 300, height: 2, channels: :color, max_sample: 127 }
@@ -12,8 +12,6 @@ fn file_of(names: [Str]) -> List<u8> {
 
   writer.finish()
 }
-
-fn with_checksum(start: [u8]) -> List<u8> { concat([start, crc.crc32(0, start).le_bytes()]) }
 
 test "the layout, worked by hand" {
   expect file_of(["a.pgm", "b.ppm"]) == with_checksum(concat([

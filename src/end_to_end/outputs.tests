@@ -5,10 +5,11 @@ import server/scenarios {
   CommandResult, check_all_or_nothing, check_concurrent, read_file, read_file_bytes, run_command,
   write_file,
 }
+import ../container { Body }
 import ../main {
   files_in, listing, next_drawing, old_shot, refusal, run_with_change, with_shot, with_tool,
 }
-import ../shot { Body, Shot, ShotWriter }
+import ../shot { Shot, ShotWriter }
 
 table Writer | arguments: Str {
   encode     | "encode dot.pgm ring.fcb"

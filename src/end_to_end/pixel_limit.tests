@@ -1,10 +1,10 @@
 // The limit on pixels, and --max-pixels.
 import io
 import server/scenarios { CommandResult, read_file, run_command, write_file }
-import ../container { default_max_pixels }
+import ../container { Body, default_max_pixels }
 import ../main { refusal, with_shot, with_tool }
 import ../matte { Shape }
-import ../shot { Body, ShotWriter }
+import ../shot { ShotWriter }
 
 fn too_large(name: Str, size: Str, limit: Int) -> CommandResult {
   reason = "its picture is {size} pixels, which is over the limit of {limit}"
