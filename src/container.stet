@@ -17,7 +17,7 @@ import ./borders
 import ./counts { count_is_full }
 import ./matte { Channels, Matte, MaxSample, Shape, Side }
 import ./palette { Palette }
-import ./pieces { max_strip_runs }
+import ./pieces { is_too_busy, max_strip_runs }
 import ./pipeline { GivenUp }
 import ./row_runs { RowCoder, describes, is_well_formed }
 import ./scanning { Survey }
@@ -89,8 +89,7 @@ pub fn encode(survey: Survey, max_runs: Size = max_strip_runs) -> Body<List<u8>>
 
   Survey { picture, palette, .. } = survey
   var rival: RowCoder? = RowCoder.new(picture, palette)
-  is_too_busy = picture.strips.any(runs => runs.count() > max_runs)
-  traced: List<u8>? = if is_too_busy {
+  traced: List<u8>? = if is_too_busy(picture, max_runs) {
     none
   } else {
     borders.encode(survey, edit rival) catch GivenUp(_) { none }

@@ -7,7 +7,7 @@ import ./container { Body, Method }
 import ./cracks { Vertex }
 import ./matte { Label, Matte, Shape }
 import ./palette { Palette, TooManyLabels }
-import ./pieces { max_strip_runs }
+import ./pieces { is_too_busy }
 import ./pipeline { min_tiles_for_threads }
 import ./scanning { Scanner, Strip, Survey, Surveyor }
 import ./spans { Span, combined, each_contact, each_edge, each_row }
@@ -21,6 +21,7 @@ pub fn patch_shape(drawing: Shape) -> Shape {
 
 // Returns none if the patch would have too many runs or labels to be numbered.
 pub fn between(before: Matte, after: Survey) -> Patch? {
+  // A strip's spans are numbered in 32 bits, and it may have one for each run of either drawing.
   if is_too_busy(before) or is_too_busy(after.picture) { return none }
   cut(before, after) catch TooManyLabels(_) { none }
 }
@@ -32,8 +33,9 @@ table corners_per_byte(method: Method) -> Int {
 }
 
 // Whether the patch is likely to save a third of the whole drawing's size, and so to repay the time
-// that coding it takes. Stripes and checks have many cracks that cost next to nothing, so it's
-// enough to leave out a third of the corners, or of as many as that size could pay for.
+// that coding it takes. It is if it leaves out over a third of the drawing's cracks. But stripes
+// and checks have many cracks that cost next to nothing, so it's also enough to leave out over a
+// third of the corners, or of as many corners as the drawing's size could pay for.
 pub fn Patch.is_promising(self, drawing: Survey, coded: Body<List<u8>>) -> Bool {
   (own, whole) = (@survey.cracks, drawing.cracks)
   if 3 * own.count() < 2 * whole.count() { return true }
@@ -43,9 +45,6 @@ pub fn Patch.is_promising(self, drawing: Survey, coded: Body<List<u8>>) -> Bool 
     > min(corners, corners_per_byte(coded.method) * coded.bytes.size)
 }
 
-// A strip's spans are numbered in 32 bits.
-fn is_too_busy(picture: Matte) -> Bool { picture.strips.any(runs => runs.count() > max_strip_runs) }
-
 // Twice a pixel's new label, plus 1 if it has changed.
 data Mark { code: Int }
 
@@ -53,31 +52,38 @@ fn Mark.of(was: Label, label: Label) -> Mark { Mark { code: 2 * label + Int(labe
 fn Mark.label(self) -> Int { @code >> 1 }
 fn Mark.is_still(self) -> Bool { @code & 1 == 0 }
 
-// Rows that are all the same. The encoder is quickest for each run where rows repeat, so this keeps
-// pace with it. `first` is its first span's number in the strip.
-data Layer { spans: List<Span<Mark>>, first: Size, height: Int = 1 }
+// Equal rows that come one after another. The encoder is quickest for each run where rows repeat,
+// so they're weighed once, to keep pace with it. `first` is its first span's number in the strip.
+data RowGroup { spans: List<Span<Mark>>, first: Size, height: Int = 1 }
 
-fn layers_of(before: Matte, after: Matte, strip: Int) -> List<Layer> {
-  var layers = List<Layer>(), count = 0
+fn row_groups(before: Matte, after: Matte, strip: Int) -> List<RowGroup> {
+  var groups = List<RowGroup>(), count = 0
   each_row(before, after, strip, Mark.of, row => {
-    if edit layers.last() is some(layer) and layer.spans == row {
-      layer.height += 1
+    if edit groups.last() is some(group) and group.spans == row {
+      group.height += 1
     } else {
-      layers.push(Layer { spans: row, first: count })
+      groups.push(RowGroup { spans: row, first: count })
       count += row.size
     }
   }) catch _ {
     panic("the drawings have one size")
   }
 
-  layers
+  groups
+}
+
+// A span's number in its strip, and its mark.
+data NumberedSpan { number: Int, mark: Mark }
+
+inline fn RowGroup.span(self, index: Int) -> NumberedSpan {
+  NumberedSpan { number: @first + index, mark: @spans[index].value }
 }
 
 // Pixels that haven't changed can be left clear, or painted again. A set is cheaper to leave clear.
 // A character that has moved a little is cheaper to paint, or else the patch would trace its old
 // outlines too. The two may share a label, as they do their ink, so the choice is made for each
 // area: the pixels of a strip that are still, alike and joined.
-data Census {
+data AreaWeigher {
   areas: graph.UnionFind,
 
   // Twice the cracks that painting each span saves, less those that it may add, whose cost it
@@ -86,18 +92,21 @@ data Census {
 }
 
 // Returns what painting gains for each span's whole area.
-fn area_gains(layers: [Layer]) -> List<Int> {
-  count = layers.sum(layer => layer.spans.size)
-  var census = Census { areas: graph.UnionFind.new(), gains: List.filled(count, 0) }
-  for i, layer in layers {
-    for at in 1..layer.spans.size { census.meet(layer, at - 1, layer, at, layer.height) }
-    above = layers.get(i - 1) else continue
-    each_contact(above.spans, layer.spans, contact => {
-      census.meet(above, contact.over, layer, contact.under, contact.length)
+fn area_gains(groups: [RowGroup]) -> List<Int> {
+  count = groups.sum(group => group.spans.size)
+  var weigher = AreaWeigher { areas: graph.UnionFind.new(), gains: List.filled(count, 0) }
+  for i, group in groups {
+    for at in 1..group.spans.size {
+      weigher.add_contact(group.span(at - 1), group.span(at), group.height)
+    }
+
+    above = groups.get(i - 1) else continue
+    each_contact(above.spans, group.spans, contact => {
+      weigher.add_contact(above.span(contact.over), group.span(contact.under), contact.length)
     })
   }
 
-  var Census { areas, gains } = census
+  var AreaWeigher { areas, gains } = weigher
   for span in 0..count {
     area = areas.find(span)
     if area != span { gains[area] += gains[span] }
@@ -107,22 +116,20 @@ fn area_gains(layers: [Layer]) -> List<Int> {
   gains
 }
 
-// Counts two spans that touch along this many pixels.
-inline fn Census.meet(edit self, upper: Layer, i: Int, lower: Layer, j: Int, length: Int) {
-  (one, other) = (upper.spans[i].value, lower.spans[j].value)
-  (a, b) = (upper.first + i, lower.first + j)
-  if one == other {
-    if one.is_still() { _ = @areas.union(a, b) }
-  } else if one.label() == other.label() {
-    @gains[a] += 2 * length
-    @gains[b] += 2 * length
-  } else if one.is_still() and other.is_still() {
-    @gains[a] -= length
-    @gains[b] -= length
+// The two spans touch along this many pixels, either side by side or one above the other.
+inline fn AreaWeigher.add_contact(edit self, one: NumberedSpan, other: NumberedSpan, length: Int) {
+  if one.mark == other.mark {
+    if one.mark.is_still() { _ = @areas.union(one.number, other.number) }
+  } else if one.mark.label() == other.mark.label() {
+    @gains[one.number] += 2 * length
+    @gains[other.number] += 2 * length
+  } else if one.mark.is_still() and other.mark.is_still() {
+    @gains[one.number] -= length
+    @gains[other.number] -= length
   }
 }
 
-fn Layer.patch_row(self, gains: [Int], clear: Label) -> List<Span<Label>> {
+fn RowGroup.patch_row(self, gains: [Int], clear: Label) -> List<Span<Label>> {
   var row = List<Span<Label>>()
   row.reserve(@spans.size)
   for i, Span { length, value: mark } in @spans {
@@ -141,20 +148,20 @@ fn Layer.patch_row(self, gains: [Int], clear: Label) -> List<Span<Label>> {
 data Cutting { strip: Strip, first_row: List<Span<Label>>, last_row: List<Span<Label>> }
 
 fn cut_strip(before: Matte, after: Matte, strip: Int, clear: Label) -> Cutting {
-  layers = layers_of(before, after, strip)
-  gains = area_gains(layers)
+  groups = row_groups(before, after, strip)
+  gains = area_gains(groups)
   var scanner = Scanner.new(patch_shape(before.shape)), y = before.shape.rows_of(strip).0
   var first_row = List<Span<Label>>(), above = List<Span<Label>>()
-  for i, layer in layers {
-    row = layer.patch_row(gains, clear)
-    for repeat in 0..layer.height {
+  for i, group in groups {
+    row = group.patch_row(gains, clear)
+    for repeat in 0..group.height {
       scanner.add_spans(y + repeat, if repeat == 0 { above[..] } else { [] }, row) catch _ {
         panic("a patch's pixels hold any label")
       }
     }
 
     if i == 0 { first_row = row }
-    (y, above) = (y + layer.height, row)
+    (y, above) = (y + group.height, row)
   }
 
   Cutting { strip: scanner.end_strip(), first_row, last_row: above }

@@ -9,7 +9,7 @@ import ./arithmetic { Malformed }
 import ./cracks {
   CrackMap, Direction, Place, Vertex, band_at, band_height, band_is_found, band_of, tile_is_listed,
 }
-import ./matte { Shape, Side, strip_height }
+import ./matte { Matte, Shape, Side, strip_height }
 
 // Two pieces with a crack between them.
 pub data Link { earlier: u32, later: u32 }
@@ -61,6 +61,10 @@ pub data Division { outline: Outline, pieces: Pieces, runs: List<Run> }
 
 // Runs are numbered in 32 bits. With this many in a strip, there's still room for the row above.
 pub const max_strip_runs = 1 << 31
+
+pub fn is_too_busy(picture: Matte, max_runs: Size = max_strip_runs) -> Bool {
+  picture.strips.any(runs => runs.count() > max_runs)
+}
 
 // Fails if a crack has the same piece on both sides, which is never so of a picture's own cracks,
 // or if there are too many runs to number.
