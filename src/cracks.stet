@@ -170,15 +170,6 @@ pub fn CrackMap.add_crack(edit self, from: Vertex, direction: Direction) {
   @add_own(@make_tile(to), to, direction.opposite().bit)
 }
 
-// Adds a straight line of cracks.
-pub fn CrackMap.add_eastward(edit self, start: Vertex, length: Int) {
-  for x in start.x..start.x + length {
-    from = Vertex { x, y: start.y }
-    @add_own(@make_tile(from), from, Direction.east.bit)
-    _ = @make_tile(from.step(:east))  // The walk marks both ends of a crack.
-  }
-}
-
 pub fn CrackMap.count(self) -> Int {
   @tiles.sum(tile => tile.sum(row => row.east.count_ones() + row.south.count_ones()))
 }

@@ -4,13 +4,12 @@ import graph
 import parallel
 import ./arithmetic { Malformed }
 import ./container { Body, Method }
-import ./cracks { Vertex }
 import ./matte { Label, Matte, Shape }
 import ./palette { Palette, TooManyLabels }
 import ./pieces { is_too_busy }
 import ./pipeline { min_tiles_for_threads }
 import ./scanning { Scanner, Strip, Survey, Surveyor }
-import ./spans { Span, combined, each_contact, each_edge, each_row }
+import ./spans { Span, combined, each_contact, each_row }
 
 pub data Patch { survey: Survey, clear: Label }
 
@@ -176,17 +175,15 @@ fn cut(before: Matte, after: Survey) -> Patch fails TooManyLabels {
     parallel.filled_by(count, strip => cut_strip(before, after.picture, strip, clear))
   }
 
-  var surveyor = Surveyor.new(shape), above = List<Span<Label>>(), seams = List<(Vertex, Int)>()
-  for strip, cutting in take cuttings {
-    (y, _) = shape.rows_of(strip)
-    each_edge(above, cutting.first_row, (x, length) => seams.push((Vertex { x, y }, length)))
-    surveyor.add(take cutting.strip)
+  var surveyor = Surveyor.new(shape), above = List<Span<Label>>()
+  for number, cutting in take cuttings {
+    var strip = take cutting.strip
+    strip.cracks.add_level(shape.rows_of(number).0, above, cutting.first_row)
+    surveyor.add(strip)
     above = take cutting.last_row
   }
 
-  var survey = surveyor.finish()
-  for (start, length) in seams { survey.cracks.add_eastward(start, length) }
-  Patch { survey, clear }
+  Patch { survey: surveyor.finish(), clear }
 }
 
 fn first_unused(palette: Palette) -> Label {

@@ -1,16 +1,16 @@
 // Finds a picture's runs, cracks and labels, by comparing 64 pixels at a time with their neighbors.
 import masks
-import ./cracks { CrackMap, CrackRow, Tile, Vertex, band_height, blank_tile, tile_width }
+import ./cracks { CrackMap, CrackRow, Vertex, tile_width }
 import ./matte { Label, Matte, PixelSize, RunWriter, Runs, Shape, label_at }
 import ./palette { Palette, TooManyLabels }
-import ./spans { Span, each_edge }
+import ./spans { Span }
+import ./strip_cracks { StripCracks }
 
 // All that the encoder needs to know of a picture.
 pub data Survey { picture: Matte, cracks: CrackMap, palette: Palette }
 
-// What one strip adds to a survey. Each tile comes with one of its vertices, and a label may be
-// listed more than once.
-pub data Strip { runs: Runs, tiles: List<Tile>, vertices: List<Vertex>, labels: List<Label> }
+// What one strip adds to a survey. A label may be listed more than once.
+pub data Strip { runs: Runs, cracks: StripCracks, labels: List<Label> }
 
 pub type Surveyor { picture: Matte, cracks: CrackMap, labels: List<Label> }
 
@@ -19,7 +19,7 @@ pub fn Surveyor.new(shape: Shape) -> Surveyor {
 }
 
 pub fn Surveyor.add(edit self, take strip: Strip) {
-  for i, tile in strip.tiles { _ = @cracks.add_tile(strip.vertices[i], tile) }
+  strip.cracks.add_to(edit @cracks)
   @labels.extend(strip.labels)
   @picture.strips.push(take strip.runs)
 }
@@ -38,9 +38,7 @@ const recent_bits = 10
 pub type Scanner {
   shape: Shape,
   runs: RunWriter,
-  tiles: List<Tile>,
-  vertices: List<Vertex>,
-  band: List<u32>,  // for each place across this band, its tile's number plus one, or 0
+  cracks: StripCracks,
   labels: List<Label>,
   recent_labels: [Int; 1 << recent_bits],  // some that are listed already, by their hashes
 }
@@ -49,9 +47,7 @@ pub fn Scanner.new(shape: Shape) -> Scanner {
   Scanner {
     shape,
     runs: RunWriter.new(),
-    tiles: [],
-    vertices: [],
-    band: List.filled(shape.width.ceil_div(tile_width), u32(0)),
+    cracks: StripCracks.new(shape.width),
     labels: [],
     recent_labels: [-1; 1 << recent_bits],
   }
@@ -60,8 +56,7 @@ pub fn Scanner.new(shape: Shape) -> Scanner {
 pub fn Scanner.end_strip(edit self) -> Strip {
   Strip {
     runs: @runs.finish(),
-    tiles: @tiles.take(),
-    vertices: @vertices.take(),
+    cracks: replace(edit @cracks, StripCracks.new(@shape.width)),
     labels: @labels.take(),
   }
 }
@@ -71,7 +66,6 @@ pub simd fn Scanner.add_row(edit self, bytes: [u8], y: Int, at: Size, above: Siz
     fails SampleTooLarge {
   require margin <= min(at, above), max(at, above) + @shape.row_size() + margin <= bytes.size
 
-  if y % band_height == 0 { @band.fill(0) }
   match @shape.pixel_size() {
     1 => @scan(bytes, y, at, above, 1)
     2 => @scan(bytes, y, at, above, 2)
@@ -95,8 +89,7 @@ inline fn Scanner.scan(edit self, bytes: [u8], y: Int, at: Size, above: Size, si
     if east | south | has_west_exit == 0 { continue }
 
     has_west_exit = east >> 63
-    if @band[place] == 0 { @add_tile(place, y) }
-    @tiles[@band[place] - 1][y & (band_height - 1)] = CrackRow { east, south }
+    @cracks.row_at(Vertex { x: left, y }) = CrackRow { east, south }
     while south != 0 {
       column = south.trailing_zeros() & 63
       @runs.add_length(left + column - start)
@@ -113,40 +106,17 @@ inline fn Scanner.scan(edit self, bytes: [u8], y: Int, at: Size, above: Size, si
 // top.
 pub fn Scanner.add_spans(edit self, y: Int, above: [Span<Label>], row: [Span<Label>])
     fails SampleTooLarge {
-  if y % band_height == 0 { @band.fill(0) }
   size = @shape.pixel_size()
   var x = 0
   for span in row {
-    if x > 0 {
-      @tiles[@make_tile(x, y)][y % band_height].south |= u64(1) << (x % tile_width)
-    }
-
+    start = Vertex { x, y }
+    if x > 0 { @cracks.row_at(start).south |= u64(1) << start.column() }
     @add_label(span.value, x, y, size)
     @runs.add_length(span.length)
     x += span.length
   }
 
-  each_edge(above, row, (start, length) => {
-    for at in start..start + length {
-      @tiles[@make_tile(at, y)][y % band_height].east |= u64(1) << (at % tile_width)
-    }
-
-    // The walk marks both ends of a crack.
-    if start + length < @shape.width { _ = @make_tile(start + length, y) }
-  })
-}
-
-// Returns the index of the vertex's tile, which it adds if need be.
-inline fn Scanner.make_tile(edit self, x: Int, y: Int) -> Int {
-  place = x / tile_width
-  if @band[place] == 0 { @add_tile(place, y) }
-  @band[place] - 1
-}
-
-fn Scanner.add_tile(edit self, place: Int, y: Int) {
-  @tiles.push(blank_tile)
-  @vertices.push(Vertex { x: place * tile_width, y })
-  @band[place] = u32(@tiles.size)
+  @cracks.add_level(y, above, row)
 }
 
 inline fn Scanner.add_label(edit self, label: Label, x: Int, y: Int, size: PixelSize)
