@@ -1,4 +1,6 @@
-// The ticket's rule, a step at a time. Returns -1 if the first name comes first, or 0 for a tie.
+// Compares names from the left, a step at a time. Where both have a digit, their whole runs of
+// digits are compared as numbers, and everywhere else their bytes are. Returns -1 if the first name
+// comes first, 1 if the second does, or 0 for a tie.
 fn plain_compare(first: [u8], second: [u8]) -> Int {
   if first.is_empty() or second.is_empty() { return (first.size - second.size).sign() }
   if not (first[0].is_digit() and second[0].is_digit()) {

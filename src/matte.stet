@@ -199,32 +199,41 @@ pub data Matte { shape: Shape, strips: List<Runs> }
 // A file is written quickest in whole pages, and a piece of this size stays in the cache.
 const piece_size = 32 * 1024
 
-// A run is painted in strokes of this many bytes, which is a whole number of any kind of pixel.
-// Whatever spills past its end is painted over by the next run.
-const stroke_size = 120
-const spill = 128
+// A run's pixel is repeated to fill a pattern, which is the size of a vector register. Its copies
+// overlap, since the most bytes of it that hold whole pixels of 1, 2, 3 or 6 bytes is 30.
+const pattern_size = 32
+const pattern_step = 30
+
+// A run is painted in strokes of several patterns. Whatever spills past its end is painted over by
+// the next run. A stroke touches 122 bytes, which `spill` rounds up to whole vectors.
+const patterns_per_stroke = 4
+const stroke_size = patterns_per_stroke * pattern_step
+const spill = patterns_per_stroke * pattern_size
 
 // Calls emit with the header and then the pixels, a piece at a time.
 pub simd fn Matte.paint<E>(self, header: [u8], emit: fn([u8]) fails E) {
   proved require header.size < piece_size, @can_be_painted()
 
   size = @shape.pixel_size()
-  var cycle = [u8(0); 32]
-  for k in 0..32 { cycle[k] = u8(k % size) }
+  var cycle = [u8(0); pattern_size]
+  for k in 0..pattern_size { cycle[k] = u8(k % size) }
 
   var piece = List.filled(piece_size + spill, u8(0)), at = header.size
   piece[..at].copy_from(header)
   for runs in @strips {
     runs.each((run, length) => {
       pixel = runs.pixels[run * size..run * size + padding]
-      var pattern = [u8(0); 32], end = at + length * size
-      for k in 0..32 { pattern[k] = pixel[cycle[k] & 15] }
+      var pattern = [u8(0); pattern_size], end = at + length * size
+      for k in 0..pattern_size { pattern[k] = pixel[cycle[k] & 15] }
 
       while at < end {
         invariant 0 <= min(at, end) < piece_size, piece.size == piece_size + spill
 
         edit stroke = piece[at..at + spill]
-        for i in 0..4 { stroke[30 * i..30 * i + 32].copy_from(pattern) }
+        for i in 0..patterns_per_stroke {
+          stroke[pattern_step * i..pattern_step * i + pattern_size].copy_from(pattern)
+        }
+
         at += stroke_size
         if min(at, end) >= piece_size {
           emit(piece[..piece_size])

@@ -60,8 +60,18 @@ pub fn read_file(file: io.File) -> Survey {
   }
 }
 
+// Each strip that's read apart has its own buffer, scanner and reads, which only pay for themselves
+// if it's large. Rows of this many bytes make it 32 KB.
+const min_row_size_for_threads = 512
+
+// One core scans fewer pixels than this in less time than it takes to start the others.
+const min_area_for_threads = 1 << 19
+
+// Both thresholds are rough. They only affect the speed, and not the compressed bytes.
 fn is_worth_threads(shape: Shape) -> Bool {
-  shape.row_size() >= 512 and shape.strip_count() > 1 and shape.area() >= 1 << 19
+  shape.row_size() >= min_row_size_for_threads
+    and shape.strip_count() > 1
+    and shape.area() >= min_area_for_threads
 }
 
 fn read_shape(edit input: io.Reader) -> Shape {

@@ -30,7 +30,9 @@ pub fn Surveyor.finish(take self) -> Survey fails TooManyLabels {
 
 pub data SampleTooLarge { x: Int, y: Int }
 
-// A row is read with this many bytes on either side of it, whose values don't matter.
+// A row is read with this many bytes on either side of it, whose values don't matter. `scan` reads
+// a whole tile even where the row ends inside it: 64 pixels of up to 6 bytes, and 8 more, since a
+// label is loaded as a word. That's 392, rounded up. Before the row it reads just one pixel.
 pub const margin = 400
 
 const recent_bits = 10
