@@ -5,7 +5,7 @@ prop. It follows each border between regions once, arithmetic-codes its turns, a
 region, ruling out its neighbors' numbers. A picture is stored as row runs when that's smaller.
 
     stet build -o fcb
-    python3 test/scene.py 3840 2160 1 > frame.pgm    # draws a sample matte
+    python3 test/draw_scene.py 3840 2160 1 > frame.pgm    # draws a sample matte
     ./fcb encode frame.pgm frame.fcb
     ./fcb decode frame.fcb - | cmp - frame.pgm
 
@@ -56,7 +56,7 @@ more than 20 to be decoded. Nothing follows motion, so the drawings of a pan tak
 No studio's mattes were at hand, so all of these pictures are drawn by scripts. Times are for four
 cores. Set `STET_CORES=1` to use one, which gives the same bytes.
 
-The first frames are from test/scene.py, which the predictions were also tuned on. The output is
+The first frames are from test/draw_scene.py, which the predictions were also tuned on. The output is
 thrown away.
 
 | Picture | PGM | xz -9e | fcb | Encode | Decode |
@@ -70,8 +70,8 @@ The speed was tuned on a shot of 48 busier frames, with each output saved and sy
 to encode and 3.4 s to decode, or 6.3 s and 3.7 s on one core. Decoding gains little from more cores,
 since each turn of a border has to be decoded before the next can be predicted.
 
-    python3 slow/shot.py shot
-    python3 slow/time_shot.py shot out ./fcb
+    python3 slow/draw_pictures.py shot
+    python3 slow/time_pictures.py shot out ./fcb
 
 | Frame | Picture | fcb | Encode | Decode |
 |-|-:|-:|-:|-:|
@@ -86,8 +86,8 @@ These shots are 4K, with five characters before an inked set, and two of them mo
 moves too. The last four are the still set's 24 drawings, with striped shirts on the two that move, or more ink
 strokes on all five. In brackets are the figures for a file and a command for each frame.
 
-    python3 test/films.py still 3840 2160 24 still    # or pan, stripes1, stripes2, strokes50 or strokes100
-    python3 slow/time_pack.py ./fcb still
+    python3 test/draw_shots.py still 3840 2160 24 still    # or pan, stripes1, stripes2, strokes50 or strokes100
+    python3 slow/time_shots.py ./fcb still
 
 | Shot | Size | Pack | Unpack | Slowest frame alone |
 |-|-:|-:|-:|-:|
@@ -101,7 +101,7 @@ strokes on all five. In brackets are the figures for a file and a command for ea
 | 100 more strokes each | 331 kB (742 kB) | 0.52 s (0.43 s) | 0.35 s (0.79 s) | 197 ms (33 ms) |
 
 None of those takes over 35 MB. The slowest shots found are fine stripes or checks that move over most of the
-frame. They take about twice as long to pack as their frames do to encode, and `python3 slow/pack_speed.py ./fcb`
+frame. They take about twice as long to pack as their frames do to encode, and `python3 slow/check_pack_speed.py ./fcb`
 checks that. One frame of half-moving speckle or dither can take as long as 25 apart.
 
 Memory follows the number of runs and the length of the borders, and not the area. 8K of noise takes 280
@@ -137,7 +137,7 @@ for each pixel, plus 1 GB and twice the file's length. That wasn't measured for 
 To measure the memory again:
 
     stet build slow/costly.stet -o tmp/costly
-    python3 slow/memory.py ./fcb tmp/costly
+    python3 slow/check_memory.py ./fcb tmp/costly
 
 ## How it works
 | In src/ | |
@@ -249,5 +249,5 @@ the same size and time.
 - A kill, a power cut or a failing disk leaves the old output or the new one, and no folder or all of it.
 - Files that were saved in version 1 of the format still decode.
 
-For more of the large pictures and forgeries, run test/generated.py or test/forged.py in an empty folder,
+For more of the large pictures and forgeries, run test/generated_pictures.py or test/forged_pictures.py in an empty folder,
 with `PROGRAM` naming the built program and `SEEDS=1000:2000`.

@@ -4,7 +4,7 @@ import random
 import sys
 
 sys.dont_write_bytecode = True
-from mattes import gray, run
+from program import gray, run
 
 BORDERS, NEAR_TILES = 1, 1 << 20
 

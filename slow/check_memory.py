@@ -1,6 +1,6 @@
 """Decodes the costliest known files, valid and forged, and checks the memory that README.md gives.
 
-    python3 slow/memory.py PROGRAM COSTLY [PIXELS]
+    python3 slow/check_memory.py PROGRAM COSTLY [PIXELS]
 
 COSTLY is a build of costly.stet. PIXELS is best just over a power of two, where the tables have doubled.
 """

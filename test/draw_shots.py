@@ -1,6 +1,6 @@
 """Draws shots. Each kind takes a width, a height and a number of drawings, and yields their files.
 
-    python3 films.py KIND WIDTH HEIGHT DRAWINGS FOLDER
+    python3 draw_shots.py KIND WIDTH HEIGHT DRAWINGS FOLDER
 
 KINDS lists the kinds. SHOWN=2 shows each drawing for two frames.
 """
@@ -11,9 +11,9 @@ import sys
 from functools import partial
 
 sys.dont_write_bytecode = True
-from drawings import arc, inked_pixels, ribbon
-from mattes import gray
-from scene import Canvas, ring, spline
+from draw_busy import arc, inked_pixels, ribbon
+from program import gray
+from draw_scene import Canvas, ring, spline
 
 
 def place_of(canvas, number, time):

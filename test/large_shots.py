@@ -6,9 +6,9 @@ import random
 import sys
 
 sys.dont_write_bytecode = True
-from films import pan, still
-from murals import mural
-from round_trip import check
+from draw_shots import pan, still
+from draw_murals import mural
+from shot_round_trip import check_shot
 
 
 def retouched(rng):
@@ -25,8 +25,8 @@ def retouched(rng):
             pixels[end:end + across * pixel_size] = pixels[start:start + across * pixel_size]
 
 
-check("still set", still(1920, 1080, 24), max_share=1 / 3)
-check("pan", pan(1920, 1080, 6), shown=2)
-check("500 frames", still(160, 90, 250), shown=2, max_share=1 / 3)
+check_shot("still set", still(1920, 1080, 24), max_share=1 / 3)
+check_shot("pan", pan(1920, 1080, 6), shown=2)
+check_shot("500 frames", still(160, 90, 250), shown=2, max_share=1 / 3)
 for seed in range(*map(int, os.environ.get("SEEDS", "0:12").split(":"))):
-    check(f"mural {seed}", itertools.islice(retouched(random.Random(seed)), 5))
+    check_shot(f"mural {seed}", itertools.islice(retouched(random.Random(seed)), 5))

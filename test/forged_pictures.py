@@ -6,8 +6,8 @@ import sys
 import zlib
 
 sys.dont_write_bytecode = True
-from mattes import attempt, program
-from murals import mural
+from program import attempt, program
+from draw_murals import mural
 
 REFUSAL = b"fcb: -: its checksum is right, but it doesn't describe a picture\n"
 

@@ -1,6 +1,6 @@
 """Compares packing each folder of frames with running a command for each frame.
 
-    python3 slow/time_pack.py PROGRAM FOLDER...
+    python3 slow/time_shots.py PROGRAM FOLDER...
 
 Each time is the best of three. The outputs are saved and synced, beside the folder.
 """

@@ -1,8 +1,8 @@
-"""Draws busier mattes than scene.py does. Each kind takes a width, a height and a seed."""
+"""Draws busier mattes than draw_scene.py does. Each kind takes a width, a height and a seed."""
 import math
 import random
 
-from scene import Canvas, ring, spline
+from draw_scene import Canvas, ring, spline
 
 
 def ribbon(path, widths):

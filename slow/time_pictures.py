@@ -1,8 +1,8 @@
-"""Encodes and then decodes each frame of a shot, and prints the times for each kind of frame.
+"""Encodes and then decodes each picture from draw_pictures.py, and prints the times for each kind.
 
-    python3 slow/time_shot.py SHOT_FOLDER OUTPUT_FOLDER PROGRAM...
+    python3 slow/time_pictures.py FOLDER OUTPUT_FOLDER PROGRAM...
 
-The programs take turns, and have to write the same files. A frame's time is its best of three.
+The programs take turns, and have to write the same files. A picture's time is its best of three.
 """
 import collections
 import filecmp
@@ -32,20 +32,20 @@ def round_trip(program, picture, compressed, back):
 
 
 def report(program, kinds):
-    print(f"{program}\n{'':14}frames  encode ms      MB  decode ms      MB")
-    for kind, frames in sorted(kinds.items()):
-        encode, encode_peak, decode, decode_peak = zip(*frames)
-        print(f"{kind:14}{len(frames):6}{1000 * sum(encode) / len(frames):11.1f}{max(encode_peak):8.1f}"
-              f"{1000 * sum(decode) / len(frames):11.1f}{max(decode_peak):8.1f}")
+    print(f"{program}\n{'':12}pictures  encode ms      MB  decode ms      MB")
+    for kind, pictures in sorted(kinds.items()):
+        encode, encode_peak, decode, decode_peak = zip(*pictures)
+        print(f"{kind:14}{len(pictures):6}{1000 * sum(encode) / len(pictures):11.1f}{max(encode_peak):8.1f}"
+              f"{1000 * sum(decode) / len(pictures):11.1f}{max(decode_peak):8.1f}")
     encode, _, decode, _ = map(sum, zip(*sum(kinds.values(), [])))
-    print(f"The shot takes {encode:.2f} s to encode and {decode:.2f} s to decode.\n")
+    print(f"Together they take {encode:.2f} s to encode and {decode:.2f} s to decode.\n")
 
 
-shot, output, *programs = sys.argv[1:]
+folder, output, *programs = sys.argv[1:]
 os.makedirs(output, exist_ok=True)
 results = {program: collections.defaultdict(list) for program in programs}
-for name in sorted(os.listdir(shot)):
-    paths = os.path.join(shot, name), os.path.join(output, "frame.fcb"), os.path.join(output, "frame.pnm")
+for name in sorted(os.listdir(folder)):
+    paths = os.path.join(folder, name), os.path.join(output, "frame.fcb"), os.path.join(output, "frame.pnm")
     rounds = [[round_trip(program, *paths) for program in programs] for _ in range(ROUNDS)]
     assert len({contents for trips in rounds for contents, _ in trips}) == 1, f"they differ on {name}"
     for program, trips in zip(programs, zip(*rounds)):

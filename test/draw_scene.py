@@ -1,6 +1,6 @@
 """Draws a matte like a frame of a cartoon: hills, characters made of curved parts, and props.
 
-    python3 scene.py WIDTH HEIGHT SEED > frame.pgm
+    python3 draw_scene.py WIDTH HEIGHT SEED > frame.pgm
 """
 import math
 import random

@@ -9,7 +9,7 @@ import threading
 import zlib
 
 sys.dont_write_bytecode = True
-from mattes import attempt, gray, program, read_folder, write_folder
+from program import attempt, gray, program, read_folder, write_folder
 
 PICTURE = gray(3, 2, b"aabacb")
 

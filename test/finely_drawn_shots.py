@@ -3,8 +3,8 @@
 import sys
 
 sys.dont_write_bytecode = True
-from films import DRESSED
-from round_trip import check
+from draw_shots import DRESSED
+from shot_round_trip import check_shot
 
 for kind, draw in DRESSED.items():
-    check(kind, draw(3840, 2160, 24), max_share=1 / 2)
+    check_shot(kind, draw(3840, 2160, 24), max_share=1 / 2)

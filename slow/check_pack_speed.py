@@ -1,6 +1,6 @@
 """Checks that packing takes at most about twice as long as encoding each frame. It needs four idle cores.
 
-    python3 slow/pack_speed.py PROGRAM
+    python3 slow/check_pack_speed.py PROGRAM
 """
 import pathlib
 import random
@@ -11,7 +11,7 @@ import time
 
 sys.dont_write_bytecode = True
 sys.path.append(str(pathlib.Path(__file__).parent.parent / "test"))
-from drawings import inked_pixels
+from draw_busy import inked_pixels
 
 WIDTH, HEIGHT, MAX_RATIO = 3840, 2160, 2.2
 

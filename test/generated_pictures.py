@@ -5,8 +5,8 @@ import random
 import sys
 
 sys.dont_write_bytecode = True
-from mattes import run
-from murals import mural
+from program import run
+from draw_murals import mural
 
 methods = set()
 for seed in range(*map(int, os.environ.get("SEEDS", "0:40").split(":"))):

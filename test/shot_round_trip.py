@@ -1,11 +1,11 @@
 """Packs a shot with the built program, and checks its size and every frame."""
 import shutil
 
-from films import save
-from mattes import program, read_folder
+from draw_shots import save
+from program import program, read_folder
 
 
-def check(title, drawings, shown=1, max_share=None):
+def check_shot(title, drawings, shown=1, max_share=None):
     save("shot", drawings, shown)
     frames, shot = read_folder("shot"), program("pack", "shot", "-")
     assert program("pack", "shot", "-", STET_CORES="1") == shot, "one core gives other bytes"

@@ -10,7 +10,7 @@ import sys
 import tempfile
 
 sys.dont_write_bytecode = True
-from mattes import gray, program
+from program import gray, program
 
 INPUTS = ["{}", "./{}", "{}.soft", "{}.hard", "- < {}", "- <> {}", "/dev/stdin < {}"]
 OUTPUTS = ["{}", "./{}", "{}.soft", "{}.hard", "- >> {}", "- 1<> {}", "/dev/stdout >> {}"]

@@ -5,9 +5,9 @@ import random
 import sys
 
 sys.dont_write_bytecode = True
-from drawings import colored, dissolve, inked, objects
-from mattes import attempt, color, gray, run
-from scene import scene
+from draw_busy import colored, dissolve, inked, objects
+from program import attempt, color, gray, run
+from draw_scene import scene
 
 ROW_RUNS, BORDERS, EITHER = 0, 1, None
 
