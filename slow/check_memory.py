@@ -5,10 +5,14 @@
 COSTLY is a build of costly.stet. PIXELS is best just over a power of two, where the tables have doubled.
 """
 import os
+import pathlib
 import subprocess
 import sys
 import tempfile
-import zlib
+
+sys.dont_write_bytecode = True
+sys.path.append(str(pathlib.Path(__file__).parent.parent / "test"))
+from formats import varint, with_checksum
 
 BYTES_PER_PIXEL, SHOT_BYTES_PER_PIXEL, FIXED_BYTES = 115, 130, 30_000_000
 
@@ -26,12 +30,7 @@ def decode(file, pixels, *options):
 
 def with_extra_byte(file):
     """No forgery gets further, since this one isn't noticed until the whole picture has been built."""
-    start = file[:-4] + b"\0"
-    return start + zlib.crc32(start).to_bytes(4, "little")
-
-
-def varint(number):
-    return bytes([number]) if number < 128 else bytes([number % 128 + 128]) + varint(number // 128)
+    return with_checksum(file[:-4] + b"\0")
 
 
 def as_shot(file, width, height):
@@ -39,7 +38,7 @@ def as_shot(file, width, height):
     end = 6 + len(varint(width) + varint(height) + varint(65535))
     body = file[4:5] + varint(len(file) - end - 4) + file[end:-4]
     start = b"FCS\1" + file[5:end] + b"\5a.ppm\1" + body + b"".join(b"\5%c.ppm\2\2" % stem + body for stem in b"bcd")
-    return start + zlib.crc32(start).to_bytes(4, "little")
+    return with_checksum(start)
 
 
 def check(method, width, height):

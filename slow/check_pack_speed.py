@@ -7,28 +7,23 @@ import random
 import subprocess
 import sys
 import tempfile
-import time
 
 sys.dont_write_bytecode = True
 sys.path.append(str(pathlib.Path(__file__).parent.parent / "test"))
 from draw_busy import inked_pixels
+from formats import gray
+from timing import measure
 
 WIDTH, HEIGHT, MAX_RATIO = 3840, 2160, 2.2
-
-
-def seconds(commands):
-    start = time.monotonic()
-    for command in commands:
-        subprocess.run([sys.argv[1], *command], check=True)
-    return time.monotonic() - start
 
 
 def is_quick(title, frames):
     with tempfile.TemporaryDirectory() as folder:
         for number, pixels in enumerate(frames):
-            pathlib.Path(folder, f"{number}.pgm").write_bytes(b"P5\n%d %d\n255\n" % (WIDTH, HEIGHT) + pixels)
+            pathlib.Path(folder, f"{number}.pgm").write_bytes(gray(WIDTH, HEIGHT, pixels))
         encodes = [["encode", path, f"{folder}/out"] for path in pathlib.Path(folder).iterdir()]
-        rounds = [(seconds(encodes), seconds([["pack", folder, f"{folder}/out"]])) for _ in range(3)]
+        pack = ["pack", folder, f"{folder}/out"]
+        rounds = [(measure(program, *encodes)[0], measure(program, pack)[0]) for _ in range(3)]
     apart, packed = map(min, zip(*rounds))
     print(f"{title:28}{apart:6.2f} s apart,{packed:6.2f} s packed: {packed / apart:.1f} times", flush=True)
     return packed <= MAX_RATIO * apart
@@ -62,6 +57,7 @@ def sliding(pattern, percent, still, count=6):
         yield b"".join(moved + row[width:] for moved, row in zip(pattern(shift, width), still))
 
 
+program = sys.argv[1]
 inked = inked_pixels(WIDTH, HEIGHT, seed=1)
 inked_rows = [inked[start:start + WIDTH] for start in range(0, len(inked), WIDTH)]
 results = [is_quick("20 frames of upright, 30%", sliding(upright, 30, upright(0, WIDTH), count=20))]

@@ -8,21 +8,15 @@ import collections
 import filecmp
 import os
 import sys
-import time
+
+sys.dont_write_bytecode = True
+from timing import measure
 
 ROUNDS = int(os.environ.get("ROUNDS", 3))
 
 
-def run(*command):
-    """Returns the seconds that it took, and its peak memory in MB."""
-    start = time.monotonic()
-    _, status, usage = os.wait4(os.posix_spawn(command[0], command, os.environ), 0)
-    assert status == 0, f"{command} failed"
-    return time.monotonic() - start, usage.ru_maxrss / 1024
-
-
 def round_trip(program, picture, compressed, back):
-    costs = run(program, "encode", picture, compressed) + run(program, "decode", compressed, back)
+    costs = measure(program, ["encode", picture, compressed]) + measure(program, ["decode", compressed, back])
     assert filecmp.cmp(picture, back, shallow=False), f"{program} changed {picture}"
     with open(compressed, "rb") as file:
         contents = file.read()

@@ -8,22 +8,16 @@ import filecmp
 import os
 import sys
 import tempfile
-import time
+from functools import partial
+
+sys.dont_write_bytecode = True
+from timing import measure
 
 program, *folders = sys.argv[1:]
 
 
-def run(*commands):
-    """Returns the seconds that they took together, and their peak memory in MB."""
-    start, peak = time.monotonic(), 0
-    for command in commands:
-        _, status, usage = os.wait4(os.posix_spawn(program, [program, *command], os.environ), 0)
-        assert status == 0, f"{command} failed"
-        peak = max(peak, usage.ru_maxrss / 1024)
-    return time.monotonic() - start, peak
-
-
-def measure(folder, names, out):
+def compare(folder, names, out):
+    run = partial(measure, program)
     costs = {
         "encode each": run(*(["encode", f"{folder}/{name}", f"{out}/{name}.fcb"] for name in names)),
         "pack": run(["pack", folder, f"{out}/shot"]),
@@ -39,7 +33,7 @@ for folder in folders:
     names, rounds = sorted(os.listdir(folder)), []
     for _ in range(int(os.environ.get("ROUNDS", 3))):
         with tempfile.TemporaryDirectory(dir=f"{folder}/..") as out:
-            costs, separate_size, shot_size = measure(folder, names, out)
+            costs, separate_size, shot_size = compare(folder, names, out)
         rounds.append(costs)
     print(f"{folder}: {len(names)} frames take {separate_size:,} bytes apart, and {shot_size:,} as a shot")
     for job in rounds[0]:

@@ -3,6 +3,7 @@ import math
 import random
 
 from draw_scene import Canvas, ring, spline
+from formats import color, gray
 
 
 def ribbon(path, widths):
@@ -45,7 +46,7 @@ def inked_pixels(width, height, seed):
 
 def inked(width, height, seed):
     """A hundred smooth shapes with outlines three pixels wide, and some tapering strokes."""
-    return b"P5\n%d %d\n255\n" % (width, height) + inked_pixels(width, height, seed)
+    return gray(width, height, inked_pixels(width, height, seed))
 
 
 def colored(width, height, seed):
@@ -54,7 +55,7 @@ def colored(width, height, seed):
     pixels = bytearray(3 * width * height)
     for channel in range(3):
         pixels[channel::3] = labels.translate(rng.randbytes(256))
-    return b"P6\n%d %d\n255\n" % (width, height) + pixels
+    return color(width, height, pixels)
 
 
 def objects(width, height, seed, leaves=4000, hairs=750):
@@ -74,7 +75,7 @@ def objects(width, height, seed, leaves=4000, hairs=750):
         low.fill(outline, number & 255)
     pixels = bytearray(2 * width * height)
     pixels[0::2], pixels[1::2] = b"".join(high.rows), b"".join(low.rows)
-    return b"P5\n%d %d\n65535\n" % (width, height) + pixels
+    return gray(width, height, pixels, 65535)
 
 
 def dissolve(width, height, seed):
@@ -85,4 +86,4 @@ def dissolve(width, height, seed):
     first, second, mask = (
         int.from_bytes(pixels, "big")
         for pixels in (inked_pixels(width, height, seed), inked_pixels(width, height, seed + 1), choices))
-    return b"P5\n%d %d\n255\n" % (width, height) + (first ^ (first ^ second) & mask).to_bytes(size, "big")
+    return gray(width, height, (first ^ (first ^ second) & mask).to_bytes(size, "big"))

@@ -1,6 +1,6 @@
 """Generates pictures that are large enough to be read, coded and divided on several cores."""
-from program import color, gray
 from draw_scene import Canvas, ring, spline
+from formats import color, gray
 
 TILE_WIDTH, BAND_HEIGHT, STRIP_HEIGHT = 64, 32, 64
 

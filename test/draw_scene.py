@@ -6,6 +6,9 @@ import math
 import random
 import sys
 
+sys.dont_write_bytecode = True
+from formats import gray
+
 
 class Canvas:
     def __init__(self, width, height):
@@ -67,7 +70,7 @@ def scene(width, height, seed):
             outline = ring(rng, x + rng.gauss(0, size / 2), y + rng.gauss(0, size / 2),
                            size / (1 + part * 0.6), rng.randint(5, 10))
             canvas.fill(spline(outline), 40 + 4 * character + part % 4)
-    return b"P5\n%d %d\n255\n" % (width, height) + b"".join(canvas.rows)
+    return gray(width, height, b"".join(canvas.rows))
 
 
 if __name__ == "__main__":

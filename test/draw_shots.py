@@ -12,8 +12,8 @@ from functools import partial
 
 sys.dont_write_bytecode = True
 from draw_busy import arc, inked_pixels, ribbon
-from program import gray
 from draw_scene import Canvas, ring, spline
+from formats import gray
 
 
 def place_of(canvas, number, time):

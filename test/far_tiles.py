@@ -4,9 +4,10 @@ import random
 import sys
 
 sys.dont_write_bytecode = True
-from program import gray, run
+from formats import BORDERS, gray, method_of
+from program import run
 
-BORDERS, NEAR_TILES = 1, 1 << 20
+NEAR_TILES = 1 << 20
 
 
 def lanes(length, first_far, rng):
@@ -37,5 +38,5 @@ for draw in (tall, wide):
     compressed, encode_time = run("encode", picture)
     back, decode_time = run("decode", compressed, "--max-pixels", "140000000")
     print(f"{draw.__name__}: {len(compressed):,} bytes, in {encode_time:.1f} s and {decode_time:.1f} s")
-    assert compressed[4] == BORDERS, "only borders are decoded into tiles"
+    assert method_of(compressed) == BORDERS, "only borders are decoded into tiles"
     assert back == picture, "the picture changed"

@@ -3,17 +3,13 @@
 import os
 import random
 import sys
-import zlib
 
 sys.dont_write_bytecode = True
-from program import attempt, program
 from draw_murals import mural
+from formats import header, varint, with_checksum
+from program import attempt, program
 
 REFUSAL = b"fcb: -: its checksum is right, but it doesn't describe a picture\n"
-
-
-def varint(number):
-    return bytes([number]) if number < 128 else bytes([number % 128 + 128]) + varint(number // 128)
 
 
 def forge(rng, file, width, height, max_sample):
@@ -31,7 +27,7 @@ def forge(rng, file, width, height, max_sample):
         case 4: height += rng.choice([-64, -1, 1, 64])
         case 5: start[4] ^= 1
     forged = bytes(start + varint(width) + varint(height) + varint(max_sample) + body)
-    return forged + zlib.crc32(forged).to_bytes(4, "little"), width, height
+    return with_checksum(forged), width, height
 
 
 exit_codes = set()
@@ -49,9 +45,9 @@ for seed in range(*map(int, os.environ.get("SEEDS", "100:116").split(":"))):
         assert outcome == (alone.returncode, alone.stdout, alone.stderr), "one core gives another outcome"
         exit_codes.add(done.returncode)
         if outcome != (1, b"", REFUSAL):
-            header = b"%s\n%d %d\n%s\n" % (magic, new_width, new_height, max_sample)
+            expected = header(magic, new_width, new_height, int(max_sample))
             assert (done.returncode, done.stderr) == (0, b""), (done.returncode, done.stderr)
-            assert done.stdout.startswith(header), "the picture has another size"
-            assert len(done.stdout) - len(header) == len(pixels) // (width * height) * new_width * new_height
+            assert done.stdout.startswith(expected), "the picture has another size"
+            assert len(done.stdout) - len(expected) == len(pixels) // (width * height) * new_width * new_height
 
 assert "SEEDS" in os.environ or exit_codes == {0, 1}, "some files have to be read, and some refused"

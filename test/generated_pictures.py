@@ -5,8 +5,9 @@ import random
 import sys
 
 sys.dont_write_bytecode = True
-from program import run
 from draw_murals import mural
+from formats import BORDERS, ROW_RUNS, method_of
+from program import run
 
 methods = set()
 for seed in range(*map(int, os.environ.get("SEEDS", "0:40").split(":"))):
@@ -14,6 +15,6 @@ for seed in range(*map(int, os.environ.get("SEEDS", "0:40").split(":"))):
     picture = mural(random.Random(seed))
     compressed, _ = run("encode", picture)
     assert run("decode", compressed)[0] == picture, "the picture changed"
-    methods.add(compressed[4])
+    methods.add(method_of(compressed))
 
-assert "SEEDS" in os.environ or methods == {0, 1}, "the pictures have to try both methods"
+assert "SEEDS" in os.environ or methods == {ROW_RUNS, BORDERS}, "the pictures have to try both methods"

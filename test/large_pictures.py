@@ -6,10 +6,11 @@ import sys
 
 sys.dont_write_bytecode = True
 from draw_busy import colored, dissolve, inked, objects
-from program import attempt, color, gray, run
 from draw_scene import scene
+from formats import BORDERS, ROW_RUNS, color, gray, method_of
+from program import attempt, run
 
-ROW_RUNS, BORDERS, EITHER = 0, 1, None
+EITHER = None
 
 
 def check(name, picture, method, max_size):
@@ -18,7 +19,7 @@ def check(name, picture, method, max_size):
     print(f"{name}: {len(picture):,} to {len(compressed):,} bytes,",
           f"encoded in {encode_time:.3f} s and decoded in {decode_time:.3f} s")
     assert back == picture, "the picture changed"
-    assert method in (EITHER, compressed[4]), "it was stored by the other method"
+    assert method in (EITHER, method_of(compressed)), "it was stored by the other method"
     assert len(compressed) <= max_size, f"it should take at most {max_size:,} bytes"
 
 

@@ -6,8 +6,8 @@ import random
 import sys
 
 sys.dont_write_bytecode = True
-from draw_shots import pan, still
 from draw_murals import mural
+from draw_shots import pan, still
 from shot_round_trip import check_shot
 
 

@@ -1,4 +1,4 @@
-"""What the scripts share: the built program, $PROGRAM, and the makings of a picture file."""
+"""Runs the built program, $PROGRAM, and makes and reads its folders."""
 import os
 import pathlib
 import subprocess
@@ -26,14 +26,6 @@ def run(command, data, *options):
     assert program(command, *options, "-", "-", data=data) == output, "a pipe gives other bytes"
     assert program(command, *options, "input", "-", STET_CORES="1") == output, "one core gives other bytes"
     return output, seconds
-
-
-def gray(width, height, pixels, max_sample=255):
-    return b"P5\n%d %d\n%d\n" % (width, height, max_sample) + pixels
-
-
-def color(width, height, pixels, max_sample=255):
-    return b"P6\n%d %d\n%d\n" % (width, height, max_sample) + pixels
 
 
 def write_folder(folder, files):

@@ -6,10 +6,10 @@ import pathlib
 import subprocess
 import sys
 import threading
-import zlib
 
 sys.dont_write_bytecode = True
-from program import attempt, gray, program, read_folder, write_folder
+from formats import gray, with_checksum
+from program import attempt, program, read_folder, write_folder
 
 PICTURE = gray(3, 2, b"aabacb")
 
@@ -106,7 +106,7 @@ def forged(*names):
     body = program("encode", "-", "-", data=PICTURE)
     contents = [bytes([1, body[4], len(body) - 14]) + body[10:-4]] + [b"\0"] * len(names)
     start = b"FCS\1" + body[5:10] + b"".join(bytes([len(name)]) + name + rest for name, rest in zip(names, contents))
-    return start + zlib.crc32(start).to_bytes(4, "little")
+    return with_checksum(start)
 
 
 def check_forged_names():

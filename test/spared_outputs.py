@@ -10,7 +10,8 @@ import sys
 import tempfile
 
 sys.dont_write_bytecode = True
-from program import gray, program
+from formats import gray
+from program import program
 
 INPUTS = ["{}", "./{}", "{}.soft", "{}.hard", "- < {}", "- <> {}", "/dev/stdin < {}"]
 OUTPUTS = ["{}", "./{}", "{}.soft", "{}.hard", "- >> {}", "- 1<> {}", "/dev/stdout >> {}"]
