@@ -16,6 +16,11 @@ from program import program
 INPUTS = ["{}", "./{}", "{}.soft", "{}.hard", "- < {}", "- <> {}", "/dev/stdin < {}"]
 OUTPUTS = ["{}", "./{}", "{}.soft", "{}.hard", "- >> {}", "- 1<> {}", "/dev/stdout >> {}"]
 
+# A development build of any Stet program prints this when it replaces a file that has a second hard link.
+# Other builds mustn't. They can be told by the .needs file that stet writes beside them.
+NOTICE = b"A saved file had other names (hard links), which still have the old contents. (said once an hour)\n"
+MAY_BE_DEVELOPMENT_BUILD = not os.path.exists(os.environ["PROGRAM"] + ".needs")
+
 
 def make(name, contents):
     """Returns the file's two hard links."""
@@ -40,7 +45,8 @@ def check_names(command, given, expected):
         assert done.returncode == 2 and done.stderr.endswith(b"the output would replace the input\n"), done
 
         done = shell(f"{command} {source.format('in')} {target.format('out')}")
-        assert (done.returncode, done.stderr) == (0, b""), done
+        may_have_notice = MAY_BE_DEVELOPMENT_BUILD and ">" not in target  # A stream's file isn't replaced.
+        assert done.returncode == 0 and (done.stderr == b"" or may_have_notice and done.stderr == NOTICE), done
         assert outputs[".hard" in target].read_bytes() == expected, done
 
 
